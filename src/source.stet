@@ -1,0 +1,66 @@
+// One range of records at a plant, and how a sweep of it is cut into pages.
+import ./records { Record, RecordKey, Revision, Value }
+
+// How many bytes of records or changes go in one packet.
+pub const page_bytes = 1100
+
+// The most that a value takes in a packet, with its key, its revision and their tags.
+pub fn packed_size(value_bytes: Size) -> Int { value_bytes + 20 }
+
+pub type Source {
+  pub readonly revision: Revision = 1,
+  pub readonly records: Map<RecordKey, Value> = Map(),
+}
+
+pub fn Source.new() -> Source { Source {} }
+
+// Stores the value, or deletes the record if it's none.
+pub fn Source.write(edit self, key: RecordKey, take value: Value?) {
+  claim @revision == old @revision + 1
+  claim @records.get(key) == old value
+  claim every other: RecordKey {
+    other == key or @records.get(other) == (old @records).get(other)
+  }
+
+  @revision += 1
+  match take value {
+    some(bytes) => @records[key] = bytes
+    none => { @records.swap_remove(key) }
+  }
+}
+
+// Whether the pages list all of these records, and nothing else.
+pub spec fn lists_exactly(pages: [List<Record>], records: Map<RecordKey, Value>) -> Bool {
+  (every page in pages {
+    every record in page { records.get(record.key) == record.value }
+  })
+    and every key, _ in records {
+      any page in pages {
+        any record in page { record.key == key }
+      }
+    }
+}
+
+// Lists every record, in pages that each fit in a packet. An empty range has one empty page.
+//
+// The mirror joins pages from different sweeps of one revision, even across a restart, so the
+// pages have to depend only on the records. That's why the keys are sorted.
+pub fn Source.pages(self) -> List<List<Record>> {
+  claim result.size >= 1 and lists_exactly(result, @records)
+
+  var pages = List<List<Record>>(), page = List<Record>(), used = 0
+  for key in @records.keys().sorted() {
+    record = Record { key, value: @records[key] }
+    size = packed_size(record.value.size)
+    if used + size > page_bytes {
+      pages.push(replace(edit page, []))
+      used = 0
+    }
+
+    page.push(record)
+    used += size
+  }
+
+  pages.push(page)
+  pages
+}
