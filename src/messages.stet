@@ -1,0 +1,17 @@
+// What a plant tells the mirror. Each message is true by itself, whatever was lost before it.
+import ./records { KeyRange, Record, RecordKey, Revision, Value }
+
+// At this revision of its range, the key had this value, or no record if the value is none.
+pub data Change { key: RecordKey, revision: Revision, value: Value? }
+
+// One of the `page_count` pages that together list everything in a range at one revision.
+pub data SweepPage {
+  range: KeyRange,
+  revision: Revision,
+  taken_at: Moment,  // The range was at that revision at this time.
+  index: Size,
+  page_count: Size,
+  records: List<Record>,
+} where index < page_count
+
+pub type Message = changes(List<Change>) | sweep(SweepPage)
