@@ -1,19 +1,44 @@
 // The mirror's copy of one of a plant's ranges.
-import ./messages { Change }
+//
+// Every record on a sweep's page is taken at once, and marked with the sweep's revision. So when
+// the last page arrives, whatever still has an older revision wasn't listed, and has been deleted.
+import ./messages { Change, SweepPage }
 import ./records { RecordKey, Revision, Value }
+
+// Parity can bring back a page after the next sweep has begun, so a few are kept open.
+const max_open_sweeps = 4
 
 // What a key held at a revision. An entry with no value marks a deletion that the plant announced,
 // so that a late packet can't undo it.
 pub data Entry { revision: Revision, value: Value? }
 
-pub type Replica { pub readonly entries: Map<RecordKey, Entry> = Map() }
+// Two sweeps of an unchanged range have the same pages, so each can fill the other's gaps.
+pub data SweepId { revision: Revision, page_count: Size }
+
+fn sweep_of(page: SweepPage) -> SweepId {
+  SweepId { revision: page.revision, page_count: page.page_count }
+}
+
+pub type Replica {
+  pub readonly entries: Map<RecordKey, Entry> = Map(),
+  pub readonly swept_revision: Int = 0,  // That of the newest complete sweep, or 0.
+  pub readonly open_sweeps: Map<SweepId, Set<Int>> = Map(),  // The pages that have arrived.
+}
+  claim @swept_revision >= 0 and every _, entry in @entries { entry.revision >= @swept_revision }
 
 pub fn Replica.new() -> Replica { Replica {} }
 
 pub fn Replica.get(self, key: RecordKey) -> Value? { (try @entries.get(key)).value }
 
-// The revision of the mirror's copy of this record, or 0 if it knows nothing of the key.
-pub fn Replica.revision_of(self, key: RecordKey) -> Int { @entries.get(key)?.revision else 0 }
+// The revision of the mirror's copy of this record. A key with no entry had no record at the last
+// complete sweep.
+pub fn Replica.revision_of(self, key: RecordKey) -> Int {
+  @entries.get(key)?.revision else @swept_revision
+}
+
+pub spec fn Replica.has_page(self, sweep: SweepId, index: Int) -> Bool {
+  @open_sweeps.get(sweep) is some(arrived) and arrived.has(index)
+}
 
 pub fn Replica.apply_change(edit self, change: Change) {
   // A change is taken if it's newer than the mirror's copy, and it affects no other key.
@@ -25,7 +50,77 @@ pub fn Replica.apply_change(edit self, change: Change) {
     }
   }
 
+  claim identical(self, Replica { ..old self, entries: @entries })
+
   if change.revision > @revision_of(change.key) {
     @entries[change.key] = Entry { revision: change.revision, value: change.value }
+  }
+}
+
+// Returns how many deletions were inferred.
+pub fn Replica.apply_page(edit self, page: SweepPage) -> Int {
+  // A record is only removed by a sweep that's newer than it, once all of its pages have arrived.
+  claim every key: RecordKey {
+    if (old self).get(key) is not none and @get(key) is none {
+      page.revision > (old self).revision_of(key) and every index in 0..page.page_count {
+        index == page.index or (old self).has_page(sweep_of(page), index)
+      }
+    }
+  }
+
+  // A page only counts as having arrived if it did.
+  claim every sweep: SweepId, index: Int {
+    if @has_page(sweep, index) {
+      (old self).has_page(sweep, index) or (sweep == sweep_of(page) and index == page.index)
+    }
+  }
+
+  // No record goes back to an older revision.
+  claim every key: RecordKey { @revision_of(key) >= (old self).revision_of(key) }
+
+  if page.revision <= @swept_revision { return 0 }
+
+  @take_records(page)
+  edit arrived = @open_sweeps.get_or_insert(sweep_of(page), Set())
+  arrived.add(page.index)
+  if has_every_page(arrived, page.page_count) { return @finish_sweep(page.revision) }
+
+  if @open_sweeps.size > max_open_sweeps { @drop_oldest_sweep() }
+  0
+}
+
+fn Replica.take_records(edit self, page: SweepPage) {
+  for record in page.records {
+    @apply_change(Change { key: record.key, revision: page.revision, value: record.value })
+  }
+}
+
+fn has_every_page(arrived: Set<Int>, page_count: Size) -> Bool {
+  claim result == every index in 0..page_count { arrived.has(index) }
+
+  // Pages mostly arrive in order, so a gap is found soonest from the end.
+  for index in reverse 0..page_count {
+    if not arrived.has(index) { return false }
+  }
+
+  true
+}
+
+fn Replica.finish_sweep(edit self, revision: Revision) -> Int {
+  deletions = @entries.count((_, entry) => entry.revision < revision and entry.value is not none)
+
+  // From here on, `swept_revision` keeps late packets out, so older deletions need no mark.
+  @entries.retain((_, entry) => {
+    entry.revision > revision or (entry.revision == revision and entry.value is not none)
+  })
+
+  @swept_revision = revision
+  @open_sweeps.retain((sweep, _) => sweep.revision > revision)
+  deletions
+}
+
+fn Replica.drop_oldest_sweep(edit self) {
+  if @open_sweeps.keys().min_by(sweep => sweep.revision) is some(oldest) {
+    @open_sweeps.swap_remove(oldest)
   }
 }

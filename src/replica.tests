@@ -1,3 +1,5 @@
+import ./records { KeyRange, Record }
+
 fn put(key: RecordKey, revision: Revision, text: Str) -> Change {
   Change { key, revision, value: copy text.bytes }
 }
@@ -24,4 +26,68 @@ test "a late change doesn't undo an announced deletion" {
 
   replica.apply_change(put(1, 4, "made again"))
   expect replica.text(1) == "made again"
+}
+
+// A page on which each of these keys has the value "swept".
+fn page(revision: Revision, index: Size, page_count: Size, keys: [RecordKey]) -> SweepPage {
+  SweepPage {
+    range: KeyRange { first: 0, last: 9 },
+    revision,
+    taken_at: Moment.epoch(),
+    index,
+    page_count,
+    records: keys.map(key => Record { key, value: copy "swept".bytes }),
+  }
+}
+
+test "a sweep's records are taken at once, but it deletes nothing until it's complete" {
+  var replica = Replica.new()
+  replica.apply_change(put(5, 2, "deleted since"))
+  expect replica.apply_page(page(7, 2, 3, [3])) == 0
+  expect replica.apply_page(page(7, 0, 3, [1])) == 0
+  expect replica.apply_page(page(7, 0, 3, [1])) == 0  // A repeat doesn't stand in for page 1.
+  expect replica.text(3) == "swept" and replica.text(5) == "deleted since"
+
+  expect replica.apply_page(page(7, 1, 3, [2])) == 1
+  expect replica.entries.keys().sorted() == [1, 2, 3] and replica.open_sweeps.is_empty()
+}
+
+test "pages of different revisions don't add up to a sweep" {
+  var replica = Replica.new()
+  replica.apply_change(put(5, 2, "kept"))
+  expect replica.apply_page(page(7, 0, 2, [1])) == 0
+  expect replica.apply_page(page(8, 1, 2, [2])) == 0
+  expect replica.text(5) == "kept" and replica.swept_revision == 0
+}
+
+test "a complete sweep leaves alone a copy that's as new as it is, or newer" {
+  var replica = Replica.new()
+  replica.apply_change(put(1, 8, "edited since"))
+  replica.apply_change(deletion(2, 8))
+  replica.apply_change(put(3, 8, "made since"))
+  replica.apply_change(put(4, 7, "a tie"))
+  expect replica.apply_page(page(7, 0, 1, [1, 2])) == 0
+  expect replica.text(1) == "edited since" and replica.get(2) is none
+  expect replica.text(3) == "made since" and replica.text(4) == "a tie"
+}
+
+test "nothing from before a complete sweep brings a deleted record back" {
+  var replica = Replica.new()
+  replica.apply_change(put(1, 2, "deleted silently"))
+  replica.apply_change(deletion(2, 4))
+  expect replica.apply_page(page(7, 0, 1, [])) == 1
+
+  replica.apply_change(put(1, 2, "late"))
+  replica.apply_change(put(2, 3, "late"))
+  expect replica.apply_page(page(3, 0, 1, [1, 2])) == 0
+  expect replica.entries.is_empty()
+}
+
+test "only the newest few unfinished sweeps are remembered" {
+  var replica = Replica.new()
+  for revision in 1..=100 { _ = replica.apply_page(page(revision, 0, 2, [])) }
+  expect replica.open_sweeps.keys().map(sweep => sweep.revision).sorted() == [97, 98, 99, 100]
+
+  _ = replica.apply_page(page(98, 1, 2, []))
+  expect replica.swept_revision == 98 and replica.open_sweeps.size == 2
 }
