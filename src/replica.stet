@@ -23,6 +23,7 @@ pub type Replica {
   pub readonly entries: Map<RecordKey, Entry> = Map(),
   pub readonly swept_revision: Int = 0,  // That of the newest complete sweep, or 0.
   pub readonly open_sweeps: Map<SweepId, Set<Int>> = Map(),  // The pages that have arrived.
+  pub readonly fresh_as_of: Moment? = none,  // It has every edit that was made before this time.
 }
   claim @swept_revision >= 0 and every _, entry in @entries { entry.revision >= @swept_revision }
 
@@ -87,6 +88,18 @@ pub fn Replica.apply_page(edit self, page: SweepPage) -> Int {
 
   if @open_sweeps.size > max_open_sweeps { @drop_oldest_sweep() }
   0
+}
+
+// If the mirror has all of a page's revision, then it has all that the plant had when the page was
+// made. So a single page is enough to confirm a range that hasn't changed.
+pub fn Replica.confirm_freshness(edit self, page: SweepPage, now: Moment) {
+  // The time that's reported is never in the future, unless it already was.
+  claim @fresh_as_of == old @fresh_as_of or (@fresh_as_of is some(time) and time <= now)
+
+  // A page from the future shows that the plant's clock is wrong, so its time says nothing.
+  if page.revision > @swept_revision or page.taken_at > now { return }
+  if @fresh_as_of is some(known) and known >= page.taken_at { return }
+  @fresh_as_of = page.taken_at
 }
 
 fn Replica.take_records(edit self, page: SweepPage) {

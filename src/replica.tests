@@ -91,3 +91,40 @@ test "only the newest few unfinished sweeps are remembered" {
   _ = replica.apply_page(page(98, 1, 2, []))
   expect replica.swept_revision == 98 and replica.open_sweeps.size == 2
 }
+
+fn at(seconds: u32) -> Moment { Moment.from_seconds(seconds) }
+
+// The page arrives 100 seconds after the epoch.
+fn Replica.receive(edit self, page: SweepPage, taken_at: Moment) {
+  _ = @apply_page(page)
+  @confirm_freshness(SweepPage { ..page, taken_at }, at(100))
+}
+
+test "a range is fresh as of its last complete sweep" {
+  var replica = Replica.new()
+  replica.receive(page(7, 0, 2, [1]), at(10))
+  expect replica.fresh_as_of is none
+
+  replica.receive(page(7, 1, 2, [2]), at(10))
+  expect replica.fresh_as_of == at(10)
+
+  replica.receive(page(8, 0, 2, [1]), at(20))
+  expect replica.fresh_as_of == at(10)
+}
+
+test "one page confirms an unchanged range, and a late one doesn't age it" {
+  var replica = Replica.new()
+  for index in 0..2 { replica.receive(page(7, index, 2, []), at(10)) }
+  replica.receive(page(7, 1, 2, []), at(30))
+  replica.receive(page(7, 0, 2, []), at(20))
+  expect replica.fresh_as_of == at(30)
+}
+
+test "a sweep from the future gives its records, but no freshness" {
+  var replica = Replica.new()
+  replica.receive(page(7, 0, 1, [1]), at(4_000_000_000))
+  expect replica.text(1) == "swept" and replica.fresh_as_of is none
+
+  replica.receive(page(7, 0, 1, [1]), at(100))
+  expect replica.fresh_as_of == at(100)
+}
