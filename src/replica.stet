@@ -58,6 +58,21 @@ pub fn Replica.apply_change(edit self, change: Change) {
   }
 }
 
+spec fn is_unchanged(before: Replica, after: Replica, key: RecordKey) -> Bool {
+  after.revision_of(key) == before.revision_of(key) and after.get(key) == before.get(key)
+}
+
+spec fn is_from_page(replica: Replica, page: SweepPage, key: RecordKey) -> Bool {
+  replica.revision_of(key) == page.revision
+    and any record in page.records { record.key == key and replica.get(key) == record.value }
+}
+
+spec fn completes(replica: Replica, page: SweepPage) -> Bool {
+  page.revision > replica.swept_revision and every index in 0..page.page_count {
+    index == page.index or replica.has_page(sweep_of(page), index)
+  }
+}
+
 // Returns how many deletions were inferred.
 pub fn Replica.apply_page(edit self, page: SweepPage) -> Int {
   // A record is only removed by a sweep that's newer than it, once all of its pages have arrived.
@@ -78,6 +93,24 @@ pub fn Replica.apply_page(edit self, page: SweepPage) -> Int {
 
   // No record goes back to an older revision.
   claim every key: RecordKey { @revision_of(key) >= (old self).revision_of(key) }
+
+  // Every record on the page is taken, unless the mirror has a newer copy.
+  claim every record in page.records { @revision_of(record.key) >= page.revision }
+
+  // A complete sweep is acted on, and no other.
+  claim @swept_revision
+    == if completes(old self, page) { page.revision } else { old @swept_revision }
+
+  // A key is left alone, or given the page's value, or found to be missing from the sweep.
+  claim every key: RecordKey {
+    is_unchanged(old self, self, key)
+      or is_from_page(self, page, key)
+      or (completes(old self, page)
+        and (old self).revision_of(key) < page.revision
+        and not page.records.any(record => record.key == key)
+        and @revision_of(key) == page.revision
+        and @get(key) is none)
+  }
 
   if page.revision <= @swept_revision { return 0 }
 
@@ -103,6 +136,14 @@ pub fn Replica.confirm_freshness(edit self, page: SweepPage, now: Moment) {
 }
 
 fn Replica.take_records(edit self, page: SweepPage) {
+  claim every record in page.records { @revision_of(record.key) >= page.revision }
+  claim every key: RecordKey {
+    is_unchanged(old self, self, key)
+      or (is_from_page(self, page, key) and (old self).revision_of(key) < page.revision)
+  }
+
+  claim identical(self, Replica { ..old self, entries: @entries })
+
   for record in page.records {
     @apply_change(Change { key: record.key, revision: page.revision, value: record.value })
   }

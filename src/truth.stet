@@ -1,0 +1,98 @@
+// The proof that the mirror only ever shows what the plant held. None of this runs.
+//
+// A range's history is all that the plant ever holds in it, by revision. A new replica agrees with
+// any history, and it still does after any true message. Nothing is assumed about which messages
+// arrive, how often or in what order, so this covers every loss, repeat and delay.
+import ./messages { Change, SweepPage }
+import ./records { Record, RecordKey, Value }
+import ./replica { Replica }
+import ./source
+
+pub data Version { made_at: Moment, records: Map<RecordKey, Value>, pages: List<List<Record>> }
+
+// Revision 0 is the time before the range existed. `Source.pages` is proved to make such pages.
+pub spec fn is_history(history: [Version]) -> Bool {
+  history.size > 0
+    and history[0].records.is_empty()
+    and every version in history { source.lists_exactly(version.pages, version.records) }
+}
+
+spec fn has_edits_before(history: [Version], revision: Int, time: Moment) -> Bool {
+  every later in 0..history.size {
+    if later > revision { history[later].made_at >= time }
+  }
+}
+
+pub spec fn is_true_change(history: [Version], change: Change) -> Bool {
+  change.revision < history.size
+    and history[change.revision].records.get(change.key) == change.value
+}
+
+pub spec fn is_true_page(history: [Version], page: SweepPage) -> Bool {
+  page.revision < history.size
+    and page.page_count == history[page.revision].pages.size
+    and page.records == history[page.revision].pages[page.index]
+    and has_edits_before(history, page.revision, page.taken_at)
+}
+
+// Each key shows what the plant held at that key's revision. So a record that's missing from the
+// mirror really was missing from the plant.
+spec fn shows_only_what_was_held(replica: Replica, history: [Version]) -> Bool {
+  replica.swept_revision < history.size and every key: RecordKey {
+    0 <= replica.revision_of(key) < history.size
+      and history[replica.revision_of(key)].records.get(key) == replica.get(key)
+  }
+}
+
+// No key lacks an edit from before the time that's reported.
+spec fn is_as_fresh_as_reported(replica: Replica, history: [Version]) -> Bool {
+  if replica.fresh_as_of is some(time) {
+    has_edits_before(history, replica.swept_revision, time)
+      and every key: RecordKey { replica.revision_of(key) >= replica.swept_revision }
+  } else {
+    true
+  }
+}
+
+spec fn has_records_of_arrived_pages(replica: Replica, history: [Version]) -> Bool {
+  every sweep, arrived in replica.open_sweeps {
+    sweep.revision < history.size and every index in 0..history[sweep.revision].pages.size {
+      if arrived.has(index) {
+        every record in history[sweep.revision].pages[index] {
+          replica.revision_of(record.key) >= sweep.revision
+        }
+      }
+    }
+  }
+}
+
+pub spec fn agrees(replica: Replica, history: [Version]) -> Bool {
+  shows_only_what_was_held(replica, history)
+    and is_as_fresh_as_reported(replica, history)
+    and has_records_of_arrived_pages(replica, history)
+}
+
+pub proof fn a_new_replica_agrees(history: [Version]) {
+  require is_history(history)
+  claim agrees(Replica.new(), history)
+}
+
+pub fn a_change_keeps_agreement(edit replica: Replica, change: Change, history: [Version]) {
+  proved require agrees(replica, history) and is_true_change(history, change)
+  claim agrees(replica, history)
+
+  replica.apply_change(change)
+}
+
+pub fn a_page_keeps_agreement(
+  edit replica: Replica,
+  page: SweepPage,
+  now: Moment,
+  history: [Version],
+) {
+  proved require is_history(history) and agrees(replica, history) and is_true_page(history, page)
+  claim agrees(replica, history)
+
+  _ = replica.apply_page(page)
+  replica.confirm_freshness(page, now)
+}
