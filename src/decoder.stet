@@ -1,0 +1,91 @@
+// The mirror's half of loss recovery: it holds a link's frames until their groups are whole, and
+// rebuilds a group's last missing frame.
+import ./encoder { max_depth }
+import ./parity { Frame, Parity, max_group_size, parity_of, rebuilds_the_original }
+import ./wire { GroupId, Packet }
+
+// A group that can't be made whole is dropped when a later one takes its place.
+const group_places = 4 * max_depth
+
+// A frame that hasn't arrived is empty.
+type Group { id: GroupId, frames: List<Frame>, parity: Parity? = none }
+  where frames.size == max_group_size
+
+fn Group.new(id: GroupId) -> Group { Group { id, frames: List.filled(max_group_size, Frame([])) } }
+
+type Progress = waiting | whole | recovered(Frame)
+
+fn Group.progress(self) -> Progress {
+  claim every sent: List<Frame> {
+    if @is_part_of(sent) and result is :recovered(frame) { sent.has(frame) }
+  }
+
+  parity = @parity else return :waiting
+  received = @frames[..parity.sizes.size]
+  lost = received.find_where(frame => frame.is_empty()) else return :whole
+  if received[lost + 1..].any(frame => frame.is_empty()) { return :waiting }
+  frame = parity.rebuild(received, lost) else return :waiting
+  prove every sent: List<Frame> {
+    if @is_part_of(sent) { frame == sent[lost] }
+  } by {
+    rebuilds_the_original(sent, received, lost)
+  }
+
+  :recovered(frame)
+}
+
+pub type Decoder { groups: Map<Int, Group> = Map() }
+
+pub fn Decoder.new() -> Decoder { Decoder {} }
+
+// Takes an intact frame and the packet in it. Returns the frame that this recovers, if any.
+pub fn Decoder.receive(edit self, frame: Frame, packet: Packet) -> Frame? {
+  place = packet.group.number % group_places
+  edit group = @groups.get_or_insert_by(place, () => Group.new(packet.group))
+  if group.id != packet.group { group = Group.new(packet.group) }
+  match packet.body {
+    :message(position, _) => group.frames[position] = frame
+    :parity(parity) => group.parity = parity
+  }
+
+  progress = group.progress()
+  if progress is not :waiting { @groups.swap_remove(place) }
+  if take progress is :recovered(recovered) { recovered } else { none }
+}
+
+// `sent` has the frames that the plant put in each group.
+spec fn is_from(sent: Map<GroupId, List<Frame>>, frame: Frame, packet: Packet) -> Bool {
+  sent.get(packet.group) is some(frames)
+    and 1 <= frames.size <= max_group_size
+    and match packet.body {
+      :message(position, _) => frames.get(position) == frame
+      :parity(parity) => parity == parity_of(frames)
+    }
+}
+
+spec fn Group.is_part_of(self, frames: [Frame]) -> Bool {
+  1 <= frames.size <= max_group_size
+    and (@parity is none or @parity == parity_of(frames))
+    and every at in 0..frames.size { @frames[at].size == 0 or @frames[at] == frames[at] }
+}
+
+spec fn Decoder.holds_only(self, sent: Map<GroupId, List<Frame>>) -> Bool {
+  every _, group in @groups {
+    sent.get(group.id) is some(frames) and group.is_part_of(frames)
+  }
+}
+
+// Whichever of a plant's frames arrive, however often and in whatever order, a frame that's
+// recovered is one that the plant sent. A new Decoder holds nothing, so it meets the condition.
+pub fn recovers_only_originals(
+  edit decoder: Decoder,
+  frame: Frame,
+  packet: Packet,
+  sent: Map<GroupId, List<Frame>>,
+) -> Frame? {
+  proved require decoder.holds_only(sent) and is_from(sent, frame, packet)
+  claim decoder.holds_only(sent)
+  claim if result is some(recovered) { sent[packet.group].has(recovered) }
+
+  decoder.receive(frame, packet)
+}
