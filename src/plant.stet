@@ -1,0 +1,124 @@
+// A plant's node: it keeps the records, and chooses the packet for each slot on its link. It never
+// hears from the office, so nothing here depends on what arrived.
+import ./encoder { Encoder }
+import ./messages { Change, SweepPage }
+import ./parity { Frame }
+import ./records { Layout, RecordKey, Value }
+import ./schedule { Schedule, is_reserved }
+import ./source { Source, packed_size, page_bytes }
+import ./wire
+
+pub type Traffic = changes | parity | sweep
+pub data Sent { traffic: Traffic, frame: Frame }
+
+// What survives a restart.
+pub type Disk {
+  pub readonly layout: Layout,
+  pub readonly sources: List<Source>,  // One for each range.
+  boots: Size = 0,
+  next_range: Size = 0,  // It's saved so that a plant that often restarts still sweeps every range.
+}
+
+pub fn Disk.new(layout: Layout) -> Disk {
+  Disk { layout, sources: List.filled(layout.range_count, Source.new()) }
+}
+
+fn Disk.source_of(self, key: RecordKey) -> edit Source {
+  @sources[@layout.range_of(key) else panic("the key was checked when it was written")]
+}
+
+pub type Plant {
+  pub readonly disk: Disk,
+  pub readonly schedule: Schedule,
+  pub readonly slot: Size = 0,
+  encoder: Encoder,
+  // The keys whose changes haven't been sent, oldest first. However often a key is edited, it's
+  // here once, so an overloaded link can't make the queue outgrow the keys.
+  unsent: Deque<RecordKey> = Deque(),
+  is_unsent: Set<RecordKey> = Set(),
+  sweep: Deque<SweepPage> = Deque(),  // What's left of the sweep that's being sent.
+}
+
+pub fn Plant.boot(take disk: Disk, schedule: Schedule) -> Plant {
+  disk.boots += 1
+  encoder = Encoder.new(schedule.interleaving, disk.boots)
+  Plant { disk, schedule, encoder }
+}
+
+// Loses all that isn't on the disk. The changes that weren't sent are left for the sweeps.
+pub fn Plant.restart(edit self) {
+  claim @slot == 0 and identical(@disk.sources, old @disk.sources)
+
+  self = Plant.boot(@disk, @schedule)
+}
+
+// Stores the value, or deletes the record if it's none.
+pub fn Plant.write(edit self, key: RecordKey, take value: Value?) {
+  require key < @disk.layout.key_count()
+
+  // Editing doesn't move the reserved slots, or disturb the sweep that's being sent.
+  claim @slot == old @slot and @schedule == old @schedule
+  claim identical(@sweep, old @sweep) and @disk.next_range == old @disk.next_range
+
+  @disk.source_of(key).write(key, value)
+  if @is_unsent.add(key) { @unsent.push_back(key) }
+}
+
+pub fn Plant.unsent_count(self) -> Size { @unsent.size }
+
+// Fills the next slot. Sweeps get their reserved slots, and any that nothing else wants.
+pub fn Plant.send(edit self, now: Moment) -> Sent {
+  claim @slot == old @slot + 1 and @schedule == old @schedule
+
+  // However many changes are waiting, a reserved slot carries a sweep.
+  claim if is_reserved(old @slot, @schedule.sweep_share) {
+    result.traffic == :sweep and wire.open(result.frame)?.body is some(:message(_, :sweep(_)))
+  }
+
+  is_sweep_due = is_reserved(@slot, @schedule.sweep_share)
+  @slot += 1
+  if not is_sweep_due {
+    if @encoder.frame_parity() is some(frame) { return Sent { traffic: :parity, frame } }
+    if not @unsent.is_empty() {
+      changes = @next_changes()
+      return Sent { traffic: :changes, frame: @encoder.frame_message(:changes(changes)) }
+    }
+  }
+
+  page = @next_page(now)
+  Sent { traffic: :sweep, frame: @encoder.frame_message(:sweep(page)) }
+}
+
+// A change says what the key holds now, so the edits in between are never sent.
+fn Plant.next_changes(edit self) -> List<Change> {
+  var changes = List<Change>(), used = 0
+  while @unsent.first() is some(key) {
+    source = @disk.source_of(key)
+    change = Change { key, revision: source.revision, value: source.records.get(key) }
+    used += packed_size(change.value?.size else 0)
+    if used > page_bytes { break }
+    changes.push(change)
+    @is_unsent.swap_remove(key)
+    @unsent.pop_front()
+  }
+
+  changes
+}
+
+fn Plant.next_page(edit self, now: Moment) -> SweepPage {
+  if @sweep.is_empty() { @begin_sweep(now) }
+  @sweep.pop_front() else panic("a sweep has at least one page")
+}
+
+// The pages are all made now, so a sweep shows one revision however much is edited while it's sent.
+fn Plant.begin_sweep(edit self, now: Moment) {
+  range_index = @disk.next_range
+  @disk.next_range = (range_index + 1) % @disk.layout.range_count
+  range = @disk.layout.range(range_index)
+  revision = @disk.sources[range_index].revision
+  pages = @disk.sources[range_index].pages()
+  page_count = pages.size
+  for index, records in take pages {
+    @sweep.push_back(SweepPage { range, revision, taken_at: now, index, page_count, records })
+  }
+}

@@ -1,0 +1,97 @@
+import ./encoder { GroupSize, Interleaving }
+import ./messages { Message }
+import ./schedule { Share, leaves_room_for_changes }
+
+const layout = Layout { range_count: 3, keys_per_range: 10 }
+
+// Its parity is too rare to appear in a short test.
+fn plant_with_share(sweep_share: Share) -> Plant {
+  interleaving = Interleaving { group_size: 32, depth: 8 }
+  Plant.boot(Disk.new(layout), Schedule { sweep_share, interleaving })
+}
+
+fn filler(size: Size) -> Value { List.filled(size, u8(1)) }
+
+fn Plant.next_message(edit self) -> Message {
+  packet = wire.open(@send(Moment.epoch()).frame) else panic("a new frame is intact")
+  :message(_, message) = packet.body else panic("no parity is due")
+  message
+}
+
+// Describes the next few messages by their keys.
+fn Plant.summarize(edit self, count: Int) -> List<Text> {
+  var lines = List<Text>()
+  for _ in 0..count {
+    lines.push(match @next_message() {
+      :changes(changes) => "changes {changes.map(change => change.key)}"
+      :sweep(page) => "sweep from {page.range.first} {page.records.map(record => record.key)}"
+    })
+  }
+
+  lines
+}
+
+test "an idle plant sweeps its ranges in turn" {
+  var plant = plant_with_share(10)
+  expect plant.summarize(4)
+    == ["sweep from 0 []", "sweep from 10 []", "sweep from 20 []", "sweep from 0 []"]
+}
+
+test "changes go out oldest first, as many as fit, between the reserved slots" {
+  var plant = plant_with_share(50)
+  for key in [25, 21, 23] { plant.write(u32(key), filler(500)) }
+  expect plant.summarize(4)
+    == ["sweep from 0 []", "changes [25, 21]", "sweep from 10 []", "changes [23]"]
+}
+
+test "only the last of a key's edits is sent" {
+  var plant = plant_with_share(10)
+  _ = plant.next_message()
+  for size in 1..=3 { plant.write(4, filler(size)) }
+  plant.write(4, none)
+  expect plant.next_message() == :changes([Change { key: 4, revision: 5, value: none }])
+  expect plant.unsent_count() == 0
+}
+
+test "a sweep isn't affected by the edits made while it's sent" {
+  var plant = plant_with_share(90)
+  for key in [1, 2] { plant.write(u32(key), filler(1000)) }
+  expect plant.summarize(1) == ["sweep from 0 [1]"]
+
+  plant.write(2, none)
+  expect plant.next_message() is :sweep(page) and page.revision == 3 and page.records[0].key == 2
+}
+
+test "a restart forgets unsent changes, keeps the records, and sweeps on from the next range" {
+  var plant = plant_with_share(10)
+  _ = plant.next_message()
+  plant.write(21, filler(5))
+  plant.restart()
+  expect plant.summarize(2) == ["sweep from 10 []", "sweep from 20 [21]"]
+  expect wire.open(plant.send(Moment.epoch()).frame)?.group.boot == 2
+}
+
+test "under a flood of edits and restarts, every run of slots has its share of sweeps" (
+  sweep_share: Share,
+  group_size: GroupSize,
+  restart_slot: u8,
+) {
+  interleaving = Interleaving { group_size, depth: 3 }
+  if not leaves_room_for_changes(sweep_share, interleaving) { return }
+  var plant = Plant.boot(Disk.new(layout), Schedule { sweep_share, interleaving })
+  var sweeps_before: List<Int> = [0]
+  for slot in 0..120 {
+    if slot == restart_slot { plant.restart() }
+    for n in 0..3 { plant.write(u32((3 * slot + n) % 30), filler(600)) }
+    is_sweep = plant.send(Moment.epoch()).traffic == :sweep
+    sweeps_before.push(sweeps_before[slot] + Int(is_sweep))
+  }
+
+  for end in 0..sweeps_before.size {
+    for start in 0..end {
+      expect sweeps_before[end] - sweeps_before[start] >= (end - start) * sweep_share / 100
+    }
+  }
+
+  expect plant.unsent_count() <= layout.key_count()
+}
