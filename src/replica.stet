@@ -135,6 +135,9 @@ pub fn Replica.confirm_freshness(edit self, page: SweepPage, now: Moment) {
   @fresh_as_of = page.taken_at
 }
 
+// The records and their freshness are saved, but which pages have arrived isn't.
+pub fn Replica.restart(edit self) { @open_sweeps.clear() }
+
 fn Replica.take_records(edit self, page: SweepPage) {
   claim every record in page.records { @revision_of(record.key) >= page.revision }
   claim every key: RecordKey {

@@ -96,3 +96,10 @@ pub fn a_page_keeps_agreement(
   _ = replica.apply_page(page)
   replica.confirm_freshness(page, now)
 }
+
+pub fn a_restart_keeps_agreement(edit replica: Replica, history: [Version]) {
+  proved require agrees(replica, history)
+  claim agrees(replica, history)
+
+  replica.restart()
+}
