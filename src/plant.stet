@@ -23,6 +23,13 @@ pub fn Disk.new(layout: Layout) -> Disk {
   Disk { layout, sources: List.filled(layout.range_count, Source.new()) }
 }
 
+// Stores the value, or deletes the record if it's none. Only a sweep will tell the mirror.
+pub fn Disk.write(edit self, key: RecordKey, take value: Value?) {
+  require key < @layout.key_count()
+
+  @source_of(key).write(key, value)
+}
+
 fn Disk.source_of(self, key: RecordKey) -> edit Source {
   @sources[@layout.range_of(key) else panic("the key was checked when it was written")]
 }
@@ -52,7 +59,7 @@ pub fn Plant.restart(edit self) {
   self = Plant.boot(@disk, @schedule)
 }
 
-// Stores the value, or deletes the record if it's none.
+// Stores the value, or deletes the record if it's none, and queues the change.
 pub fn Plant.write(edit self, key: RecordKey, take value: Value?) {
   require key < @disk.layout.key_count()
 
@@ -60,7 +67,7 @@ pub fn Plant.write(edit self, key: RecordKey, take value: Value?) {
   claim @slot == old @slot and @schedule == old @schedule
   claim identical(@sweep, old @sweep) and @disk.next_range == old @disk.next_range
 
-  @disk.source_of(key).write(key, value)
+  @disk.write(key, value)
   if @is_unsent.add(key) { @unsent.push_back(key) }
 }
 

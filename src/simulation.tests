@@ -1,0 +1,103 @@
+import ./encoder { Interleaving }
+import ./records { RecordKey, Value }
+
+const plain = Scenario {
+  plant_count: 2,
+  layout: Layout { range_count: 2, keys_per_range: 8 },
+  schedule: Schedule { sweep_share: 25, interleaving: Interleaving { group_size: 4, depth: 3 } },
+  slots_per_second: 10,
+  conditions: Conditions {},
+  workload: Workload { edits_per_second: 3.0, record_bytes: 600 },
+  seed: 1,
+}
+
+const stormy = Conditions { loss: 25.0, burst: 3.0, damage: 3.0, jitter: 700ms }
+
+fn Simulation.total_differences(self) -> Int {
+  var total = 0
+  for plant in 0..@sites.size {
+    for range in 0..@scenario.layout.range_count { total += @differences(plant, range) }
+  }
+
+  total
+}
+
+fn after(scenario: Scenario, time: Duration) -> Simulation {
+  var simulation = Simulation.new(scenario)
+  simulation.run_until(time)
+  simulation
+}
+
+// `held[plant][key]` is each value that the key has had, and the time at which it got it.
+data Held { since: Moment, value: Value? }
+
+// Runs slot by slot. What the mirror shows always has to be something that the plant held, and that
+// it hadn't replaced by the time that the mirror reports. There's at most one edit in a slot.
+fn Simulation.run_audited(edit self, time: Duration) {
+  layout = @scenario.layout
+  var held = List.filled(@sites.size, List.filled(layout.key_count(), List<Held>()))
+  while @elapsed() < time {
+    now = Moment.epoch() + @elapsed()
+    @run_slot()
+    for plant in 0..@sites.size {
+      for key in 0..layout.key_count() { @audit(plant, u32(key), edit held[plant][key], now) }
+    }
+  }
+}
+
+fn Simulation.audit(self, plant: Int, key: RecordKey, edit held: List<Held>, now: Moment) {
+  range = Int(key) / @scenario.layout.keys_per_range
+  value: Value? = @sites[plant].plant.disk.sources[range].records.get(key)
+  if held.is_empty() or held[held.size - 1].value != value { held.push(Held { since: now, value }) }
+
+  replica = @mirror.feeds[plant].replicas[range]
+  shown = replica.get(key)
+  if replica.fresh_as_of is some(fresh_as_of) {
+    current = held.partition_point(version => version.since <= fresh_as_of) - 1
+    expect held[current..].any(version => version.value == shown)
+  } else {
+    expect shown is none or held.any(version => version.value == shown)
+  }
+}
+
+test "over a perfect link, nothing needs recovering, and the mirror catches up" {
+  simulation = after(Scenario { ..plain, edits_end: 10s }, 15s)
+  expect simulation.total_differences() == 0
+  for site in simulation.sites {
+    expect site.editor.edits == 30 and site.tally.sent.sum() == 150
+    expect site.tally.lost == 0 and site.tally.recovered == 0
+
+    // Parity is a fifth of the link, but its last packet is still waiting behind a reserved slot.
+    expect site.tally.sent_as(:parity) == 29
+  }
+}
+
+test "before anything arrives, every record is a difference" {
+  simulation = Simulation.new(plain)
+  expect simulation.differences(1, 0) == simulation.sites[1].plant.disk.sources[0].records.size > 0
+}
+
+test "over a bad link, the mirror is never fresher than it is, and it catches up" {
+  var simulation =
+    Simulation.new(Scenario { ..plain, conditions: stormy, edits_end: 60s, seed: each(1..=5) })
+  simulation.run_audited(90s)
+  expect simulation.total_differences() == 0
+  expect simulation.sites.all(site => site.tally.recovered > 0 and site.tally.damaged > 0)
+}
+
+test "a flood of edits leaves the sweeps their share, and every range fresh" {
+  workload = Workload { edits_per_second: 200.0, record_bytes: 600 }
+  simulation = after(Scenario { ..plain, workload }, 20s)
+  for index, site in simulation.sites {
+    expect site.tally.sent_as(:sweep) == 50 and site.plant.unsent_count() > 0
+    for replica in simulation.mirror.feeds[index].replicas {
+      expect replica.fresh_as_of is some(time) and time >= Moment.epoch() + 14s
+    }
+  }
+}
+
+test "what's lost on the link changes nothing at the plant" {
+  calm = after(plain, 10s)
+  rough = after(Scenario { ..plain, conditions: stormy }, 10s)
+  expect calm.sites[0].plant == rough.sites[0].plant
+}
