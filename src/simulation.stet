@@ -2,6 +2,7 @@
 import random
 import ./link { Conditions, Link }
 import ./mirror { Mirror }
+import ./outages { Outage, Outages, RandomOutages }
 import ./plant { Plant, Traffic }
 import ./records { Layout }
 import ./schedule { Schedule }
@@ -12,6 +13,13 @@ pub type PlantCount = Int where 1 <= it <= u16.max_value()
 // The clock counts microseconds, and each slot needs a time of its own.
 pub type SlotRate = Int where 1 <= it <= 1_000_000
 
+// What an outage takes down. Plants are counted from 0.
+pub type Victim =
+  | plant(Int)
+  | link(Int)
+  | office
+  | office_disk  // The office comes back with no records.
+
 pub data Scenario {
   plant_count: PlantCount,
   layout: Layout,
@@ -20,13 +28,15 @@ pub data Scenario {
   conditions: Conditions,
   workload: Workload,
   edits_end: Duration? = none,
+  planned_outages: List<(Victim, Outage)> = [],
+  random_restarts: RandomOutages? = none,  // These happen to each plant, and to the office.
   seed: Int,
 }
 
 // What happened on one link. The simulation sees both ends, which no real node could.
 pub data Tally {
   sent: [Int; 3] = [0; 3],  // By Traffic.
-  lost: Int = 0,
+  lost: Int = 0,            // In a burst, in a cut, or while the office was down.
   damaged: Int = 0,
   recovered: Int = 0,
   inferred_deletions: Int = 0,
@@ -38,27 +48,50 @@ pub type Site {
   pub readonly plant: Plant,
   pub readonly editor: Editor,
   pub readonly tally: Tally = Tally {},
+  pub readonly restarts: Outages,
   link: Link,
+  cuts: Outages,
+  running_time: Duration = 0s,
 }
 
 pub type Simulation {
   pub readonly scenario: Scenario,
   pub readonly sites: List<Site>,
   pub readonly mirror: Mirror,
+  pub readonly office_restarts: Outages,
+  pub readonly office_wipes: Outages,
   slot: Size = 0,
 }
 
 // Each part has its own random numbers, so that changing the loss, say, doesn't change the edits.
-type Dice = edits | link
+type Dice = edits | link | outages
 
 fn dice_for(scenario: Scenario, node: Int, dice: Dice) -> random.Rng {
   random.stream(scenario.seed, node * Dice.all.size + Int(dice))
 }
 
+fn outages_of(scenario: Scenario, victim: Victim) -> Outages {
+  planned =
+    scenario.planned_outages.filter(((each, _)) => each == victim).map(((_, outage)) => outage)
+  (random_outages, node) = match victim {
+    :plant(index) => (scenario.random_restarts, index)
+    :office => (scenario.random_restarts, -1)
+    :link(_) | :office_disk => (none, 0)
+  }
+
+  Outages.new(planned, random_outages, dice_for(scenario, node, :outages))
+}
+
 fn Site.new(scenario: Scenario, index: Int) -> Site {
   var editor = Editor.new(scenario.workload, dice_for(scenario, index, :edits))
   plant = Plant.boot(editor.fill_disk(scenario.layout), scenario.schedule)
-  Site { plant, editor, link: Link.new(scenario.conditions, dice_for(scenario, index, :link)) }
+  Site {
+    plant,
+    editor,
+    restarts: outages_of(scenario, :plant(index)),
+    link: Link.new(scenario.conditions, dice_for(scenario, index, :link)),
+    cuts: outages_of(scenario, :link(index)),
+  }
 }
 
 pub fn Simulation.new(scenario: Scenario) -> Simulation {
@@ -66,6 +99,8 @@ pub fn Simulation.new(scenario: Scenario) -> Simulation {
     scenario,
     sites: List.filled_by(scenario.plant_count, index => Site.new(scenario, index)),
     mirror: Mirror.new(scenario.layout, scenario.plant_count),
+    office_restarts: outages_of(scenario, :office),
+    office_wipes: outages_of(scenario, :office_disk),
   }
 }
 
@@ -79,20 +114,40 @@ pub fn Simulation.run_until(edit self, time: Duration) {
 
 pub fn Simulation.run_slot(edit self) {
   elapsed = @elapsed()
-  now = Moment.epoch() + elapsed
-  for index, edit site in @sites {
-    site.editor.catch_up(edit site.plant, min(elapsed, @scenario.edits_end else elapsed))
-    site.send(now)
-    site.deliver(edit @mirror, index, now)
+  @slot += 1
+  slot_length = @elapsed() - elapsed
+  is_editing = if @scenario.edits_end is some(end) { elapsed <= end } else { true }
+
+  if @office_restarts.advance(elapsed) { @mirror.restart() }
+  if @office_wipes.advance(elapsed) {
+    @mirror = Mirror.new(@scenario.layout, @scenario.plant_count)
   }
 
-  @slot += 1
+  is_office_down = @office_restarts.is_down(elapsed) or @office_wipes.is_down(elapsed)
+
+  for index, edit site in @sites {
+    if site.restarts.advance(elapsed) { site.plant.restart() }
+    if not site.restarts.is_down(elapsed) {
+      if is_editing { site.editor.catch_up(edit site.plant, site.running_time) }
+      site.send(elapsed)
+      site.running_time += slot_length
+    }
+
+    now = Moment.epoch() + elapsed
+    if is_office_down { site.drop_arrivals(now) } else { site.deliver(edit @mirror, index, now) }
+  }
 }
 
-fn Site.send(edit self, now: Moment) {
+fn Site.send(edit self, elapsed: Duration) {
+  now = Moment.epoch() + elapsed
   sent = @plant.send(now)
   @tally.sent[Int(sent.traffic)] += 1
-  if not @link.carry(sent.frame, now) { @tally.lost += 1 }
+  _ = @cuts.advance(elapsed)
+  if @cuts.is_down(elapsed) or not @link.carry(sent.frame, now) { @tally.lost += 1 }
+}
+
+fn Site.drop_arrivals(edit self, now: Moment) {
+  while @link.next_arrival(now) is not none { @tally.lost += 1 }
 }
 
 fn Site.deliver(edit self, edit mirror: Mirror, index: Int, now: Moment) {

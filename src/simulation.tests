@@ -101,3 +101,56 @@ test "what's lost on the link changes nothing at the plant" {
   rough = after(Scenario { ..plain, conditions: stormy }, 10s)
   expect calm.sites[0].plant == rough.sites[0].plant
 }
+
+fn with_outage(victim: Victim, start: Duration, length: Duration) -> Scenario {
+  Scenario { ..plain, planned_outages: [(victim, Outage { start, length })] }
+}
+
+fn Simulation.is_fresh_since(self, plant: Int, time: Duration) -> Bool {
+  @mirror.feeds[plant].replicas.all(
+    replica => replica.fresh_as_of is some(as_of) and as_of >= Moment.epoch() + time
+  )
+}
+
+test "a cut link ages its own plant's ranges, which recover when it's mended" {
+  var simulation = after(with_outage(:link(1), 10s, 20s), 30s)
+  expect simulation.sites[1].tally.lost == 200 and simulation.differences(1, 0) > 0
+  expect simulation.is_fresh_since(0, 25s)
+  expect simulation.is_fresh_since(1, 5s) and not simulation.is_fresh_since(1, 10s)
+
+  simulation.run_until(35s)
+  expect simulation.is_fresh_since(1, 30s) and simulation.sites[1].tally.inferred_deletions > 0
+}
+
+test "a plant that's down edits nothing and sends nothing" {
+  simulation = after(with_outage(:plant(0), 10s, 10s), 30s)
+  expect simulation.sites.map(site => site.tally.sent.sum()) == [200, 300]
+  expect simulation.sites.map(site => site.editor.edits) == [59, 89]
+}
+
+test "an office that's down hears no plant, but keeps its records" {
+  simulation = after(with_outage(:office, 10s, 10s), 20s)
+  expect simulation.sites.all(site => site.tally.lost == 100) and simulation.is_fresh_since(0, 5s)
+}
+
+test "an office that loses its disk is rebuilt from sweeps alone" {
+  var simulation = after(Scenario { ..with_outage(:office_disk, 10s, 1s), edits_end: 5s }, 11s)
+  expect simulation.mirror == Mirror.new(plain.layout, 2)
+
+  simulation.run_until(15s)
+  expect simulation.total_differences() == 0 and simulation.is_fresh_since(1, 11s)
+}
+
+test "with every node restarting at random on bad links, the mirror is honest and catches up" {
+  var simulation = Simulation.new(Scenario {
+    ..with_outage(:office_disk, 30s, 0s),
+    conditions: stormy,
+    random_restarts: RandomOutages { mean_uptime: 8s, length: each(0s, 2s) },
+    edits_end: 60s,
+    seed: each(1..=4),
+  })
+
+  simulation.run_audited(100s)
+  expect simulation.total_differences() == 0 and simulation.office_restarts.count > 0
+  expect simulation.sites.all(site => site.restarts.count > 0)
+}
