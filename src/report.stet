@@ -1,0 +1,134 @@
+// Runs a scenario, and says how fresh each range is known to be.
+import unicode
+import ./plant { Traffic }
+import ./simulation { Scenario, Simulation, Site }
+
+const sample_count = 40
+const bars: List<Text> = ["▁", "▂", "▃", "▄", "▅", "▆", "▇", "█"]
+const unknown_mark = "·"
+
+// A range's age at even steps through the run. It's none until a sweep has been completed.
+type Ages = List<Duration?>
+
+pub fn run(scenario: Scenario, duration: Duration) -> Text {
+  var simulation = Simulation.new(scenario)
+  var ages = List.filled(scenario.plant_count, List.filled(scenario.layout.range_count, Ages()))
+  for sample in 1..=sample_count {
+    time = duration * sample / sample_count
+    simulation.run_until(time)
+    for plant, feed in simulation.mirror.feeds {
+      for range, replica in feed.replicas {
+        ages[plant][range].push(replica.fresh_as_of.map(as_of => Moment.epoch() + time - as_of))
+      }
+    }
+  }
+
+  oldest = oldest_of(ages)
+  var text = heading(simulation, duration)
+  for plant, site in simulation.sites {
+    text.add("\n{site_summary(plant, site)}")
+    text.add(range_table(simulation, plant, ages[plant], oldest))
+  }
+
+  text + "\n" + legend(oldest)
+}
+
+fn oldest_of(ages: [List<Ages>]) -> Duration {
+  var oldest = 0s
+  for of_plant in ages {
+    for of_range in of_plant {
+      for age in of_range { oldest = max(oldest, age else 0s) }
+    }
+  }
+
+  oldest
+}
+
+fn heading(simulation: Simulation, duration: Duration) -> Text {
+  restarts = simulation.office_restarts.count.with_noun("restart", "restarts")
+  wipes = simulation.office_wipes.count
+  lost_disks = if wipes > 0 { " and {wipes.with_noun("lost disk", "lost disks")}" } else { "" }
+  "After {duration_text(duration)}, with {restarts}{lost_disks} at the office\n"
+}
+
+fn site_summary(plant: Int, site: Site) -> Text {
+  tally = site.tally
+  total = tally.sent.sum()
+  shares = Traffic.all.map(traffic => "{percent(tally.sent_as(traffic), total)} {traffic.name}")
+  sent = "{total.with_noun("packet", "packets")} sent"
+  [
+    "Plant {plant + 1}: {site.editor.edits.with_noun("edit", "edits")}, "
+      + "{site.restarts.count.with_noun("restart", "restarts")}, "
+      + "{site.plant.unsent_count().with_noun("change", "changes")} waiting",
+    if total > 0 { "  {sent}: {shares.join(", ")}" } else { "  {sent}" },
+    "  {tally.lost.with_commas()} lost, {tally.damaged.with_commas()} damaged, "
+      + "{tally.recovered.with_commas()} recovered, "
+      + "{tally.inferred_deletions.with_noun("deletion", "deletions")} inferred\n",
+  ].join("\n")
+}
+
+fn range_table(simulation: Simulation, plant: Int, ages: [Ages], oldest: Duration) -> Text {
+  var rows: List<List<Text>> = [["  keys", "records", "differ", "fresh as of", "age over the run"]]
+  for index, replica in simulation.mirror.feeds[plant].replicas {
+    range = simulation.scenario.layout.range(index)
+    rows.push([
+      "  {range.first}-{range.last}",
+      replica.entries.count((_, entry) => entry.value is not none).with_commas(),
+      simulation.differences(plant, index).with_commas(),
+      if ages[index][sample_count - 1] is some(age) {
+        "{duration_text(age)} ago"
+      } else {
+        "unknown"
+      },
+      ages[index].map(age => bar(age, oldest)).join(""),
+    ])
+  }
+
+  unicode.format_table(rows, [:left, :right, :right, :right, :left])
+}
+
+fn legend(oldest: Duration) -> Text {
+  scale = if oldest > 0s {
+    "{bars[bars.size - 1]} is up to {duration_text(oldest)} old, and "
+  } else {
+    ""
+  }
+
+  "The mirror knows that it has every edit made before \"fresh as of\". Only the simulation\n"
+    + "knows how many records differ from the plant's.\n"
+    + "In the ages, {scale}{unknown_mark} means no complete sweep yet.\n"
+}
+
+// A range's age is never 0 here, since a sample is taken after its slots.
+fn bar(age: Duration?, oldest: Duration) -> Text {
+  known = age else return unknown_mark
+  bars[(known * bars.size).micros().ceil_div(oldest.micros()) - 1]
+}
+
+fn percent(part: Int, total: Int) -> Text { "{(100.0 * F64(part) / F64(total)).to_fixed(1)}%" }
+
+// Rounds up, so that nothing looks fresher than it is.
+fn duration_text(duration: Duration) -> Text {
+  tenths = duration.round_up(100ms) / 100ms
+  if tenths < 600 { return "{tenths / 10}.{tenths % 10}s" }
+  seconds = tenths.ceil_div(10)
+  if seconds < 3600 { return "{seconds / 60}m{(seconds % 60).zero_pad(2)}s" }
+  "{seconds / 3600}h{(seconds / 60 % 60).zero_pad(2)}m{(seconds % 60).zero_pad(2)}s"
+}
+
+test duration_text {
+  1us     => "0.1s"
+  59.9s   => "59.9s"
+  59.901s => "1m00s"
+  60.1s   => "1m01s"
+  3599.5s => "1h00m00s"
+  90061s  => "25h01m01s"
+}
+
+test bar {
+  none, 80s  => "·"
+  1us, 80s   => "▁"
+  10s, 80s   => "▁"
+  10.1s, 80s => "▂"
+  80s, 80s   => "█"
+}
