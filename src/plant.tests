@@ -77,7 +77,7 @@ test "under a flood of edits and restarts, every run of slots has its share of s
   restart_slot: u8,
 ) {
   interleaving = Interleaving { group_size, depth: 3 }
-  if not leaves_room_for_changes(sweep_share, interleaving) { return }
+  if not leaves_room_for_changes(sweep_share, group_size) { return }
   var plant = Plant.boot(Disk.new(layout), Schedule { sweep_share, interleaving })
   var sweeps_before: List<Int> = [0]
   for slot in 0..120 {

@@ -1,17 +1,17 @@
 // How a plant shares its link. Time on the link is cut into slots, which each carry one packet.
-import ./encoder { Interleaving }
+import ./encoder { GroupSize, Interleaving }
 
 // The percentage of all slots that's reserved for sweeps.
 pub type Share = Int where 1 <= it <= 99
 
 // Parity takes one slot in every `group_size + 1`. Unless that and the sweeps' share leave some
 // over, no change would be sent, and parity could fall further and further behind.
-pub fn leaves_room_for_changes(sweep_share: Share, interleaving: Interleaving) -> Bool {
-  sweep_share * (interleaving.group_size + 1) < 100 * interleaving.group_size
+pub fn leaves_room_for_changes(sweep_share: Share, group_size: GroupSize) -> Bool {
+  sweep_share * (group_size + 1) < 100 * group_size
 }
 
 pub data Schedule { sweep_share: Share, interleaving: Interleaving }
-  where leaves_room_for_changes(sweep_share, interleaving)
+  where leaves_room_for_changes(sweep_share, interleaving.group_size)
 
 // Spreads the reserved slots evenly. Slots are counted from the plant's last start, and the share
 // is rounded up, so that even constant restarts cost the sweeps none of it.
@@ -42,6 +42,6 @@ test "a quarter share is every fourth slot" {
 }
 
 test "sweeps and parity may not fill the link between them" {
-  expect leaves_room_for_changes(79, Interleaving { group_size: 4, depth: 1 })
-  expect not leaves_room_for_changes(80, Interleaving { group_size: 4, depth: 1 })
+  expect leaves_room_for_changes(79, 4)
+  expect not leaves_room_for_changes(80, 4)
 }

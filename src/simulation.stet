@@ -8,7 +8,7 @@ import ./records { Layout }
 import ./schedule { Schedule }
 import ./workload { Editor, Workload }
 
-pub type PlantCount = Int where 1 <= it <= u16.max_value()
+pub type PlantCount = Int where 1 <= it <= 65_535, "has to be from 1 to 65535"
 
 // The clock counts microseconds, and each slot needs a time of its own.
 pub type SlotRate = Int where 1 <= it <= 1_000_000
