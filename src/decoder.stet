@@ -20,18 +20,24 @@ fn Group.progress(self) -> Progress {
     if @is_part_of(sent) and result is :recovered(frame) { sent.has(frame) }
   }
 
+  // If the parity has arrived and just one frame hasn't, that one is recovered.
+  claim every sent: List<Frame>, gap: Size {
+    if @is_part_of(sent) and @parity is not none and @lacks_only(gap, sent.size) {
+      result == :recovered(sent[gap])
+    }
+  }
+
   parity = @parity else return :waiting
   received = @frames[..parity.sizes.size]
   lost = received.find_where(frame => frame.is_empty()) else return :whole
   if received[lost + 1..].any(frame => frame.is_empty()) { return :waiting }
-  frame = parity.rebuild(received, lost) else return :waiting
   prove every sent: List<Frame> {
-    if @is_part_of(sent) { frame == sent[lost] }
+    if @is_part_of(sent) { parity.rebuild(received, lost) == sent[lost] }
   } by {
     rebuilds_the_original(sent, received, lost)
   }
 
-  :recovered(frame)
+  if parity.rebuild(received, lost) is some(frame) { :recovered(frame) } else { :waiting }
 }
 
 pub type Decoder { groups: Map<Int, Group> = Map() }
@@ -67,6 +73,10 @@ spec fn Group.is_part_of(self, frames: [Frame]) -> Bool {
   1 <= frames.size <= max_group_size
     and (@parity is none or @parity == parity_of(frames))
     and every at in 0..frames.size { @frames[at].size == 0 or @frames[at] == frames[at] }
+}
+
+spec fn Group.lacks_only(self, gap: Int, size: Int) -> Bool {
+  gap < size and every at in 0..min(size, max_group_size) { (@frames[at].size == 0) == (at == gap) }
 }
 
 spec fn Decoder.holds_only(self, sent: Map<GroupId, List<Frame>>) -> Bool {
