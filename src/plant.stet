@@ -96,12 +96,10 @@ pub fn Plant.send(edit self, now: Moment) -> Sent {
   Sent { traffic: :sweep, frame: @encoder.frame_message(:sweep(page)) }
 }
 
-// A change says what the key holds now, so the edits in between are never sent.
 fn Plant.next_changes(edit self) -> List<Change> {
   var changes = List<Change>(), used = 0
   while @unsent.first() is some(key) {
-    source = @disk.source_of(key)
-    change = Change { key, revision: source.revision, value: source.records.get(key) }
+    change = @disk.source_of(key).change_for(key)
     used += packed_size(change.value?.size else 0)
     if used > page_bytes { break }
     changes.push(change)
@@ -121,11 +119,5 @@ fn Plant.next_page(edit self, now: Moment) -> SweepPage {
 fn Plant.begin_sweep(edit self, now: Moment) {
   range_index = @disk.next_range
   @disk.next_range = (range_index + 1) % @disk.layout.range_count
-  range = @disk.layout.range(range_index)
-  revision = @disk.sources[range_index].revision
-  pages = @disk.sources[range_index].pages()
-  page_count = pages.size
-  for index, records in take pages {
-    @sweep.push_back(SweepPage { range, revision, taken_at: now, index, page_count, records })
-  }
+  @sweep = Deque.of(@disk.sources[range_index].sweep(@disk.layout.range(range_index), now))
 }

@@ -1,5 +1,6 @@
-// One range of records at a plant, and how a sweep of it is cut into pages.
-import ./records { Record, RecordKey, Revision, Value }
+// One range of records at a plant, and the messages that describe it.
+import ./messages { Change, SweepPage }
+import ./records { KeyRange, Record, RecordKey, Revision, Value }
 
 // How many bytes of records or changes go in one packet.
 pub const page_bytes = 1100
@@ -27,6 +28,23 @@ pub fn Source.write(edit self, key: RecordKey, take value: Value?) {
     some(bytes) => @records[key] = bytes
     none => { @records.swap_remove(key) }
   }
+}
+
+// A change says what the key holds now, so the edits in between are never sent.
+pub fn Source.change_for(self, key: RecordKey) -> Change {
+  Change { key, revision: @revision, value: @records.get(key) }
+}
+
+pub fn Source.sweep(self, range: KeyRange, now: Moment) -> List<SweepPage> {
+  pages = @pages()
+  List.filled_by(pages.size, index => SweepPage {
+    range,
+    revision: @revision,
+    taken_at: now,
+    index,
+    page_count: pages.size,
+    records: pages[index],
+  })
 }
 
 // Whether the pages list all of these records, and nothing else.

@@ -4,9 +4,9 @@
 // any history, and it still does after any true message. Nothing is assumed about which messages
 // arrive, how often or in what order, so this covers every loss, repeat and delay.
 import ./messages { Change, SweepPage }
-import ./records { Record, RecordKey, Value }
+import ./records { KeyRange, Record, RecordKey, Value }
 import ./replica { Replica }
-import ./source
+import ./source { Source, lists_exactly }
 
 pub data Version { made_at: Moment, records: Map<RecordKey, Value>, pages: List<List<Record>> }
 
@@ -14,7 +14,7 @@ pub data Version { made_at: Moment, records: Map<RecordKey, Value>, pages: List<
 pub spec fn is_history(history: [Version]) -> Bool {
   history.size > 0
     and history[0].records.is_empty()
-    and every version in history { source.lists_exactly(version.pages, version.records) }
+    and every version in history { lists_exactly(version.pages, version.records) }
 }
 
 spec fn has_edits_before(history: [Version], revision: Int, time: Moment) -> Bool {
@@ -70,6 +70,25 @@ pub spec fn agrees(replica: Replica, history: [Version]) -> Bool {
   shows_only_what_was_held(replica, history)
     and is_as_fresh_as_reported(replica, history)
     and has_records_of_arrived_pages(replica, history)
+}
+
+// The source is at one of the history's revisions, and the later ones haven't been made yet.
+spec fn is_current(source: Source, history: [Version], now: Moment) -> Bool {
+  source.revision < history.size
+    and history[source.revision].records == source.records
+    and has_edits_before(history, source.revision, now)
+}
+
+pub proof fn a_plant_tells_the_truth(
+  source: Source,
+  history: [Version],
+  range: KeyRange,
+  key: RecordKey,
+  now: Moment,
+) {
+  require is_current(source, history, now), history[source.revision].pages == source.pages()
+  claim is_true_change(history, source.change_for(key))
+  claim every page in source.sweep(range, now) { is_true_page(history, page) }
 }
 
 pub proof fn a_new_replica_agrees(history: [Version]) {
