@@ -16,7 +16,28 @@
 2. A recovered packet matches the original byte for byte.
 3. Heavy editing never takes away the share of the link reserved for sweeps.
 4. The mirror never shows what the plant never held, and never goes back to an older version of a
-   record. A late packet doesn't bring a deleted record back.
+   record unless it loses its disk. A late packet doesn't bring a deleted record back.
 5. A range is never reported fresher than it is: the mirror has every edit made up to that time.
 6. Once the editing stops and packets get through, the mirror catches up, whatever was lost and
    whoever restarted.
+
+## Other rules
+- Keys are numbers below 2^32, in equal ranges that both ends agree on in advance. The mirror
+  ignores a sweep of any other range.
+- A record is at most 1,000 bytes, so that it fits in one packet. No frame is over 1,400 bytes.
+- A sweep that's at the same revision as the mirror's copy isn't newer, and doesn't delete it.
+- If a key is edited again before its change is sent, only its latest value is sent.
+- Sweeps of an unchanged range fill each other's gaps. Once the mirror has that revision, any one
+  page renews the range's freshness.
+- A sweep that's dated after its arrival gives its records, but doesn't count toward freshness.
+- A plant that restarts loses its unsent changes, its parity and the sweep that it was sending. It
+  goes on with the next range, so that one large range can't hold up the others.
+- A mirror that restarts keeps its records and their freshness, and loses its unfinished sweeps and
+  parity groups.
+- The sweeps' share is of the packets that a plant sends while it's running. A share that, with
+  parity, would leave no room for changes is refused.
+- In the simulation, plants begin with about four keys in five filled, and the mirror begins empty.
+  One edit in five is a deletion, and low keys are edited most. A plant that's down isn't edited.
+- In the report, "lost" includes packets sent into a cut or while the office was down. With
+  `--jitter`, "recovered" includes packets that parity rebuilt before they arrived. Ages are rounded
+  up, and are sampled at 40 even steps through the run.
