@@ -27,8 +27,8 @@ restarts, and then the office loses its disk:
     knows how many records differ from the plant's.
     In the ages, █ is up to 1m09s old, and · means no complete sweep yet.
 
-It exits with 0, or with 2 for options that can't work. It simulates about 400,000 packets a second,
-and holds every record in memory, which comes to about 400 MB for a million keys.
+It exits with 2 for options that can't work. It simulates about 400,000 packets a second, and holds
+every record in memory, which comes to about 400 MB for a million keys.
 
 ## How it works
 Each slot on a plant's link carries one packet (src/plant.stet):

@@ -126,6 +126,8 @@ pub fn Replica.apply_page(edit self, page: SweepPage) -> Int {
 // If the mirror has all of a page's revision, then it has all that the plant had when the page was
 // made. So a single page is enough to confirm a range that hasn't changed.
 pub fn Replica.confirm_freshness(edit self, page: SweepPage, now: Moment) {
+  claim identical(self, Replica { ..old self, fresh_as_of: @fresh_as_of })
+
   // The time that's reported is never in the future, unless it already was.
   claim @fresh_as_of == old @fresh_as_of or (@fresh_as_of is some(time) and time <= now)
 
@@ -136,7 +138,11 @@ pub fn Replica.confirm_freshness(edit self, page: SweepPage, now: Moment) {
 }
 
 // The records and their freshness are saved, but which pages have arrived isn't.
-pub fn Replica.restart(edit self) { @open_sweeps.clear() }
+pub fn Replica.restart(edit self) {
+  claim identical(self, Replica { ..old self, open_sweeps: @open_sweeps })
+
+  @open_sweeps.clear()
+}
 
 fn Replica.take_records(edit self, page: SweepPage) {
   claim every record in page.records { @revision_of(record.key) >= page.revision }
