@@ -29,6 +29,11 @@ expect_caught_up 1000
 grep -qF ' 40.0% sweep' out || fail "the sweeps didn't get their share"
 if grep -q unknown out; then fail "a range was never swept"; fi
 
+# The deepest and largest groups, with parity as late as it can be. The cut takes 256 sweep pages.
+"$PROGRAM" --plants 1 --parity-depth 256 --parity-group 32 --sweep-share 96 --edits 0 --loss 0 \
+  --damage 0 --uptime 0s --cut 1 10s 12800ms --duration 15m > out
+grep -qF ' 256 lost, 0 damaged, 256 recovered' out || fail "a burst of the depth wasn't repaired"
+
 code=0
 "$PROGRAM" --sweep-share 0 > out 2>&1 || code=$?
 [ "$code" -eq 2 ] || fail "expected exit code 2 for a bad option, but got $code"
