@@ -1,7 +1,9 @@
 import ./encoder { Interleaving }
+import ./messages { Change, Message }
 import ./plant { Disk, Plant }
-import ./records { RecordKey, Value }
+import ./records { KeyRange, Record, RecordKey, Value }
 import ./schedule { Schedule }
+import ./wire { GroupId }
 
 const small_layout = Layout { range_count: 2, keys_per_range: 3 }
 
@@ -19,6 +21,11 @@ fn value(mark: Int) -> Value { List.filled(500, u8(mark)) }
 
 fn frames_from(edit plant: Plant, count: Size) -> List<Frame> {
   List.filled_by(count, _ => plant.send(start).frame)
+}
+
+// A frame that no plant made.
+fn frame_of(message: Message) -> Frame {
+  wire.seal(Packet { group: GroupId { boot: 0, number: 9 }, body: :message(0, message) })
 }
 
 fn Mirror.get(self, key: RecordKey) -> Value? { @feeds[0].replicas[Int(key) / 3].get(key) }
@@ -42,6 +49,30 @@ test "a damaged change is recovered from parity, before any sweep lists it" {
   later = frames_from(edit plant, 5)
   expect mirror.receive_all([later[1], later[4]])[1].recovered == change
   expect mirror.get(1) == value(1)
+}
+
+test "a page that's recovered from parity completes its sweep" {
+  var plant = new_plant(), mirror = Mirror.new(small_layout, 1)
+  _ = mirror.receive(
+    0,
+    frame_of(:changes([Change { key: 1, revision: 2, value: value(1) }])),
+    start,
+  )
+  plant.write(1, value(1))
+  plant.write(1, none)
+  for key in [0, 2] { plant.write(u32(key), List.filled(1000, u8(key))) }
+  plant.restart()
+
+  // The first range's two pages are in different groups. The first page is lost, and the only other
+  // frames to arrive are the rest of its group, which are the second range's page and the parity.
+  frames = frames_from(edit plant, 6)
+  _ = mirror.receive_all([frames[1], frames[2]])
+  expect mirror.get(0) is none and mirror.get(1) == value(1)
+
+  expect mirror.receive(0, frames[5], start)
+    == Receipt { recovered: frames[0], inferred_deletions: 1 }
+  expect mirror.get(0)?.size == 1000 and mirror.get(1) is none
+  expect mirror.feeds[0].replicas[0].fresh_as_of == start
 }
 
 test "a deletion that a restart kept from being sent is inferred from a sweep" {
@@ -79,4 +110,30 @@ test "a plant with other ranges deletes nothing, and makes nothing look fresh" {
   receipts = mirror.receive_all(frames_from(edit plant, 20))
   expect receipts.sum(receipt => receipt.misfits) > 0 and mirror.get(2) == value(1)
   expect mirror.feeds[0].replicas.all(replica => replica.fresh_as_of is none)
+}
+
+test "a page is ignored unless it's of one whole range, and lists only that range's keys" {
+  (first, last, other_key) = each((0, 2, 3), (3, 5, 2), (3, 5, 6), (0, 1, 1), (1, 2, 1), (6, 8, 6))
+  page = SweepPage {
+    range: KeyRange { first: u32(first), last: u32(last) },
+    revision: 9,
+    taken_at: start,
+    index: 0,
+    page_count: 1,
+    records: [first, other_key].map(key => Record { key: u32(key), value: value(2) }),
+  }
+
+  var mirror = Mirror.new(small_layout, 1)
+  changes = [2, 5].map(key => Change { key: u32(key), revision: 2, value: value(1) })
+  _ = mirror.receive(0, frame_of(:changes(changes)), start)
+  before = copy mirror.feeds[0].replicas
+  expect mirror.receive(0, frame_of(:sweep(page)), start) == Receipt { misfits: 1 }
+  expect mirror.feeds[0].replicas == before
+}
+
+test "a change past the last range is ignored, and those beside it are taken" {
+  var mirror = Mirror.new(small_layout, 1)
+  changes = [0, 6, 5].map(key => Change { key: u32(key), revision: 2, value: value(1) })
+  expect mirror.receive(0, frame_of(:changes(changes)), start) == Receipt { misfits: 1 }
+  expect mirror.feeds[0].replicas.map(replica => replica.entries.keys()) == [[0], [5]]
 }
