@@ -13,10 +13,25 @@ const plain = Scenario {
 
 const stormy = Conditions { loss: 25.0, burst: 3.0, damage: 3.0, jitter: 700ms }
 
+// What the plant holds and what the mirror shows, for each key in a range.
+fn Simulation.both_ends(self, plant: Int, range: Int) -> List<(Value?, Value?)> {
+  size = @scenario.layout.keys_per_range
+  List.filled_by(size, offset => {
+    key = u32(range * size + offset)
+    held: Value? = @sites[plant].plant.disk.sources[range].records.get(key)
+    (held, @mirror.feeds[plant].replicas[range].get(key))
+  })
+}
+
+// This compares the keys one by one, so that a slip in `differences` can't hide a failure.
 fn Simulation.total_differences(self) -> Int {
   var total = 0
   for plant in 0..@sites.size {
-    for range in 0..@scenario.layout.range_count { total += @differences(plant, range) }
+    for range in 0..@scenario.layout.range_count {
+      count = @both_ends(plant, range).count(((held, shown)) => held != shown)
+      expect @differences(plant, range) == count
+      total += count
+    }
   }
 
   total
@@ -120,6 +135,17 @@ test "a cut link ages its own plant's ranges, which recover when it's mended" {
 
   simulation.run_until(35s)
   expect simulation.is_fresh_since(1, 30s) and simulation.sites[1].tally.inferred_deletions > 0
+}
+
+test "records that are missing, outdated or not yet deleted all count as differences" {
+  simulation = after(with_outage(:link(0), 10s, 20s), 30s)
+  ends = simulation.both_ends(0, 0) + simulation.both_ends(0, 1)
+  missing = ends.count(((held, shown)) => held is not none and shown is none)
+  outdated = ends.count(((held, shown)) => held is some(a) and shown is some(b) and a != b)
+  undeleted = ends.count(((held, shown)) => held is none and shown is not none)
+  expect missing > 0 and outdated > 0 and undeleted > 0
+  expect simulation.differences(0, 0) + simulation.differences(0, 1)
+    == missing + outdated + undeleted
 }
 
 test "a plant that's down edits nothing and sends nothing" {

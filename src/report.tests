@@ -1,0 +1,64 @@
+import ./encoder { Interleaving }
+import ./link { Conditions }
+import ./records { Layout, Value }
+import ./schedule { Schedule }
+import ./workload { Workload }
+
+// The links are bad and the plants are busy, so the ranges differ from each other in every column.
+const busy = Scenario {
+  plant_count: 2,
+  layout: Layout { range_count: 3, keys_per_range: 20 },
+  schedule: Schedule { sweep_share: 25, interleaving: Interleaving { group_size: 4, depth: 3 } },
+  slots_per_second: 10,
+  conditions: Conditions { loss: 20.0, burst: 3.0, damage: 5.0 },
+  workload: Workload { edits_per_second: 20.0, record_bytes: 200 },
+  seed: 1,
+}
+
+fn words_of(line: Str) -> List<Text> { line.words().map(word => Text(word)) }
+
+test "each row counts the records that the mirror shows, and those that differ from the plant's" {
+  var simulation = Simulation.new(busy), marks = 0
+  simulation.run_until(30s)
+  text = run(busy, 30s)
+  rows = text.lines().filter(line => line.contains("▁")).map(line => words_of(line))
+  expect rows.size == 6
+
+  for plant in 0..2 {
+    for range, replica in simulation.mirror.feeds[plant].replicas {
+      var records = 0, differences = 0
+      for key in 20 * range..20 * range + 20 {
+        held: Value? = simulation.sites[plant].plant.disk.sources[range].records.get(u32(key))
+        shown = replica.get(u32(key))
+        records += Int(shown is not none)
+        differences += Int(shown != held)
+        marks += Int(shown is none and replica.entries.has(u32(key)))
+      }
+
+      age = Moment.epoch() + 30s - (replica.fresh_as_of else panic("every range was swept"))
+      keys = "{20 * range}-{20 * range + 19}"
+      expect rows[3 * plant + range][..4].join(" ")
+        == "{keys} {records} {differences} {duration_text(age)}"
+    }
+  }
+
+  // The mirror holds some marks of deletions, which mustn't be counted as records.
+  expect marks > 0
+}
+
+test "each plant's summary has its own counts" {
+  // 300 slots hold 20 sets of 3 parity groups. The changes fill all that the sweeps and parity
+  // leave.
+  var simulation = Simulation.new(busy)
+  simulation.run_until(30s)
+  text = run(busy, 30s)
+  for plant, site in simulation.sites {
+    tally = site.tally
+    expect text.contains(
+      "Plant {plant + 1}: 598 edits, 0 restarts, {site.plant.unsent_count()} changes waiting\n"
+        + "  300 packets sent: 55.0% changes, 20.0% parity, 25.0% sweep\n"
+        + "  {tally.lost} lost, {tally.damaged} damaged, {tally.recovered} recovered, "
+        + "{tally.inferred_deletions.with_noun("deletion", "deletions")} inferred\n"
+    )
+  }
+}
