@@ -46,6 +46,51 @@ test "each kind of outage reaches the node that it names" with scenarios {
   })
 }
 
+fn scenario_for(arguments: Str) -> Scenario {
+  cli.parse<Options>("mirror", arguments.words().list()).scenario()
+}
+
+test "every option reaches the scenario" {
+  // No value here is a default, and no two options have the same one.
+  arguments = "--seed 2 --plants 4 --ranges 5 --range-keys 6 --record-bytes 7 --edits 8.5"
+    + " --edits-end 9s --rate 10 --sweep-share 11 --parity-group 12 --parity-depth 13 --loss 14"
+    + " --burst 15 --damage 16 --jitter 17ms --uptime 18s --downtime 19s --cut 1 20s 21s"
+    + " --cut 2 22s 23s --restart 4 24s 25s --restart-office 26s 27s --wipe-office 28s 29s"
+  expect scenario_for(arguments) == Scenario {
+    plant_count: 4,
+    layout: Layout { range_count: 5, keys_per_range: 6 },
+    schedule: Schedule {
+      sweep_share: 11,
+      interleaving: Interleaving { group_size: 12, depth: 13 },
+    },
+    slots_per_second: 10,
+    conditions: Conditions { loss: 14.0, burst: 15.0, damage: 16.0, jitter: 17ms },
+    workload: Workload { edits_per_second: 8.5, record_bytes: 7 },
+    edits_end: 9s,
+    planned_outages: [
+      (:link(0), Outage { start: 20s, length: 21s }),
+      (:link(1), Outage { start: 22s, length: 23s }),
+      (:plant(3), Outage { start: 24s, length: 25s }),
+      (:office, Outage { start: 26s, length: 27s }),
+      (:office_disk, Outage { start: 28s, length: 29s }),
+    ],
+    random_restarts: RandomOutages { mean_uptime: 18s, length: 19s },
+    seed: 2,
+  }
+
+  expect scenario_for("--uptime 0s").random_restarts is none
+}
+
+test "jitter delays packets" with scenarios {
+  with_tool(() => {
+    // With delays of up to a year, nothing arrives in 20 seconds, and nothing is lost either.
+    perfect = "{small} --loss 0 --damage 0"
+    expect report_of(perfect).count("s ago") == 4
+    delayed = report_of("{perfect} --jitter 8760h")
+    expect delayed.count("unknown") == 4 and delayed.count("  0 lost") == 2
+  })
+}
+
 test "a seed repeats its run" with scenarios {
   with_tool(() => {
     expect report_of("{small} --seed 7") == report_of("{small} --seed 7")
