@@ -3,6 +3,7 @@
 // Messages are dealt round `depth` groups like cards, and the groups' parity follows when all are
 // full. So a group's frames are at least `depth` apart on the link, and a burst of that many losses
 // takes at most one from each.
+import ./labels { Transcript, is_parity_of }
 import ./messages { Message }
 import ./parity { Frame, max_group_size, parity_of }
 import ./wire { GroupId, Packet }
@@ -15,7 +16,7 @@ pub data Interleaving { group_size: GroupSize, depth: Depth }
 
 pub type Encoder {
   interleaving: Interleaving,
-  boot: Size,
+  pub readonly boot: Size,
   first_number: Size = 0,  // That of the first group that's being filled.
   groups: List<List<Frame>>,
   next_group: Size = 0,
@@ -23,35 +24,119 @@ pub type Encoder {
 }
 
 pub fn Encoder.new(interleaving: Interleaving, boot: Size) -> Encoder {
+  // It can take over from the encoder of any earlier boot.
+  claim every sent: Transcript {
+    if sent.has_true_labels() and sent.is_before_boot(boot) { result.has_made(sent) }
+  }
+
   Encoder { interleaving, boot, groups: List.filled(interleaving.depth, List<Frame>()) }
 }
 
 pub fn Encoder.frame_message(edit self, take message: Message) -> Frame {
   claim wire.open(result)?.body is some(:message(_, sent)) and sent == old message
+  claim every sent: Transcript {
+    if (old self).has_made(sent) { @has_made(sent.plus(result)) }
+  }
 
   index = @next_group
   body = wire.Body.message(@groups[index].size, message)
   frame = wire.seal(Packet { group: @id_of(index), body })
   @groups[index].push(frame)
+  prove every sent: Transcript {
+    if (old self).has_made(sent) { @has_made(sent.plus(frame)) }
+  }
+
   @next_group = (index + 1) % @interleaving.depth
   if @groups[@next_group].size == @interleaving.group_size { @close_groups() }
   frame
 }
 
 // Returns none if no parity is waiting to be sent.
-pub fn Encoder.frame_parity(edit self) -> Frame? { wire.seal(try @waiting.pop_front()) }
+pub fn Encoder.frame_parity(edit self) -> Frame? {
+  claim every sent: Transcript {
+    if (old self).has_made(sent) {
+      match result {
+        some(frame) => @has_made(sent.plus(frame)) and wire.open(frame)?.body is some(:parity(_))
+        none => @has_made(sent)
+      }
+    }
+  }
+
+  wire.seal(try @waiting.pop_front())
+}
 
 fn Encoder.id_of(self, index: Size) -> GroupId {
   GroupId { boot: @boot, number: @first_number + index }
 }
 
 fn Encoder.close_groups(edit self) {
+  claim @boot == old @boot and @first_number == old @first_number + @groups.size
+  claim @groups.size == (old @groups).size and every frames in @groups { frames.is_empty() }
+  claim every sent: Transcript {
+    if (old self).has_made(sent) { @has_made(sent) }
+  }
+
+  spec queued = @waiting.size
   for index in 0..@groups.size {
+    invariant @waiting.size == queued + index
+    invariant every at in 0..queued { @waiting.items()[at] == (old @waiting).items()[at] }
+    invariant every at in queued..queued + index {
+      packet = @waiting.items()[at]
+      packet.group.boot == @boot
+        and packet.group.number == @first_number + at - queued
+        and packet.body is :parity(parity)
+        and is_parity_of(parity, (old @groups)[at - queued])
+    }
+
+    invariant every at in 0..@groups.size {
+      if at < index { @groups[at].is_empty() } else { @groups[at] == (old @groups)[at] }
+    }
+
     @waiting.push_back(Packet { group: @id_of(index), body: :parity(parity_of(@groups[index])) })
     @groups[index].clear()
   }
 
   @first_number += @groups.size
+}
+
+// Whether this group is from an earlier boot, or has a number below `end`.
+spec fn Encoder.is_before(self, group: GroupId, end: Int) -> Bool {
+  group.boot < @boot or (group.boot == @boot and group.number < end)
+}
+
+// Parity is only made for a group that's closed, so no later message can make it untrue.
+spec fn Encoder.has_reached(self, frame: Frame) -> Bool {
+  packet = wire.open(frame) else return false
+  open_groups = if packet.body is :parity(_) { 0 } else { @groups.size }
+  @is_before(packet.group, @first_number + open_groups)
+}
+
+spec fn Encoder.holds_open_groups(self, sent: Transcript) -> Bool {
+  every group: GroupId {
+    if not @is_before(group, @first_number) and @is_before(group, @first_number + @groups.size) {
+      @groups[group.number - @first_number] == sent.frames_in(group)
+    }
+  }
+}
+
+spec fn Encoder.holds_true_parity(self, sent: Transcript) -> Bool {
+  every packet in @waiting {
+    @is_before(packet.group, @first_number)
+      and packet.body is :parity(parity)
+      and is_parity_of(parity, sent.frames_in(packet.group))
+  }
+}
+
+// The frames that were sent are labeled truly, and the encoder is ready to go on from them.
+pub spec fn Encoder.has_made(self, sent: Transcript) -> Bool {
+  opaque
+
+  claim if result { sent.has_true_labels() and sent.is_before_boot(@boot + 1) }
+
+  sent.has_true_labels()
+    and (every frame in sent.frames { @has_reached(frame) })
+    and @holds_open_groups(sent)
+    and @holds_true_parity(sent)
 }
 
 test "messages are dealt round the groups, and parity follows when all are full" {

@@ -1,6 +1,7 @@
 // A plant's node: it keeps the records, and chooses the packet for each slot on its link. It never
 // hears from the office, so nothing here depends on what arrived.
 import ./encoder { Encoder }
+import ./labels { Transcript }
 import ./messages { Change, SweepPage }
 import ./parity { Frame }
 import ./records { Layout, RecordKey, Value }
@@ -47,6 +48,8 @@ pub type Plant {
 }
 
 pub fn Plant.boot(take disk: Disk, schedule: Schedule) -> Plant {
+  claim result.has_sent(Transcript { frames: [] })
+
   disk.boots += 1
   encoder = Encoder.new(schedule.interleaving, disk.boots)
   Plant { disk, schedule, encoder }
@@ -55,6 +58,9 @@ pub fn Plant.boot(take disk: Disk, schedule: Schedule) -> Plant {
 // Loses all that isn't on the disk. The changes that weren't sent are left for the sweeps.
 pub fn Plant.restart(edit self) {
   claim @slot == 0 and identical(@disk.sources, old @disk.sources)
+  claim every sent: Transcript {
+    if (old self).has_sent(sent) { @has_sent(sent) }
+  }
 
   self = Plant.boot(@disk, @schedule)
 }
@@ -66,6 +72,9 @@ pub fn Plant.write(edit self, key: RecordKey, take value: Value?) {
   // Editing doesn't move the reserved slots, or disturb the sweep that's being sent.
   claim @slot == old @slot and @schedule == old @schedule
   claim identical(@sweep, old @sweep) and @disk.next_range == old @disk.next_range
+  claim every sent: Transcript {
+    if (old self).has_sent(sent) { @has_sent(sent) }
+  }
 
   @disk.write(key, value)
   if @is_unsent.add(key) { @unsent.push_back(key) }
@@ -80,6 +89,11 @@ pub fn Plant.send(edit self, now: Moment) -> Sent {
   // However many changes are waiting, a reserved slot carries a sweep.
   claim if is_reserved(old @slot, @schedule.sweep_share) {
     result.traffic == :sweep and wire.open(result.frame)?.body is some(:message(_, :sweep(_)))
+  }
+
+  // Every frame is labeled truly, and stays so.
+  claim every sent: Transcript {
+    if (old self).has_sent(sent) { @has_sent(sent.plus(result.frame)) }
   }
 
   is_sweep_due = is_reserved(@slot, @schedule.sweep_share)
@@ -120,4 +134,11 @@ fn Plant.begin_sweep(edit self, now: Moment) {
   range_index = @disk.next_range
   @disk.next_range = (range_index + 1) % @disk.layout.range_count
   @sweep = Deque.of(@disk.sources[range_index].sweep(@disk.layout.range(range_index), now))
+}
+
+// The frames that were sent are labeled truly, and the plant is ready to go on from them.
+pub spec fn Plant.has_sent(self, sent: Transcript) -> Bool {
+  claim if result { sent.has_true_labels() }
+
+  @encoder.boot == @disk.boots and @encoder.has_made(sent)
 }
