@@ -1,6 +1,7 @@
 // The mirror's half of loss recovery: it holds a link's frames until their groups are whole, and
 // rebuilds a group's last missing frame.
 import ./encoder { max_depth }
+import ./labels { Transcript }
 import ./parity { Frame, Parity, max_group_size, parity_of, rebuilds_the_original }
 import ./wire { GroupId, Packet }
 
@@ -42,10 +43,27 @@ fn Group.progress(self) -> Progress {
 
 pub type Decoder { groups: Map<Int, Group> = Map() }
 
-pub fn Decoder.new() -> Decoder { Decoder {} }
+pub fn Decoder.new() -> Decoder {
+  claim every sent: Transcript { result.holds_only(sent) }
+
+  Decoder {}
+}
 
 // Takes an intact frame and the packet in it. Returns the frame that this recovers, if any.
 pub fn Decoder.receive(edit self, frame: Frame, packet: Packet) -> Frame? {
+  // Whichever of a plant's frames arrive, however often and in whatever order, a frame that's
+  // recovered is one that the plant sent in the same group.
+  claim every sent: Transcript {
+    if (old self).holds_only(sent) and wire.open(frame) == packet and sent.fits_label(frame) {
+      @holds_only(sent)
+        and if result is some(recovered) {
+          sent.frames_in(packet.group).has(recovered)
+        } else {
+          true
+        }
+    }
+  }
+
   place = packet.group.number % group_places
   edit group = @groups.get_or_insert_by(place, () => Group.new(packet.group))
   if group.id != packet.group { group = Group.new(packet.group) }
@@ -59,16 +77,6 @@ pub fn Decoder.receive(edit self, frame: Frame, packet: Packet) -> Frame? {
   if take progress is :recovered(recovered) { recovered } else { none }
 }
 
-// `sent` has the frames that the plant put in each group.
-spec fn is_from(sent: Map<GroupId, List<Frame>>, frame: Frame, packet: Packet) -> Bool {
-  sent.get(packet.group) is some(frames)
-    and 1 <= frames.size <= max_group_size
-    and match packet.body {
-      :message(position, _) => frames.get(position) == frame
-      :parity(parity) => parity == parity_of(frames)
-    }
-}
-
 spec fn Group.is_part_of(self, frames: [Frame]) -> Bool {
   1 <= frames.size <= max_group_size
     and (@parity is none or @parity == parity_of(frames))
@@ -79,23 +87,6 @@ spec fn Group.lacks_only(self, gap: Int, size: Int) -> Bool {
   gap < size and every at in 0..min(size, max_group_size) { (@frames[at].size == 0) == (at == gap) }
 }
 
-spec fn Decoder.holds_only(self, sent: Map<GroupId, List<Frame>>) -> Bool {
-  every _, group in @groups {
-    sent.get(group.id) is some(frames) and group.is_part_of(frames)
-  }
-}
-
-// Whichever of a plant's frames arrive, however often and in whatever order, a frame that's
-// recovered is one that the plant sent. A new Decoder holds nothing, so it meets the condition.
-pub fn recovers_only_originals(
-  edit decoder: Decoder,
-  frame: Frame,
-  packet: Packet,
-  sent: Map<GroupId, List<Frame>>,
-) -> Frame? {
-  proved require decoder.holds_only(sent) and is_from(sent, frame, packet)
-  claim decoder.holds_only(sent)
-  claim if result is some(recovered) { sent[packet.group].has(recovered) }
-
-  decoder.receive(frame, packet)
+pub spec fn Decoder.holds_only(self, sent: Transcript) -> Bool {
+  every _, group in @groups { group.is_part_of(sent.frames_in(group.id)) }
 }

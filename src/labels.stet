@@ -10,6 +10,11 @@ pub spec fn Transcript.plus(self, frame: Frame) -> Transcript {
   Transcript { frames: @frames + [frame] }
 }
 
+// A link can deliver any frame that was sent, or one that fails its checksum.
+pub spec fn Transcript.can_deliver(self, frame: Frame) -> Bool {
+  @frames.has(frame) or wire.open(frame) is none
+}
+
 // The messages that were sent in this group.
 pub spec fn Transcript.frames_in(self, group: GroupId) -> [Frame] {
   @frames.filter(frame => is_message_in(frame, group))

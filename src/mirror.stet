@@ -1,5 +1,6 @@
 // The office's node. Each plant has a link of its own, which tells the mirror who sent a frame.
 import ./decoder { Decoder }
+import ./labels { Transcript }
 import ./messages { SweepPage }
 import ./parity { Frame }
 import ./records { Layout }
@@ -17,7 +18,7 @@ pub data Receipt {
 // All that the mirror has from one plant.
 pub type Feed {
   pub readonly replicas: List<Replica>,  // One for each range.
-  decoder: Decoder = Decoder.new(),
+  pub readonly decoder: Decoder = Decoder.new(),
 }
 
 pub type Mirror { pub readonly layout: Layout, pub readonly feeds: List<Feed> }
@@ -44,6 +45,16 @@ pub fn Mirror.receive(edit self, plant: Int, frame: Frame, now: Moment) -> Recei
     other == plant or identical(@feeds[other], (old @feeds)[other])
   }
 
+  // A recovered frame is one that the plant sent, byte for byte.
+  claim every sent: Transcript {
+    if sent.has_true_labels()
+        and sent.can_deliver(frame)
+        and (old @feeds)[plant].decoder.holds_only(sent) {
+      @feeds[plant].decoder.holds_only(sent)
+        and if result.recovered is some(recovered) { sent.frames.has(recovered) } else { true }
+    }
+  }
+
   packet = wire.open(frame) else return Receipt { is_damaged: true }
   edit feed = @feeds[plant]
   var receipt = Receipt {}
@@ -59,6 +70,8 @@ pub fn Mirror.receive(edit self, plant: Int, frame: Frame, now: Moment) -> Recei
 }
 
 fn Feed.apply(edit self, packet: Packet, layout: Layout, now: Moment, edit receipt: Receipt) {
+  claim identical(@decoder, old @decoder) and receipt.recovered == (old receipt).recovered
+
   match packet.body {
     :parity(_) => {}
     :message(_, :changes(changes)) => for change in changes {
