@@ -22,6 +22,7 @@ pub type Encoder {
   next_group: Size = 0,
   waiting: Deque<Packet> = Deque(),
 }
+  claim every packet in @waiting { packet.body is :parity(_) }
 
 pub fn Encoder.new(interleaving: Interleaving, boot: Size) -> Encoder {
   // It can take over from the encoder of any earlier boot.
@@ -53,10 +54,11 @@ pub fn Encoder.frame_message(edit self, take message: Message) -> Frame {
 
 // Returns none if no parity is waiting to be sent.
 pub fn Encoder.frame_parity(edit self) -> Frame? {
+  claim if result is some(frame) { wire.open(frame)?.body is some(:parity(_)) }
   claim every sent: Transcript {
     if (old self).has_made(sent) {
       match result {
-        some(frame) => @has_made(sent.plus(frame)) and wire.open(frame)?.body is some(:parity(_))
+        some(frame) => @has_made(sent.plus(frame))
         none => @has_made(sent)
       }
     }

@@ -7,6 +7,7 @@ import ./parity { Frame }
 import ./records { Layout, RecordKey, Value }
 import ./schedule { Schedule, is_reserved }
 import ./source { Source, packed_size, page_bytes }
+import ./truth { Past, a_plant_tells_the_truth, is_current }
 import ./wire
 
 pub type Traffic = changes | parity | sweep
@@ -19,6 +20,12 @@ pub type Disk {
   boots: Size = 0,
   next_range: Size = 0,  // It's saved so that a plant that often restarts still sweeps every range.
 }
+  claim @sources.size == @layout.range_count and @next_range < @layout.range_count
+
+  // Each record is kept in the range that has its key.
+  claim every index, source in @sources {
+    every key, _ in source.records { @layout.range(index).has(key) }
+  }
 
 pub fn Disk.new(layout: Layout) -> Disk {
   Disk { layout, sources: List.filled(layout.range_count, Source.new()) }
@@ -96,6 +103,13 @@ pub fn Plant.send(edit self, now: Moment) -> Sent {
     if (old self).has_sent(sent) { @has_sent(sent.plus(result.frame)) }
   }
 
+  // A message is true of the range that it names, at the revision that it names.
+  claim every past: Past {
+    if past.now == now and (old self).is_at(past) {
+      @is_at(past) and past.is_true_frame(result.frame)
+    }
+  }
+
   is_sweep_due = is_reserved(@slot, @schedule.sweep_share)
   @slot += 1
   if not is_sweep_due {
@@ -111,6 +125,12 @@ pub fn Plant.send(edit self, now: Moment) -> Sent {
 }
 
 fn Plant.next_changes(edit self) -> List<Change> {
+  claim identical(self, Plant { ..old self, unsent: @unsent, is_unsent: @is_unsent })
+  claim every change in result {
+    @disk.layout.range_of(change.key) is some(index)
+      and change == @disk.sources[index].change_for(change.key)
+  }
+
   var changes = List<Change>(), used = 0
   while @unsent.first() is some(key) {
     change = @disk.source_of(key).change_for(key)
@@ -131,6 +151,12 @@ fn Plant.next_page(edit self, now: Moment) -> SweepPage {
 
 // The pages are all made now, so a sweep shows one revision however much is edited while it's sent.
 fn Plant.begin_sweep(edit self, now: Moment) {
+  claim identical(self, Plant { ..old self, disk: @disk, sweep: @sweep })
+  claim @disk.boots == old @disk.boots
+  claim every past: Past {
+    if past.now == now and (old self).is_at(past) { @is_at(past) }
+  }
+
   range_index = @disk.next_range
   @disk.next_range = (range_index + 1) % @disk.layout.range_count
   @sweep = Deque.of(@disk.sources[range_index].sweep(@disk.layout.range(range_index), now))
@@ -141,4 +167,13 @@ pub spec fn Plant.has_sent(self, sent: Transcript) -> Bool {
   claim if result { sent.has_true_labels() }
 
   @encoder.boot == @disk.boots and @encoder.has_made(sent)
+}
+
+// The plant holds what `past` says, and the pages that it has yet to send are true.
+pub spec fn Plant.is_at(self, past: Past) -> Bool {
+  @disk.layout == past.layout
+    and (every index, source in @disk.sources {
+      is_current(source, past.histories[index], past.now)
+    })
+    and every page in @sweep { past.has_page(page) }
 }

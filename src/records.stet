@@ -37,6 +37,11 @@ pub fn Layout.range_of(self, key: RecordKey) -> Int? {
   claim (result is not none) == (key < @key_count())
   claim if result is some(index) { 0 <= index < @range_count and @range(index).has(key) }
 
+  // No other range has it.
+  claim every index in 0..@range_count {
+    if @range(index).has(key) { result == index }
+  }
+
   index = Int(key) / @keys_per_range
   if index < @range_count { index } else { none }
 }

@@ -3,10 +3,12 @@
 // A range's history is all that the plant ever holds in it, by revision. A new replica agrees with
 // any history, and it still does after any true message. Nothing is assumed about which messages
 // arrive, how often or in what order, so this covers every loss, repeat and delay.
-import ./messages { Change, SweepPage }
-import ./records { KeyRange, Record, RecordKey, Value }
+import ./messages { Change, Message, SweepPage }
+import ./parity { Frame }
+import ./records { KeyRange, Layout, Record, RecordKey, Value }
 import ./replica { Replica }
 import ./source { Source, lists_exactly }
+import ./wire
 
 pub data Version { made_at: Moment, records: Map<RecordKey, Value>, pages: List<List<Record>> }
 
@@ -73,9 +75,11 @@ pub spec fn agrees(replica: Replica, history: [Version]) -> Bool {
 }
 
 // The source is at one of the history's revisions, and the later ones haven't been made yet.
-spec fn is_current(source: Source, history: [Version], now: Moment) -> Bool {
+pub spec fn is_current(source: Source, history: [Version], now: Moment) -> Bool {
   source.revision < history.size
     and history[source.revision].records == source.records
+    and source.pages() returns _
+    and history[source.revision].pages == source.pages()
     and has_edits_before(history, source.revision, now)
 }
 
@@ -86,9 +90,38 @@ pub proof fn a_plant_tells_the_truth(
   key: RecordKey,
   now: Moment,
 ) {
-  require is_current(source, history, now), history[source.revision].pages == source.pages()
+  require is_current(source, history, now)
   claim is_true_change(history, source.change_for(key))
   claim every page in source.sweep(range, now) { is_true_page(history, page) }
+}
+
+// The history of each of a plant's ranges, up to the time on its clock.
+pub data Past { layout: Layout, histories: List<List<Version>>, now: Moment }
+  where histories.size == layout.range_count
+
+// A message is true of the range that its keys are in.
+pub spec fn Past.is_true(self, message: Message) -> Bool {
+  match message {
+    :changes(changes) => every change in changes { @has_change(change) }
+    :sweep(page) => @has_page(page)
+  }
+}
+
+pub spec fn Past.has_change(self, change: Change) -> Bool {
+  @layout.range_of(change.key) is some(index) and is_true_change(@histories[index], change)
+}
+
+pub spec fn Past.has_page(self, page: SweepPage) -> Bool {
+  @layout.range_of(page.range.first) is some(index)
+    and page.range == @layout.range(index)
+    and (every record in page.records { page.range.has(record.key) })
+    and page.taken_at <= @now
+    and is_true_page(@histories[index], page)
+}
+
+// Parity says nothing, and nor does a damaged frame.
+pub spec fn Past.is_true_frame(self, frame: Frame) -> Bool {
+  if wire.open(frame)?.body is some(:message(_, message)) { @is_true(message) } else { true }
 }
 
 pub proof fn a_new_replica_agrees(history: [Version]) {
