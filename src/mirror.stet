@@ -1,10 +1,11 @@
 // The office's node. Each plant has a link of its own, which tells the mirror who sent a frame.
 import ./decoder { Decoder }
 import ./labels { Transcript }
-import ./messages { SweepPage }
+import ./messages { Message, SweepPage }
 import ./parity { Frame }
 import ./records { Layout }
 import ./replica { Replica }
+import ./truth { Past, agrees, goes_forward }
 import ./wire { Packet }
 
 // What came of one frame.
@@ -22,6 +23,7 @@ pub type Feed {
 }
 
 pub type Mirror { pub readonly layout: Layout, pub readonly feeds: List<Feed> }
+  claim every feed in @feeds { feed.replicas.size == @layout.range_count }
 
 pub fn Mirror.new(layout: Layout, plant_count: Size) -> Mirror {
   feed = Feed { replicas: List.filled(layout.range_count, Replica.new()) }
@@ -55,6 +57,25 @@ pub fn Mirror.receive(edit self, plant: Int, frame: Frame, now: Moment) -> Recei
     }
   }
 
+  // True messages keep each replica in agreement with its own range at the plant.
+  claim every past: Past {
+    if past.layout == @layout
+        and past.is_sound()
+        and (old @feeds)[plant].agrees_with(past)
+        and past.is_true_frame(frame)
+        and (result.recovered is none
+          or result.recovered is some(recovered) and past.is_true_frame(recovered)) {
+      @feeds[plant].agrees_with(past)
+    }
+  }
+
+  // Whatever the frame holds, no record goes back to an older revision.
+  claim @layout == old @layout and @feeds[plant].is_ahead_of((old @feeds)[plant])
+
+  // The frame's message is taken, and so is a recovered one.
+  claim @feeds[plant].has_taken(frame, @layout)
+  claim if result.recovered is some(recovered) { @feeds[plant].has_taken(recovered, @layout) }
+
   packet = wire.open(frame) else return Receipt { is_damaged: true }
   edit feed = @feeds[plant]
   var receipt = Receipt {}
@@ -70,7 +91,19 @@ pub fn Mirror.receive(edit self, plant: Int, frame: Frame, now: Moment) -> Recei
 }
 
 fn Feed.apply(edit self, packet: Packet, layout: Layout, now: Moment, edit receipt: Receipt) {
+  proved require @replicas.size == layout.range_count
   claim identical(@decoder, old @decoder) and receipt.recovered == (old receipt).recovered
+  claim @is_ahead_of(old self)
+  claim if packet.body is :message(_, message) { @has_message(message, layout) }
+  claim every past: Past {
+    if past.layout == layout
+        and past.is_sound()
+        and (old self).agrees_with(past)
+        and (packet.body is :parity(_)
+          or packet.body is :message(_, message) and past.is_true(message)) {
+      @agrees_with(past)
+    }
+  }
 
   match packet.body {
     :parity(_) => {}
@@ -92,11 +125,51 @@ fn Feed.apply(edit self, packet: Packet, layout: Layout, now: Moment, edit recei
 
 // A plant with another layout would list only part of a range, and the rest would look deleted.
 fn range_swept_by(page: SweepPage, layout: Layout) -> Int? {
+  claim every index in 0..layout.range_count {
+    (result == index)
+      == (page.range == layout.range(index)
+        and every record in page.records { page.range.has(record.key) })
+  }
+
   index = try layout.range_of(page.range.first)
   is_whole_range = layout.range(index) == page.range
   if is_whole_range and page.records.all(record => page.range.has(record.key)) {
     index
   } else {
     none
+  }
+}
+
+pub spec fn Feed.agrees_with(self, past: Past) -> Bool {
+  @replicas.size == past.histories.size
+    and every index, replica in @replicas { agrees(replica, past.histories[index]) }
+}
+
+pub spec fn Feed.is_ahead_of(self, before: Feed) -> Bool {
+  @replicas.size == before.replicas.size
+    and every index, replica in @replicas { goes_forward(before.replicas[index], replica) }
+}
+
+pub spec fn Feed.has_taken(self, frame: Frame, layout: Layout) -> Bool {
+  if wire.open(frame)?.body is some(:message(_, message)) {
+    @has_message(message, layout)
+  } else {
+    true
+  }
+}
+
+// Each record in the message is in the replica of its range, at that revision or a newer one.
+spec fn Feed.has_message(self, message: Message, layout: Layout) -> Bool {
+  @replicas.size == layout.range_count and match message {
+    :changes(changes) => every change in changes {
+      if layout.range_of(change.key) is some(index) {
+        @replicas[index].revision_of(change.key) >= change.revision
+      }
+    }
+    :sweep(page) => every record in page.records {
+      if range_swept_by(page, layout) is some(index) {
+        @replicas[index].revision_of(record.key) >= page.revision
+      }
+    }
   }
 }

@@ -4,6 +4,7 @@
 // the last page arrives, whatever still has an older revision wasn't listed, and has been deleted.
 import ./messages { Change, SweepPage }
 import ./records { RecordKey, Revision, Value }
+import ./truth { Version, agrees, is_history, is_true_change, is_true_page }
 
 // Parity can bring back a page after the next sweep has begun, so a few are kept open.
 const max_open_sweeps = 4
@@ -52,6 +53,9 @@ pub fn Replica.apply_change(edit self, change: Change) {
   }
 
   claim identical(self, Replica { ..old self, entries: @entries })
+  claim every history: List<Version> {
+    if agrees(old self, history) and is_true_change(history, change) { agrees(self, history) }
+  }
 
   if change.revision > @revision_of(change.key) {
     @entries[change.key] = Entry { revision: change.revision, value: change.value }
@@ -112,6 +116,12 @@ pub fn Replica.apply_page(edit self, page: SweepPage) -> Int {
         and @get(key) is none)
   }
 
+  claim every history: List<Version> {
+    if is_history(history) and agrees(old self, history) and is_true_page(history, page) {
+      agrees(self, history)
+    }
+  }
+
   if page.revision <= @swept_revision { return 0 }
 
   @take_records(page)
@@ -131,6 +141,10 @@ pub fn Replica.confirm_freshness(edit self, page: SweepPage, now: Moment) {
   // The time that's reported is never in the future, unless it already was.
   claim @fresh_as_of == old @fresh_as_of or (@fresh_as_of is some(time) and time <= now)
 
+  claim every history: List<Version> {
+    if agrees(old self, history) and is_true_page(history, page) { agrees(self, history) }
+  }
+
   // A page from the future shows that the plant's clock is wrong, so its time says nothing.
   if page.revision > @swept_revision or page.taken_at > now { return }
   if @fresh_as_of is some(known) and known >= page.taken_at { return }
@@ -140,6 +154,9 @@ pub fn Replica.confirm_freshness(edit self, page: SweepPage, now: Moment) {
 // The records and their freshness are saved, but which pages have arrived isn't.
 pub fn Replica.restart(edit self) {
   claim identical(self, Replica { ..old self, open_sweeps: @open_sweeps })
+  claim every history: List<Version> {
+    if agrees(old self, history) { agrees(self, history) }
+  }
 
   @open_sweeps.clear()
 }

@@ -74,6 +74,10 @@ pub spec fn agrees(replica: Replica, history: [Version]) -> Bool {
     and has_records_of_arrived_pages(replica, history)
 }
 
+pub spec fn goes_forward(before: Replica, after: Replica) -> Bool {
+  every key: RecordKey { after.revision_of(key) >= before.revision_of(key) }
+}
+
 // The source is at one of the history's revisions, and the later ones haven't been made yet.
 pub spec fn is_current(source: Source, history: [Version], now: Moment) -> Bool {
   source.revision < history.size
@@ -98,6 +102,10 @@ pub proof fn a_plant_tells_the_truth(
 // The history of each of a plant's ranges, up to the time on its clock.
 pub data Past { layout: Layout, histories: List<List<Version>>, now: Moment }
   where histories.size == layout.range_count
+
+pub spec fn Past.is_sound(self) -> Bool {
+  every history in @histories { is_history(history) }
+}
 
 // A message is true of the range that its keys are in.
 pub spec fn Past.is_true(self, message: Message) -> Bool {
@@ -127,31 +135,4 @@ pub spec fn Past.is_true_frame(self, frame: Frame) -> Bool {
 pub proof fn a_new_replica_agrees(history: [Version]) {
   require is_history(history)
   claim agrees(Replica.new(), history)
-}
-
-pub fn a_change_keeps_agreement(edit replica: Replica, change: Change, history: [Version]) {
-  proved require agrees(replica, history) and is_true_change(history, change)
-  claim agrees(replica, history)
-
-  replica.apply_change(change)
-}
-
-pub fn a_page_keeps_agreement(
-  edit replica: Replica,
-  page: SweepPage,
-  now: Moment,
-  history: [Version],
-) {
-  proved require is_history(history) and agrees(replica, history) and is_true_page(history, page)
-  claim agrees(replica, history)
-
-  _ = replica.apply_page(page)
-  replica.confirm_freshness(page, now)
-}
-
-pub fn a_restart_keeps_agreement(edit replica: Replica, history: [Version]) {
-  proved require agrees(replica, history)
-  claim agrees(replica, history)
-
-  replica.restart()
 }
