@@ -32,6 +32,9 @@ pub fn Mirror.new(layout: Layout, plant_count: Size) -> Mirror {
 
 // Loses the unfinished parity groups and sweeps.
 pub fn Mirror.restart(edit self) {
+  claim @layout == old @layout and @feeds.size == (old @feeds).size
+  claim every plant, feed in @feeds { feed.is_restart_of((old @feeds)[plant]) }
+
   for edit feed in @feeds {
     feed.decoder = Decoder.new()
     for edit replica in feed.replicas { replica.restart() }
@@ -143,6 +146,13 @@ fn range_swept_by(page: SweepPage, layout: Layout) -> Int? {
 pub spec fn Feed.agrees_with(self, past: Past) -> Bool {
   @replicas.size == past.histories.size
     and every index, replica in @replicas { agrees(replica, past.histories[index]) }
+}
+
+// It has the same records and freshness, and nothing else.
+spec fn Feed.is_restart_of(self, before: Feed) -> Bool {
+  (every sent: Transcript { @decoder.holds_only(sent) })
+    and @replicas.size == before.replicas.size
+    and every index, replica in @replicas { replica.is_restart_of(before.replicas[index]) }
 }
 
 pub spec fn Feed.is_ahead_of(self, before: Feed) -> Bool {

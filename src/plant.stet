@@ -38,6 +38,10 @@ pub fn Disk.write(edit self, key: RecordKey, take value: Value?) {
   @source_of(key).write(key, value)
 }
 
+pub spec fn Disk.get(self, key: RecordKey) -> Value? {
+  @sources[try @layout.range_of(key)].records.get(key)
+}
+
 fn Disk.source_of(self, key: RecordKey) -> edit Source {
   @sources[@layout.range_of(key) else panic("the key was checked when it was written")]
 }
@@ -76,6 +80,11 @@ pub fn Plant.restart(edit self) {
 pub fn Plant.write(edit self, key: RecordKey, take value: Value?) {
   require key < @disk.layout.key_count()
 
+  // The edit is stored, and no other record changes.
+  claim every other: RecordKey {
+    @disk.get(other) == if other == key { old value } else { (old @disk).get(other) }
+  }
+
   // Editing doesn't move the reserved slots, or disturb the sweep that's being sent.
   claim @slot == old @slot and @schedule == old @schedule
   claim identical(@sweep, old @sweep) and @disk.next_range == old @disk.next_range
@@ -92,6 +101,7 @@ pub fn Plant.unsent_count(self) -> Size { @unsent.size }
 // Fills the next slot. Sweeps get their reserved slots, and any that nothing else wants.
 pub fn Plant.send(edit self, now: Moment) -> Sent {
   claim @slot == old @slot + 1 and @schedule == old @schedule
+  claim identical(@disk.sources, old @disk.sources)
 
   // However many changes are waiting, a reserved slot carries a sweep.
   claim if is_reserved(old @slot, @schedule.sweep_share) {
@@ -152,7 +162,7 @@ fn Plant.next_page(edit self, now: Moment) -> SweepPage {
 // The pages are all made now, so a sweep shows one revision however much is edited while it's sent.
 fn Plant.begin_sweep(edit self, now: Moment) {
   claim identical(self, Plant { ..old self, disk: @disk, sweep: @sweep })
-  claim @disk.boots == old @disk.boots
+  claim identical(@disk, Disk { ..old @disk, next_range: @disk.next_range })
   claim every past: Past {
     if past.now == now and (old self).is_at(past) { @is_at(past) }
   }

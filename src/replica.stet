@@ -151,9 +151,13 @@ pub fn Replica.confirm_freshness(edit self, page: SweepPage, now: Moment) {
   @fresh_as_of = page.taken_at
 }
 
+pub spec fn Replica.is_restart_of(self, before: Replica) -> Bool {
+  @open_sweeps.is_empty() and identical(self, Replica { ..before, open_sweeps: @open_sweeps })
+}
+
 // The records and their freshness are saved, but which pages have arrived isn't.
 pub fn Replica.restart(edit self) {
-  claim identical(self, Replica { ..old self, open_sweeps: @open_sweeps })
+  claim @is_restart_of(old self)
   claim every history: List<Version> {
     if agrees(old self, history) { agrees(self, history) }
   }
