@@ -10,6 +10,10 @@
 - **What survives a restart?** We assume that a plant saves each edit together with its revision
   number, and that its disk never goes back in time. A plant that's restored from a backup would
   reuse revision numbers, so it needs a new, empty mirror.
+- **Must the mirror catch up with a plant that keeps restarting?** We take it that it needn't. A
+  restart drops the sweep that's being sent, so a plant that never stays up for a whole round may
+  never send some records, even over a perfect link (rule 6). To resume a sweep, a plant would have
+  to save its place after every page.
 
 ## Rules that must always hold
 1. The mirror infers a deletion only from a complete sweep that's newer than its copy of the record.
@@ -18,8 +22,18 @@
 4. The mirror never shows what the plant never held, and never goes back to an older version of a
    record unless it loses its disk. A late packet doesn't bring a deleted record back.
 5. A range is never reported fresher than it is: the mirror has every edit made up to that time.
-6. Once the editing stops and packets get through, the mirror catches up, whatever was lost and
-   whoever restarted.
+6. Once the editing stops, the mirror catches up as soon as one round of sweeps gets through,
+   whatever was lost and whoever restarted before. A round is every page of every range, P in all.
+   - **At the mirror.** A range has caught up once each of its pages has arrived or been recovered,
+     with no restart of the mirror in between. They may come in any order, and from different rounds.
+   - **At the plant.** If it stays up, it sends a whole round within 100 × (L + P) / share slots,
+     rounded up, where L is the pages left of the sweep that it's sending. If it hasn't been edited
+     since it started, P + P / group slots from that start are enough, rounded down. Here share is
+     `--sweep-share`, and group is `--parity-group`.
+   - **So** if both nodes stay up for that long, and those packets all arrive, the mirror has caught
+     up by then. A page that's lost comes again in the next round.
+   - **Nothing is promised** if either node never stays up for that long, or if the link loses the
+     same page in every round. A range may then stay behind for good, though rules 1 to 5 still hold.
 
 ## Other rules
 - Keys are numbers below 2^32, in equal ranges that both ends agree on in advance. The mirror

@@ -18,7 +18,7 @@ pub type Disk {
   pub readonly layout: Layout,
   pub readonly sources: List<Source>,  // One for each range.
   boots: Size = 0,
-  next_range: Size = 0,  // It's saved so that a plant that often restarts still sweeps every range.
+  next_range: Size = 0,  // It's saved, so that restarts can't keep the plant on one range.
 }
   claim @sources.size == @layout.range_count and @next_range < @layout.range_count
 
@@ -55,7 +55,7 @@ pub type Plant {
   // here once, so an overloaded link can't make the queue outgrow the keys.
   unsent: Deque<RecordKey> = Deque(),
   is_unsent: Set<RecordKey> = Set(),
-  sweep: Deque<SweepPage> = Deque(),  // What's left of the sweep that's being sent.
+  pub readonly sweep: Deque<SweepPage> = Deque(),  // What's left of the sweep that's being sent.
 }
 
 pub fn Plant.boot(take disk: Disk, schedule: Schedule) -> Plant {

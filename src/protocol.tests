@@ -88,7 +88,9 @@ fn Trial.check(edit self, key: Int) {
 
 fn Trial.expect_to_catch_up(edit self) {
   last_edit = @now()
-  for _ in 0..30 { @take_step(:send_and_deliver) }
+
+  // A round is at most 4 pages, and 1 may be left of an older sweep. 17 slots reserve that many.
+  for _ in 0..17 { @take_step(:send_and_deliver) }
   for key in 0..key_count { expect @shown(key) == @held[@held.size - 1][key] }
   expect @mirror.feeds[0].replicas.all(replica => replica.fresh_as_of is some(t) and t > last_edit)
 }

@@ -19,6 +19,20 @@ expect_caught_up() {
   --uptime 4m --cut 2 50m 11m --wipe-office 59m 30s > out
 expect_caught_up 18
 
+# Runs an idle plant on a perfect link for this long, and restarts it every 10 seconds for 5 minutes.
+run_restarting() {
+  "$PROGRAM" --plants 1 --ranges 2 --range-keys 5000 --edits 0 --loss 0 --damage 0 --uptime 0s \
+    $(seq -f '--restart 1 %gs 0s' 10 10 300) --duration "$1" > out
+}
+
+# That's too short for a round, so nothing is known.
+run_restarting 300s
+[ "$(grep -c unknown out)" -eq 2 ] || fail "a range looks fresh, though no sweep of it was finished"
+
+# A page holds at least 7 records, so a round is at most 1,430 pages. With parity, that's 80.4s.
+run_restarting 380400ms
+expect_caught_up 2
+
 # A million keys in one plant.
 "$PROGRAM" --plants 1 --ranges 1000 --range-keys 1000 --rate 5000 --edits 2000 --loss 0.5 \
   --edits-end 20s --duration 2m --uptime 0s > out
