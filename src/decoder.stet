@@ -56,11 +56,7 @@ pub fn Decoder.receive(edit self, frame: Frame, packet: Packet) -> Frame? {
   claim every sent: Transcript {
     if (old self).holds_only(sent) and wire.open(frame) == packet and sent.fits_label(frame) {
       @holds_only(sent)
-        and if result is some(recovered) {
-          sent.frames_in(packet.group).has(recovered)
-        } else {
-          true
-        }
+        and if result is some(recovered) { sent.frames_in(packet.group).has(recovered) }
     }
   }
 

@@ -5,7 +5,7 @@ import ./messages { Message, SweepPage }
 import ./parity { Frame }
 import ./records { Layout }
 import ./replica { Replica }
-import ./truth { Past, agrees, goes_forward }
+import ./truth { Past, agrees, goes_forward, has_latest_page, keeps_latest_pages }
 import ./wire { Packet }
 
 // What came of one frame.
@@ -56,19 +56,20 @@ pub fn Mirror.receive(edit self, plant: Int, frame: Frame, now: Moment) -> Recei
         and sent.can_deliver(frame)
         and (old @feeds)[plant].decoder.holds_only(sent) {
       @feeds[plant].decoder.holds_only(sent)
-        and if result.recovered is some(recovered) { sent.frames.has(recovered) } else { true }
+        and if result.recovered is some(recovered) { sent.frames.has(recovered) }
     }
   }
 
-  // True messages keep each replica in agreement with its own range at the plant.
+  // True messages keep each replica in agreement with its own range at the plant, and bring it
+  // closer to catching up.
   claim every past: Past {
     if past.layout == @layout
         and past.is_sound()
         and (old @feeds)[plant].agrees_with(past)
-        and past.is_true_frame(frame)
-        and (result.recovered is none
-          or result.recovered is some(recovered) and past.is_true_frame(recovered)) {
+        and every heard in result.frames_heard(frame) { past.is_true_frame(heard) } {
       @feeds[plant].agrees_with(past)
+        and @feeds[plant].keeps_pages_of((old @feeds)[plant], past)
+        and every heard in result.frames_heard(frame) { @feeds[plant].has_page_in(heard, past) }
     }
   }
 
@@ -76,8 +77,7 @@ pub fn Mirror.receive(edit self, plant: Int, frame: Frame, now: Moment) -> Recei
   claim @layout == old @layout and @feeds[plant].is_ahead_of((old @feeds)[plant])
 
   // The frame's message is taken, and so is a recovered one.
-  claim @feeds[plant].has_taken(frame, @layout)
-  claim if result.recovered is some(recovered) { @feeds[plant].has_taken(recovered, @layout) }
+  claim every heard in result.frames_heard(frame) { @feeds[plant].has_taken(heard, @layout) }
 
   packet = wire.open(frame) else return Receipt { is_damaged: true }
   edit feed = @feeds[plant]
@@ -105,6 +105,8 @@ fn Feed.apply(edit self, packet: Packet, layout: Layout, now: Moment, edit recei
         and (packet.body is :parity(_)
           or packet.body is :message(_, message) and past.is_true(message)) {
       @agrees_with(past)
+        and @keeps_pages_of(old self, past)
+        and if packet.body is :message(_, :sweep(page)) { @has_page(page, past) }
     }
   }
 
@@ -143,9 +145,35 @@ fn range_swept_by(page: SweepPage, layout: Layout) -> Int? {
   }
 }
 
+// The frame that arrived, and any that it let the mirror recover.
+spec fn Receipt.frames_heard(self, arrived: Frame) -> [Frame] {
+  if @recovered is some(recovered) { [arrived, recovered] } else { [arrived] }
+}
+
 pub spec fn Feed.agrees_with(self, past: Past) -> Bool {
   @replicas.size == past.histories.size
     and every index, replica in @replicas { agrees(replica, past.histories[index]) }
+}
+
+// No page of a range's last revision has been forgotten.
+pub spec fn Feed.keeps_pages_of(self, before: Feed, past: Past) -> Bool {
+  @replicas.size == before.replicas.size == past.histories.size
+    and every range, replica in @replicas {
+      keeps_latest_pages(before.replicas[range], replica, past.histories[range])
+    }
+}
+
+// If the page is of its range's last revision, then that range's replica has it.
+spec fn Feed.has_page(self, page: SweepPage, past: Past) -> Bool {
+  every range, replica in @replicas {
+    if past.is_latest_page(page, range, page.index) {
+      has_latest_page(replica, past.histories[range], page.index)
+    }
+  }
+}
+
+pub spec fn Feed.has_page_in(self, frame: Frame, past: Past) -> Bool {
+  if wire.open(frame)?.body is some(:message(_, :sweep(page))) { @has_page(page, past) }
 }
 
 // It has the same records and freshness, and nothing else.
@@ -161,11 +189,7 @@ pub spec fn Feed.is_ahead_of(self, before: Feed) -> Bool {
 }
 
 pub spec fn Feed.has_taken(self, frame: Frame, layout: Layout) -> Bool {
-  if wire.open(frame)?.body is some(:message(_, message)) {
-    @has_message(message, layout)
-  } else {
-    true
-  }
+  if wire.open(frame)?.body is some(:message(_, message)) { @has_message(message, layout) }
 }
 
 // Each record in the message is in the replica of its range, at that revision or a newer one.

@@ -4,7 +4,9 @@
 // the last page arrives, whatever still has an older revision wasn't listed, and has been deleted.
 import ./messages { Change, SweepPage }
 import ./records { RecordKey, Revision, Value }
-import ./truth { Version, agrees, is_history, is_true_change, is_true_page }
+import ./truth {
+  Version, agrees, has_latest_page, is_history, keeps_latest_pages, is_true_change, is_true_page,
+}
 
 // Parity can bring back a page after the next sweep has begun, so a few are kept open.
 const max_open_sweeps = 4
@@ -122,6 +124,14 @@ pub fn Replica.apply_page(edit self, page: SweepPage) -> Int {
     }
   }
 
+  // Late pages can't crowd out those of the last revision.
+  claim every history: List<Version> {
+    if agrees(old self, history) and is_true_page(history, page) {
+      keeps_latest_pages(old self, self, history)
+        and (page.revision < history.size - 1 or has_latest_page(self, history, page.index))
+    }
+  }
+
   if page.revision <= @swept_revision { return 0 }
 
   @take_records(page)
@@ -204,6 +214,19 @@ fn Replica.finish_sweep(edit self, revision: Revision) -> Int {
 }
 
 fn Replica.drop_oldest_sweep(edit self) {
+  proved require @open_sweeps.size > 1
+  claim identical(self, Replica { ..old self, open_sweeps: @open_sweeps })
+  claim every sweep, arrived in @open_sweeps {
+    (old @open_sweeps).get(sweep) is some(had) and identical(had, arrived)
+  }
+
+  // A sweep that's newer than all the others is kept.
+  claim every sweep, _ in old @open_sweeps {
+    @open_sweeps.has(sweep)
+      or any other, _ in old @open_sweeps { other != sweep and other.revision >= sweep.revision }
+  }
+
+  prove @open_sweeps.keys()[0] != @open_sweeps.keys()[1]
   if @open_sweeps.keys().min_by(sweep => sweep.revision) is some(oldest) {
     @open_sweeps.swap_remove(oldest)
   }

@@ -68,10 +68,32 @@ spec fn has_records_of_arrived_pages(replica: Replica, history: [Version]) -> Bo
   }
 }
 
+spec fn open_sweeps_lack_a_page(replica: Replica, history: [Version]) -> Bool {
+  every sweep, arrived in replica.open_sweeps {
+    sweep.revision < history.size
+      and sweep.page_count == history[sweep.revision].pages.size
+      and any index in 0..sweep.page_count { not arrived.has(index) }
+  }
+}
+
 pub spec fn agrees(replica: Replica, history: [Version]) -> Bool {
   shows_only_what_was_held(replica, history)
     and is_as_fresh_as_reported(replica, history)
     and has_records_of_arrived_pages(replica, history)
+    and open_sweeps_lack_a_page(replica, history)
+}
+
+// Whether the replica has this page of the range's last revision.
+pub spec fn has_latest_page(replica: Replica, history: [Version], index: Int) -> Bool {
+  latest = history.size - 1
+  replica.swept_revision == latest
+    or any sweep, arrived in replica.open_sweeps { sweep.revision == latest and arrived.has(index) }
+}
+
+pub spec fn keeps_latest_pages(before: Replica, after: Replica, history: [Version]) -> Bool {
+  every index: Int {
+    if has_latest_page(before, history, index) { has_latest_page(after, history, index) }
+  }
 }
 
 pub spec fn goes_forward(before: Replica, after: Replica) -> Bool {
@@ -129,7 +151,22 @@ pub spec fn Past.has_page(self, page: SweepPage) -> Bool {
 
 // Parity says nothing, and nor does a damaged frame.
 pub spec fn Past.is_true_frame(self, frame: Frame) -> Bool {
-  if wire.open(frame)?.body is some(:message(_, message)) { @is_true(message) } else { true }
+  if wire.open(frame)?.body is some(:message(_, message)) { @is_true(message) }
+}
+
+pub spec fn Past.latest(self, range: Int) -> Version? { (try @histories.get(range)).last() }
+
+// How many pages a sweep of this range has, at its last revision.
+pub spec fn Past.page_count(self, range: Int) -> Int { @latest(range)?.pages.size else 0 }
+
+pub spec fn Past.is_latest_page(self, page: SweepPage, range: Int, index: Int) -> Bool {
+  @layout.range_of(page.range.first) == range
+    and page.revision == @histories[range].size - 1
+    and page.index == index
+}
+
+pub spec fn Past.carries_latest_page(self, frame: Frame, range: Int, index: Int) -> Bool {
+  wire.open(frame)?.body is some(:message(_, :sweep(page))) and @is_latest_page(page, range, index)
 }
 
 pub proof fn a_new_replica_agrees(history: [Version]) {
