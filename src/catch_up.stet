@@ -1,8 +1,10 @@
 // The proof of rule 6 in NOTES.md: once the editing stops, a round of sweeps brings the mirror up
 // to date. None of this runs.
-import ./end_to_end { Logbook }
+import ./end_to_end { Logbook, OfficeEvent, mirror_after }
 import ./mirror { Mirror }
 import ./parity { Frame }
+import ./plant { Sent }
+import ./schedule { every_run_has_its_share, is_reserved, reserved_among }
 import ./records { RecordKey }
 import ./replica { Replica }
 import ./truth { Past, Version, agrees, has_latest_page }
@@ -72,4 +74,145 @@ pub fn receive_all(
   }
 
   heard
+}
+
+// The pages in the sweeps of the ranges below `end`.
+spec fn pages_below(past: Past, end: Int) -> Int {
+  past.histories.first_items(max(end, 0)).sum(history => history.last()?.pages.size else 0)
+}
+
+// This is P in rule 6.
+spec fn round_pages(past: Past) -> Int { pages_below(past, past.layout.range_count) }
+
+// How many pages the plant will send before this one.
+spec fn pages_ahead(log: Logbook, range: Int, index: Int) -> Int {
+  queued = log.plant.sweep.items()
+  next = log.plant.disk.next_range
+  wrapped = if range < next { round_pages(log.past) } else { 0 }
+  queued.find_where(page => log.past.is_latest_page(page, range, index))
+    else (
+      queued.size + wrapped + pages_below(log.past, range) - pages_below(log.past, next) + index
+    )
+}
+
+// No page is further off than what's left of one sweep, and a round.
+proof fn every_page_is_due(log: Logbook, range: Int, index: Int) {
+  require 0 <= range < log.past.layout.range_count, 0 <= index < log.past.page_count(range)
+  claim 0 <= pages_ahead(log, range, index) < log.plant.sweep.size + round_pages(log.past)
+
+  ranges_add_up(log.past, range)
+  ranges_add_up(log.past, log.plant.disk.next_range)
+}
+
+// Nothing was edited in between.
+spec fn holds_the_same(before: Logbook, after: Logbook) -> Bool {
+  identical(after.past, Past { ..before.past, now: after.past.now })
+    and identical(after.plant.disk.sources, before.plant.disk.sources)
+    and after.plant.schedule == before.plant.schedule
+}
+
+proof fn ranges_add_up(past: Past, range: Int) {
+  require 0 <= range < past.layout.range_count
+  claim pages_below(past, range + 1) == pages_below(past, range) + past.page_count(range)
+  claim pages_below(past, 0) == 0 and pages_below(past, range) >= 0
+  claim every end in range + 1..=past.layout.range_count {
+    pages_below(past, range + 1) <= pages_below(past, end)
+  }
+}
+
+fn send_one(edit log: Logbook, time: Moment) -> Sent {
+  claim holds_the_same(old log, log) and log.sent.frames == (old log).sent.frames + [result.frame]
+  claim log.plant.slot == (old log).plant.slot + 1
+  claim if is_reserved((old log).plant.slot, log.plant.schedule.sweep_share) {
+    result.traffic == :sweep
+  }
+
+  // Each sweep page brings every other page one step closer.
+  claim every range in 0..log.past.layout.range_count {
+    every index in 0..log.past.page_count(range) {
+      log.past.carries_latest_page(result.frame, range, index)
+        or pages_ahead(log, range, index)
+          <= pages_ahead(old log, range, index) - Int(result.traffic == :sweep)
+    }
+  }
+
+  proof ranges_add_up(log.past, log.plant.disk.next_range)
+  log.wait_until(time)
+  log.send()
+}
+
+// The deadline in rule 6.
+spec fn is_long_enough(log: Logbook, slots: Int) -> Bool {
+  slots * log.plant.schedule.sweep_share >= 100 * (log.plant.sweep.size + round_pages(log.past))
+}
+
+// The plant stays up, with no edits, and fills a slot at each of these times.
+pub fn send_all(edit log: Logbook, times: [Moment]) -> List<Frame> {
+  claim holds_the_same(old log, log) and log.sent.frames == (old log).sent.frames + result
+
+  // If that's long enough, it sends every page of every range.
+  claim if is_long_enough(old log, times.size) {
+    every range in 0..log.past.layout.range_count { covers(result, log.past, range) }
+  }
+
+  spec start = log
+  spec share = log.plant.schedule.sweep_share
+  spec var pages = 0
+  var frames = List<Frame>()
+  for slot, time in times {
+    invariant holds_the_same(start, log) and log.sent.frames == start.sent.frames + frames
+    invariant log.plant.slot == start.plant.slot + slot
+    invariant pages >= reserved_among(start.plant.slot, slot, share)
+    invariant every range in 0..log.past.layout.range_count {
+      every index in 0..log.past.page_count(range) {
+        (any frame in frames { log.past.carries_latest_page(frame, range, index) })
+          or pages_ahead(log, range, index) <= pages_ahead(start, range, index) - pages
+      }
+    }
+
+    packet = send_one(edit log, time)
+    spec pages += Int(packet.traffic == :sweep)
+    frames.push(packet.frame)
+  }
+
+  proof every_run_has_its_share(start.plant.slot, times.size, share)
+  prove if is_long_enough(start, times.size) {
+    pages >= start.plant.sweep.size + round_pages(start.past)
+  }
+
+  prove every range in 0..log.past.layout.range_count {
+    every index in 0..log.past.page_count(range) {
+      pages_ahead(log, range, index) >= 0
+        and pages_ahead(start, range, index) < start.plant.sweep.size + round_pages(start.past)
+    }
+  } by {
+    every_page_is_due(start, range, index)
+    every_page_is_due(log, range, index)
+  }
+
+  frames
+}
+
+// Rule 6 as a whole. After any run of the plant, and any events at the office, both stay up for
+// long enough, and the frames all arrive. Then the mirror has exactly the plant's records.
+pub fn catches_up(
+  take log: Logbook,
+  earlier: [OfficeEvent],
+  plant_count: Size,
+  plant: Int,
+  times: [Moment],
+) -> Mirror {
+  proved require 0 <= plant < plant_count and log.explains(earlier, plant)
+  claim if is_long_enough(old log, times.size) {
+    every range in 0..(old log).past.layout.range_count {
+      has_caught_up(result, plant, old log, range)
+    }
+  }
+
+  frames = send_all(edit log, times)
+  var mirror = mirror_after(earlier, plant_count, plant, log)
+  arrivals = frames.map(frame => (frame, log.past.now))
+  heard = receive_all(edit mirror, plant, arrivals, log)
+  prove every at, frame in frames { arrivals[at].0 == frame and heard.has(frame) }
+  mirror
 }

@@ -6,7 +6,7 @@
 import ./labels { Transcript }
 import ./mirror { Feed, Mirror }
 import ./parity { Frame }
-import ./plant { Disk, Plant }
+import ./plant { Disk, Plant, Sent }
 import ./records { RecordKey, Value }
 import ./schedule { Schedule }
 import ./source { Source }
@@ -58,10 +58,10 @@ pub fn Logbook.write(edit self, key: RecordKey, value: Value?) {
   @past.histories[index].push(version_of(@plant.disk.sources[index], @past.now))
 }
 
-pub fn Logbook.send(edit self) -> Frame {
-  frame = @plant.send(@past.now).frame
-  @sent = proof_only(@sent.plus(frame))
-  frame
+pub fn Logbook.send(edit self) -> Sent {
+  packet = @plant.send(@past.now)
+  @sent = proof_only(@sent.plus(packet.frame))
+  packet
 }
 
 pub fn Logbook.restart(edit self) { @plant.restart() }
@@ -71,6 +71,13 @@ pub fn Logbook.wait_until(edit self, time: Moment) { @past.now = max(@past.now, 
 
 pub type OfficeEvent = arrival(plant: Int, frame: Frame, now: Moment) | restart | lost_disk
 
+// All that arrived on this plant's link was either sent by it, or fails its checksum.
+pub spec fn Logbook.explains(self, events: [OfficeEvent], plant: Int) -> Bool {
+  every event in events {
+    if event is :arrival(sender, frame, _) and sender == plant { @sent.can_deliver(frame) }
+  }
+}
+
 pub spec fn Logbook.is_mirrored_by(self, feed: Feed) -> Bool {
   feed.agrees_with(@past) and feed.decoder.holds_only(@sent)
 }
@@ -78,11 +85,7 @@ pub spec fn Logbook.is_mirrored_by(self, feed: Feed) -> Bool {
 // The mirror agrees with a plant whatever happens at the office, whatever its clock says, and
 // whatever arrives on the other plants' links.
 pub fn mirror_after(events: [OfficeEvent], plant_count: Size, plant: Int, log: Logbook) -> Mirror {
-  proved require 0 <= plant < plant_count
-  proved require every event in events {
-    if event is :arrival(sender, frame, _) and sender == plant { log.sent.can_deliver(frame) }
-  }
-
+  proved require 0 <= plant < plant_count and log.explains(events, plant)
   claim result.layout == log.past.layout and result.feeds.size == plant_count
   claim log.is_mirrored_by(result.feeds[plant])
 

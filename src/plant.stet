@@ -18,7 +18,8 @@ pub type Disk {
   pub readonly layout: Layout,
   pub readonly sources: List<Source>,  // One for each range.
   boots: Size = 0,
-  next_range: Size = 0,  // It's saved, so that restarts can't keep the plant on one range.
+  // It's saved, so that restarts can't keep the plant on one range.
+  pub readonly next_range: Size = 0,
 }
   claim @sources.size == @layout.range_count and @next_range < @layout.range_count
 
@@ -101,7 +102,7 @@ pub fn Plant.unsent_count(self) -> Size { @unsent.size }
 // Fills the next slot. Sweeps get their reserved slots, and any that nothing else wants.
 pub fn Plant.send(edit self, now: Moment) -> Sent {
   claim @slot == old @slot + 1 and @schedule == old @schedule
-  claim identical(@disk.sources, old @disk.sources)
+  claim identical(@disk.sources, old @disk.sources) and @disk.layout == old @disk.layout
 
   // However many changes are waiting, a reserved slot carries a sweep.
   claim if is_reserved(old @slot, @schedule.sweep_share) {
@@ -118,6 +119,14 @@ pub fn Plant.send(edit self, now: Moment) -> Sent {
     if past.now == now and (old self).is_at(past) {
       @is_at(past) and past.is_true_frame(result.frame)
     }
+  }
+
+  // The sweeps go through each range's pages in turn, and nothing else moves them on.
+  claim if result.traffic == :sweep {
+    wire.open(result.frame)?.body is some(:message(_, :sweep(page)))
+      and @took_page(old self, page, now)
+  } else {
+    identical(@sweep, old @sweep) and @disk.next_range == old @disk.next_range
   }
 
   is_sweep_due = is_reserved(@slot, @schedule.sweep_share)
@@ -163,6 +172,9 @@ fn Plant.next_page(edit self, now: Moment) -> SweepPage {
 fn Plant.begin_sweep(edit self, now: Moment) {
   claim identical(self, Plant { ..old self, disk: @disk, sweep: @sweep })
   claim identical(@disk, Disk { ..old @disk, next_range: @disk.next_range })
+  spec range = (old @disk).next_range
+  claim @disk.next_range == if range + 1 < @disk.layout.range_count { range + 1 } else { 0 }
+  claim @sweep.items() == @disk.sources[range].sweep(@disk.layout.range(range), now)
   claim every past: Past {
     if past.now == now and (old self).is_at(past) { @is_at(past) }
   }
@@ -186,4 +198,16 @@ pub spec fn Plant.is_at(self, past: Past) -> Bool {
       is_current(source, past.histories[index], past.now)
     })
     and every page in @sweep { past.has_page(page) }
+}
+
+// The page was the next of the sweep that was being sent, or else the first of the next range's.
+spec fn Plant.took_page(self, before: Plant, page: SweepPage, now: Moment) -> Bool {
+  pages = [page] + @sweep.items()
+  range = before.disk.next_range
+  if before.sweep.is_empty() {
+    @disk.next_range == (if range + 1 < @disk.layout.range_count { range + 1 } else { 0 })
+      and pages == before.disk.sources[range].sweep(before.disk.layout.range(range), now)
+  } else {
+    @disk.next_range == range and pages == before.sweep.items()
+  }
 }
