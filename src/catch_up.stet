@@ -127,6 +127,13 @@ fn send_one(edit log: Logbook, time: Moment) -> Sent {
     result.traffic == :sweep
   }
 
+  claim if (old log).plant.unsent_count() == 0 {
+    log.plant.unsent_count() == 0 and result.traffic != :changes
+  }
+
+  claim log.plant.encoder.uncovered() - (old log).plant.encoder.uncovered()
+    == if result.traffic == :parity { -log.plant.schedule.interleaving.group_size } else { 1 }
+
   // Each sweep page brings every other page one step closer.
   claim every range in 0..log.past.layout.range_count {
     every index in 0..log.past.page_count(range) {
@@ -141,9 +148,12 @@ fn send_one(edit log: Logbook, time: Moment) -> Sent {
   log.send()
 }
 
-// The deadline in rule 6.
+// The two deadlines in rule 6.
 spec fn is_long_enough(log: Logbook, slots: Int) -> Bool {
-  slots * log.plant.schedule.sweep_share >= 100 * (log.plant.sweep.size + round_pages(log.past))
+  round = round_pages(log.past)
+  schedule = log.plant.schedule
+  slots * schedule.sweep_share >= 100 * (log.plant.sweep.size + round)
+    or (log.plant.has_just_started() and slots >= round + round / schedule.interleaving.group_size)
 }
 
 // The plant stays up, with no edits, and fills a slot at each of these times.
@@ -157,12 +167,18 @@ pub fn send_all(edit log: Logbook, times: [Moment]) -> List<Frame> {
 
   spec start = log
   spec share = log.plant.schedule.sweep_share
+  spec group_size = log.plant.schedule.interleaving.group_size
   spec var pages = 0
   var frames = List<Frame>()
   for slot, time in times {
     invariant holds_the_same(start, log) and log.sent.frames == start.sent.frames + frames
     invariant log.plant.slot == start.plant.slot + slot
     invariant pages >= reserved_among(start.plant.slot, slot, share)
+    invariant if start.plant.has_just_started() {
+      log.plant.unsent_count() == 0
+        and log.plant.encoder.uncovered() == pages - (slot - pages) * group_size
+    }
+
     invariant every range in 0..log.past.layout.range_count {
       every index in 0..log.past.page_count(range) {
         (any frame in frames { log.past.carries_latest_page(frame, range, index) })

@@ -15,7 +15,7 @@ pub type Depth = Int where 1 <= it <= max_depth
 pub data Interleaving { group_size: GroupSize, depth: Depth }
 
 pub type Encoder {
-  interleaving: Interleaving,
+  pub readonly interleaving: Interleaving,
   pub readonly boot: Size,
   first_number: Size = 0,  // That of the first group that's being filled.
   groups: List<List<Frame>>,
@@ -25,6 +25,8 @@ pub type Encoder {
   claim every packet in @waiting { packet.body is :parity(_) }
 
 pub fn Encoder.new(interleaving: Interleaving, boot: Size) -> Encoder {
+  claim result.interleaving == interleaving and result.is_dealt_evenly() and result.uncovered() == 0
+
   // It can take over from the encoder of any earlier boot.
   claim every sent: Transcript {
     if sent.has_true_labels() and sent.is_before_boot(boot) { result.has_made(sent) }
@@ -35,6 +37,11 @@ pub fn Encoder.new(interleaving: Interleaving, boot: Size) -> Encoder {
 
 pub fn Encoder.frame_message(edit self, take message: Message) -> Frame {
   claim wire.open(result)?.body is some(:message(_, sent)) and sent == old message
+  claim @interleaving == old @interleaving
+  claim if (old self).is_dealt_evenly() {
+    @is_dealt_evenly() and @uncovered() == (old self).uncovered() + 1
+  }
+
   claim every sent: Transcript {
     if (old self).has_made(sent) { @has_made(sent.plus(result)) }
   }
@@ -55,6 +62,9 @@ pub fn Encoder.frame_message(edit self, take message: Message) -> Frame {
 // Returns none if no parity is waiting to be sent.
 pub fn Encoder.frame_parity(edit self) -> Frame? {
   claim if result is some(frame) { wire.open(frame)?.body is some(:parity(_)) }
+  claim identical(self, Encoder { ..old self, waiting: @waiting })
+  claim @uncovered()
+    == (old self).uncovered() - if result is none { 0 } else { @interleaving.group_size }
   claim every sent: Transcript {
     if (old self).has_made(sent) {
       match result {
@@ -72,6 +82,8 @@ fn Encoder.id_of(self, index: Size) -> GroupId {
 }
 
 fn Encoder.close_groups(edit self) {
+  claim @interleaving == old @interleaving and @next_group == old @next_group
+  claim @waiting.size == (old @waiting).size + @groups.size
   claim @boot == old @boot and @first_number == old @first_number + @groups.size
   claim @groups.size == (old @groups).size and every frames in @groups { frames.is_empty() }
   claim every sent: Transcript {
@@ -99,6 +111,23 @@ fn Encoder.close_groups(edit self) {
   }
 
   @first_number += @groups.size
+}
+
+// The groups before the next have one frame more than the rest.
+pub spec fn Encoder.is_dealt_evenly(self) -> Bool {
+  @next_group < @groups.size == @interleaving.depth
+    and @groups[@next_group].size < @interleaving.group_size
+    and every index, frames in @groups {
+      frames.size == @groups[@next_group].size + Int(index < @next_group)
+    }
+}
+
+// How many messages have been sent whose parity hasn't.
+pub spec fn Encoder.uncovered(self) -> Int {
+  claim result >= 0
+
+  full_rounds = @groups.get(@next_group)?.size else 0
+  @waiting.size * @interleaving.group_size + full_rounds * @interleaving.depth + @next_group
 }
 
 // Whether this group is from an earlier boot, or has a number below `end`.

@@ -51,16 +51,17 @@ pub type Plant {
   pub readonly disk: Disk,
   pub readonly schedule: Schedule,
   pub readonly slot: Size = 0,
-  encoder: Encoder,
+  pub readonly encoder: Encoder,
   // The keys whose changes haven't been sent, oldest first. However often a key is edited, it's
   // here once, so an overloaded link can't make the queue outgrow the keys.
   unsent: Deque<RecordKey> = Deque(),
   is_unsent: Set<RecordKey> = Set(),
   pub readonly sweep: Deque<SweepPage> = Deque(),  // What's left of the sweep that's being sent.
 }
+  claim @encoder.interleaving == @schedule.interleaving and @encoder.is_dealt_evenly()
 
 pub fn Plant.boot(take disk: Disk, schedule: Schedule) -> Plant {
-  claim result.has_sent(Transcript { frames: [] })
+  claim result.has_just_started() and result.has_sent(Transcript { frames: [] })
 
   disk.boots += 1
   encoder = Encoder.new(schedule.interleaving, disk.boots)
@@ -69,7 +70,7 @@ pub fn Plant.boot(take disk: Disk, schedule: Schedule) -> Plant {
 
 // Loses all that isn't on the disk. The changes that weren't sent are left for the sweeps.
 pub fn Plant.restart(edit self) {
-  claim @slot == 0 and identical(@disk.sources, old @disk.sources)
+  claim @slot == 0 and identical(@disk.sources, old @disk.sources) and @has_just_started()
   claim every sent: Transcript {
     if (old self).has_sent(sent) { @has_sent(sent) }
   }
@@ -129,6 +130,11 @@ pub fn Plant.send(edit self, now: Moment) -> Sent {
     identical(@sweep, old @sweep) and @disk.next_range == old @disk.next_range
   }
 
+  // With no changes waiting, sweeps get every slot but one of parity for each full group.
+  claim if (old self).unsent_count() == 0 { @unsent_count() == 0 and result.traffic != :changes }
+  claim @encoder.uncovered() - (old @encoder).uncovered()
+    == if result.traffic == :parity { -@schedule.interleaving.group_size } else { 1 }
+
   is_sweep_due = is_reserved(@slot, @schedule.sweep_share)
   @slot += 1
   if not is_sweep_due {
@@ -182,6 +188,11 @@ fn Plant.begin_sweep(edit self, now: Moment) {
   range_index = @disk.next_range
   @disk.next_range = (range_index + 1) % @disk.layout.range_count
   @sweep = Deque.of(@disk.sources[range_index].sweep(@disk.layout.range(range_index), now))
+}
+
+// It has no changes, pages or parity in hand.
+pub spec fn Plant.has_just_started(self) -> Bool {
+  @unsent.is_empty() and @sweep.is_empty() and @encoder.uncovered() == 0
 }
 
 // The frames that were sent are labeled truly, and the plant is ready to go on from them.
