@@ -156,6 +156,8 @@ fn Plant.next_changes(edit self) -> List<Change> {
       and change == @disk.sources[index].change_for(change.key)
   }
 
+  claim result.sum(change => packed_size(change.value?.size else 0)) <= page_bytes
+
   var changes = List<Change>(), used = 0
   while @unsent.first() is some(key) {
     change = @disk.source_of(key).change_for(key)

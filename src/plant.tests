@@ -1,5 +1,6 @@
 import ./encoder { GroupSize, Interleaving }
 import ./messages { Message }
+import ./records { max_value_bytes }
 import ./schedule { Share, leaves_room_for_changes }
 
 const layout = Layout { range_count: 3, keys_per_range: 10 }
@@ -51,6 +52,26 @@ test "only the last of a key's edits is sent" {
   plant.write(4, none)
   expect plant.next_message() == :changes([Change { key: 4, revision: 5, value: none }])
   expect plant.unsent_count() == 0
+}
+
+test "a key that's edited again after its change was sent is sent again" {
+  var plant = plant_with_share(10)
+  _ = plant.next_message()
+  for size in 1..=2 {
+    plant.write(4, filler(size))
+    expect plant.summarize(1) == ["changes [4]"]
+  }
+}
+
+test "no frame is too large, whatever the size of the records" {
+  size = each(0, 1, 40, 120, 330, 530, 650, max_value_bytes)
+  count = 5000 / (size + 5)  // That's enough to fill several packets, even with no overhead.
+  schedule = Schedule { sweep_share: 25, interleaving: Interleaving { group_size: 2, depth: 1 } }
+  var plant = Plant.boot(Disk.new(Layout { range_count: 1, keys_per_range: count }), schedule)
+  for key in 0..count { plant.write(u32(key), filler(size)) }
+  for _ in 0..12 {
+    expect plant.send(Moment.epoch()).frame.size <= wire.max_frame_bytes
+  }
 }
 
 test "a sweep isn't affected by the edits made while it's sent" {

@@ -65,6 +65,9 @@ pub spec fn lists_exactly(pages: [List<Record>], records: Map<RecordKey, Value>)
 // pages have to depend only on the records. That's why the keys are sorted.
 pub fn Source.pages(self) -> List<List<Record>> {
   claim result.size >= 1 and lists_exactly(result, @records)
+  claim every page in result {
+    page.sum(record => packed_size(record.value.size)) <= page_bytes
+  }
 
   var pages = List<List<Record>>(), page = List<Record>(), used = 0
   for key in @records.keys().sorted() {
