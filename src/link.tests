@@ -23,6 +23,23 @@ test "jitter reorders frames, and loses none" {
   expect arrivals != all_frames and arrivals.sorted() == all_frames
 }
 
+test "the delays are spread evenly up to the jitter" {
+  var link = link_with(Conditions { jitter: 10s }), arrived = 0
+  for _ in 0..1000 { _ = link.carry([0], Moment.epoch()) }
+  for second in 1..=10 {
+    while link.next_arrival(Moment.from_seconds(second)) is not none { arrived += 1 }
+    expect (arrived - 100 * second).abs() < 50
+  }
+
+  expect arrived == 1000
+}
+
+test "about as many frames are damaged as asked" {
+  arrivals = arrivals_over(link_with(Conditions { damage: 10.0 }))
+  is_damaged = List.filled_by(200, at => arrivals[at] != all_frames[at])
+  expect 10 < is_damaged.count(damaged => damaged) < 30
+}
+
 test "damage changes a frame" {
   for at, frame in arrivals_over(link_with(Conditions { damage: 100.0 })) {
     expect frame != all_frames[at]

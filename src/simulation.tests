@@ -1,3 +1,4 @@
+import ./decoder { Decoder }
 import ./encoder { Interleaving }
 import ./records { RecordKey, Value }
 
@@ -111,6 +112,12 @@ test "a flood of edits leaves the sweeps their share, and every range fresh" {
   }
 }
 
+// If they were alike, a mix-up between plants would go unnoticed.
+test "each plant has records of its own" {
+  simulation = Simulation.new(plain)
+  expect simulation.sites[0].plant.disk != simulation.sites[1].plant.disk
+}
+
 test "what's lost on the link changes nothing at the plant" {
   calm = after(plain, 10s)
   rough = after(Scenario { ..plain, conditions: stormy }, 10s)
@@ -152,6 +159,43 @@ test "a plant that's down edits nothing and sends nothing" {
   simulation = after(with_outage(:plant(0), 10s, 10s), 30s)
   expect simulation.sites.map(site => site.tally.sent.sum()) == [200, 300]
   expect simulation.sites.map(site => site.editor.edits) == [59, 89]
+}
+
+test "a restart of no length still starts the plant afresh" {
+  simulation = after(with_outage(:plant(0), 10s, 0s), 12s)
+  expect simulation.sites.map(site => site.plant.slot) == [20, 120]
+}
+
+test "an office that restarts forgets every plant's unfinished sweeps and parity groups" {
+  // These ranges are too large for a whole sweep to get through.
+  layout = Layout { range_count: 2, keys_per_range: 60 }
+  scenario = Scenario { ..with_outage(:office, 10s, 1s), layout, conditions: stormy }
+  var simulation = after(scenario, 10s)
+  for feed in simulation.mirror.feeds {
+    expect feed.decoder != Decoder.new() and not feed.replicas[1].open_sweeps.is_empty()
+  }
+
+  simulation.run_slot()
+  for feed in simulation.mirror.feeds {
+    expect feed.decoder == Decoder.new()
+    expect feed.replicas.all(replica => replica.open_sweeps.is_empty())
+  }
+}
+
+test "each deletion that a cut hid is counted once, when it's inferred" {
+  layout = Layout { range_count: 1, keys_per_range: 20 }
+  var simulation =
+    after(Scenario { ..with_outage(:link(0), 10s, 30s), layout, edits_end: 30s }, 40s)
+  hidden = simulation.both_ends(0, 0).count(((held, shown)) => held is none and shown is not none)
+  before = simulation.sites[0].tally.inferred_deletions
+  simulation.run_until(45s)
+  expect simulation.sites[0].tally.inferred_deletions - before == hidden > 1
+}
+
+test "a link that damages every frame tells the mirror nothing" {
+  simulation = after(Scenario { ..plain, conditions: Conditions { damage: 100.0 } }, 10s)
+  expect simulation.sites.all(site => site.tally.damaged == 100)
+  expect simulation.mirror == Mirror.new(plain.layout, 2)
 }
 
 test "an office that's down hears no plant, but keeps its records" {
