@@ -151,6 +151,11 @@ pub fn Replica.confirm_freshness(edit self, page: SweepPage, now: Moment) {
   // The time that's reported is never in the future, unless it already was.
   claim @fresh_as_of == old @fresh_as_of or (@fresh_as_of is some(time) and time <= now)
 
+  // Any page of a revision that the mirror has in full renews the range's freshness.
+  claim if page.revision <= @swept_revision and page.taken_at <= now {
+    @fresh_as_of is some(time) and time >= page.taken_at
+  }
+
   claim every history: List<Version> {
     if agrees(old self, history) and is_true_page(history, page) { agrees(self, history) }
   }
