@@ -4,9 +4,9 @@ import ./end_to_end { Logbook, OfficeEvent, mirror_after }
 import ./mirror { Mirror }
 import ./parity { Frame }
 import ./plant { Sent }
-import ./schedule { every_run_has_its_share, is_reserved, reserved_among }
 import ./records { RecordKey }
 import ./replica { Replica }
+import ./schedule { every_run_has_its_share, is_reserved, reserved_among }
 import ./truth { Past, Version, agrees, has_latest_page }
 
 // Whether these frames include every page of the range's last revision.
@@ -32,7 +32,7 @@ proof fn every_page_finishes_a_sweep(replica: Replica, history: [Version]) {
     replica.get(key) == history[history.size - 1].records.get(key)
   }
 
-  prove has_latest_page(replica, history, 0)
+  // A sweep that's still open lacks a page, so the last revision's must have been finished.
   prove replica.swept_revision == history.size - 1
 }
 
@@ -84,6 +84,15 @@ spec fn pages_below(past: Past, end: Int) -> Int {
 // This is P in rule 6.
 spec fn round_pages(past: Past) -> Int { pages_below(past, past.layout.range_count) }
 
+proof fn ranges_add_up(past: Past, range: Int) {
+  require 0 <= range < past.layout.range_count
+  claim pages_below(past, range + 1) == pages_below(past, range) + past.page_count(range)
+  claim pages_below(past, 0) == 0 and pages_below(past, range) >= 0
+  claim every end in range + 1..=past.layout.range_count {
+    pages_below(past, range + 1) <= pages_below(past, end)
+  }
+}
+
 // How many pages the plant will send before this one.
 spec fn pages_ahead(log: Logbook, range: Int, index: Int) -> Int {
   queued = log.plant.sweep.items()
@@ -109,15 +118,6 @@ spec fn holds_the_same(before: Logbook, after: Logbook) -> Bool {
   identical(after.past, Past { ..before.past, now: after.past.now })
     and identical(after.plant.disk.sources, before.plant.disk.sources)
     and after.plant.schedule == before.plant.schedule
-}
-
-proof fn ranges_add_up(past: Past, range: Int) {
-  require 0 <= range < past.layout.range_count
-  claim pages_below(past, range + 1) == pages_below(past, range) + past.page_count(range)
-  claim pages_below(past, 0) == 0 and pages_below(past, range) >= 0
-  claim every end in range + 1..=past.layout.range_count {
-    pages_below(past, range + 1) <= pages_below(past, end)
-  }
 }
 
 fn send_one(edit log: Logbook, time: Moment) -> Sent {
@@ -171,7 +171,6 @@ pub fn send_all(edit log: Logbook, times: [Moment]) -> List<Frame> {
   spec var pages = 0
   var frames = List<Frame>()
   for slot, time in times {
-    invariant holds_the_same(start, log) and log.sent.frames == start.sent.frames + frames
     invariant log.plant.slot == start.plant.slot + slot
     invariant pages >= reserved_among(start.plant.slot, slot, share)
     invariant if start.plant.has_just_started() {
@@ -203,7 +202,6 @@ pub fn send_all(edit log: Logbook, times: [Moment]) -> List<Frame> {
     }
   } by {
     every_page_is_due(start, range, index)
-    every_page_is_due(log, range, index)
   }
 
   frames

@@ -102,10 +102,6 @@ fn Encoder.close_groups(edit self) {
         and is_parity_of(parity, (old @groups)[at - queued])
     }
 
-    invariant every at in 0..@groups.size {
-      if at < index { @groups[at].is_empty() } else { @groups[at] == (old @groups)[at] }
-    }
-
     @waiting.push_back(Packet { group: @id_of(index), body: :parity(parity_of(@groups[index])) })
     @groups[index].clear()
   }

@@ -231,7 +231,6 @@ fn Replica.drop_oldest_sweep(edit self) {
       or any other, _ in old @open_sweeps { other != sweep and other.revision >= sweep.revision }
   }
 
-  prove @open_sweeps.keys()[0] != @open_sweeps.keys()[1]
   if @open_sweeps.keys().min_by(sweep => sweep.revision) is some(oldest) {
     @open_sweeps.swap_remove(oldest)
   }

@@ -1,4 +1,5 @@
-// The proof that the mirror only ever shows what the plant held. None of this runs.
+// What it means for the mirror to show only what the plant held. None of this runs. The plant's and
+// the mirror's claims use these terms, and src/end_to_end.stet joins them.
 //
 // A range's history is all that the plant ever holds in it, by revision. A new replica agrees with
 // any history, and it still does after any true message. Nothing is assumed about which messages
