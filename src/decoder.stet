@@ -60,6 +60,16 @@ pub fn Decoder.receive(edit self, frame: Frame, packet: Packet) -> Frame? {
     }
   }
 
+  // The packet that leaves its group with parity and one gap recovers the frame in that gap.
+  claim every sent: Transcript, gap: Size {
+    if (old self).holds_only(sent)
+        and wire.open(frame) == packet
+        and sent.fits_label(frame)
+        and (old self).is_left_one_gap(packet, sent, gap) {
+      result == sent.frames_in(packet.group)[gap]
+    }
+  }
+
   place = packet.group.number % group_places
   edit group = @groups.get_or_insert_by(place, () => Group.new(packet.group))
   if group.id != packet.group { group = Group.new(packet.group) }
@@ -85,4 +95,22 @@ spec fn Group.lacks_only(self, gap: Int, size: Int) -> Bool {
 
 pub spec fn Decoder.holds_only(self, sent: Transcript) -> Bool {
   every _, group in @groups { group.is_part_of(sent.frames_in(group.id)) }
+}
+
+// Whether it has the group's parity and all of its frames but this one, counting this packet.
+pub spec fn Decoder.is_left_one_gap(self, packet: Packet, sent: Transcript, gap: Size) -> Bool {
+  held = @groups.get(packet.group.number % group_places)
+  group = if held is some(found) and found.id == packet.group {
+    found
+  } else {
+    Group.new(packet.group)
+  }
+
+  size = sent.frames_in(packet.group).size
+  gap < size <= max_group_size
+    and (group.parity is not none or packet.body is :parity(_))
+    and every at in 0..size {
+      (at != gap)
+        == (group.frames[at].size > 0 or (packet.body is :message(position, _) and position == at))
+    }
 }

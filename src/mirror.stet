@@ -60,6 +60,18 @@ pub fn Mirror.receive(edit self, plant: Int, frame: Frame, now: Moment) -> Recei
     }
   }
 
+  // A group with its parity and one gap is always rebuilt.
+  claim every sent: Transcript, gap: Size {
+    decoder = (old @feeds)[plant].decoder
+    if sent.has_true_labels()
+        and sent.frames.has(frame)
+        and decoder.holds_only(sent)
+        and wire.open(frame) is some(packet)
+        and decoder.is_left_one_gap(packet, sent, gap) {
+      result.recovered == sent.frames_in(packet.group)[gap]
+    }
+  }
+
   // True messages keep each replica in agreement with its own range at the plant, and bring it
   // closer to catching up.
   claim every past: Past {
