@@ -22,22 +22,25 @@
 4. The mirror never shows what the plant never held, and never goes back to an older version of a
    record unless it loses its disk. A late packet doesn't bring a deleted record back.
 5. A range is never reported fresher than it is: the mirror has every edit made up to that time.
-6. Once the editing stops, the mirror catches up as soon as one round of sweeps gets through,
-   whatever was lost and whoever restarted before. A round is every page of every range, P in all.
-   - **At the mirror.** A range has caught up once each of its pages has arrived or been recovered,
-     with no restart of the mirror in between. They may come in any order, and from different rounds.
-   - **At the plant.** If it stays up, it sends a whole round within 100 × (L + P) / share slots,
-     rounded up, where L is the pages left of the sweep that it's sending. If it hasn't been edited
-     since it started, P + P / group slots from that start are enough, rounded down. Here share is
-     `--sweep-share`, and group is `--parity-group`.
+6. Once the editing stops and one round of sweeps gets through, the mirror has caught up: it has
+   exactly the plant's records, whatever was lost and whoever restarted before. A round is every
+   page of every range, as they are after the last edit. Call that P pages.
+   - **At the mirror.** A range has caught up once each of those pages of it has arrived or been
+     recovered, with no restart of the mirror in between. They may come in any order, and from
+     different rounds.
+   - **At the plant.** While it stays up, it sends a whole round within 100 × (L + P) / share slots,
+     rounded up, where L is the pages left of the sweep that it's sending. From a start with no edit
+     after it, P + P / group slots are enough, rounded down. Here share is `--sweep-share`, and
+     group is `--parity-group`.
    - **So** if both nodes stay up for that long, and those packets all arrive, the mirror has caught
      up by then. A page that's lost comes again in the next round.
-   - **Nothing is promised** if either node never stays up for that long, or if the link loses the
-     same page in every round. A range may then stay behind for good, though rules 1 to 5 still hold.
+   - **No more is promised.** If either node never stays up for that long, or the link loses the
+     same page in every round, a range may stay behind for good. Rules 1 to 5 still hold.
 
 ## Other rules
 - Keys are numbers below 2^32, in equal ranges that both ends agree on in advance. The mirror
-  ignores a sweep of any other range.
+  ignores a sweep of any other range, a page that lists a key outside its range, and a change past
+  the last range.
 - A record is at most 1,000 bytes, so that it fits in one packet. No frame is over 1,400 bytes.
 - A sweep that's at the same revision as the mirror's copy isn't newer, and doesn't delete it.
 - If a key is edited again before its change is sent, only its latest value is sent.

@@ -35,7 +35,7 @@ Each slot on a plant's link carries one packet (src/plant.stet):
 1. A **sweep** page, if the slot is one of those reserved by `--sweep-share`. A sweep lists all of a
    range at one revision, and the ranges take turns.
 2. Otherwise **parity**, if any is due. It's the XOR of `--parity-group` packets that are spaced
-   apart, so it repairs a lone burst of up to `--parity-depth` losses.
+   apart, so it repairs a lone burst of up to `--parity-depth` losses, unless a node restarts first.
 3. Otherwise fresh **changes**, if any are waiting.
 4. Otherwise another sweep page.
 
@@ -45,27 +45,55 @@ sweep, it deletes the older records that weren't listed, and the range is fresh 
 A range that's being edited is only confirmed when a whole sweep gets through. If one stays
 "unknown", or grows old, use more and smaller ranges, or smaller parity groups.
 
+## Catching up
+Once the editing stops, the mirror catches up when one round of sweeps gets through. Rule 6 in
+NOTES.md has the exact deadlines. A page holds at least 1,100 / (`--record-bytes` + 20) records,
+rounded down. So with the defaults a round is at most 432 pages, and if nothing is lost, the mirror
+catches up within 101 seconds of the last edit. After a restart with no more edits, it takes at most
+25 seconds.
+
+**A plant has to stay up for a whole round.** A restart drops the sweep that's being sent, so a
+plant that always restarts sooner may never send some records, even over a perfect link. The report
+then shows their ranges as "unknown", or as growing old.
+
 ## What's proved
+The proofs cover `Plant.send` and `Mirror.receive`, which the simulation calls, over whole runs with
+any edits, restarts, losses, repeats and delays (src/end_to_end.stet and src/catch_up.stet).
 - **Deletions.** A sweep removes a record only when all of its pages have arrived, and it's newer
-  than the mirror's copy.
-- **No false or outdated records.** Whichever of a range's changes and pages arrive, however often
-  and in whatever order, and across restarts, each key shows what the plant held at some revision,
-  and never goes back to an earlier one. It has every edit from before the time that's reported, if
-  the clocks agree (src/truth.stet). Passing each message from the right range at the plant to the
-  right one at the mirror is only tested.
-- **Recovery.** If the frames that arrive are as the plant sent them, then a recovered frame is one
-  that the plant sent, byte for byte. A group with its parity and one gap is always rebuilt. That the
-  plant labels its groups correctly, and that the mirror holds a group for long enough, is only
-  tested.
+  than the mirror's copy. A page is ignored unless it's of one agreed range, and lists only its
+  keys.
+- **No false or outdated records.** Each key shows what its own plant held at some revision, and
+  never goes back to an earlier one unless the office loses its disk. A range has every edit from
+  before the time that it's fresh as of, by the plant's clock. One plant's frames never affect
+  another's records.
+- **Recovery.** A plant labels its parity groups truly, across restarts too, and a recovered frame
+  is one that it sent, byte for byte. The mirror takes a recovered message as it does any other. A
+  group that the mirror holds with its parity and one gap is always rebuilt. That it holds a group
+  for long enough is only tested.
 - **The sweeps' share.** A reserved slot always carries a sweep page, and editing doesn't move those
   slots or disturb a sweep. While a plant is running, any run of slots has its share of reserved
   ones, to within one slot.
+- **Catching up.** A plant that stays up with no edits sends a whole round by rule 6's deadlines. A
+  range equals the plant's once all of its pages are in, with no restart of the mirror in between.
+  That the range is also reported as fresh by then is only tested.
+
+The proofs stop at these points:
+- A frame is taken to arrive either as it was sent, or with a checksum that fails.
+- Both ends are taken to have the same ranges, and a plant's clock and disk never to go back.
+- They cover calls that return, so they don't rule out a panic or running out of memory.
+- They don't cover the simulation, the report or the command line.
 
 ## What's only tested, or checked as it runs
 - Every frame's CRC-32C is checked, including a recovered one's. Random damage gets past that about
   once in 4 billion frames, and it's no defense against forgery.
-- Tests cover catching up after losses and restarts, repairing a burst, the size of a frame, and the
-  simulation and its report. They compare the mirror with a plain history of the plant after every
-  step (src/protocol.tests and src/simulation.tests).
+- Repairing a burst is tested from a real plant to the mirror, with sweep pages between the parity
+  packets: at every position for depths of 1, 2 and 5, and at a few for depths up to 256
+  (src/repair.tests and test/run.sh).
+- That a frame is at most 1,400 bytes is tested. It's proved only that the records or changes in one
+  come to at most 1,100, counting 20 extra for each.
+- That each edit is sent as a change, oldest first, is tested, and so is the estimate of a round's
+  pages above.
+- The simulation, the report's counts and the options are tested. Those tests compare the mirror
+  with a plain history of the plant, key by key (src/protocol.tests and src/simulation.tests).
 
 NOTES.md has the open questions about the spec, and what we decided where it's silent.

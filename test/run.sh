@@ -19,7 +19,7 @@ expect_caught_up() {
   --uptime 4m --cut 2 50m 11m --wipe-office 59m 30s > out
 expect_caught_up 18
 
-# Runs an idle plant on a perfect link for this long, and restarts it every 10 seconds for 5 minutes.
+# Runs an idle plant on a perfect link for this long. It restarts every 10s for the first 5 minutes.
 run_restarting() {
   "$PROGRAM" --plants 1 --ranges 2 --range-keys 5000 --edits 0 --loss 0 --damage 0 --uptime 0s \
     $(seq -f '--restart 1 %gs 0s' 10 10 300) --duration "$1" > out
