@@ -101,6 +101,12 @@ test "over a bad link, the mirror is never fresher than it is, and it catches up
   expect simulation.sites.all(site => site.tally.recovered > 0 and site.tally.damaged > 0)
 }
 
+test "a busy range is confirmed over a link that loses nothing, but delays by many rounds" {
+  layout = Layout { range_count: 1, keys_per_range: 40 }
+  simulation = after(Scenario { ..plain, layout, conditions: Conditions { jitter: 60s } }, 200s)
+  expect simulation.is_fresh_since(0, 130s) and simulation.is_fresh_since(1, 130s)
+}
+
 test "a flood of edits leaves the sweeps their share, and every range fresh" {
   workload = Workload { edits_per_second: 200.0, record_bytes: 600 }
   simulation = after(Scenario { ..plain, workload }, 20s)
