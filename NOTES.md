@@ -46,6 +46,9 @@
 - If a key is edited again before its change is sent, only its latest value is sent.
 - Sweeps of an unchanged range fill each other's gaps. Once the mirror has that revision, any one
   page renews the range's freshness.
+- The mirror waits for the rest of an unfinished sweep while up to 16,384 other pages of its range
+  arrive in a row, which is longer than parity can take. After that it may forget the sweep, unless
+  it's the range's newest.
 - A sweep that's dated after its arrival gives its records, but doesn't count toward freshness.
 - A plant that restarts loses its unsent changes, its parity and the sweep that it was sending. It
   goes on with the next range, so that one large range can't hold up the others.

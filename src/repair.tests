@@ -6,6 +6,7 @@ import ./parity { Frame, max_group_size }
 import ./plant { Disk, Plant, Sent }
 import ./records { Layout }
 import ./schedule { Schedule, Share }
+import ./wire
 
 const layout = Layout { range_count: 2, keys_per_range: 4 }
 const now = Moment.epoch()
@@ -67,4 +68,29 @@ test "so is one in the largest groups" {
   interleaving = Interleaving { group_size: max_group_size, depth: 3 }
   schedule = Schedule { sweep_share: largest_share(max_group_size), interleaving }
   expect_repair(sent_by_plant(schedule, 3 * block_slots(interleaving)), each(0, 50, 94), 3)
+}
+
+test "a recovered page completes its sweep, however late its parity is" {
+  (group_size, depth) = each((8, 8), (2, 40), (8, max_depth), (max_group_size, max_depth))
+  interleaving = Interleaving { group_size, depth }
+  one_range = Layout { range_count: 1, keys_per_range: 8 }
+  var disk = Disk.new(one_range), mirror = Mirror.new(one_range, 1)
+  for key in 0..8 { disk.write(u32(key), List.filled(600, u8(key))) }
+  first_revision = disk.sources[0].revision
+  var plant = Plant.boot(disk, Schedule { sweep_share: largest_share(group_size), interleaving })
+
+  // The first frame is lost, and it's the only one that its group loses. Each later sweep is of a
+  // new revision, and loses at least one of its last two pages for good.
+  _ = plant.send(now)
+  for slot in 1..2 * block_slots(interleaving) {
+    plant.write(0, List.filled(600, u8.wrap(slot)))
+    frame = plant.send(now).frame
+    packet = wire.open(frame) else panic("a new frame is intact")
+    arrives = packet.group.number == 0
+      or packet.body is :message(_, :sweep(page))
+        and (page.revision == first_revision or page.index < 6)
+    if arrives { _ = mirror.receive(0, frame, now) }
+  }
+
+  expect mirror.feeds[0].replicas[0].swept_revision == first_revision
 }

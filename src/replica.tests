@@ -83,6 +83,42 @@ test "nothing from before a complete sweep brings a deleted record back" {
   expect replica.entries.is_empty()
 }
 
+// These are of later sweeps, which each lack their last page.
+fn Replica.hear_unfinished(edit self, pages: Int, first_revision: Revision, page_count: Size) {
+  for n in 0..pages {
+    _ = @apply_page(
+      page(first_revision + n / (page_count - 1), n % (page_count - 1), page_count, [])
+    )
+  }
+}
+
+type PageCount = Int where 2 <= it <= 5
+type Gap = Int where 0 <= it <= 16_384
+
+// Each of a sweep's pages is followed by `gap` pages of later sweeps.
+fn expect_slow_sweep_to_count(page_count: PageCount, later_page_count: PageCount, gap: Gap) {
+  var replica = Replica.new()
+  replica.apply_change(put(5, 2, "deleted since"))
+  for index in 1..page_count {
+    expect replica.apply_page(page(7, index, page_count, [])) == 0
+    replica.hear_unfinished(gap, 8 + index * gap, later_page_count)
+  }
+
+  expect replica.apply_page(page(7, 0, page_count, [])) == 1 and replica.swept_revision == 7
+}
+
+test "a sweep counts once its pages are all in, however many others have begun since" (
+  page_count: PageCount,
+  later_page_count: PageCount,
+  gap: Gap,
+) {
+  expect_slow_sweep_to_count(page_count, later_page_count, gap)
+}
+
+test "so does one whose pages come as far apart as NOTES.md allows" {
+  expect_slow_sweep_to_count(each(2, 4), each(2, 5), 16_384)
+}
+
 test "only the newest few unfinished sweeps are remembered" {
   var replica = Replica.new()
   for revision in 1..=100 { _ = replica.apply_page(page(revision, 0, 2, [])) }
