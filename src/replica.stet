@@ -2,14 +2,17 @@
 //
 // Every record on a sweep's page is taken at once, and marked with the sweep's revision. So when
 // the last page arrives, whatever still has an older revision wasn't listed, and has been deleted.
+import ./encoder { max_depth }
 import ./messages { Change, SweepPage }
+import ./parity { max_group_size }
 import ./records { RecordKey, Revision, Value }
 import ./truth {
   Version, agrees, has_latest_page, is_history, keeps_latest_pages, is_true_change, is_true_page,
 }
 
-// Parity can bring back a page after the next sweep has begun, so a few are kept open.
-const max_open_sweeps = 4
+// How many other pages may arrive while a sweep waits for its next one. Parity can bring a page
+// back as late as the end of the next set of groups.
+const max_wait_pages = 2 * max_depth * max_group_size
 
 // What a key held at a revision. An entry with no value marks a deletion that the plant announced,
 // so that a late packet can't undo it.
@@ -22,10 +25,14 @@ fn sweep_of(page: SweepPage) -> SweepId {
   SweepId { revision: page.revision, page_count: page.page_count }
 }
 
+// `last_heard` is what the replica's `pages_heard` was after this sweep's latest page.
+pub data OpenSweep { arrived: Set<Int> = Set(), last_heard: Size = 0 }
+
 pub type Replica {
   pub readonly entries: Map<RecordKey, Entry> = Map(),
   pub readonly swept_revision: Int = 0,  // That of the newest complete sweep, or 0.
-  pub readonly open_sweeps: Map<SweepId, Set<Int>> = Map(),  // The pages that have arrived.
+  pub readonly open_sweeps: Map<SweepId, OpenSweep> = Map(),
+  pub readonly pages_heard: Size = 0,        // Those of sweeps that were unfinished when they came.
   pub readonly fresh_as_of: Moment? = none,  // It has every edit that was made before this time.
 }
   claim @swept_revision >= 0 and every _, entry in @entries { entry.revision >= @swept_revision }
@@ -41,7 +48,12 @@ pub fn Replica.revision_of(self, key: RecordKey) -> Int {
 }
 
 pub spec fn Replica.has_page(self, sweep: SweepId, index: Int) -> Bool {
-  @open_sweeps.get(sweep) is some(arrived) and arrived.has(index)
+  @open_sweeps.get(sweep) is some(open) and open.arrived.has(index)
+}
+
+// How many pages have come since this sweep's latest.
+spec fn Replica.wait_of(self, sweep: SweepId) -> Int {
+  @pages_heard - (@open_sweeps.get(sweep)?.last_heard else @pages_heard)
 }
 
 pub fn Replica.apply_change(edit self, change: Change) {
@@ -97,6 +109,22 @@ pub fn Replica.apply_page(edit self, page: SweepPage) -> Int {
     }
   }
 
+  // One that did is remembered until its sweep or a newer one is complete, or until its sweep has
+  // waited for longer than NOTES.md promises.
+  claim every sweep: SweepId, index: Int {
+    if (old self).has_page(sweep, index) or (sweep == sweep_of(page) and index == page.index) {
+      @has_page(sweep, index)
+        or sweep.revision <= @swept_revision
+        or (sweep != sweep_of(page) and (old self).wait_of(sweep) >= 16_384)
+    }
+  }
+
+  // A page starts its own sweep's wait again, and adds at most one to any other's.
+  claim if page.revision > @swept_revision { @wait_of(sweep_of(page)) == 0 }
+  claim every sweep, _ in @open_sweeps {
+    @wait_of(sweep) <= (old self).wait_of(sweep) + 1 or sweep == sweep_of(page)
+  }
+
   // No record goes back to an older revision.
   claim every key: RecordKey { @revision_of(key) >= (old self).revision_of(key) }
 
@@ -135,12 +163,19 @@ pub fn Replica.apply_page(edit self, page: SweepPage) -> Int {
   if page.revision <= @swept_revision { return 0 }
 
   @take_records(page)
-  edit arrived = @open_sweeps.get_or_insert(sweep_of(page), Set())
-  arrived.add(page.index)
-  if has_every_page(arrived, page.page_count) { return @finish_sweep(page.revision) }
+  @pages_heard += 1
+  edit open = @open_sweeps.get_or_insert(sweep_of(page), OpenSweep {})
+  open.arrived.add(page.index)
+  open.last_heard = @pages_heard
+  deletions = if has_every_page(open.arrived, page.page_count) {
+    @finish_sweep(page.revision)
+  } else {
+    0
+  }
 
-  if @open_sweeps.size > max_open_sweeps { @drop_oldest_sweep() }
-  0
+  // This looks at every open sweep, so it's only done now and then.
+  if @pages_heard % max_wait_pages == 0 { @drop_stalled_sweeps() }
+  deletions
 }
 
 // If the mirror has all of a page's revision, then it has all that the plant had when the page was
@@ -218,20 +253,23 @@ fn Replica.finish_sweep(edit self, revision: Revision) -> Int {
   deletions
 }
 
-fn Replica.drop_oldest_sweep(edit self) {
-  proved require @open_sweeps.size > 1
+// The newest sweep is kept, since the range may have stopped changing, and later rounds can fill
+// it.
+fn Replica.drop_stalled_sweeps(edit self) {
   claim identical(self, Replica { ..old self, open_sweeps: @open_sweeps })
-  claim every sweep, arrived in @open_sweeps {
-    (old @open_sweeps).get(sweep) is some(had) and identical(had, arrived)
+  claim every sweep, open in @open_sweeps {
+    (old @open_sweeps).get(sweep) is some(had) and identical(had, open)
   }
 
-  // A sweep that's newer than all the others is kept.
   claim every sweep, _ in old @open_sweeps {
     @open_sweeps.has(sweep)
-      or any other, _ in old @open_sweeps { other != sweep and other.revision >= sweep.revision }
+      or ((old self).wait_of(sweep) > max_wait_pages
+        and any other, _ in old @open_sweeps { other.revision > sweep.revision })
   }
 
-  if @open_sweeps.keys().min_by(sweep => sweep.revision) is some(oldest) {
-    @open_sweeps.swap_remove(oldest)
-  }
+  newest = @open_sweeps.keys().max_by(sweep => sweep.revision) else return
+  heard = @pages_heard
+  @open_sweeps.retain((sweep, open) => {
+    sweep.revision >= newest.revision or heard - open.last_heard <= max_wait_pages
+  })
 }

@@ -119,13 +119,24 @@ test "so does one whose pages come as far apart as NOTES.md allows" {
   expect_slow_sweep_to_count(each(2, 4), each(2, 5), 16_384)
 }
 
-test "only the newest few unfinished sweeps are remembered" {
+test "stalled sweeps don't pile up" {
   var replica = Replica.new()
-  for revision in 1..=100 { _ = replica.apply_page(page(revision, 0, 2, [])) }
-  expect replica.open_sweeps.keys().map(sweep => sweep.revision).sorted() == [97, 98, 99, 100]
+  for batch in 0..50 {
+    replica.hear_unfinished(1000, 1 + 1000 * batch, 2)
+    expect replica.open_sweeps.size <= 2 * 16_384
+  }
 
-  _ = replica.apply_page(page(98, 1, 2, []))
-  expect replica.swept_revision == 98 and replica.open_sweeps.size == 2
+  // Finishing one of them leaves only those that are newer.
+  _ = replica.apply_page(page(49_998, 1, 2, []))
+  expect replica.swept_revision == 49_998 and replica.open_sweeps.size == 2
+}
+
+test "the newest sweep is kept however long it waits" {
+  var replica = Replica.new()
+  _ = replica.apply_page(page(100_000, 0, 2, []))
+  replica.hear_unfinished(50_000, 1, 2)
+  _ = replica.apply_page(page(100_000, 1, 2, []))
+  expect replica.swept_revision == 100_000
 }
 
 fn at(seconds: u32) -> Moment { Moment.from_seconds(seconds) }

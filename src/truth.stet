@@ -58,9 +58,9 @@ spec fn is_as_fresh_as_reported(replica: Replica, history: [Version]) -> Bool {
 }
 
 spec fn has_records_of_arrived_pages(replica: Replica, history: [Version]) -> Bool {
-  every sweep, arrived in replica.open_sweeps {
+  every sweep, open in replica.open_sweeps {
     sweep.revision < history.size and every index in 0..history[sweep.revision].pages.size {
-      if arrived.has(index) {
+      if open.arrived.has(index) {
         every record in history[sweep.revision].pages[index] {
           replica.revision_of(record.key) >= sweep.revision
         }
@@ -70,10 +70,10 @@ spec fn has_records_of_arrived_pages(replica: Replica, history: [Version]) -> Bo
 }
 
 spec fn open_sweeps_lack_a_page(replica: Replica, history: [Version]) -> Bool {
-  every sweep, arrived in replica.open_sweeps {
+  every sweep, open in replica.open_sweeps {
     sweep.revision < history.size
       and sweep.page_count == history[sweep.revision].pages.size
-      and any index in 0..sweep.page_count { not arrived.has(index) }
+      and any index in 0..sweep.page_count { not open.arrived.has(index) }
   }
 }
 
@@ -87,8 +87,9 @@ pub spec fn agrees(replica: Replica, history: [Version]) -> Bool {
 // Whether the replica has this page of the range's last revision.
 pub spec fn has_latest_page(replica: Replica, history: [Version], index: Int) -> Bool {
   latest = history.size - 1
-  replica.swept_revision == latest
-    or any sweep, arrived in replica.open_sweeps { sweep.revision == latest and arrived.has(index) }
+  replica.swept_revision == latest or any sweep, open in replica.open_sweeps {
+    sweep.revision == latest and open.arrived.has(index)
+  }
 }
 
 pub spec fn keeps_latest_pages(before: Replica, after: Replica, history: [Version]) -> Bool {
