@@ -38,6 +38,13 @@ expect_caught_up 2
   --edits-end 20s --duration 2m --uptime 0s > out
 expect_caught_up 1000
 
+# A million keys in one range. The first sweep loses a second's pages, and the next fills that gap.
+# This takes a few seconds.
+timeout 45 "$PROGRAM" --plants 1 --ranges 1 --range-keys 1000000 --record-bytes 600 --rate 10000 \
+  --edits 0 --loss 0 --damage 0 --uptime 0s --cut 1 20s 1s --duration 80s > out ||
+  fail "one large range took too long"
+expect_caught_up 1
+
 # Far more edits than the link can carry.
 "$PROGRAM" --plants 1 --edits 5000 --sweep-share 40 --duration 5m --uptime 0s > out
 grep -qF ' 40.0% sweep' out || fail "the sweeps didn't get their share"
