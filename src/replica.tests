@@ -1,3 +1,4 @@
+import random
 import ./records { KeyRange, Record }
 
 fn put(key: RecordKey, revision: Revision, text: Str) -> Change {
@@ -137,6 +138,29 @@ test "the newest sweep is kept however long it waits" {
   replica.hear_unfinished(50_000, 1, 2)
   _ = replica.apply_page(page(100_000, 1, 2, []))
   expect replica.swept_revision == 100_000
+}
+
+type Order = forward | backward | shuffled
+
+// Work that grew as the square of this many pages would be far over a test's limit.
+test "a page costs little, whatever the order of the pages and wherever the gap is" {
+  count = 100_000
+  gap = each(0, count / 2, count - 1)
+  var indexes = List.filled_by(count, index => index).filter(index => index != gap)
+  var rng = random.new(1), replica = Replica.new()
+  match each(Order.all) {
+    :forward => {}
+    :backward => indexes.reverse()
+    :shuffled => rng.shuffle(edit indexes)
+  }
+
+  for _ in 0..2 {
+    for index in indexes { _ = replica.apply_page(page(7, index, count, [])) }
+  }
+
+  expect replica.swept_revision == 0
+  _ = replica.apply_page(page(7, gap, count, []))
+  expect replica.swept_revision == 7
 }
 
 fn at(seconds: u32) -> Moment { Moment.from_seconds(seconds) }
