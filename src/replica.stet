@@ -232,8 +232,13 @@ fn Replica.take_records(edit self, page: SweepPage) {
 fn has_every_page(arrived: Set<Int>, page_count: Size) -> Bool {
   claim result == every index in 0..page_count { arrived.has(index) }
 
-  // Pages mostly arrive in order, so a gap is found soonest from the end.
-  for index in reverse 0..page_count {
+  // Counting settles it until the last page is in, so a sweep's pages are only looked through once.
+  prove if every index in 0..page_count { arrived.has(index) } { arrived.size >= page_count } by {
+    pigeonhole(range_list(0, page_count), index => index, arrived.keys())
+  }
+
+  if arrived.size < page_count { return false }
+  for index in 0..page_count {
     if not arrived.has(index) { return false }
   }
 
