@@ -51,6 +51,16 @@ test "a damaged change is recovered from parity, before any sweep lists it" {
   expect mirror.get(1) == value(1)
 }
 
+test "a frame from before a plant's restart, arriving late, doesn't stop a repair after it" {
+  var plant = new_plant(), mirror = Mirror.new(small_layout, 1)
+  late = plant.send(start).frame
+  plant.restart()
+
+  // The first group is frames 0 and 2, and its parity is frame 5.
+  frames = frames_from(edit plant, 6)
+  expect mirror.receive_all([frames[0], late, frames[5]])[2].recovered == frames[2]
+}
+
 test "a page that's recovered from parity completes its sweep" {
   var plant = new_plant(), mirror = Mirror.new(small_layout, 1)
   _ = mirror.receive(
