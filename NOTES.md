@@ -49,6 +49,8 @@
 - The mirror waits for the rest of an unfinished sweep while up to 16,384 other pages of its range
   arrive in a row, which is longer than parity can take. After that it may forget the sweep, unless
   it's the range's newest.
+- The mirror may give up on repairing a parity group once it hears of one that's at least 1,024
+  groups later, or from after a restart of the plant.
 - A sweep that's dated after its arrival gives its records, but doesn't count toward freshness.
 - A plant that restarts loses its unsent changes, its parity and the sweep that it was sending. It
   goes on with the next range, so that one large range can't hold up the others.

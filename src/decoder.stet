@@ -70,6 +70,13 @@ pub fn Decoder.receive(edit self, frame: Frame, packet: Packet) -> Frame? {
     }
   }
 
+  // What it holds of any other group is only dropped for a frame that was sent long after.
+  claim every id: GroupId {
+    if id != packet.group and (old self).held(id) is some(had) {
+      @held(id) == had or is_long_after(packet.group, id)
+    }
+  }
+
   place = packet.group.number % group_places
   edit group = @groups.get_or_insert_by(place, () => Group.new(packet.group))
   if group.id != packet.group { group = Group.new(packet.group) }
@@ -93,19 +100,24 @@ spec fn Group.lacks_only(self, gap: Int, size: Int) -> Bool {
   gap < size and every at in 0..min(size, max_group_size) { (@frames[at].size == 0) == (at == gap) }
 }
 
+spec fn Decoder.held(self, id: GroupId) -> Group? {
+  group = try @groups.get(id.number % group_places)
+  if group.id == id { group } else { none }
+}
+
+// Whether the plant has restarted since the earlier group, or gone on by as many as NOTES.md says.
+spec fn is_long_after(later: GroupId, earlier: GroupId) -> Bool {
+  later.boot > earlier.boot
+    or (later.boot == earlier.boot and later.number >= earlier.number + 1024)
+}
+
 pub spec fn Decoder.holds_only(self, sent: Transcript) -> Bool {
   every _, group in @groups { group.is_part_of(sent.frames_in(group.id)) }
 }
 
 // Whether it has the group's parity and all of its frames but this one, counting this packet.
 pub spec fn Decoder.is_left_one_gap(self, packet: Packet, sent: Transcript, gap: Size) -> Bool {
-  held = @groups.get(packet.group.number % group_places)
-  group = if held is some(found) and found.id == packet.group {
-    found
-  } else {
-    Group.new(packet.group)
-  }
-
+  group = @held(packet.group) else Group.new(packet.group)
   size = sent.frames_in(packet.group).size
   gap < size <= max_group_size
     and (group.parity is not none or packet.body is :parity(_))
