@@ -77,18 +77,32 @@ pub fn Decoder.receive(edit self, frame: Frame, packet: Packet) -> Frame? {
     }
   }
 
-  place = packet.group.number % group_places
-  edit group = @groups.get_or_insert_by(place, () => Group.new(packet.group))
-  if group.id != packet.group { group = Group.new(packet.group) }
+  var group = @take_group(packet.group)
   match packet.body {
     :message(position, _) => group.frames[position] = frame
     :parity(parity) => group.parity = parity
   }
 
   progress = group.progress()
-  if progress is not :waiting { @groups.swap_remove(place) }
+  if progress is :waiting { @keep(group) }
   if take progress is :recovered(recovered) { recovered } else { none }
 }
+
+// Takes out what it holds of this group, which may be nothing yet.
+fn Decoder.take_group(edit self, id: GroupId) -> Group {
+  place = id.number % group_places
+  if @groups.get(place)?.id != id { return Group.new(id) }
+  @groups.swap_remove(place) else panic("the group is in its place")
+}
+
+// Frames can overtake each other, so a later group may have this one's place already.
+fn Decoder.keep(edit self, take group: Group) {
+  place = group.id.number % group_places
+  if @groups.get(place) is some(other) and is_later(other.id, group.id) { return }
+  @groups[place] = group
+}
+
+fn is_later(a: GroupId, b: GroupId) -> Bool { (a.boot, a.number) > (b.boot, b.number) }
 
 spec fn Group.is_part_of(self, frames: [Frame]) -> Bool {
   1 <= frames.size <= max_group_size

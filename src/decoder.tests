@@ -47,6 +47,15 @@ test "frames from before a restart aren't combined with parity from after it" {
   expect recovered_from([before[0], after[1], after[2]]) == [after[0]]
 }
 
+test "a late frame from an earlier boot changes nothing that's recovered, wherever it arrives" {
+  interleaving = Interleaving { group_size: 3, depth: 2 }
+  late = frames_sent(interleaving, 1, 1)[each(0..8)]
+  var arrivals = frames_sent(interleaving, 2, 1)
+  lost = if each(false, true) { [arrivals.remove(2)] } else { List<Frame>() }
+  arrivals.insert(each(0..=7), late)
+  expect recovered_from(arrivals) == lost
+}
+
 test "groups that can't be made whole don't pile up" {
   var decoder = Decoder.new()
   for frame in frames_sent(Interleaving { group_size: 1, depth: 1 }, 1, 2 * group_places) {
