@@ -91,6 +91,11 @@ pub fn Mirror.receive(edit self, plant: Int, frame: Frame, now: Moment) -> Recei
   // The frame's message is taken, and so is a recovered one.
   claim every heard in result.frames_heard(frame) { @feeds[plant].has_taken(heard, @layout) }
 
+  // Damage, parity and pages that don't fit the agreed layout change no replica.
+  claim if every heard in result.frames_heard(frame) { is_ignorable_frame(heard, @layout) } {
+    identical(@feeds[plant].replicas, (old @feeds)[plant].replicas)
+  }
+
   packet = wire.open(frame) else return Receipt { is_damaged: true }
   edit feed = @feeds[plant]
   var receipt = Receipt {}
@@ -110,6 +115,7 @@ fn Feed.apply(edit self, packet: Packet, layout: Layout, now: Moment, edit recei
   claim identical(@decoder, old @decoder) and receipt.recovered == (old receipt).recovered
   claim @is_ahead_of(old self)
   claim if packet.body is :message(_, message) { @has_message(message, layout) }
+  claim if is_ignorable(packet, layout) { identical(@replicas, old @replicas) }
   claim every past: Past {
     if past.layout == layout
         and past.is_sound()
@@ -155,6 +161,15 @@ fn range_swept_by(page: SweepPage, layout: Layout) -> Int? {
   } else {
     none
   }
+}
+
+spec fn is_ignorable(packet: Packet, layout: Layout) -> Bool {
+  packet.body is :parity(_)
+    or packet.body is :message(_, :sweep(page)) and range_swept_by(page, layout) is none
+}
+
+spec fn is_ignorable_frame(frame: Frame, layout: Layout) -> Bool {
+  if wire.open(frame) is some(packet) { is_ignorable(packet, layout) }
 }
 
 // The frame that arrived, and any that it let the mirror recover.
