@@ -6,14 +6,26 @@
   that packet is lost, only a complete sweep removes the record.
 - **Do the plants' clocks agree with the office's?** With no replies, the office can't measure the
   difference, so we assume that they do. Only the reported freshness depends on it. What's newer is
-  decided by revision numbers, and never by a clock.
+  decided by revision numbers, and never by a clock. If a plant's clock is ahead, its ranges look
+  that much fresher than they are. If it's ahead by more than a sweep takes to arrive, they're never
+  confirmed. An agreed limit on the difference would mend both, by being added to every age.
 - **What survives a restart?** We assume that a plant saves each edit together with its revision
   number, and that its disk never goes back in time. A plant that's restored from a backup would
-  reuse revision numbers, so it needs a new, empty mirror.
+  reuse revision numbers, so it needs a new, empty mirror. **Nothing warns of this:** the old mirror
+  ignores the plant's edits until its revisions pass the old ones, and still reports it as fresh. To
+  notice, the mirror would need each restored disk to send a new identity.
 - **Must the mirror catch up with a plant that keeps restarting?** We take it that it needn't. A
   restart drops the sweep that's being sent, so a plant that never stays up for a whole round may
   never send some records, even over a perfect link (rule 6). To resume a sweep, a plant would have
   to save its place after every page.
+- **How often must a large, busy range be confirmed?** We take it that there's no deadline. It needs
+  one sweep with no page missing, since an edit stops the next from filling its gaps. With the
+  default link, ranges of 10,000 keys go unconfirmed for hours, and a lost deletion waits as long.
+  Smaller ranges avoid that. The alternative is for each page to vouch for its own span of keys,
+  which would no longer be the spec's "complete sweep".
+- **Can anyone but the plant write to its link?** We assume not. One forged frame with a huge
+  revision would fix a false record in the mirror for good, in a range that's reported as fresh.
+  Signing the frames would prevent that.
 
 ## Rules that must always hold
 1. The mirror infers a deletion only from a complete sweep that's newer than its copy of the record.
@@ -60,6 +72,9 @@
   parity, would leave no room for changes is refused.
 - In the simulation, plants begin with about four keys in five filled, and the mirror begins empty.
   One edit in five is a deletion, and low keys are edited most. A plant that's down isn't edited.
+- The simulation's time moves a slot at a time. An edit, an outage or an arrival that falls between
+  two slots takes effect at the later one, so the report doesn't show one after the last slot.
+- A link begins outside a burst, so a run that's short beside `--burst` loses less than `--loss`.
 - In the report, "lost" includes packets sent into a cut or while the office was down. With
   `--jitter`, "recovered" includes packets that parity rebuilt before they arrived. Ages are rounded
   up, and are sampled at 40 even steps through the run.

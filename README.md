@@ -28,7 +28,8 @@ restarts, and then the office loses its disk:
     In the ages, █ is up to 1m09s old, and · means no complete sweep yet.
 
 It exits with 2 for options that can't work. It simulates about 400,000 packets a second, and holds
-every record in memory, which comes to about 400 MB for a million keys.
+every record in memory, which comes to about 400 MB for a million keys. Each restart of a plant
+makes a whole sweep afresh, which takes about a third of a second for a range of a million keys.
 
 ## How it works
 Each slot on a plant's link carries one packet (src/plant.stet):
@@ -68,8 +69,12 @@ any edits, restarts, losses, repeats and delays (src/end_to_end.stet and src/cat
   another's records.
 - **Recovery.** A plant labels its parity groups truly, across restarts too, and a recovered frame
   is one that it sent, byte for byte. The mirror takes a recovered message as it does any other. A
-  group that the mirror holds with its parity and one gap is always rebuilt. That it holds a group
-  for long enough is only tested.
+  group that the mirror holds with its parity and one gap is always rebuilt, and a late frame never
+  makes it drop a later group. That it stores each frame, and that parity comes in time, is only
+  tested.
+- **Slow sweeps.** A range remembers the pages of an unfinished sweep for as long as NOTES.md says,
+  however many other sweeps begin meanwhile. That parity brings a page back within that time is only
+  tested.
 - **The sweeps' share.** A reserved slot always carries a sweep page, and editing doesn't move those
   slots or disturb a sweep. While a plant is running, any run of slots has its share of reserved
   ones, to within one slot.
