@@ -1,42 +1,33 @@
 # Notes
 
 ## Open questions about the spec
-- **May a plant announce a deletion?** The spec says when the mirror may *infer* one. We take it
-  that a deletion is also a fresh change, which the mirror obeys without waiting for a sweep. If
-  that packet is lost, only a complete sweep removes the record.
-- **Do the plants' clocks agree with the office's?** With no replies, the office can't measure the
-  difference, so we assume that they do. Only the reported freshness depends on it. What's newer is
-  decided by revision numbers, and never by a clock. If a plant's clock is ahead, its ranges look
-  that much fresher than they are. If it's ahead by more than a sweep takes to arrive, they're never
-  confirmed. An agreed limit on the difference would mend both, by being added to every age.
-- **What survives a restart?** We assume that a plant saves each edit together with its revision
-  number, and that its disk never goes back in time. A plant that's restored from a backup would
-  reuse revision numbers, so it needs a new, empty mirror. **Nothing warns of this:** the old mirror
-  ignores the plant's edits until its revisions pass the old ones, and still reports it as fresh. To
-  notice, the mirror would need each restored disk to send a new identity.
-- **Must the mirror catch up with a plant that keeps restarting?** We take it that it needn't. A
-  restart drops the sweep that's being sent, so a plant that never stays up for a whole round may
-  never send some records, even over a perfect link (rule 6). To resume a sweep, a plant would have
-  to save its place after every page.
-- **How often must a large, busy range be confirmed?** We take it that there's no deadline. It needs
-  one sweep with no page missing, since an edit stops the next from filling its gaps. With the
-  default link, ranges of 10,000 keys go unconfirmed for hours, and a lost deletion waits as long.
-  Smaller ranges avoid that. The alternative is for each page to vouch for its own span of keys,
-  which would no longer be the spec's "complete sweep".
-- **Can anyone but the plant write to its link?** We assume not. One forged frame with a huge
-  revision would fix a false record in the mirror for good, in a range that's reported as fresh.
-  Signing the frames would prevent that.
+- **Should one page from too far ahead stop the office trusting that plant's other pages?** We take
+  it that each page is judged alone, when it arrives or is recovered. A sweep's pages all have one
+  date, so if the sweep takes longer to send than the clock is over the limit, its last page still
+  confirms the range. The report warns of the earlier ones. Distrusting the plant would be safer,
+  but would need a rule for trusting it again.
+
+The owner has decided these:
+- **A plant may announce a deletion.** It's a fresh change, which the mirror obeys without waiting
+  for a sweep.
+- **Only the plant can write to its link.** Frames aren't signed.
+- **Nothing more than rule 6 is promised for a plant that keeps restarting.**
+- **Nothing more than rule 6 is promised for a large, busy range.** There's no deadline for
+  confirming one.
 
 ## Rules that must always hold
+They hold across restores too. A restore counts as an edit of every record, made when the plant goes
+down for it, so the restored records are newer than all that the plant sent before.
 1. The mirror infers a deletion only from a complete sweep that's newer than its copy of the record.
 2. A recovered packet matches the original byte for byte.
 3. Heavy editing never takes away the share of the link reserved for sweeps.
 4. The mirror never shows what the plant never held, and never goes back to an older version of a
    record unless it loses its disk. A late packet doesn't bring a deleted record back.
-5. A range is never reported fresher than it is: the mirror has every edit made up to that time.
-6. Once the editing stops and one round of sweeps gets through, the mirror has caught up: it has
-   exactly the plant's records, whatever was lost and whoever restarted before. A round is every
-   page of every range, as they are after the last edit. Call that P pages.
+5. While its plant's clock is no more than the agreed limit ahead, a range is never reported fresher
+   than it is: the mirror has every edit made up to that time.
+6. Once one round of sweeps gets through after the last edit or restore, the mirror has caught up:
+   it has exactly the plant's records, whatever was lost and whoever restarted before. A round is
+   every page of every range, as they are after that edit or restore. Call that P pages.
    - **At the mirror.** A range has caught up once each of those pages of it has arrived or been
      recovered, with no restart of the mirror in between. They may come in any order, and from
      different rounds.
@@ -62,10 +53,21 @@
   arrive in a row, which is longer than parity can take. After that it may forget the sweep, unless
   it's the range's newest.
 - The mirror may give up on repairing a parity group once it hears of one that's at least 1,024
-  groups later, or from after a restart of the plant.
-- A sweep that's dated after its arrival gives its records, but doesn't count toward freshness.
+  groups later, or from after a restart or a restore of the plant. It never mixes packets from before
+  and after either.
+- The office knows only the agreed limit on how far a clock is ahead. It takes every sweep as made
+  that long before its date, so the limit is added to every age.
+- A page that's dated more than the limit after its arrival gives its records and deletions, but
+  doesn't count toward freshness. Exactly the limit does count. A recovered page arrives when it's
+  recovered.
 - A plant that restarts loses its unsent changes, its parity and the sweep that it was sending. It
   goes on with the next range, so that one large range can't hold up the others.
+- A restored plant is told so. It has its backup and its clock, which never goes back, and nothing
+  else. It has no changes waiting, and sweeps on from the range that was next in the backup.
+- A restore doesn't empty the mirror, which keeps its records and freshness until newer ones arrive.
+  Old values come back as their pages arrive, and records made since the backup are inferred deleted
+  by a complete sweep. A late packet from before the restore undoes neither, but is still taken for
+  a key of which the mirror has nothing newer.
 - A mirror that restarts keeps its records and their freshness, and loses its unfinished sweeps and
   parity groups.
 - The sweeps' share is of the packets that a plant sends while it's running. A share that, with
@@ -74,7 +76,14 @@
   One edit in five is a deletion, and low keys are edited most. A plant that's down isn't edited.
 - The simulation's time moves a slot at a time. An edit, an outage or an arrival that falls between
   two slots takes effect at the later one, so the report doesn't show one after the last slot.
+- A backup is the disk that the slots before its time left, so it doesn't have a restore that takes
+  effect at that time. Restores apply in order of their start, and then as given.
+- A restore takes a plant down as a restart does, and its edits go on in the same way. It's counted
+  as neither an edit nor a restart.
 - A link begins outside a burst, so a run that's short beside `--burst` loses less than `--loss`.
 - In the report, "lost" includes packets sent into a cut or while the office was down. With
   `--jitter`, "recovered" includes packets that parity rebuilt before they arrived. Ages are rounded
   up, and are sampled at 40 even steps through the run.
+- "Pages not trusted" counts a page each time that it arrives or is recovered too early, whether or
+  not it would have confirmed its range. The count goes on through the office's restarts and lost
+  disks.
