@@ -53,8 +53,8 @@ down for it, so the restored records are newer than all that the plant sent befo
   arrive in a row, which is longer than parity can take. After that it may forget the sweep, unless
   it's the range's newest.
 - The mirror may give up on repairing a parity group once it hears of one that's at least 1,024
-  groups later, or from after a restart or a restore of the plant. It never mixes packets from before
-  and after either.
+  groups later, or from after a restart or a restore of the plant. It never mixes packets from
+  before and after either.
 - The office knows only the agreed limit on how far a clock is ahead. It takes every sweep as made
   that long before its date, so the limit is added to every age.
 - A page that's dated more than the limit after its arrival gives its records and deletions, but

@@ -1,4 +1,5 @@
 // The office's node. Each plant has a link of its own, which tells the mirror who sent a frame.
+import ./clocks { ClockLimit, is_too_far_ahead }
 import ./decoder { Decoder }
 import ./labels { Transcript }
 import ./messages { Message, SweepPage }
@@ -14,6 +15,7 @@ pub data Receipt {
   recovered: Frame? = none,
   inferred_deletions: Int = 0,
   misfits: Int = 0,  // Changes and pages that were ignored, as they don't fit the agreed layout.
+  untrusted_pages: Int = 0,  // Those that were dated too far ahead to count toward freshness.
 }
 
 // All that the mirror has from one plant.
@@ -22,17 +24,26 @@ pub type Feed {
   pub readonly decoder: Decoder = Decoder.new(),
 }
 
-pub type Mirror { pub readonly layout: Layout, pub readonly feeds: List<Feed> }
+pub type Mirror {
+  pub readonly layout: Layout,
+  pub readonly clock_limit: ClockLimit,
+  pub readonly feeds: List<Feed>,
+}
   claim every feed in @feeds { feed.replicas.size == @layout.range_count }
 
-pub fn Mirror.new(layout: Layout, plant_count: Size) -> Mirror {
+pub fn Mirror.new(layout: Layout, plant_count: Size, clock_limit: ClockLimit = 0s) -> Mirror {
   feed = Feed { replicas: List.filled(layout.range_count, Replica.new()) }
-  Mirror { layout, feeds: List.filled(plant_count, feed) }
+  Mirror { layout, clock_limit, feeds: List.filled(plant_count, feed) }
+}
+
+// The range has every edit that's older than this. It's none until a sweep has confirmed the range.
+pub fn Mirror.age_of(self, plant: Int, range: Int, now: Moment) -> Duration? {
+  clocks.age_of(try @feeds[plant].replicas[range].fresh_as_of, now, @clock_limit)
 }
 
 // Loses the unfinished parity groups and sweeps.
 pub fn Mirror.restart(edit self) {
-  claim @layout == old @layout and @feeds.size == (old @feeds).size
+  claim identical(self, Mirror { ..old self, feeds: @feeds }) and @feeds.size == (old @feeds).size
   claim every plant, feed in @feeds { feed.is_restart_of((old @feeds)[plant]) }
 
   for edit feed in @feeds {
@@ -96,24 +107,41 @@ pub fn Mirror.receive(edit self, plant: Int, frame: Frame, now: Moment) -> Recei
     identical(@feeds[plant].replicas, (old @feeds)[plant].replicas)
   }
 
+  // No range is confirmed by a date that's more than the limit ahead, and each such page is
+  // counted.
+  claim @clock_limit == old @clock_limit
+  claim @feeds[plant].trusts_no_later_than((old @feeds)[plant], now, @clock_limit)
+  claim result.untrusted_pages
+    == Int(@is_untrusted(frame, now))
+      + Int(result.recovered is some(recovered) and @is_untrusted(recovered, now))
+
   packet = wire.open(frame) else return Receipt { is_damaged: true }
   edit feed = @feeds[plant]
   var receipt = Receipt {}
-  feed.apply(packet, @layout, now, edit receipt)
+  feed.apply(packet, @layout, @clock_limit, now, edit receipt)
 
   // A rebuilt frame has its own checksum, so it's checked like any other.
   if feed.decoder.receive(frame, packet) is some(rebuilt) and wire.open(rebuilt) is some(lost) {
-    feed.apply(lost, @layout, now, edit receipt)
+    feed.apply(lost, @layout, @clock_limit, now, edit receipt)
     receipt.recovered = rebuilt
   }
 
   receipt
 }
 
-fn Feed.apply(edit self, packet: Packet, layout: Layout, now: Moment, edit receipt: Receipt) {
+fn Feed.apply(
+  edit self,
+  packet: Packet,
+  layout: Layout,
+  clock_limit: ClockLimit,
+  now: Moment,
+  edit receipt: Receipt,
+) {
   proved require @replicas.size == layout.range_count
   claim identical(@decoder, old @decoder) and receipt.recovered == (old receipt).recovered
-  claim @is_ahead_of(old self)
+  claim @is_ahead_of(old self) and @trusts_no_later_than(old self, now, clock_limit)
+  claim receipt.untrusted_pages
+    == (old receipt).untrusted_pages + Int(is_untrusted(packet, layout, clock_limit, now))
   claim if packet.body is :message(_, message) { @has_message(message, layout) }
   claim if is_ignorable(packet, layout) { identical(@replicas, old @replicas) }
   claim every past: Past {
@@ -139,7 +167,11 @@ fn Feed.apply(edit self, packet: Packet, layout: Layout, now: Moment, edit recei
     :message(_, :sweep(page)) => match range_swept_by(page, layout) {
       some(index) => {
         receipt.inferred_deletions += @replicas[index].apply_page(page)
-        @replicas[index].confirm_freshness(page, now)
+        if is_too_far_ahead(page.taken_at, now, clock_limit) {
+          receipt.untrusted_pages += 1
+        } else {
+          @replicas[index].confirm_freshness(page)
+        }
       }
       none => receipt.misfits += 1
     }
@@ -170,6 +202,27 @@ spec fn is_ignorable(packet: Packet, layout: Layout) -> Bool {
 
 spec fn is_ignorable_frame(frame: Frame, layout: Layout) -> Bool {
   if wire.open(frame) is some(packet) { is_ignorable(packet, layout) }
+}
+
+spec fn is_untrusted(packet: Packet, layout: Layout, limit: ClockLimit, now: Moment) -> Bool {
+  packet.body is :message(_, :sweep(page))
+    and range_swept_by(page, layout) is not none
+    and page.taken_at - now > limit
+}
+
+spec fn Mirror.is_untrusted(self, frame: Frame, now: Moment) -> Bool {
+  wire.open(frame) is some(packet) and is_untrusted(packet, @layout, @clock_limit, now)
+}
+
+// Each range has kept its freshness, or gone on to a date that's at most the limit ahead of now.
+spec fn Feed.trusts_no_later_than(self, before: Feed, now: Moment, limit: ClockLimit) -> Bool {
+  @replicas.size == before.replicas.size and every index, replica in @replicas {
+    had = before.replicas[index].fresh_as_of
+    replica.fresh_as_of == had
+      or (replica.fresh_as_of is some(date)
+        and date - now <= limit
+        and if had is some(earlier) { earlier < date })
+  }
 }
 
 // The frame that arrived, and any that it let the mirror recover.

@@ -147,3 +147,49 @@ test "a change past the last range is ignored, and those beside it are taken" {
   expect mirror.receive(0, frame_of(:changes(changes)), start) == Receipt { misfits: 1 }
   expect mirror.feeds[0].replicas.map(replica => replica.entries.keys()) == [[0], [5]]
 }
+
+// The only page of a sweep of the first range, which has one record.
+fn sweep_dated(taken_at: Moment) -> Frame {
+  frame_of(:sweep(SweepPage {
+    range: small_layout.range(0),
+    revision: 7,
+    taken_at,
+    index: 0,
+    page_count: 1,
+    records: [Record { key: 1, value: value(1) }],
+  }))
+}
+
+test "a sweep from too far ahead gives its records and deletions, but no freshness" {
+  limit = each(0s, 2s)
+  var mirror = Mirror.new(small_layout, 1, limit)
+  change = Change { key: 2, revision: 2, value: value(2) }
+  _ = mirror.receive(0, frame_of(:changes([change])), start)
+  early = sweep_dated(start + limit + each(1us, 1_000_000h))
+  expect mirror.receive(0, early, start) == Receipt { inferred_deletions: 1, untrusted_pages: 1 }
+  expect mirror.get(1) == value(1) and mirror.get(2) is none and mirror.age_of(0, 0, start) is none
+
+  // Exactly the limit counts, and a page that doesn't can't take that freshness away.
+  expect mirror.receive(0, sweep_dated(start + limit), start) == Receipt {}
+  expect mirror.receive(0, early, start) == Receipt { untrusted_pages: 1 }
+  expect mirror.age_of(0, 0, start + 5s) == 5s
+}
+
+test "a sweep is taken as made the limit before its date, after a restart too" {
+  var mirror = Mirror.new(small_layout, 1, 2s)
+  _ = mirror.receive(0, sweep_dated(start), start)
+  if each(false, true) { mirror.restart() }
+  expect mirror.age_of(0, 0, start + 5s) == 7s and mirror.age_of(0, 1, start + 5s) is none
+}
+
+test "a recovered page is judged by when it's recovered" {
+  (recovered_at, is_trusted) = each((start + 999ms, false), (start + 1s, true))
+  var plant = new_plant(), mirror = Mirror.new(small_layout, 1, 2s)
+
+  // The first group is frames 0 and 2, which both sweep the first range. Its parity is frame 5.
+  frames = List.filled_by(6, _ => plant.send(start + 3s).frame)
+  expect mirror.receive(0, frames[2], start) == Receipt { untrusted_pages: 1 }
+  expect mirror.receive(0, frames[5], recovered_at)
+    == Receipt { recovered: frames[0], untrusted_pages: Int(not is_trusted) }
+  expect (mirror.age_of(0, 0, recovered_at) is not none) == is_trusted
+}

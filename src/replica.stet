@@ -32,8 +32,10 @@ pub type Replica {
   pub readonly entries: Map<RecordKey, Entry> = Map(),
   pub readonly swept_revision: Int = 0,  // That of the newest complete sweep, or 0.
   pub readonly open_sweeps: Map<SweepId, OpenSweep> = Map(),
-  pub readonly pages_heard: Size = 0,        // Those of sweeps that were unfinished when they came.
-  pub readonly fresh_as_of: Moment? = none,  // It has every edit that was made before this time.
+  pub readonly pages_heard: Size = 0,  // Those of sweeps that were unfinished when they came.
+  // It has every edit that was made before this time on the plant's clock, which may be ahead. So
+  // report `Mirror.age_of` instead.
+  pub readonly fresh_as_of: Moment? = none,
 }
   claim @swept_revision >= 0 and every _, entry in @entries { entry.revision >= @swept_revision }
 
@@ -180,23 +182,21 @@ pub fn Replica.apply_page(edit self, page: SweepPage) -> Int {
 
 // If the mirror has all of a page's revision, then it has all that the plant had when the page was
 // made. So a single page is enough to confirm a range that hasn't changed.
-pub fn Replica.confirm_freshness(edit self, page: SweepPage, now: Moment) {
+pub fn Replica.confirm_freshness(edit self, page: SweepPage) {
   claim identical(self, Replica { ..old self, fresh_as_of: @fresh_as_of })
 
-  // The time that's reported is never in the future, unless it already was.
-  claim @fresh_as_of == old @fresh_as_of or (@fresh_as_of is some(time) and time <= now)
+  // A range keeps its freshness until it has a later date.
+  claim @fresh_as_of == old @fresh_as_of
+    or (@fresh_as_of == page.taken_at and if old @fresh_as_of is some(had) { had < page.taken_at })
 
   // Any page of a revision that the mirror has in full renews the range's freshness.
-  claim if page.revision <= @swept_revision and page.taken_at <= now {
-    @fresh_as_of is some(time) and time >= page.taken_at
-  }
+  claim if page.revision <= @swept_revision { @fresh_as_of is some(time) and time >= page.taken_at }
 
   claim every history: List<Version> {
     if agrees(old self, history) and is_true_page(history, page) { agrees(self, history) }
   }
 
-  // A page from the future shows that the plant's clock is wrong, so its time says nothing.
-  if page.revision > @swept_revision or page.taken_at > now { return }
+  if page.revision > @swept_revision { return }
   if @fresh_as_of is some(known) and known >= page.taken_at { return }
   @fresh_as_of = page.taken_at
 }

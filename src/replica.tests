@@ -165,10 +165,9 @@ test "a page costs little, whatever the order of the pages and wherever the gap 
 
 fn at(seconds: u32) -> Moment { Moment.from_seconds(seconds) }
 
-// The page arrives 100 seconds after the epoch.
 fn Replica.receive(edit self, page: SweepPage, taken_at: Moment) {
   _ = @apply_page(page)
-  @confirm_freshness(SweepPage { ..page, taken_at }, at(100))
+  @confirm_freshness(SweepPage { ..page, taken_at })
 }
 
 test "a range is fresh as of its last complete sweep" {
@@ -189,13 +188,4 @@ test "one page confirms an unchanged range, and a late one doesn't age it" {
   replica.receive(page(7, 1, 2, []), at(30))
   replica.receive(page(7, 0, 2, []), at(20))
   expect replica.fresh_as_of == at(30)
-}
-
-test "a sweep from the future gives its records, but no freshness" {
-  var replica = Replica.new()
-  replica.receive(page(7, 0, 1, [1]), at(4_000_000_000))
-  expect replica.text(1) == "swept" and replica.fresh_as_of is none
-
-  replica.receive(page(7, 0, 1, [1]), at(100))
-  expect replica.fresh_as_of == at(100)
 }
