@@ -80,6 +80,7 @@ down for it, so the restored records are newer than all that the plant sent befo
   effect at that time. Restores apply in order of their start, and then as given.
 - A restore takes a plant down as a restart does, and its edits go on in the same way. It's counted
   as neither an edit nor a restart.
+- A `--clock-ahead` that would take a clock past its last date, about 18,000 years on, is refused.
 - A link begins outside a burst, so a run that's short beside `--burst` loses less than `--loss`.
 - In the report, "lost" includes packets sent into a cut or while the office was down. With
   `--jitter`, "recovered" includes packets that parity rebuilt before they arrived. Ages are rounded

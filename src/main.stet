@@ -1,6 +1,7 @@
 // The command line: it turns the options into a scenario, runs that and prints the report.
 import cli
 import io
+import ./clocks { ClockLimit }
 import ./encoder { Depth, GroupSize, Interleaving }
 import ./link { BurstLength, Conditions, Percent, Span, can_lose }
 import ./outages { Outage, RandomOutages }
@@ -11,6 +12,9 @@ import ./simulation { PlantCount, Scenario, SlotRate, Victim }
 import ./workload { EditRate, RecordBytes, Workload }
 
 type RunLength = Duration where it > 0s, "has to be more than 0s"
+
+// A clock would stand still at the last Moment.
+fn fits_on_a_clock(time: Duration) -> Bool { Moment.checked_from_micros(time.micros()) is not none }
 
 // Simulates plants that keep an office mirror current over one-way links, and reports how fresh
 // each range of keys is known to be.
@@ -37,6 +41,8 @@ data Options {
   restart: List<(PlantCount, Span, Span)>,  // restart a plant
   restart_office: List<(Span, Span)>,  // restart the mirror
   wipe_office: List<(Span, Span)>,  // restart the mirror with an empty disk
+  clock_ahead: List<(PlantCount, Span)>,  // set a plant's clock ahead for the whole run
+  clock_limit: ClockLimit = 0s,  // the agreed most that any plant's clock is ahead
 }
   where ranges <= key_space / range_keys, "--ranges times --range-keys is more than 2^32",
     leaves_room_for_changes(sweep_share, parity_group),
@@ -44,7 +50,12 @@ data Options {
     loss < 100.0, "--loss has to be under 100: to lose everything, use --cut",
     can_lose(loss, burst), "--loss is too high for bursts that short: lower it, or raise --burst",
     (cut + restart).all(((plant, _, _)) => plant <= plants),
-    "--cut or --restart names a plant above --plants"
+    "--cut or --restart names a plant above --plants",
+    clock_ahead.all(((plant, _)) => plant <= plants), "--clock-ahead names a plant above --plants",
+    Map.of_pairs(clock_ahead).size == clock_ahead.size,
+    "--clock-ahead is given twice for one plant",
+    clock_ahead.all(((_, ahead)) => fits_on_a_clock(ahead + duration)),
+    "--clock-ahead would take a clock past its last date, about 18,000 years on"
 
 Options is cli.Cli {
   sweep_share as "--sweep-share PERCENT"
@@ -54,6 +65,8 @@ Options is cli.Cli {
   restart as "--restart PLANT START LENGTH"
   restart_office as "--restart-office START LENGTH"
   wipe_office as "--wipe-office START LENGTH"
+  clock_ahead as "--clock-ahead PLANT TIME"
+  clock_limit as "--clock-limit TIME"
 }
 
 // The command line counts plants from 1.
@@ -85,6 +98,8 @@ fn Options.scenario(self) -> Scenario {
     } else {
       none
     },
+    clocks_ahead: Map.of(@clock_ahead, ((plant, ahead)) => (plant - 1, ahead)),
+    clock_limit: @clock_limit,
     seed: @seed,
   }
 }

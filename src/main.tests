@@ -56,6 +56,7 @@ test "every option reaches the scenario" {
     + " --edits-end 9s --rate 10 --sweep-share 11 --parity-group 12 --parity-depth 13 --loss 14"
     + " --burst 15 --damage 16 --jitter 17ms --uptime 18s --downtime 19s --cut 1 20s 21s"
     + " --cut 2 22s 23s --restart 4 24s 25s --restart-office 26s 27s --wipe-office 28s 29s"
+    + " --clock-ahead 3 30s --clock-ahead 1 31s --clock-limit 32s"
   expect scenario_for(arguments) == Scenario {
     plant_count: 4,
     layout: Layout { range_count: 5, keys_per_range: 6 },
@@ -75,6 +76,8 @@ test "every option reaches the scenario" {
       (:office_disk, Outage { start: 28s, length: 29s }),
     ],
     random_restarts: RandomOutages { mean_uptime: 18s, length: 19s },
+    clocks_ahead: Map.of_pairs([(2, 30s), (0, 31s)]),
+    clock_limit: 32s,
     seed: 2,
   }
 
@@ -105,6 +108,8 @@ test "a plant that never runs has sent nothing, and nothing is known of it" with
   })
 }
 
+const not_a_time = "has to be a length of time, such as 250ms, 30s or 1h30m"
+
 fn expect_refusal(arguments: Str, message: Str) {
   expect run_command(arguments)
     == CommandResult { exit_code: 2, stderr: "mirror: {message} (see --help)\n" }
@@ -129,5 +134,81 @@ test "options that can't work are refused" with scenarios {
       "--sweep-share 89",
       "--sweep-share and parity leave no room for changes: lower it, or raise --parity-group",
     )
+  })
+}
+
+const idle_pair = "--plants 2 --ranges 2 --range-keys 20 --record-bytes 1 --edits 0 --uptime 0s"
+  + " --loss 0 --damage 0 --duration 20s"
+
+test "a clock that's ahead by the limit is trusted, and every age allows for it" with scenarios {
+  expected = """
+    After 20.0s, with 0 restarts at the office
+
+    Plant 1: 0 edits, 0 restarts, 0 changes waiting
+      400 packets sent: 0.0% changes, 10.0% parity, 90.0% sweep
+      0 lost, 0 damaged, 0 recovered, 0 deletions inferred
+      keys   records  differ  fresh as of  age over the run
+      0-19        17       0     0.1s ago  ▁▁▁▁▁▁▁▁▁▁▁▁▁▁▁▁▁▁▁▁▁▁▁▁▁▁▁▁▁▁▁▁▁▁▁▂▁▁▁▁
+      20-39       20       0     0.1s ago  ▁▁▁▁▁▁▁▁▁▁▁▁▁▁▁▁▁▁▁▁▁▁▁▁▁▁▁▁▁▁▁▁▁▁▁▁▁▁▁▁
+
+    Plant 2: 0 edits, 0 restarts, 0 changes waiting
+      400 packets sent: 0.0% changes, 10.0% parity, 90.0% sweep
+      0 lost, 0 damaged, 0 recovered, 0 deletions inferred
+      keys   records  differ  fresh as of  age over the run
+      0-19        15       0     2.1s ago  ▇▇▇▇▇▇█▇▇▇▇▇▇█▇▇▇▇▇▇▇█▇▇▇▇▇▇▇▇▇▇▇▇▇█▇▇▇▇
+      20-39       18       0     2.1s ago  ▇▇▇▇▇▇▇▇▇▇▇▇▇█▇▇▇▇▇▇█▇▇▇▇▇▇▇█▇▇▇▇▇▇█▇▇▇▇
+
+    The mirror knows that it has every edit made before "fresh as of". Only the simulation
+    knows how many records differ from the plant's.
+    In the ages, █ is up to 2.4s old, and · means no complete sweep yet.
+
+    """
+  with_tool(() => {
+    expect report_of("{idle_pair} --clock-ahead 1 2s --clock-limit 2s") == expected
+  })
+}
+
+test "a clock that's further ahead gives records, a warning and no freshness" with scenarios {
+  expected = """
+    After 20.0s, with 0 restarts at the office
+
+    Plant 1: 0 edits, 0 restarts, 0 changes waiting
+      400 packets sent: 0.0% changes, 10.0% parity, 90.0% sweep
+      0 lost, 0 damaged, 0 recovered, 0 deletions inferred
+      clock too far ahead: 360 pages not trusted
+      keys   records  differ  fresh as of  age over the run
+      0-19        17       0      unknown  ········································
+      20-39       20       0      unknown  ········································
+
+    Plant 2: 0 edits, 0 restarts, 0 changes waiting
+      400 packets sent: 0.0% changes, 10.0% parity, 90.0% sweep
+      0 lost, 0 damaged, 0 recovered, 0 deletions inferred
+      keys   records  differ  fresh as of  age over the run
+      0-19        15       0     2.1s ago  ▇▇▇▇▇▇█▇▇▇▇▇▇█▇▇▇▇▇▇▇█▇▇▇▇▇▇▇▇▇▇▇▇▇█▇▇▇▇
+      20-39       18       0     2.1s ago  ▇▇▇▇▇▇▇▇▇▇▇▇▇█▇▇▇▇▇▇█▇▇▇▇▇▇▇█▇▇▇▇▇▇█▇▇▇▇
+
+    The mirror knows that it has every edit made before "fresh as of". Only the simulation
+    knows how many records differ from the plant's.
+    In the ages, █ is up to 2.4s old, and · means no complete sweep yet.
+
+    """
+  with_tool(() => {
+    expect report_of("{idle_pair} --clock-ahead 1 2001ms --clock-limit 2s") == expected
+  })
+}
+
+test "clocks that can't work are refused" with scenarios {
+  with_tool(() => {
+    expect_refusal("--clock-ahead 4 1s", "--clock-ahead names a plant above --plants")
+    expect_refusal(
+      "--clock-ahead 1 1s --clock-ahead 1 2s",
+      "--clock-ahead is given twice for one plant",
+    )
+    expect_refusal(
+      "--clock-ahead 1 200000000h",
+      "--clock-ahead would take a clock past its last date, about 18,000 years on",
+    )
+    expect_refusal("--clock-ahead 1 -1s", "--clock-ahead {not_a_time}")
+    expect_refusal("--clock-limit -1s", "--clock-limit {not_a_time}")
   })
 }

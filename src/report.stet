@@ -16,9 +16,9 @@ pub fn run(scenario: Scenario, duration: Duration) -> Text {
   for sample in 1..=sample_count {
     time = duration * sample / sample_count
     simulation.run_until(time)
-    for plant, feed in simulation.mirror.feeds {
-      for range, replica in feed.replicas {
-        ages[plant][range].push(replica.fresh_as_of.map(as_of => Moment.epoch() + time - as_of))
+    for plant in 0..scenario.plant_count {
+      for range in 0..scenario.layout.range_count {
+        ages[plant][range].push(simulation.mirror.age_of(plant, range, Moment.epoch() + time))
       }
     }
   }
@@ -26,7 +26,7 @@ pub fn run(scenario: Scenario, duration: Duration) -> Text {
   oldest = oldest_of(ages)
   var text = heading(simulation, duration)
   for plant, site in simulation.sites {
-    text.add("\n{site_summary(plant, site)}")
+    text.add("\n{site_summary(plant, site)}{clock_warning(site.tally.untrusted_pages)}")
     text.add(range_table(simulation, plant, ages[plant], oldest))
   }
 
@@ -67,6 +67,11 @@ fn site_summary(plant: Int, site: Site) -> Text {
   ].join("\n")
 }
 
+fn clock_warning(untrusted_pages: Int) -> Text {
+  if untrusted_pages == 0 { return "" }
+  "  clock too far ahead: {untrusted_pages.with_noun("page", "pages")} not trusted\n"
+}
+
 fn range_table(simulation: Simulation, plant: Int, ages: [Ages], oldest: Duration) -> Text {
   var rows: List<List<Text>> = [["  keys", "records", "differ", "fresh as of", "age over the run"]]
   for index, replica in simulation.mirror.feeds[plant].replicas {
@@ -102,7 +107,8 @@ fn legend(oldest: Duration) -> Text {
 // A range's age is never 0 here, since a sample is taken after its slots.
 fn bar(age: Duration?, oldest: Duration) -> Text {
   known = age else return unknown_mark
-  bars[(known * bars.size).micros().ceil_div(oldest.micros()) - 1]
+  height = known.micros().mul_div(bars.size, oldest.micros(), :ceiling) else panic("an age was 0")
+  bars[height - 1]
 }
 
 fn percent(part: Int, total: Int) -> Text { "{(100.0 * F64(part) / F64(total)).to_fixed(1)}%" }
@@ -131,4 +137,12 @@ test bar {
   10s, 80s   => "▁"
   10.1s, 80s => "▂"
   80s, 80s   => "█"
+}
+
+test "a huge clock limit doesn't flatten the bars" { expect bar(300_000_000h, 300_000_000h) == "█" }
+
+test clock_warning {
+  0    => ""
+  1    => "  clock too far ahead: 1 page not trusted\n"
+  1200 => "  clock too far ahead: 1,200 pages not trusted\n"
 }

@@ -1,6 +1,7 @@
 // Runs the plants, their links and the mirror on simulated time, one slot after another.
 import random
-import ./link { Conditions, Link }
+import ./clocks { ClockLimit }
+import ./link { Conditions, Link, Span }
 import ./mirror { Mirror }
 import ./outages { Outage, Outages, RandomOutages }
 import ./plant { Plant, Traffic }
@@ -30,6 +31,8 @@ pub data Scenario {
   edits_end: Duration? = none,
   planned_outages: List<(Victim, Outage)> = [],
   random_restarts: RandomOutages? = none,  // These happen to each plant, and to the office.
+  clocks_ahead: Map<Int, Span> = Map(),    // By plant. The other clocks agree with the office's.
+  clock_limit: ClockLimit = 0s,
   seed: Int,
 }
 
@@ -40,6 +43,7 @@ pub data Tally {
   damaged: Int = 0,
   recovered: Int = 0,
   inferred_deletions: Int = 0,
+  untrusted_pages: Int = 0,
 }
 
 pub fn Tally.sent_as(self, traffic: Traffic) -> Int { @sent[Int(traffic)] }
@@ -51,6 +55,7 @@ pub type Site {
   pub readonly restarts: Outages,
   link: Link,
   cuts: Outages,
+  clock_ahead: Span,
   running_time: Duration = 0s,
 }
 
@@ -91,14 +96,22 @@ fn Site.new(scenario: Scenario, index: Int) -> Site {
     restarts: outages_of(scenario, :plant(index)),
     link: Link.new(scenario.conditions, dice_for(scenario, index, :link)),
     cuts: outages_of(scenario, :link(index)),
+    clock_ahead: scenario.clocks_ahead.get(index) else 0s,
   }
+}
+
+// What the plant's clock says. The link and the office go by the true time.
+fn Site.clock(self, elapsed: Duration) -> Moment { Moment.epoch() + elapsed + @clock_ahead }
+
+fn empty_mirror(scenario: Scenario) -> Mirror {
+  Mirror.new(scenario.layout, scenario.plant_count, scenario.clock_limit)
 }
 
 pub fn Simulation.new(scenario: Scenario) -> Simulation {
   Simulation {
     scenario,
     sites: List.filled_by(scenario.plant_count, index => Site.new(scenario, index)),
-    mirror: Mirror.new(scenario.layout, scenario.plant_count),
+    mirror: empty_mirror(scenario),
     office_restarts: outages_of(scenario, :office),
     office_wipes: outages_of(scenario, :office_disk),
   }
@@ -119,10 +132,7 @@ pub fn Simulation.run_slot(edit self) {
   is_editing = if @scenario.edits_end is some(end) { elapsed <= end } else { true }
 
   if @office_restarts.advance(elapsed) { @mirror.restart() }
-  if @office_wipes.advance(elapsed) {
-    @mirror = Mirror.new(@scenario.layout, @scenario.plant_count)
-  }
-
+  if @office_wipes.advance(elapsed) { @mirror = empty_mirror(@scenario) }
   is_office_down = @office_restarts.is_down(elapsed) or @office_wipes.is_down(elapsed)
 
   for index, edit site in @sites {
@@ -140,7 +150,7 @@ pub fn Simulation.run_slot(edit self) {
 
 fn Site.send(edit self, elapsed: Duration) {
   now = Moment.epoch() + elapsed
-  sent = @plant.send(now)
+  sent = @plant.send(@clock(elapsed))
   @tally.sent[Int(sent.traffic)] += 1
   _ = @cuts.advance(elapsed)
   if @cuts.is_down(elapsed) or not @link.carry(sent.frame, now) { @tally.lost += 1 }
@@ -156,6 +166,7 @@ fn Site.deliver(edit self, edit mirror: Mirror, index: Int, now: Moment) {
     @tally.damaged += Int(receipt.is_damaged)
     @tally.recovered += Int(receipt.recovered is not none)
     @tally.inferred_deletions += receipt.inferred_deletions
+    @tally.untrusted_pages += receipt.untrusted_pages
   }
 }
 

@@ -66,10 +66,10 @@ fn Simulation.audit(self, plant: Int, key: RecordKey, edit held: List<Held>, now
   value: Value? = @sites[plant].plant.disk.sources[range].records.get(key)
   if held.is_empty() or held[held.size - 1].value != value { held.push(Held { since: now, value }) }
 
-  replica = @mirror.feeds[plant].replicas[range]
-  shown = replica.get(key)
-  if replica.fresh_as_of is some(fresh_as_of) {
-    current = held.partition_point(version => version.since <= fresh_as_of) - 1
+  shown = @mirror.feeds[plant].replicas[range].get(key)
+  if @mirror.age_of(plant, range, now) is some(age) {
+    // With a clock limit, the time that's reported can be before the run began.
+    current = max(held.partition_point(version => version.since <= now - age) - 1, 0)
     expect held[current..].any(version => version.value == shown)
   } else {
     expect shown is none or held.any(version => version.value == shown)
@@ -229,4 +229,29 @@ test "with every node restarting at random on bad links, the mirror is honest an
   simulation.run_audited(100s)
   expect simulation.total_differences() == 0 and simulation.office_restarts.count > 0
   expect simulation.sites.all(site => site.restarts.count > 0)
+}
+
+fn with_clocks(scenario: Scenario, ahead: Duration, limit: Duration) -> Scenario {
+  Scenario { ..scenario, clocks_ahead: Map.of_pairs([(0, ahead)]), clock_limit: limit }
+}
+
+test "with clocks within the limit, the mirror is honest, and keeps the limit if it loses its disk" {
+  scenario = Scenario { ..with_outage(:office_disk, 20s, 0s), conditions: stormy, edits_end: 40s }
+  var simulation = Simulation.new(with_clocks(scenario, each(1ms, 3s, 5s), 5s))
+  simulation.run_audited(70s)
+  expect simulation.total_differences() == 0 and simulation.is_fresh_since(0, 45s)
+  expect simulation.sites.all(site => site.tally.untrusted_pages == 0)
+}
+
+test "a clock that's over the limit changes nothing but its own plant's freshness" {
+  scenario = Scenario { ..plain, conditions: stormy }
+  right = after(scenario, 30s)
+  wrong = after(with_clocks(scenario, 1h, 0s), 30s)
+  expect wrong.mirror.feeds[1] == right.mirror.feeds[1]
+  expect wrong.sites[0].tally.untrusted_pages > 0
+  expect Tally { ..wrong.sites[0].tally, untrusted_pages: 0 } == right.sites[0].tally
+  for range, replica in wrong.mirror.feeds[0].replicas {
+    expect replica.entries == right.mirror.feeds[0].replicas[range].entries
+    expect replica.fresh_as_of is none
+  }
 }
