@@ -102,7 +102,9 @@ fn Decoder.keep(edit self, take group: Group) {
   @groups[place] = group
 }
 
-fn is_later(a: GroupId, b: GroupId) -> Bool { (a.boot, a.number) > (b.boot, b.number) }
+fn is_later(a: GroupId, b: GroupId) -> Bool {
+  (a.era, a.boot, a.number) > (b.era, b.boot, b.number)
+}
 
 spec fn Group.is_part_of(self, frames: [Frame]) -> Bool {
   1 <= frames.size <= max_group_size
@@ -119,8 +121,10 @@ spec fn Decoder.held(self, id: GroupId) -> Group? {
   if group.id == id { group } else { none }
 }
 
-// Whether the plant has restarted since the earlier group, or gone on by as many as NOTES.md says.
+// Whether the plant has been restored or has restarted since the earlier group, or gone on by as
+// many as NOTES.md says.
 spec fn is_long_after(later: GroupId, earlier: GroupId) -> Bool {
+  if later.era != earlier.era { return later.era > earlier.era }
   later.boot > earlier.boot
     or (later.boot == earlier.boot and later.number >= earlier.number + 1024)
 }

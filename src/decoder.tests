@@ -1,9 +1,15 @@
 import ./encoder { Encoder, Interleaving }
 import ./messages { Change }
+import ./records { Era, first_era }
 
 // The frames of `blocks` full sets of groups. The messages differ in size and content.
-fn frames_sent(interleaving: Interleaving, boot: Size, blocks: Int) -> List<Frame> {
-  var sender = Encoder.new(interleaving, boot), frames = List<Frame>()
+fn frames_sent(
+  interleaving: Interleaving,
+  boot: Size,
+  blocks: Int,
+  era: Era = first_era,
+) -> List<Frame> {
+  var sender = Encoder.new(interleaving, era, boot), frames = List<Frame>()
   for n in 0..blocks * interleaving.depth * (interleaving.group_size + 1) {
     change = Change { key: u32(n), revision: boot + 1, value: List.filled(n * 7 % 23, u8.wrap(n)) }
     frames.push(sender.frame_parity() else sender.frame_message(:changes([change])))
@@ -54,6 +60,23 @@ test "a late frame from an earlier boot changes nothing that's recovered, wherev
   lost = if each(false, true) { [arrivals.remove(2)] } else { List<Frame>() }
   arrivals.insert(each(0..=7), late)
   expect recovered_from(arrivals) == lost
+}
+
+test "frames from before a restore aren't combined with parity from after it" {
+  interleaving = Interleaving { group_size: 2, depth: 1 }
+  before = frames_sent(interleaving, 1, 1, era: each(first_era, Moment.epoch()))
+  after = frames_sent(interleaving, 1, 1, era: Moment.epoch() + 1us)
+  expect recovered_from([before[0], after[2]]).is_empty()
+  expect recovered_from([before[0], after[1], after[2]]) == [after[0]]
+}
+
+test "a late frame from before a restore changes nothing that's recovered, whatever its boot" {
+  interleaving = Interleaving { group_size: 3, depth: 2 }
+  late = frames_sent(interleaving, each(1, 2, 3), 1)[each(0..8)]
+  var arrivals = frames_sent(interleaving, 2, 1, era: Moment.epoch())
+  lost = arrivals.remove(2)
+  arrivals.insert(each(0..=7), late)
+  expect recovered_from(arrivals) == [lost]
 }
 
 test "groups that can't be made whole don't pile up" {

@@ -3,9 +3,10 @@
 // Messages are dealt round `depth` groups like cards, and the groups' parity follows when all are
 // full. So a group's frames are at least `depth` apart on the link, and a burst of that many losses
 // takes at most one from each.
-import ./labels { Transcript, is_parity_of }
+import ./labels { Transcript, is_before_boot, is_parity_of }
 import ./messages { Message }
 import ./parity { Frame, max_group_size, parity_of }
+import ./records { Era }
 import ./wire { GroupId, Packet }
 
 pub const max_depth = 256
@@ -16,6 +17,7 @@ pub data Interleaving { group_size: GroupSize, depth: Depth }
 
 pub type Encoder {
   pub readonly interleaving: Interleaving,
+  pub readonly era: Era,
   pub readonly boot: Size,
   first_number: Size = 0,  // That of the first group that's being filled.
   groups: List<List<Frame>>,
@@ -24,19 +26,20 @@ pub type Encoder {
 }
   claim every packet in @waiting { packet.body is :parity(_) }
 
-pub fn Encoder.new(interleaving: Interleaving, boot: Size) -> Encoder {
+pub fn Encoder.new(interleaving: Interleaving, era: Era, boot: Size) -> Encoder {
   claim result.interleaving == interleaving and result.is_dealt_evenly() and result.uncovered() == 0
 
-  // It can take over from the encoder of any earlier boot.
+  // It can take over from the encoder of any earlier boot, or of any boot in an earlier era.
   claim every sent: Transcript {
-    if sent.has_true_labels() and sent.is_before_boot(boot) { result.has_made(sent) }
+    if sent.has_true_labels() and sent.is_before_boot(era, boot) { result.has_made(sent) }
   }
 
-  Encoder { interleaving, boot, groups: List.filled(interleaving.depth, List<Frame>()) }
+  Encoder { interleaving, era, boot, groups: List.filled(interleaving.depth, List<Frame>()) }
 }
 
 pub fn Encoder.frame_message(edit self, take message: Message) -> Frame {
   claim wire.open(result)?.body is some(:message(_, sent)) and sent == old message
+  claim wire.open(result)?.group.era == @era and @era == old @era
   claim @interleaving == old @interleaving
   claim if (old self).is_dealt_evenly() {
     @is_dealt_evenly() and @uncovered() == (old self).uncovered() + 1
@@ -78,13 +81,14 @@ pub fn Encoder.frame_parity(edit self) -> Frame? {
 }
 
 fn Encoder.id_of(self, index: Size) -> GroupId {
-  GroupId { boot: @boot, number: @first_number + index }
+  GroupId { era: @era, boot: @boot, number: @first_number + index }
 }
 
 fn Encoder.close_groups(edit self) {
   claim @interleaving == old @interleaving and @next_group == old @next_group
   claim @waiting.size == (old @waiting).size + @groups.size
-  claim @boot == old @boot and @first_number == old @first_number + @groups.size
+  claim @era == old @era and @boot == old @boot
+  claim @first_number == old @first_number + @groups.size
   claim @groups.size == (old @groups).size and every frames in @groups { frames.is_empty() }
   claim every sent: Transcript {
     if (old self).has_made(sent) { @has_made(sent) }
@@ -96,7 +100,8 @@ fn Encoder.close_groups(edit self) {
     invariant every at in 0..queued { @waiting.items()[at] == (old @waiting).items()[at] }
     invariant every at in queued..queued + index {
       packet = @waiting.items()[at]
-      packet.group.boot == @boot
+      packet.group.era == @era
+        and packet.group.boot == @boot
         and packet.group.number == @first_number + at - queued
         and packet.body is :parity(parity)
         and is_parity_of(parity, (old @groups)[at - queued])
@@ -128,7 +133,8 @@ pub spec fn Encoder.uncovered(self) -> Int {
 
 // Whether this group is from an earlier boot, or has a number below `end`.
 spec fn Encoder.is_before(self, group: GroupId, end: Int) -> Bool {
-  group.boot < @boot or (group.boot == @boot and group.number < end)
+  is_before_boot(group, @era, @boot)
+    or (group.era == @era and group.boot == @boot and group.number < end)
 }
 
 // Parity is only made for a group that's closed, so no later message can make it untrue.
@@ -158,7 +164,9 @@ spec fn Encoder.holds_true_parity(self, sent: Transcript) -> Bool {
 pub spec fn Encoder.has_made(self, sent: Transcript) -> Bool {
   opaque
 
-  claim if result { sent.has_true_labels() and sent.is_before_boot(@boot + 1) }
+  claim if result {
+    sent.has_true_labels() and sent.is_before_boot(@era, @boot + 1)
+  }
 
   sent.has_true_labels()
     and (every frame in sent.frames { @has_reached(frame) })
@@ -167,7 +175,8 @@ pub spec fn Encoder.has_made(self, sent: Transcript) -> Bool {
 }
 
 test "messages are dealt round the groups, and parity follows when all are full" {
-  var encoder = Encoder.new(Interleaving { group_size: 2, depth: 3 }, 1), sent = List<Text>()
+  var encoder = Encoder.new(Interleaving { group_size: 2, depth: 3 }, records.first_era, 1)
+  var sent = List<Text>()
   for _ in 0..14 {
     frame = encoder.frame_parity() else encoder.frame_message(:changes([]))
     packet = wire.open(frame) else panic("a new frame is intact")

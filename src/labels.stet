@@ -1,6 +1,7 @@
 // What it means for a link's frames to be labeled truly. The encoder is proved to label them so,
 // and the decoder relies on it.
 import ./parity { Frame, Parity, max_group_size, parity_of }
+import ./records { Era }
 import ./wire { GroupId }
 
 // Every frame that a plant has ever sent, in order. There's no limit on how many.
@@ -42,8 +43,12 @@ pub spec fn Transcript.has_true_labels(self) -> Bool {
   every frame in @frames { @fits_label(frame) }
 }
 
-pub spec fn Transcript.is_before_boot(self, boot: Int) -> Bool {
+pub spec fn is_before_boot(group: GroupId, era: Era, boot: Int) -> Bool {
+  group.era < era or (group.era == era and group.boot < boot)
+}
+
+pub spec fn Transcript.is_before_boot(self, era: Era, boot: Int) -> Bool {
   every frame in @frames {
-    wire.open(frame) is some(packet) and packet.group.boot < boot
+    wire.open(frame) is some(packet) and is_before_boot(packet.group, era, boot)
   }
 }

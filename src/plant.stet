@@ -4,7 +4,7 @@ import ./encoder { Encoder }
 import ./labels { Transcript }
 import ./messages { Change, SweepPage }
 import ./parity { Frame }
-import ./records { Layout, RecordKey, Value }
+import ./records { Era, Layout, RecordKey, Value, first_era }
 import ./schedule { Schedule, is_reserved }
 import ./source { Source, packed_size, page_bytes }
 import ./truth { Past, a_plant_tells_the_truth, is_current }
@@ -17,6 +17,7 @@ pub data Sent { traffic: Traffic, frame: Frame }
 pub type Disk {
   pub readonly layout: Layout,
   pub readonly sources: List<Source>,  // One for each range.
+  pub readonly era: Era = first_era,
   boots: Size = 0,
   // It's saved, so that restarts can't keep the plant on one range.
   pub readonly next_range: Size = 0,
@@ -59,13 +60,28 @@ pub type Plant {
   pub readonly sweep: Deque<SweepPage> = Deque(),  // What's left of the sweep that's being sent.
 }
   claim @encoder.interleaving == @schedule.interleaving and @encoder.is_dealt_evenly()
+  claim @encoder.era == @disk.era
 
 pub fn Plant.boot(take disk: Disk, schedule: Schedule) -> Plant {
   claim result.has_just_started() and result.has_sent(Transcript { frames: [] })
 
   disk.boots += 1
-  encoder = Encoder.new(schedule.interleaving, disk.boots)
+  encoder = Encoder.new(schedule.interleaving, disk.era, disk.boots)
   Plant { disk, schedule, encoder }
+}
+
+// Boots from a backup. The clock has to have moved on since the plant was last restored.
+pub fn Plant.restore(take backup: Disk, schedule: Schedule, now: Moment) -> Plant {
+  claim identical(result.disk.sources, old backup.sources) and result.disk.era == now
+  claim result.disk.layout == old backup.layout and result.has_just_started()
+
+  // Its parity groups are new, whatever was sent in earlier eras.
+  claim every sent: Transcript {
+    if sent.has_true_labels() and sent.is_before_boot(now, 0) { result.has_sent(sent) }
+  }
+
+  backup.era = now
+  Plant.boot(backup, schedule)
 }
 
 // Loses all that isn't on the disk. The changes that weren't sent are left for the sweeps.

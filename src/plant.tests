@@ -92,6 +92,19 @@ test "a restart forgets unsent changes, keeps the records, and sweeps on from th
   expect wire.open(plant.send(Moment.epoch()).frame)?.group.boot == 2
 }
 
+test "a restored plant goes on from its backup, in a new era that outlasts a restart" {
+  var plant = plant_with_share(10)
+  plant.write(21, filler(5))
+  _ = plant.next_message()
+  backup = copy plant.disk
+  plant.write(22, filler(5))
+
+  plant = Plant.restore(backup, plant.schedule, Moment.from_seconds(9))
+  expect plant.summarize(2) == ["sweep from 10 []", "sweep from 20 [21]"]
+  plant.restart()
+  expect wire.open(plant.send(Moment.epoch()).frame)?.group.era == Moment.from_seconds(9)
+}
+
 test "under a flood of edits and restarts, every run of slots has its share of sweeps" (
   sweep_share: Share,
   group_size: GroupSize,

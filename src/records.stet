@@ -7,6 +7,14 @@ pub type RecordKey = u32
 pub type Value = List<u8> where it.size <= max_value_bytes
 pub data Record { key: RecordKey, value: Value }
 
+// A restore from a backup takes back every counter on a plant's disk, so it begins a new era.
+// That's named by the time on the plant's clock, which is the one thing that doesn't go back.
+pub type Era = Moment
+
+// That of a plant that has never been restored. No time is earlier.
+pub const first_era: Era =
+  Moment.checked_from_micros(-(1 << 59)) else panic("it's the first Moment")
+
 // Each range counts its own edits, so a range and a revision name one exact set of records. A new,
 // empty range is at revision 1, which leaves 0 to mean that nothing is known.
 pub type Revision = Int where it >= 1

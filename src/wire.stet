@@ -3,13 +3,15 @@ import bytes { Bytes }
 import crc
 import ./messages { Message }
 import ./parity { Frame, Parity, max_group_size }
+import ./records { Era, first_era }
 
 // No frame is larger, so one fits in a UDP datagram on Ethernet.
 pub const max_frame_bytes = 1400
 
 // A plant numbers its parity groups from 0 each time that it starts. `boot` counts those starts, so
-// that frames from before and after a restart are never combined.
-pub data GroupId { boot: Size, number: Size }
+// that frames from before and after a restart are never combined. A restore takes that count back,
+// so there `era` keeps them apart.
+pub data GroupId { era: Era = first_era, boot: Size, number: Size }
 
 pub type Position = Int where 0 <= it < max_group_size
 pub type Body = message(position: Position, message: Message) | parity(Parity)

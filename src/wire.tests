@@ -1,3 +1,4 @@
+import codec
 import ./messages { Change, SweepPage }
 import ./records { KeyRange, Record, max_value_bytes }
 import ./source { packed_size, page_bytes }
@@ -19,13 +20,24 @@ test "a frame with any one bit flipped is refused" {
   }
 }
 
+test "a frame from a release that had no eras is of the first era" {
+  hex = "823541dfa282766b41710001c2162c00c163eca103949179a08eb94470756d70070210beb18e"
+  packet = open(codec.from_hex(hex) else panic("it's hex"))
+  expect packet == open(sample_frame()) and packet?.group.era == first_era
+}
+
 test "a frame that's cut short is refused" {
   frame = sample_frame()
   for size in 0..frame.size { expect open(frame[..size]) is none }
 }
 
 test "the fullest packets, and their parity, fit in a frame" {
-  group = GroupId { boot: Size.largest(), number: Size.largest() }
+  group = GroupId {
+    era: Moment.from_seconds(500_000_000_000),
+    boot: Size.largest(),
+    number: Size.largest(),
+  }
+
   key = u32.max_value()
   revision = Int.max_value()
   for value_bytes in 0..=max_value_bytes {
