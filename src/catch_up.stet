@@ -7,7 +7,7 @@ import ./plant { Sent }
 import ./records { RecordKey }
 import ./replica { Replica }
 import ./schedule { every_run_has_its_share, is_reserved, reserved_among }
-import ./truth { Past, Version, agrees, has_latest_page }
+import ./truth { History, Past, agrees, has_latest_page }
 
 // Whether these frames include every page of the range's last revision.
 spec fn covers(frames: [Frame], past: Past, range: Int) -> Bool {
@@ -22,18 +22,16 @@ spec fn has_caught_up(mirror: Mirror, plant: Int, log: Logbook, range: Int) -> B
   }
 }
 
-proof fn every_page_finishes_a_sweep(replica: Replica, history: [Version]) {
-  require agrees(replica, history), history[history.size - 1].pages.size >= 1
-  require every index in 0..history[history.size - 1].pages.size {
-    has_latest_page(replica, history, index)
-  }
+proof fn every_page_finishes_a_sweep(replica: Replica, history: History) {
+  require agrees(replica, history), history.page_count() >= 1
+  require every index in 0..history.page_count() { has_latest_page(replica, history, index) }
 
   claim every key: RecordKey {
-    replica.get(key) == history[history.size - 1].records.get(key)
+    replica.get(key) == history.versions[history.latest].records.get(key)
   }
 
   // A sweep that's still open lacks a page, so the last revision's must have been finished.
-  prove replica.swept_revision == history.size - 1
+  prove replica.swept == history.latest
 }
 
 // Returns the frames that arrived or were recovered. The mirror doesn't restart meanwhile, but it
@@ -78,7 +76,7 @@ pub fn receive_all(
 
 // The pages in the sweeps of the ranges below `end`.
 spec fn pages_below(past: Past, end: Int) -> Int {
-  past.histories.first_items(max(end, 0)).sum(history => history.last()?.pages.size else 0)
+  past.histories.first_items(max(end, 0)).sum(history => history.page_count())
 }
 
 // This is P in rule 6.
@@ -98,7 +96,7 @@ spec fn pages_ahead(log: Logbook, range: Int, index: Int) -> Int {
   queued = log.plant.sweep.items()
   next = log.plant.disk.next_range
   wrapped = if range < next { round_pages(log.past) } else { 0 }
-  queued.find_where(page => log.past.is_latest_page(page, range, index))
+  queued.find_where(page => log.past.is_latest_page(log.plant.disk.era, page, range, index))
     else (
       queued.size + wrapped + pages_below(log.past, range) - pages_below(log.past, next) + index
     )
@@ -117,6 +115,7 @@ proof fn every_page_is_due(log: Logbook, range: Int, index: Int) {
 spec fn holds_the_same(before: Logbook, after: Logbook) -> Bool {
   identical(after.past, Past { ..before.past, now: after.past.now })
     and identical(after.plant.disk.sources, before.plant.disk.sources)
+    and after.plant.disk.era == before.plant.disk.era
     and after.plant.schedule == before.plant.schedule
 }
 

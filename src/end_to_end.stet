@@ -7,10 +7,10 @@ import ./labels { Transcript }
 import ./mirror { Feed, Mirror }
 import ./parity { Frame }
 import ./plant { Disk, Plant, Sent }
-import ./records { RecordKey, Value }
+import ./records { Era, RecordKey, Value }
 import ./schedule { Schedule }
 import ./source { Source }
-import ./truth { Past, Version, is_current, is_history }
+import ./truth { History, Past, is_current, is_history }
 
 // A real plant, beside a record of all that it has held and sent.
 pub type Logbook {
@@ -23,28 +23,23 @@ pub type Logbook {
 
   claim @past.is_sound() and @plant.is_at(@past) and @plant.has_sent(@sent)
   claim every index, source in @plant.disk.sources {
-    @past.histories[index].size == source.revision + 1
+    @past.histories[index].latest == source.stamp(@plant.disk.era)
   }
 
-fn version_of(source: Source, now: Moment) -> Version {
-  Version { made_at: now, records: source.records, pages: source.pages() }
-}
-
-// No message will name a revision from before the plant's first boot, so those may hold anything.
-fn first_history(source: Source, now: Moment) -> List<Version> {
+fn first_history(source: Source, era: Era, now: Moment) -> History {
   claim is_history(result)
-    and is_current(source, result, now)
-    and result.size == source.revision + 1
+    and is_current(source, era, result, now)
+    and result.latest == source.stamp(era)
 
-  var history = List.filled(source.revision, version_of(Source.new(), now))
-  history.push(version_of(source, now))
+  var history = History.new(now)
+  history.add(source, era, now)
   history
 }
 
 // The disk may already have records on it.
 pub fn Logbook.new(disk: Disk, schedule: Schedule, now: Moment) -> Logbook {
-  var histories = List<List<Version>>()
-  for source in disk.sources { histories.push(first_history(source, now)) }
+  var histories = List<History>()
+  for source in disk.sources { histories.push(first_history(source, disk.era, now)) }
   Logbook {
     plant: Plant.boot(disk, schedule),
     past: Past { layout: disk.layout, histories, now },
@@ -55,7 +50,7 @@ pub fn Logbook.new(disk: Disk, schedule: Schedule, now: Moment) -> Logbook {
 pub fn Logbook.write(edit self, key: RecordKey, value: Value?) {
   index = @past.layout.range_of(key) else panic("a plant refuses a key past its last range")
   @plant.write(key, value)
-  @past.histories[index].push(version_of(@plant.disk.sources[index], @past.now))
+  @past.histories[index].add(@plant.disk.sources[index], @plant.disk.era, @past.now)
 }
 
 pub fn Logbook.send(edit self) -> Sent {

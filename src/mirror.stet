@@ -4,7 +4,7 @@ import ./decoder { Decoder }
 import ./labels { Transcript }
 import ./messages { Message, SweepPage }
 import ./parity { Frame }
-import ./records { Layout }
+import ./records { Era, Layout }
 import ./replica { Replica }
 import ./truth { Past, agrees, goes_forward, has_latest_page, keeps_latest_pages }
 import ./wire { Packet }
@@ -96,7 +96,7 @@ pub fn Mirror.receive(edit self, plant: Int, frame: Frame, now: Moment) -> Recei
     }
   }
 
-  // Whatever the frame holds, no record goes back to an older revision.
+  // Whatever the frame holds, no record goes back to an older stamp.
   claim @layout == old @layout and @feeds[plant].is_ahead_of((old @feeds)[plant])
 
   // The frame's message is taken, and so is a recovered one.
@@ -142,35 +142,36 @@ fn Feed.apply(
   claim @is_ahead_of(old self) and @trusts_no_later_than(old self, now, clock_limit)
   claim receipt.untrusted_pages
     == (old receipt).untrusted_pages + Int(is_untrusted(packet, layout, clock_limit, now))
-  claim if packet.body is :message(_, message) { @has_message(message, layout) }
+  claim if packet.body is :message(_, message) { @has_message(packet.group.era, message, layout) }
   claim if is_ignorable(packet, layout) { identical(@replicas, old @replicas) }
   claim every past: Past {
     if past.layout == layout
         and past.is_sound()
         and (old self).agrees_with(past)
         and (packet.body is :parity(_)
-          or packet.body is :message(_, message) and past.is_true(message)) {
+          or packet.body is :message(_, message) and past.is_true(packet.group.era, message)) {
       @agrees_with(past)
         and @keeps_pages_of(old self, past)
-        and if packet.body is :message(_, :sweep(page)) { @has_page(page, past) }
+        and if packet.body is :message(_, :sweep(page)) { @has_page(packet.group.era, page, past) }
     }
   }
 
+  era = packet.group.era
   match packet.body {
     :parity(_) => {}
     :message(_, :changes(changes)) => for change in changes {
       match layout.range_of(change.key) {
-        some(index) => @replicas[index].apply_change(change)
+        some(index) => @replicas[index].apply_change(era, change)
         none => receipt.misfits += 1
       }
     }
     :message(_, :sweep(page)) => match range_swept_by(page, layout) {
       some(index) => {
-        receipt.inferred_deletions += @replicas[index].apply_page(page)
+        receipt.inferred_deletions += @replicas[index].apply_page(era, page)
         if is_too_far_ahead(page.taken_at, now, clock_limit) {
           receipt.untrusted_pages += 1
         } else {
-          @replicas[index].confirm_freshness(page)
+          @replicas[index].confirm_freshness(era, page)
         }
       }
       none => receipt.misfits += 1
@@ -244,16 +245,18 @@ pub spec fn Feed.keeps_pages_of(self, before: Feed, past: Past) -> Bool {
 }
 
 // If the page is of its range's last revision, then that range's replica has it.
-spec fn Feed.has_page(self, page: SweepPage, past: Past) -> Bool {
+spec fn Feed.has_page(self, era: Era, page: SweepPage, past: Past) -> Bool {
   every range, replica in @replicas {
-    if past.is_latest_page(page, range, page.index) {
+    if past.is_latest_page(era, page, range, page.index) {
       has_latest_page(replica, past.histories[range], page.index)
     }
   }
 }
 
 pub spec fn Feed.has_page_in(self, frame: Frame, past: Past) -> Bool {
-  if wire.open(frame)?.body is some(:message(_, :sweep(page))) { @has_page(page, past) }
+  if wire.open(frame) is some(packet) and packet.body is :message(_, :sweep(page)) {
+    @has_page(packet.group.era, page, past)
+  }
 }
 
 // It has the same records and freshness, and nothing else.
@@ -269,20 +272,22 @@ pub spec fn Feed.is_ahead_of(self, before: Feed) -> Bool {
 }
 
 pub spec fn Feed.has_taken(self, frame: Frame, layout: Layout) -> Bool {
-  if wire.open(frame)?.body is some(:message(_, message)) { @has_message(message, layout) }
+  if wire.open(frame) is some(packet) and packet.body is :message(_, message) {
+    @has_message(packet.group.era, message, layout)
+  }
 }
 
-// Each record in the message is in the replica of its range, at that revision or a newer one.
-spec fn Feed.has_message(self, message: Message, layout: Layout) -> Bool {
+// Each record in the message is in the replica of its range, at that stamp or a newer one.
+spec fn Feed.has_message(self, era: Era, message: Message, layout: Layout) -> Bool {
   @replicas.size == layout.range_count and match message {
     :changes(changes) => every change in changes {
       if layout.range_of(change.key) is some(index) {
-        @replicas[index].revision_of(change.key) >= change.revision
+        @replicas[index].stamp_of(change.key) >= change.stamp(era)
       }
     }
     :sweep(page) => every record in page.records {
       if range_swept_by(page, layout) is some(index) {
-        @replicas[index].revision_of(record.key) >= page.revision
+        @replicas[index].stamp_of(record.key) >= page.stamp(era)
       }
     }
   }

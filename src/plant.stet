@@ -120,6 +120,7 @@ pub fn Plant.unsent_count(self) -> Size { @unsent.size }
 pub fn Plant.send(edit self, now: Moment) -> Sent {
   claim @slot == old @slot + 1 and @schedule == old @schedule
   claim identical(@disk.sources, old @disk.sources) and @disk.layout == old @disk.layout
+  claim @disk.era == old @disk.era
 
   // However many changes are waiting, a reserved slot carries a sweep.
   claim if is_reserved(old @slot, @schedule.sweep_share) {
@@ -131,7 +132,7 @@ pub fn Plant.send(edit self, now: Moment) -> Sent {
     if (old self).has_sent(sent) { @has_sent(sent.plus(result.frame)) }
   }
 
-  // A message is true of the range that it names, at the revision that it names.
+  // A message is true of the range that it names, at the stamp that it names.
   claim every past: Past {
     if past.now == now and (old self).is_at(past) {
       @is_at(past) and past.is_true_frame(result.frame)
@@ -140,7 +141,9 @@ pub fn Plant.send(edit self, now: Moment) -> Sent {
 
   // The sweeps go through each range's pages in turn, and nothing else moves them on.
   claim if result.traffic == :sweep {
-    wire.open(result.frame)?.body is some(:message(_, :sweep(page)))
+    wire.open(result.frame) is some(packet)
+      and packet.group.era == @disk.era
+      and packet.body is :message(_, :sweep(page))
       and @took_page(old self, page, now)
   } else {
     identical(@sweep, old @sweep) and @disk.next_range == old @disk.next_range
@@ -224,9 +227,9 @@ pub spec fn Plant.has_sent(self, sent: Transcript) -> Bool {
 pub spec fn Plant.is_at(self, past: Past) -> Bool {
   @disk.layout == past.layout
     and (every index, source in @disk.sources {
-      is_current(source, past.histories[index], past.now)
+      is_current(source, @disk.era, past.histories[index], past.now)
     })
-    and every page in @sweep { past.has_page(page) }
+    and every page in @sweep { past.has_page(@disk.era, page) }
 }
 
 // The page was the next of the sweep that was being sent, or else the first of the next range's.

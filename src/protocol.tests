@@ -22,6 +22,8 @@ type Step =
   | deliver_again(frames_ago: u8)
   | restart_plant
   | restart_mirror
+  | back_up
+  | restore(backups_ago: u8)
 
 // Step n happens at second n. `held[n]` is what the plant held after it.
 type Trial {
@@ -29,6 +31,7 @@ type Trial {
   mirror: Mirror = Mirror.new(layout, 1),
   held: List<List<Value?>> = [List.filled(key_count, none)],
   shown_step: List<Int> = List.filled(key_count, 0),  // The earliest step that each key can be at.
+  backups: List<(Disk, Int)> = [(Disk.new(layout), 0)],  // Each has the step that made it.
   sent: List<Frame> = [],
   recoveries: Int = 0,
   inferred_deletions: Int = 0,
@@ -41,6 +44,12 @@ fn Trial.shown(self, key: Int) -> Value? { @mirror.feeds[0].replicas[key / 3].ge
 fn Trial.write(edit self, key: Int, value: Value?) {
   @plant.write(u32(key), value)
   @held[@held.size - 1][key] = value
+}
+
+fn Trial.restore(edit self, backups_ago: Int) {
+  (disk, step) = @backups[@backups.size - 1 - backups_ago % @backups.size]
+  @plant = Plant.restore(disk, @plant.schedule, @now())
+  @held[@held.size - 1] = @held[step]
 }
 
 fn Trial.send(edit self) { @sent.push(@plant.send(@now()).frame) }
@@ -71,6 +80,8 @@ fn Trial.take_step(edit self, step: Step) {
     :deliver_again(frames_ago) => @deliver(frames_ago)
     :restart_plant => @plant.restart()
     :restart_mirror => @mirror.restart()
+    :back_up => @backups.push((@plant.disk, @held.size - 1))
+    :restore(backups_ago) => @restore(backups_ago)
   }
 
   for key in 0..key_count { @check(key) }
@@ -103,15 +114,18 @@ test "the mirror tells the truth at every step, and then catches up" (steps: Lis
 
 test "the same holds in long runs, which recover frames and infer deletions" {
   var rng = random.new(each(0..10)), trial = Trial {}
+  has_restores = each(false, true)
   for _ in 0..1000 {
-    trial.take_step(match rng.below(100) {
+    trial.take_step(match rng.below(if has_restores { 106 } else { 100 }) {
       0..=14 => :put(rng.below(key_count))
       15..=24 => :delete(rng.below(key_count))
       25..=64 => :send_and_deliver
       65..=84 => :send_and_lose
       85..=96 => :deliver_again(u8(rng.below(30)))
       97..=98 => :restart_plant
-      else => :restart_mirror
+      99 => :restart_mirror
+      100..=101 => :back_up
+      else => :restore(u8(rng.below(3)))
     })
   }
 

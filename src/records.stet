@@ -15,9 +15,17 @@ pub type Era = Moment
 pub const first_era: Era =
   Moment.checked_from_micros(-(1 << 59)) else panic("it's the first Moment")
 
-// Each range counts its own edits, so a range and a revision name one exact set of records. A new,
-// empty range is at revision 1, which leaves 0 to mean that nothing is known.
+// Each range counts its own edits. A new, empty range is at revision 1.
 pub type Revision = Int where it >= 1
+
+// A range and a stamp name one exact set of records. A later era's are newer, whatever the
+// revisions.
+pub data Stamp { era: Era, revision: Int }
+
+Stamp is Ordered
+
+// It's older than any that a plant sends, and means that nothing is known.
+pub const no_stamp = Stamp { era: first_era, revision: 0 }
 
 // Both ends are included.
 pub data KeyRange { first: RecordKey, last: RecordKey }

@@ -92,5 +92,5 @@ test "a recovered page completes its sweep, however late its parity is" {
     if arrives { _ = mirror.receive(0, frame, now) }
   }
 
-  expect mirror.feeds[0].replicas[0].swept_revision == first_revision
+  expect mirror.feeds[0].replicas[0].swept.revision == first_revision
 }

@@ -1,28 +1,28 @@
 // The mirror's copy of one of a plant's ranges.
 //
-// Every record on a sweep's page is taken at once, and marked with the sweep's revision. So when
-// the last page arrives, whatever still has an older revision wasn't listed, and has been deleted.
+// Every record on a sweep's page is taken at once, and marked with the sweep's stamp. So when
+// the last page arrives, whatever still has an older stamp wasn't listed, and has been deleted.
 import ./encoder { max_depth }
 import ./messages { Change, SweepPage }
 import ./parity { max_group_size }
-import ./records { RecordKey, Revision, Value }
+import ./records { Era, RecordKey, Stamp, Value, no_stamp }
 import ./truth {
-  Version, agrees, has_latest_page, is_history, keeps_latest_pages, is_true_change, is_true_page,
+  History, agrees, has_latest_page, is_history, keeps_latest_pages, is_true_change, is_true_page,
 }
 
 // How many other pages may arrive while a sweep waits for its next one. Parity can bring a page
 // back as late as the end of the next set of groups.
 const max_wait_pages = 2 * max_depth * max_group_size
 
-// What a key held at a revision. An entry with no value marks a deletion that the plant announced,
+// What a key held at a stamp. An entry with no value marks a deletion that the plant announced,
 // so that a late packet can't undo it.
-pub data Entry { revision: Revision, value: Value? }
+pub data Entry { stamp: Stamp, value: Value? }
 
 // Two sweeps of an unchanged range have the same pages, so each can fill the other's gaps.
-pub data SweepId { revision: Revision, page_count: Size }
+pub data SweepId { stamp: Stamp, page_count: Size }
 
-fn sweep_of(page: SweepPage) -> SweepId {
-  SweepId { revision: page.revision, page_count: page.page_count }
+fn sweep_of(era: Era, page: SweepPage) -> SweepId {
+  SweepId { stamp: page.stamp(era), page_count: page.page_count }
 }
 
 // `last_heard` is what the replica's `pages_heard` was after this sweep's latest page.
@@ -30,24 +30,22 @@ pub data OpenSweep { arrived: Set<Int> = Set(), last_heard: Size = 0 }
 
 pub type Replica {
   pub readonly entries: Map<RecordKey, Entry> = Map(),
-  pub readonly swept_revision: Int = 0,  // That of the newest complete sweep, or 0.
+  pub readonly swept: Stamp = no_stamp,  // That of the newest complete sweep.
   pub readonly open_sweeps: Map<SweepId, OpenSweep> = Map(),
   pub readonly pages_heard: Size = 0,  // Those of sweeps that were unfinished when they came.
   // It has every edit that was made before this time on the plant's clock, which may be ahead. So
   // report `Mirror.age_of` instead.
   pub readonly fresh_as_of: Moment? = none,
 }
-  claim @swept_revision >= 0 and every _, entry in @entries { entry.revision >= @swept_revision }
+  claim @swept >= no_stamp and every _, entry in @entries { entry.stamp >= @swept }
 
 pub fn Replica.new() -> Replica { Replica {} }
 
 pub fn Replica.get(self, key: RecordKey) -> Value? { (try @entries.get(key)).value }
 
-// The revision of the mirror's copy of this record. A key with no entry had no record at the last
+// The stamp of the mirror's copy of this record. A key with no entry had no record at the last
 // complete sweep.
-pub fn Replica.revision_of(self, key: RecordKey) -> Int {
-  @entries.get(key)?.revision else @swept_revision
-}
+pub fn Replica.stamp_of(self, key: RecordKey) -> Stamp { @entries.get(key)?.stamp else @swept }
 
 pub spec fn Replica.has_page(self, sweep: SweepId, index: Int) -> Bool {
   @open_sweeps.get(sweep) is some(open) and open.arrived.has(index)
@@ -58,48 +56,48 @@ spec fn Replica.wait_of(self, sweep: SweepId) -> Int {
   @pages_heard - (@open_sweeps.get(sweep)?.last_heard else @pages_heard)
 }
 
-pub fn Replica.apply_change(edit self, change: Change) {
+pub fn Replica.apply_change(edit self, era: Era, change: Change) {
   // A change is taken if it's newer than the mirror's copy, and it affects no other key.
   claim every key: RecordKey {
-    if key == change.key and change.revision > (old self).revision_of(key) {
-      @revision_of(key) == change.revision and @get(key) == change.value
+    if key == change.key and change.stamp(era) > (old self).stamp_of(key) {
+      @stamp_of(key) == change.stamp(era) and @get(key) == change.value
     } else {
-      @revision_of(key) == (old self).revision_of(key) and @get(key) == (old self).get(key)
+      @stamp_of(key) == (old self).stamp_of(key) and @get(key) == (old self).get(key)
     }
   }
 
   claim identical(self, Replica { ..old self, entries: @entries })
-  claim every history: List<Version> {
-    if agrees(old self, history) and is_true_change(history, change) { agrees(self, history) }
+  claim every history: History {
+    if agrees(old self, history) and is_true_change(history, era, change) { agrees(self, history) }
   }
 
-  if change.revision > @revision_of(change.key) {
-    @entries[change.key] = Entry { revision: change.revision, value: change.value }
+  if change.stamp(era) > @stamp_of(change.key) {
+    @entries[change.key] = Entry { stamp: change.stamp(era), value: change.value }
   }
 }
 
 spec fn is_unchanged(before: Replica, after: Replica, key: RecordKey) -> Bool {
-  after.revision_of(key) == before.revision_of(key) and after.get(key) == before.get(key)
+  after.stamp_of(key) == before.stamp_of(key) and after.get(key) == before.get(key)
 }
 
-spec fn is_from_page(replica: Replica, page: SweepPage, key: RecordKey) -> Bool {
-  replica.revision_of(key) == page.revision
+spec fn is_from_page(replica: Replica, era: Era, page: SweepPage, key: RecordKey) -> Bool {
+  replica.stamp_of(key) == page.stamp(era)
     and any record in page.records { record.key == key and replica.get(key) == record.value }
 }
 
-spec fn completes(replica: Replica, page: SweepPage) -> Bool {
-  page.revision > replica.swept_revision and every index in 0..page.page_count {
-    index == page.index or replica.has_page(sweep_of(page), index)
+spec fn completes(replica: Replica, era: Era, page: SweepPage) -> Bool {
+  page.stamp(era) > replica.swept and every index in 0..page.page_count {
+    index == page.index or replica.has_page(sweep_of(era, page), index)
   }
 }
 
 // Returns how many deletions were inferred.
-pub fn Replica.apply_page(edit self, page: SweepPage) -> Int {
+pub fn Replica.apply_page(edit self, era: Era, page: SweepPage) -> Int {
   // A record is only removed by a sweep that's newer than it, once all of its pages have arrived.
   claim every key: RecordKey {
     if (old self).get(key) is not none and @get(key) is none {
-      page.revision > (old self).revision_of(key) and every index in 0..page.page_count {
-        index == page.index or (old self).has_page(sweep_of(page), index)
+      page.stamp(era) > (old self).stamp_of(key) and every index in 0..page.page_count {
+        index == page.index or (old self).has_page(sweep_of(era, page), index)
       }
     }
   }
@@ -107,70 +105,69 @@ pub fn Replica.apply_page(edit self, page: SweepPage) -> Int {
   // A page only counts as having arrived if it did.
   claim every sweep: SweepId, index: Int {
     if @has_page(sweep, index) {
-      (old self).has_page(sweep, index) or (sweep == sweep_of(page) and index == page.index)
+      (old self).has_page(sweep, index) or (sweep == sweep_of(era, page) and index == page.index)
     }
   }
 
   // One that did is remembered until its sweep or a newer one is complete, or until its sweep has
   // waited for longer than NOTES.md promises.
   claim every sweep: SweepId, index: Int {
-    if (old self).has_page(sweep, index) or (sweep == sweep_of(page) and index == page.index) {
+    if (old self).has_page(sweep, index) or (sweep == sweep_of(era, page) and index == page.index) {
       @has_page(sweep, index)
-        or sweep.revision <= @swept_revision
-        or (sweep != sweep_of(page) and (old self).wait_of(sweep) >= 16_384)
+        or sweep.stamp <= @swept
+        or (sweep != sweep_of(era, page) and (old self).wait_of(sweep) >= 16_384)
     }
   }
 
   // A page starts its own sweep's wait again, and adds at most one to any other's.
-  claim if page.revision > @swept_revision { @wait_of(sweep_of(page)) == 0 }
+  claim if page.stamp(era) > @swept { @wait_of(sweep_of(era, page)) == 0 }
   claim every sweep, _ in @open_sweeps {
-    @wait_of(sweep) <= (old self).wait_of(sweep) + 1 or sweep == sweep_of(page)
+    @wait_of(sweep) <= (old self).wait_of(sweep) + 1 or sweep == sweep_of(era, page)
   }
 
-  // No record goes back to an older revision.
-  claim every key: RecordKey { @revision_of(key) >= (old self).revision_of(key) }
+  // No record goes back to an older stamp.
+  claim every key: RecordKey { @stamp_of(key) >= (old self).stamp_of(key) }
 
   // Every record on the page is taken, unless the mirror has a newer copy.
-  claim every record in page.records { @revision_of(record.key) >= page.revision }
+  claim every record in page.records { @stamp_of(record.key) >= page.stamp(era) }
 
   // A complete sweep is acted on, and no other.
-  claim @swept_revision
-    == if completes(old self, page) { page.revision } else { old @swept_revision }
+  claim @swept == if completes(old self, era, page) { page.stamp(era) } else { old @swept }
 
   // A key is left alone, or given the page's value, or found to be missing from the sweep.
   claim every key: RecordKey {
     is_unchanged(old self, self, key)
-      or is_from_page(self, page, key)
-      or (completes(old self, page)
-        and (old self).revision_of(key) < page.revision
+      or is_from_page(self, era, page, key)
+      or (completes(old self, era, page)
+        and (old self).stamp_of(key) < page.stamp(era)
         and not page.records.any(record => record.key == key)
-        and @revision_of(key) == page.revision
+        and @stamp_of(key) == page.stamp(era)
         and @get(key) is none)
   }
 
-  claim every history: List<Version> {
-    if is_history(history) and agrees(old self, history) and is_true_page(history, page) {
+  claim every history: History {
+    if is_history(history) and agrees(old self, history) and is_true_page(history, era, page) {
       agrees(self, history)
     }
   }
 
   // Late pages can't crowd out those of the last revision.
-  claim every history: List<Version> {
-    if agrees(old self, history) and is_true_page(history, page) {
+  claim every history: History {
+    if agrees(old self, history) and is_true_page(history, era, page) {
       keeps_latest_pages(old self, self, history)
-        and (page.revision < history.size - 1 or has_latest_page(self, history, page.index))
+        and (page.stamp(era) < history.latest or has_latest_page(self, history, page.index))
     }
   }
 
-  if page.revision <= @swept_revision { return 0 }
+  if page.stamp(era) <= @swept { return 0 }
 
-  @take_records(page)
+  @take_records(era, page)
   @pages_heard += 1
-  edit open = @open_sweeps.get_or_insert(sweep_of(page), OpenSweep {})
+  edit open = @open_sweeps.get_or_insert(sweep_of(era, page), OpenSweep {})
   open.arrived.add(page.index)
   open.last_heard = @pages_heard
   deletions = if has_every_page(open.arrived, page.page_count) {
-    @finish_sweep(page.revision)
+    @finish_sweep(page.stamp(era))
   } else {
     0
   }
@@ -182,7 +179,7 @@ pub fn Replica.apply_page(edit self, page: SweepPage) -> Int {
 
 // If the mirror has all of a page's revision, then it has all that the plant had when the page was
 // made. So a single page is enough to confirm a range that hasn't changed.
-pub fn Replica.confirm_freshness(edit self, page: SweepPage) {
+pub fn Replica.confirm_freshness(edit self, era: Era, page: SweepPage) {
   claim identical(self, Replica { ..old self, fresh_as_of: @fresh_as_of })
 
   // A range keeps its freshness until it has a later date.
@@ -190,13 +187,13 @@ pub fn Replica.confirm_freshness(edit self, page: SweepPage) {
     or (@fresh_as_of == page.taken_at and if old @fresh_as_of is some(had) { had < page.taken_at })
 
   // Any page of a revision that the mirror has in full renews the range's freshness.
-  claim if page.revision <= @swept_revision { @fresh_as_of is some(time) and time >= page.taken_at }
+  claim if page.stamp(era) <= @swept { @fresh_as_of is some(time) and time >= page.taken_at }
 
-  claim every history: List<Version> {
-    if agrees(old self, history) and is_true_page(history, page) { agrees(self, history) }
+  claim every history: History {
+    if agrees(old self, history) and is_true_page(history, era, page) { agrees(self, history) }
   }
 
-  if page.revision > @swept_revision { return }
+  if page.stamp(era) > @swept { return }
   if @fresh_as_of is some(known) and known >= page.taken_at { return }
   @fresh_as_of = page.taken_at
 }
@@ -208,24 +205,24 @@ pub spec fn Replica.is_restart_of(self, before: Replica) -> Bool {
 // The records and their freshness are saved, but which pages have arrived isn't.
 pub fn Replica.restart(edit self) {
   claim @is_restart_of(old self)
-  claim every history: List<Version> {
+  claim every history: History {
     if agrees(old self, history) { agrees(self, history) }
   }
 
   @open_sweeps.clear()
 }
 
-fn Replica.take_records(edit self, page: SweepPage) {
-  claim every record in page.records { @revision_of(record.key) >= page.revision }
+fn Replica.take_records(edit self, era: Era, page: SweepPage) {
+  claim every record in page.records { @stamp_of(record.key) >= page.stamp(era) }
   claim every key: RecordKey {
     is_unchanged(old self, self, key)
-      or (is_from_page(self, page, key) and (old self).revision_of(key) < page.revision)
+      or (is_from_page(self, era, page, key) and (old self).stamp_of(key) < page.stamp(era))
   }
 
   claim identical(self, Replica { ..old self, entries: @entries })
 
   for record in page.records {
-    @apply_change(Change { key: record.key, revision: page.revision, value: record.value })
+    @apply_change(era, Change { key: record.key, revision: page.revision, value: record.value })
   }
 }
 
@@ -245,16 +242,16 @@ fn has_every_page(arrived: Set<Int>, page_count: Size) -> Bool {
   true
 }
 
-fn Replica.finish_sweep(edit self, revision: Revision) -> Int {
-  deletions = @entries.count((_, entry) => entry.revision < revision and entry.value is not none)
+fn Replica.finish_sweep(edit self, stamp: Stamp) -> Int {
+  deletions = @entries.count((_, entry) => entry.stamp < stamp and entry.value is not none)
 
-  // From here on, `swept_revision` keeps late packets out, so older deletions need no mark.
+  // From here on, `swept` keeps late packets out, so older deletions need no mark.
   @entries.retain((_, entry) => {
-    entry.revision > revision or (entry.revision == revision and entry.value is not none)
+    entry.stamp > stamp or (entry.stamp == stamp and entry.value is not none)
   })
 
-  @swept_revision = revision
-  @open_sweeps.retain((sweep, _) => sweep.revision > revision)
+  @swept = stamp
+  @open_sweeps.retain((sweep, _) => sweep.stamp > stamp)
   deletions
 }
 
@@ -269,12 +266,12 @@ fn Replica.drop_stalled_sweeps(edit self) {
   claim every sweep, _ in old @open_sweeps {
     @open_sweeps.has(sweep)
       or ((old self).wait_of(sweep) > max_wait_pages
-        and any other, _ in old @open_sweeps { other.revision > sweep.revision })
+        and any other, _ in old @open_sweeps { other.stamp > sweep.stamp })
   }
 
-  newest = @open_sweeps.keys().max_by(sweep => sweep.revision) else return
+  newest = @open_sweeps.keys().max_by(sweep => sweep.stamp) else return
   heard = @pages_heard
   @open_sweeps.retain((sweep, open) => {
-    sweep.revision >= newest.revision or heard - open.last_heard <= max_wait_pages
+    sweep.stamp >= newest.stamp or heard - open.last_heard <= max_wait_pages
   })
 }

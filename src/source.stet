@@ -1,6 +1,6 @@
 // One range of records at a plant, and the messages that describe it.
 import ./messages { Change, SweepPage }
-import ./records { KeyRange, Record, RecordKey, Revision, Value }
+import ./records { Era, KeyRange, Record, RecordKey, Revision, Stamp, Value }
 
 // How many bytes of records or changes go in one packet.
 pub const page_bytes = 1100
@@ -14,6 +14,8 @@ pub type Source {
 }
 
 pub fn Source.new() -> Source { Source {} }
+
+pub fn Source.stamp(self, era: Era) -> Stamp { Stamp { era, revision: @revision } }
 
 // Stores the value, or deletes the record if it's none.
 pub fn Source.write(edit self, key: RecordKey, take value: Value?) {
