@@ -7,6 +7,7 @@ import ./link { BurstLength, Conditions, Percent, Span, can_lose }
 import ./outages { Outage, RandomOutages }
 import ./records { KeyCount, Layout, key_space }
 import ./report
+import ./restores { Restore }
 import ./schedule { Schedule, Share, leaves_room_for_changes }
 import ./simulation { PlantCount, Scenario, SlotRate, Victim }
 import ./workload { EditRate, RecordBytes, Workload }
@@ -39,10 +40,12 @@ data Options {
   downtime: Span = 15s,  // how long a random restart takes
   cut: List<(PlantCount, Span, Span)>,  // cut a plant's link
   restart: List<(PlantCount, Span, Span)>,  // restart a plant
-  restart_office: List<(Span, Span)>,  // restart the mirror
-  wipe_office: List<(Span, Span)>,  // restart the mirror with an empty disk
+  // restart a plant with its disk as it was at BACKUP
+  restore: List<(PlantCount, Span, Span, Span)>,
+  restart_office: List<(Span, Span)>,     // restart the mirror
+  wipe_office: List<(Span, Span)>,        // restart the mirror with an empty disk
   clock_ahead: List<(PlantCount, Span)>,  // set a plant's clock ahead for the whole run
-  clock_limit: ClockLimit = 0s,  // the agreed most that any plant's clock is ahead
+  clock_limit: ClockLimit = 0s,           // the agreed most that any plant's clock is ahead
 }
   where ranges <= key_space / range_keys, "--ranges times --range-keys is more than 2^32",
     leaves_room_for_changes(sweep_share, parity_group),
@@ -51,6 +54,9 @@ data Options {
     can_lose(loss, burst), "--loss is too high for bursts that short: lower it, or raise --burst",
     (cut + restart).all(((plant, _, _)) => plant <= plants),
     "--cut or --restart names a plant above --plants",
+    restore.all(((plant, _, _, _)) => plant <= plants), "--restore names a plant above --plants",
+    restore.all(((_, start, _, backup)) => backup <= start),
+    "--restore has a BACKUP after its START",
     clock_ahead.all(((plant, _)) => plant <= plants), "--clock-ahead names a plant above --plants",
     Map.of_pairs(clock_ahead).size == clock_ahead.size,
     "--clock-ahead is given twice for one plant",
@@ -63,6 +69,7 @@ Options is cli.Cli {
   damage as "--damage PERCENT"
   cut as "--cut PLANT START LENGTH"
   restart as "--restart PLANT START LENGTH"
+  restore as "--restore PLANT START LENGTH BACKUP"
   restart_office as "--restart-office START LENGTH"
   wipe_office as "--wipe-office START LENGTH"
   clock_ahead as "--clock-ahead PLANT TIME"
@@ -93,6 +100,9 @@ fn Options.scenario(self) -> Scenario {
     workload: Workload { edits_per_second: @edits, record_bytes: @record_bytes },
     edits_end: @edits_end,
     planned_outages: @planned_outages(),
+    planned_restores: @restore.map(((plant, start, length, backup)) => {
+      (plant - 1, Restore { outage: Outage { start, length }, backup })
+    }),
     random_restarts: if @uptime > 0s {
       RandomOutages { mean_uptime: @uptime, length: @downtime }
     } else {

@@ -57,6 +57,7 @@ test "every option reaches the scenario" {
     + " --burst 15 --damage 16 --jitter 17ms --uptime 18s --downtime 19s --cut 1 20s 21s"
     + " --cut 2 22s 23s --restart 4 24s 25s --restart-office 26s 27s --wipe-office 28s 29s"
     + " --clock-ahead 3 30s --clock-ahead 1 31s --clock-limit 32s"
+    + " --restore 2 35s 33s 34s --restore 4 38s 36s 37s"
   expect scenario_for(arguments) == Scenario {
     plant_count: 4,
     layout: Layout { range_count: 5, keys_per_range: 6 },
@@ -74,6 +75,10 @@ test "every option reaches the scenario" {
       (:plant(3), Outage { start: 24s, length: 25s }),
       (:office, Outage { start: 26s, length: 27s }),
       (:office_disk, Outage { start: 28s, length: 29s }),
+    ],
+    planned_restores: [
+      (1, Restore { outage: Outage { start: 35s, length: 33s }, backup: 34s }),
+      (3, Restore { outage: Outage { start: 38s, length: 36s }, backup: 37s }),
     ],
     random_restarts: RandomOutages { mean_uptime: 18s, length: 19s },
     clocks_ahead: Map.of_pairs([(2, 30s), (0, 31s)]),
@@ -210,5 +215,109 @@ test "clocks that can't work are refused" with scenarios {
     )
     expect_refusal("--clock-ahead 1 -1s", "--clock-ahead {not_a_time}")
     expect_refusal("--clock-limit -1s", "--clock-limit {not_a_time}")
+  })
+}
+
+const perfect_range = "--plants 1 --ranges 1 --uptime 0s --loss 0 --damage 0"
+
+test "the mirror follows a restored plant" with scenarios {
+  arguments =
+    "{perfect_range} --range-keys 100 --duration 40s --edits-end 15s --restore 1 20s 5s 0s"
+  expected = """
+    After 40.0s, with 0 restarts at the office
+
+    Plant 1: 150 edits, 0 restarts, 1 restore, 0 changes waiting
+      700 packets sent: 18.6% changes, 10.3% parity, 71.1% sweep
+      0 lost, 0 damaged, 0 recovered, 13 deletions inferred
+      keys  records  differ  fresh as of  age over the run
+      0-99       78       0     0.4s ago  ▂▂▂▃▂▃▃▃▃▃▃▃▂▂▂▁▁▂▁▁▂▄▅▇█▁▁▁▂▁▁▁▁▁▁▂▁▁▁▁
+
+    The mirror knows that it has every edit made before "fresh as of". Only the simulation
+    knows how many records differ from the plant's.
+    In the ages, █ is up to 5.1s old, and · means no complete sweep yet.
+
+    """
+  with_tool(() => { expect report_of(arguments) == expected })
+}
+
+test "part of a sweep from after a restore deletes nothing, and confirms nothing" with scenarios {
+  arguments =
+    "{perfect_range} --range-keys 100 --duration 40s --edits-end 15s --restore 1 20s 5s 0s"
+      + " --cut 1 25.2s 1m"
+  expected = """
+    After 40.0s, with 0 restarts at the office
+
+    Plant 1: 150 edits, 0 restarts, 1 restore, 0 changes waiting
+      700 packets sent: 18.6% changes, 10.3% parity, 71.1% sweep
+      296 lost, 0 damaged, 0 recovered, 0 deletions inferred
+      keys  records  differ  fresh as of  age over the run
+      0-99       87      31    20.1s ago  ▁▁▁▁▁▁▁▁▁▁▁▁▁▁▁▁▁▁▁▁▁▁▂▂▃▃▃▄▄▅▅▅▆▆▇▇▇███
+
+    The mirror knows that it has every edit made before "fresh as of". Only the simulation
+    knows how many records differ from the plant's.
+    In the ages, █ is up to 20.1s old, and · means no complete sweep yet.
+
+    """
+  with_tool(() => { expect report_of(arguments) == expected })
+}
+
+test "the mirror follows a second restore of the same backup" with scenarios {
+  arguments = "{perfect_range} --range-keys 100 --duration 1m --edits-end 45s --restore 1 20s 2s 5s"
+    + " --restore 1 40s 2s 5s"
+  expected = """
+    After 1m00s, with 0 restarts at the office
+
+    Plant 1: 410 edits, 0 restarts, 2 restores, 0 changes waiting
+      1,120 packets sent: 32.2% changes, 10.4% parity, 57.4% sweep
+      0 lost, 0 damaged, 0 recovered, 22 deletions inferred
+      keys  records  differ  fresh as of  age over the run
+      0-99       78       0     0.4s ago  ▄▃▄▃▃▄▃▄▃▃▄▃▂▅█▃▄▃▄▃▄▃▄▃▄▃▄█▄▃▁▁▂▁▁▁▁▁▁▁
+
+    The mirror knows that it has every edit made before "fresh as of". Only the simulation
+    knows how many records differ from the plant's.
+    In the ages, █ is up to 3.9s old, and · means no complete sweep yet.
+
+    """
+  with_tool(() => { expect report_of(arguments) == expected })
+}
+
+test "parity repairs after a restore as it does after a restart" with scenarios {
+  arguments = "{perfect_range} --range-keys 20 --record-bytes 1 --edits 0 --duration 40s"
+    + " --restart 1 5s 1s --restart 1 10s 1s --cut 1 11s 500ms"
+    + " --restore 1 20s 1s 0s --cut 1 21s 400ms"
+  expected = """
+    After 40.0s, with 0 restarts at the office
+
+    Plant 1: 0 edits, 2 restarts, 1 restore, 0 changes waiting
+      740 packets sent: 0.0% changes, 9.7% parity, 90.3% sweep
+      18 lost, 0 damaged, 14 recovered, 0 deletions inferred
+      keys  records  differ  fresh as of  age over the run
+      0-19       17       0     0.1s ago  ▁▁▁▁▁█▁▁▁▁█▁▁▁▁▁▁▂▁▁█▁▁▁▁▁▁▂▁▁▁▁▁▁▁▁▁▁▂▁
+
+    The mirror knows that it has every edit made before "fresh as of". Only the simulation
+    knows how many records differ from the plant's.
+    In the ages, █ is up to 1.1s old, and · means no complete sweep yet.
+
+    """
+  with_tool(() => { expect report_of(arguments) == expected })
+}
+
+test "only a plant that was restored shows a count of restores" with scenarios {
+  with_tool(() => {
+    lines = report_of("{small} --edits 0 --restore 2 5s 1s 5s --restore 1 1m 0s 0s")
+      .lines()
+      .map(line => Text(line))
+    expect lines[2] == "Plant 1: 0 edits, 0 restarts, 0 changes waiting"
+    expect lines[9] == "Plant 2: 0 edits, 0 restarts, 1 restore, 0 changes waiting"
+  })
+}
+
+test "restores that can't work are refused" with scenarios {
+  with_tool(() => {
+    expect_refusal("--restore 4 1s 1s 1s", "--restore names a plant above --plants")
+    expect_refusal("--restore 1 20s 5s 21s", "--restore has a BACKUP after its START")
+    for times in ["-1s 1s 0s", "1s -1s 0s", "1s 1s -1s"] {
+      expect_refusal("--restore 1 {times}", "--restore {not_a_time}")
+    }
   })
 }

@@ -56,9 +56,11 @@ fn site_summary(plant: Int, site: Site) -> Text {
   total = tally.sent.sum()
   shares = Traffic.all.map(traffic => "{percent(tally.sent_as(traffic), total)} {traffic.name}")
   sent = "{total.with_noun("packet", "packets")} sent"
+  restores = site.restores.count
   [
     "Plant {plant + 1}: {site.editor.edits.with_noun("edit", "edits")}, "
-      + "{site.restarts.count.with_noun("restart", "restarts")}, "
+      + "{site.restart_count().with_noun("restart", "restarts")}, "
+      + (if restores > 0 { "{restores.with_noun("restore", "restores")}, " } else { "" })
       + "{site.plant.unsent_count().with_noun("change", "changes")} waiting",
     if total > 0 { "  {sent}: {shares.join(", ")}" } else { "  {sent}" },
     "  {tally.lost.with_commas()} lost, {tally.damaged.with_commas()} damaged, "

@@ -6,6 +6,7 @@ import ./mirror { Mirror }
 import ./outages { Outage, Outages, RandomOutages }
 import ./plant { Plant, Traffic }
 import ./records { Layout }
+import ./restores { Restore, Restores }
 import ./schedule { Schedule }
 import ./workload { Editor, Workload }
 
@@ -30,8 +31,9 @@ pub data Scenario {
   workload: Workload,
   edits_end: Duration? = none,
   planned_outages: List<(Victim, Outage)> = [],
+  planned_restores: List<(Int, Restore)> = [],  // Each has the plant that it happens to.
   random_restarts: RandomOutages? = none,  // These happen to each plant, and to the office.
-  clocks_ahead: Map<Int, Span> = Map(),    // By plant. The other clocks agree with the office's.
+  clocks_ahead: Map<Int, Span> = Map(),  // By plant. The other clocks agree with the office's.
   clock_limit: ClockLimit = 0s,
   seed: Int,
 }
@@ -52,7 +54,8 @@ pub type Site {
   pub readonly plant: Plant,
   pub readonly editor: Editor,
   pub readonly tally: Tally = Tally {},
-  pub readonly restarts: Outages,
+  pub readonly restores: Restores,
+  outages: Outages,  // The plant's restarts and its restores.
   link: Link,
   cuts: Outages,
   clock_ahead: Span,
@@ -75,9 +78,17 @@ fn dice_for(scenario: Scenario, node: Int, dice: Dice) -> random.Rng {
   random.stream(scenario.seed, node * Dice.all.size + Int(dice))
 }
 
+fn restores_of(scenario: Scenario, plant: Int) -> List<Restore> {
+  scenario.planned_restores.filter(((each, _)) => each == plant).map(((_, restore)) => restore)
+}
+
 fn outages_of(scenario: Scenario, victim: Victim) -> Outages {
-  planned =
+  var planned =
     scenario.planned_outages.filter(((each, _)) => each == victim).map(((_, outage)) => outage)
+  if victim is :plant(index) {
+    planned += restores_of(scenario, index).map(restore => restore.outage)
+  }
+
   (random_outages, node) = match victim {
     :plant(index) => (scenario.random_restarts, index)
     :office => (scenario.random_restarts, -1)
@@ -93,12 +104,15 @@ fn Site.new(scenario: Scenario, index: Int) -> Site {
   Site {
     plant,
     editor,
-    restarts: outages_of(scenario, :plant(index)),
+    restores: Restores.new(restores_of(scenario, index)),
+    outages: outages_of(scenario, :plant(index)),
     link: Link.new(scenario.conditions, dice_for(scenario, index, :link)),
     cuts: outages_of(scenario, :link(index)),
     clock_ahead: scenario.clocks_ahead.get(index) else 0s,
   }
 }
+
+pub fn Site.restart_count(self) -> Int { @outages.count - @restores.count }
 
 // What the plant's clock says. The link and the office go by the true time.
 fn Site.clock(self, elapsed: Duration) -> Moment { Moment.epoch() + elapsed + @clock_ahead }
@@ -136,8 +150,8 @@ pub fn Simulation.run_slot(edit self) {
   is_office_down = @office_restarts.is_down(elapsed) or @office_wipes.is_down(elapsed)
 
   for index, edit site in @sites {
-    if site.restarts.advance(elapsed) { site.plant.restart() }
-    if not site.restarts.is_down(elapsed) {
+    site.begin_outages(elapsed)
+    if not site.outages.is_down(elapsed) {
       if is_editing { site.editor.catch_up(edit site.plant, site.running_time) }
       site.send(elapsed)
       site.running_time += slot_length
@@ -145,6 +159,15 @@ pub fn Simulation.run_slot(edit self) {
 
     now = Moment.epoch() + elapsed
     if is_office_down { site.drop_arrivals(now) } else { site.deliver(edit @mirror, index, now) }
+  }
+}
+
+fn Site.begin_outages(edit self, elapsed: Duration) {
+  backup = @restores.advance(elapsed, @plant.disk)
+  if not @outages.advance(elapsed) { return }
+  match take backup {
+    some(disk) => @plant = Plant.restore(disk, @plant.schedule, @clock(elapsed))
+    none => @plant.restart()
   }
 }
 

@@ -228,7 +228,7 @@ test "with every node restarting at random on bad links, the mirror is honest an
 
   simulation.run_audited(100s)
   expect simulation.total_differences() == 0 and simulation.office_restarts.count > 0
-  expect simulation.sites.all(site => site.restarts.count > 0)
+  expect simulation.sites.all(site => site.restart_count() > 0)
 }
 
 fn with_clocks(scenario: Scenario, ahead: Duration, limit: Duration) -> Scenario {
@@ -254,4 +254,49 @@ test "a clock that's over the limit changes nothing but its own plant's freshnes
     expect replica.entries == right.mirror.feeds[0].replicas[range].entries
     expect replica.fresh_as_of is none
   }
+}
+
+fn restore_at(start: Duration, length: Duration, backup: Duration) -> (Int, Restore) {
+  (0, Restore { outage: Outage { start, length }, backup })
+}
+
+test "a restored plant has its backup, and the mirror keeps what it had until it hears more" {
+  scenario = Scenario { ..plain, planned_restores: [restore_at(20s, 5s, 8s)] }
+  down = after(scenario, 25s)
+  backup = after(plain, 8s).sites[0].plant.disk
+  expect down.sites[0].plant.disk.sources == backup.sources
+  expect down.sites[0].plant.disk.next_range == backup.next_range
+  expect down.mirror.feeds[0] == after(plain, 20s).mirror.feeds[0] and down.differences(0, 0) > 0
+  expect down.mirror.feeds[1] == after(plain, 25s).mirror.feeds[1]
+}
+
+test "a restore takes a plant down as a restart does, but isn't counted as one" {
+  random_restarts = RandomOutages { mean_uptime: 3s, length: 1s }
+  restarted = after(Scenario { ..with_outage(:plant(0), 10s, 10s), random_restarts }, 60s).sites[0]
+  planned_restores = [restore_at(10s, 10s, 2s)]
+  restored = after(Scenario { ..plain, planned_restores, random_restarts }, 60s).sites[0]
+  expect restored.editor.edits == restarted.editor.edits
+  expect restored.tally.sent.sum() == restarted.tally.sent.sum()
+  expect restored.restores.count == 1 and restored.restart_count() == restarted.restart_count() - 1
+}
+
+test "through restores, restarts and bad links, the mirror is honest and catches up" {
+  // One backup is restored twice, one undoes a restore, and the last is after the editing stops.
+  scenario = Scenario {
+    ..plain,
+    conditions: Conditions { ..stormy, jitter: each(700ms, 6s) },
+    planned_restores: [
+      restore_at(15s, 0s, 5s),
+      restore_at(17s, 1s, 5s),
+      restore_at(30s, 0s, 14s),
+      restore_at(45s, 0s, 25s),
+    ],
+    random_restarts: RandomOutages { mean_uptime: 20s, length: 1s },
+    edits_end: 40s,
+    seed: each(1..=2),
+  }
+
+  var simulation = Simulation.new(with_clocks(scenario, each(0s, 2s), 2s))
+  simulation.run_audited(80s)
+  expect simulation.total_differences() == 0 and simulation.is_fresh_since(0, 50s)
 }

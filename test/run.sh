@@ -45,6 +45,13 @@ timeout 45 "$PROGRAM" --plants 1 --ranges 1 --range-keys 1000000 --record-bytes 
   fail "one large range took too long"
 expect_caught_up 1
 
+# A million keys go back to a backup twice, and the plant's clock is ahead by the limit.
+"$PROGRAM" --plants 1 --ranges 1000 --range-keys 1000 --rate 5000 --edits 2000 --loss 0.5 \
+  --jitter 50ms --restore 1 25s 1s 5s --restore 1 40s 0s 5s --clock-ahead 1 3s --clock-limit 3s \
+  --edits-end 30s --duration 140s --uptime 0s > out
+expect_caught_up 1000
+grep -qF ' 0 restarts, 2 restores, ' out || fail "the restores weren't counted"
+
 # Far more edits than the link can carry.
 "$PROGRAM" --plants 1 --edits 5000 --sweep-share 40 --duration 5m --uptime 0s > out
 grep -qF ' 40.0% sweep' out || fail "the sweeps didn't get their share"
