@@ -7,9 +7,9 @@ import ./plant { Disk }
 pub data Restore { outage: Outage, backup: Span } where backup <= outage.start
 
 pub type Restores {
-  planned: List<Restore>,        // Those that haven't begun, with the next one last.
-  backup_times: List<Duration>,  // Those that haven't come, with the next one last.
-  backups: Map<Duration, Disk> = Map(),
+  planned: List<Restore>,                // Those that haven't begun, with the next one last.
+  backup_times: List<Duration>,          // Those that haven't come, with the next one last.
+  backups: Map<Duration, Disk> = Map(),  // Each is kept until its last restore.
   pub readonly count: Int = 0,
 }
 
@@ -34,6 +34,9 @@ pub fn Restores.advance(edit self, time: Duration, disk: Disk) -> Disk? {
     backup = @backups.get(restore.backup) else panic("a backup is made by its restore's start")
     @planned.pop()
     @count += 1
+    if @planned.all(later => later.backup != restore.backup) {
+      @backups.swap_remove(restore.backup)
+    }
   }
 
   backup

@@ -14,7 +14,7 @@ fn slots_kept(planned: [Restore]) -> List<u32> {
     disk.write(u32(slot), Value([]))
   }
 
-  expect restores.count == planned.size
+  expect restores.count == planned.size and restores.backups.is_empty()
   disk.sources[0].records.keys().sorted()
 }
 
