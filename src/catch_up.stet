@@ -1,5 +1,6 @@
-// The proof of rule 6 in NOTES.md: once the editing stops, a round of sweeps brings the mirror up
-// to date. None of this runs.
+// The proof of rule 6 in NOTES.md: after the last edit or restore, a round of sweeps brings the
+// mirror up to date. None of this runs.
+import ./clocks { ClockLimit }
 import ./end_to_end { Logbook, OfficeEvent, mirror_after }
 import ./mirror { Mirror }
 import ./parity { Frame }
@@ -212,6 +213,7 @@ pub fn catches_up(
   take log: Logbook,
   earlier: [OfficeEvent],
   plant_count: Size,
+  clock_limit: ClockLimit,
   plant: Int,
   times: [Moment],
 ) -> Mirror {
@@ -223,7 +225,7 @@ pub fn catches_up(
   }
 
   frames = send_all(edit log, times)
-  var mirror = mirror_after(earlier, plant_count, plant, log)
+  var mirror = mirror_after(earlier, plant_count, clock_limit, plant, log)
   arrivals = frames.map(frame => (frame, log.past.now))
   heard = receive_all(edit mirror, plant, arrivals, log)
   prove every at, frame in frames { arrivals[at].0 == frame and heard.has(frame) }

@@ -3,11 +3,12 @@
 // A plant never hears from the office, so its run can be taken first, and written in a logbook. The
 // link may then deliver any of its frames, however often and in whatever order. That covers every
 // loss, repeat and delay, and since a run can be cut off anywhere, it covers every moment too.
+import ./clocks { ClockLimit }
 import ./labels { Transcript }
 import ./mirror { Feed, Mirror }
 import ./parity { Frame }
 import ./plant { Disk, Plant, Sent }
-import ./records { Era, RecordKey, Value }
+import ./records { Era, RecordKey, Stamp, Value }
 import ./schedule { Schedule }
 import ./source { Source }
 import ./truth { History, Past, is_current, is_history }
@@ -61,6 +62,16 @@ pub fn Logbook.send(edit self) -> Sent {
 
 pub fn Logbook.restart(edit self) { @plant.restart() }
 
+// The backup may be any disk with the plant's ranges. It becomes each range's latest version, so a
+// restore counts as an edit of every record.
+pub fn Logbook.restore(edit self, backup: Disk) {
+  require backup.layout == @past.layout and @past.now > @plant.disk.era
+  claim identical(@plant.disk.sources, backup.sources)
+
+  @plant = Plant.restore(backup, @plant.schedule, @past.now)
+  for index, source in backup.sources { @past.histories[index].add(source, @past.now, @past.now) }
+}
+
 // The plant's clock never goes back.
 pub fn Logbook.wait_until(edit self, time: Moment) { @past.now = max(@past.now, time) }
 
@@ -79,22 +90,50 @@ pub spec fn Logbook.is_mirrored_by(self, feed: Feed) -> Bool {
 
 // The mirror agrees with a plant whatever happens at the office, whatever its clock says, and
 // whatever arrives on the other plants' links.
-pub fn mirror_after(events: [OfficeEvent], plant_count: Size, plant: Int, log: Logbook) -> Mirror {
+pub fn mirror_after(
+  events: [OfficeEvent],
+  plant_count: Size,
+  clock_limit: ClockLimit,
+  plant: Int,
+  log: Logbook,
+) -> Mirror {
   proved require 0 <= plant < plant_count and log.explains(events, plant)
   claim result.layout == log.past.layout and result.feeds.size == plant_count
+  claim result.clock_limit == clock_limit
   claim log.is_mirrored_by(result.feeds[plant])
 
-  var mirror = Mirror.new(log.past.layout, plant_count)
+  var mirror = Mirror.new(log.past.layout, plant_count, clock_limit)
   for event in events {
     invariant mirror.layout == log.past.layout and mirror.feeds.size == plant_count
+    invariant mirror.clock_limit == clock_limit
     invariant log.is_mirrored_by(mirror.feeds[plant])
 
     match event {
       :arrival(sender, frame, now) => _ = mirror.receive(sender, frame, now)
       :restart => mirror.restart()
-      :lost_disk => mirror = Mirror.new(log.past.layout, plant_count)
+      :lost_disk => mirror = Mirror.new(log.past.layout, plant_count, clock_limit)
     }
   }
 
   mirror
+}
+
+// Rule 5. Take any edit or restore, which was really made at `true_time`, when the plant's clock
+// was no more than the limit ahead. If it's older than the age that's reported, every key has it.
+pub proof fn no_range_looks_fresher_than_it_is(
+  mirror: Mirror,
+  plant: Int,
+  log: Logbook,
+  range: Int,
+  stamp: Stamp,
+  true_time: Moment,
+  now: Moment,
+) {
+  require 0 <= plant < mirror.feeds.size and log.is_mirrored_by(mirror.feeds[plant])
+  require 0 <= range < log.past.histories.size
+  require log.past.histories[range].versions.get(stamp) is some(version)
+    and version.made_at - true_time <= mirror.clock_limit
+  claim if mirror.age_of(plant, range, now) is some(age) and now - true_time > age {
+    every key: RecordKey { mirror.feeds[plant].replicas[range].stamp_of(key) >= stamp }
+  }
 }

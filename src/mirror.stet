@@ -156,6 +156,14 @@ fn Feed.apply(
     }
   }
 
+  // A page that's dated within the limit confirms its range, if the mirror has all of its revision.
+  claim if packet.body is :message(_, :sweep(page))
+      and range_swept_by(page, layout) is some(index)
+      and page.taken_at - now <= clock_limit
+      and page.stamp(packet.group.era) <= @replicas[index].swept {
+    @replicas[index].fresh_as_of is some(date) and date >= page.taken_at
+  }
+
   era = packet.group.era
   match packet.body {
     :parity(_) => {}

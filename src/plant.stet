@@ -73,7 +73,7 @@ pub fn Plant.boot(take disk: Disk, schedule: Schedule) -> Plant {
 // Boots from a backup. The clock has to have moved on since the plant was last restored.
 pub fn Plant.restore(take backup: Disk, schedule: Schedule, now: Moment) -> Plant {
   claim identical(result.disk.sources, old backup.sources) and result.disk.era == now
-  claim result.disk.layout == old backup.layout and result.has_just_started()
+  claim result.disk.layout == old backup.layout and result.slot == 0 and result.has_just_started()
 
   // Its parity groups are new, whatever was sent in earlier eras.
   claim every sent: Transcript {

@@ -20,7 +20,7 @@ pub type Revision = Int where it >= 1
 
 // A range and a stamp name one exact set of records. A later era's are newer, whatever the
 // revisions.
-pub data Stamp { era: Era, revision: Int }
+pub data Stamp { era: Era, revision: Int } where revision >= 0
 
 Stamp is Ordered
 

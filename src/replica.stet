@@ -162,6 +162,17 @@ pub fn Replica.apply_page(edit self, era: Era, page: SweepPage) -> Int {
   if page.stamp(era) <= @swept { return 0 }
 
   @take_records(era, page)
+  prove every history: History {
+    if is_history(history) and agrees(old self, history) and is_true_page(history, era, page) {
+      agrees(self, history)
+        and if completes(old self, era, page) {
+          every key, _ in history.versions[page.stamp(era)].records {
+            @stamp_of(key) >= page.stamp(era)
+          }
+        }
+    }
+  }
+
   @pages_heard += 1
   edit open = @open_sweeps.get_or_insert(sweep_of(era, page), OpenSweep {})
   open.arrived.add(page.index)
@@ -170,6 +181,14 @@ pub fn Replica.apply_page(edit self, era: Era, page: SweepPage) -> Int {
     @finish_sweep(page.stamp(era))
   } else {
     0
+  }
+
+  prove every history: History {
+    if agrees(old self, history) and is_true_page(history, era, page) {
+      (every sweep, _ in @open_sweeps { sweep.stamp <= history.latest })
+        and keeps_latest_pages(old self, self, history)
+        and (page.stamp(era) < history.latest or has_latest_page(self, history, page.index))
+    }
   }
 
   // This looks at every open sweep, so it's only done now and then.
@@ -243,6 +262,28 @@ fn has_every_page(arrived: Set<Int>, page_count: Size) -> Bool {
 }
 
 fn Replica.finish_sweep(edit self, stamp: Stamp) -> Int {
+  proved require stamp > @swept
+  claim identical(self, Replica {
+    ..old self,
+    entries: @entries,
+    swept: stamp,
+    open_sweeps: @open_sweeps,
+  })
+
+  claim every key: RecordKey {
+    if (old self).stamp_of(key) < stamp {
+      @stamp_of(key) == stamp and @get(key) is none
+    } else {
+      is_unchanged(old self, self, key)
+    }
+  }
+
+  claim every sweep, open in @open_sweeps {
+    sweep.stamp > stamp and (old @open_sweeps).get(sweep) is some(had) and identical(had, open)
+  }
+
+  claim every sweep, _ in old @open_sweeps { sweep.stamp <= stamp or @open_sweeps.has(sweep) }
+
   deletions = @entries.count((_, entry) => entry.stamp < stamp and entry.value is not none)
 
   // From here on, `swept` keeps late packets out, so older deletions need no mark.
@@ -267,6 +308,12 @@ fn Replica.drop_stalled_sweeps(edit self) {
     @open_sweeps.has(sweep)
       or ((old self).wait_of(sweep) > max_wait_pages
         and any other, _ in old @open_sweeps { other.stamp > sweep.stamp })
+  }
+
+  claim every history: History {
+    if every sweep, _ in old @open_sweeps { sweep.stamp <= history.latest } {
+      keeps_latest_pages(old self, self, history)
+    }
   }
 
   newest = @open_sweeps.keys().max_by(sweep => sweep.stamp) else return
