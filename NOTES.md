@@ -45,7 +45,8 @@ down for it, so the restored records are newer than all that the plant sent befo
   ignores a sweep of any other range, a page that lists a key outside its range, and a change past
   the last range.
 - A record is at most 1,000 bytes, so that it fits in one packet. No frame is over 1,400 bytes.
-- A sweep that's at the same revision as the mirror's copy isn't newer, and doesn't delete it.
+- A sweep that's at the same revision as the mirror's copy, with no restore between them, isn't
+  newer, and doesn't delete it.
 - If a key is edited again before its change is sent, only its latest value is sent.
 - Sweeps of an unchanged range fill each other's gaps. Once the mirror has that revision, any one
   page renews the range's freshness.

@@ -2,8 +2,8 @@
 
 Plants keep an office's copy of their equipment records current, over links that allow no replies.
 This has the rules that the plants and the office follow, and a command that runs them over a
-simulated network with loss bursts and restarts. It reports how fresh each range of keys is known
-to be.
+simulated network with loss bursts, restarts, restores and clocks that are ahead. It reports how
+fresh each range of keys is known to be.
 
 ## Running it
 Build it with `stet build`. With no options, `tmp/main` simulates three plants for ten minutes, and
@@ -30,6 +30,7 @@ restarts, and then the office loses its disk:
 It exits with 2 for options that can't work. It simulates about 400,000 packets a second, and holds
 every record in memory, which comes to about 400 MB for a million keys. Each restart of a plant
 makes a whole sweep afresh, which takes about a third of a second for a range of a million keys.
+A backup is held until its last restore, and takes about 130 MB for a million keys.
 
 ## How it works
 Each slot on a plant's link carries one packet (src/plant.stet):
@@ -43,35 +44,72 @@ Each slot on a plant's link carries one packet (src/plant.stet):
 The mirror takes whatever is newer than its own copy (src/replica.stet). Once it has every page of a
 sweep, it deletes the older records that weren't listed, and the range is fresh as of that sweep.
 
-A range that's being edited is only confirmed when a whole sweep gets through. If one stays
-"unknown", or grows old, use more and smaller ranges, or smaller parity groups.
+## Restoring a plant from a backup
+`--restore PLANT START LENGTH BACKUP` takes a plant down as `--restart` does, and puts its disk back
+to what the slots before the time BACKUP left there. So 0s is the disk that the run began with. It
+can be repeated, even with the same backup.
+
+A restored plant begins a new *era*, which it names by the time on its clock, and puts in every
+packet. All that's from a later era is newer, so the mirror follows with nothing done at the office.
+It keeps its records and freshness until newer ones arrive. Old values come back page by page, and a
+complete sweep deletes the records that were made since the backup.
+
+The plant has to be told that it was restored, and its clock has to have moved on since any earlier
+restore. Otherwise the mirror can ignore its edits, and still report it as fresh.
+
+## Clocks that are ahead
+`--clock-ahead PLANT TIME` sets one plant's clock ahead for the whole run. The office knows only
+`--clock-limit`, which is the agreed most that any clock is ahead, and is 0s by default. It adds
+that limit to every age, for every plant.
+
+A page that's dated more than the limit after its arrival gives its records and deletions, but no
+freshness. The report counts those above the plant's table:
+
+      clock too far ahead: 360 pages not trusted
+
+**A delay can hide a clock that's over the limit.** If a page is delayed by at least as much as the
+clock is over, it's trusted, and its range looks fresher than it is by up to that excess. The delay
+may be on the link, in waiting for parity, or behind the earlier pages of a long sweep. So a report
+with no warning doesn't show that the clocks are within the limit.
 
 ## Catching up
-Once the editing stops, the mirror catches up when one round of sweeps gets through. Rule 6 in
-NOTES.md has the exact deadlines. A page holds at least 1,100 / (`--record-bytes` + 20) records,
+After the last edit or restore, the mirror catches up when one round of sweeps gets through. Rule 6
+in NOTES.md has the exact deadlines. A page holds at least 1,100 / (`--record-bytes` + 20) records,
 rounded down. So with the defaults a round is at most 432 pages, and if nothing is lost, the mirror
-catches up within 101 seconds of the last edit. After a restart with no more edits, it takes at most
-25 seconds.
+catches up within 101 seconds of the last edit. After a restart or a restore with no more edits, it
+takes at most 25 seconds.
 
-**A plant has to stay up for a whole round.** A restart drops the sweep that's being sent, so a
-plant that always restarts sooner may never send some records, even over a perfect link. The report
-then shows their ranges as "unknown", or as growing old.
+## Limits
+- **A plant has to stay up for a whole round.** A restart drops the sweep that's being sent, so a
+  plant that always restarts sooner may never send some records, even over a perfect link. The
+  report then shows their ranges as "unknown", or as growing old.
+- **A large, busy range may go unconfirmed for hours,** as ranges of 10,000 keys do on the default
+  link. One that's being edited is only confirmed when a whole sweep gets through. If one stays
+  "unknown", or grows old, use more and smaller ranges, or smaller parity groups.
+- **An announced deletion can be lost.** The mirror obeys one at once. If its packet is lost for
+  good, the record stays until a complete sweep removes it.
+- **Only the plant may be able to write to its link.** Frames aren't signed, so one forged frame
+  could fix a false record in the mirror for good.
 
 ## What's proved
 The proofs cover `Plant.send` and `Mirror.receive`, which the simulation calls, over whole runs with
-any edits, restarts, losses, repeats and delays (src/end_to_end.stet and src/catch_up.stet).
+any edits, restarts, restores, losses, repeats and delays (src/end_to_end.stet and
+src/catch_up.stet).
 - **Deletions.** A sweep removes a record only when all of its pages have arrived, and it's newer
   than the mirror's copy. A page is ignored unless it's of one agreed range, and lists only its
   keys.
-- **No false or outdated records.** Each key shows what its own plant held at some revision, and
-  never goes back to an earlier one unless the office loses its disk. A range has every edit from
-  before the time that it's fresh as of, by the plant's clock. One plant's frames never affect
-  another's records.
-- **Recovery.** A plant labels its parity groups truly, across restarts too, and a recovered frame
-  is one that it sent, byte for byte. The mirror takes a recovered message as it does any other. A
-  group that the mirror holds with its parity and one gap is always rebuilt, and a late frame never
-  makes it drop a later group. That it stores each frame, and that parity comes in time, is only
-  tested.
+- **No false or outdated records.** Each key shows what its own plant held at some time, and never
+  goes back to an earlier one unless the office loses its disk. A restore counts as an edit of every
+  record, so no late packet undoes it. One plant's frames never affect another's records.
+- **Freshness.** If the plant's clock is within the limit, a range has every edit and restore that's
+  older than the age that `Mirror.age_of` gives. A date that's more than the limit after its arrival
+  never confirms a range, and each such page is counted. That the age is no older than it need be is
+  only tested.
+- **Recovery.** A plant labels its parity groups truly, across restarts and restores too, and a
+  recovered frame is one that it sent, byte for byte. The mirror takes a recovered message as it
+  does any other. A group that the mirror holds with its parity and one gap is always rebuilt, and a
+  late frame never makes it drop a later group. That it stores each frame, and that parity comes in
+  time, is only tested.
 - **Slow sweeps.** A range remembers the pages of an unfinished sweep for as long as NOTES.md says,
   however many other sweeps begin meanwhile. That parity brings a page back within that time is only
   tested.
@@ -84,7 +122,9 @@ any edits, restarts, losses, repeats and delays (src/end_to_end.stet and src/cat
 
 The proofs stop at these points:
 - A frame is taken to arrive either as it was sent, or with a checksum that fails.
-- Both ends are taken to have the same ranges, and a plant's clock and disk never to go back.
+- Both ends are taken to have the same ranges, and a plant's clock never to go back.
+- A plant's disk is taken to go back only in a restore that it's told of, and no two of its restores
+  to be at the same microsecond.
 - They cover calls that return, so they don't rule out a panic or running out of memory.
 - They don't cover the simulation, the report or the command line.
 
@@ -98,7 +138,8 @@ The proofs stop at these points:
   come to at most 1,100, counting 20 extra for each.
 - That each edit is sent as a change, oldest first, is tested, and so is the estimate of a round's
   pages above.
-- The simulation, the report's counts and the options are tested. Those tests compare the mirror
-  with a plain history of the plant, key by key (src/protocol.tests and src/simulation.tests).
+- The simulation, its backups, the report's counts and the options are tested. Those tests compare
+  the mirror with a plain history of the plant, key by key (src/protocol.tests and
+  src/simulation.tests).
 
 NOTES.md has the open questions about the spec, and what we decided where it's silent.

@@ -162,6 +162,8 @@ pub fn Simulation.run_slot(edit self) {
   }
 }
 
+// A restore is one of the plant's outages too. Of several in one slot, only the last leaves a
+// trace.
 fn Site.begin_outages(edit self, elapsed: Duration) {
   backup = @restores.advance(elapsed, @plant.disk)
   if not @outages.advance(elapsed) { return }
