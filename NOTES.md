@@ -1,13 +1,11 @@
 # Notes
 
 ## Open questions about the spec
-- **Should one page from too far ahead stop the office trusting that plant's other pages?** We take
-  it that each page is judged alone, when it arrives or is recovered. A sweep's pages all have one
-  date, so if the sweep takes longer to send than the clock is over the limit, its last page still
-  confirms the range. The report warns of the earlier ones. Distrusting the plant would be safer,
-  but would need a rule for trusting it again.
-
-The owner has decided these:
+None is open. The owner has decided these:
+- **The mirror judges each page's date alone,** when it arrives or is recovered. A sweep's pages all
+  have one date, so if the sweep takes longer to send than the clock is over the limit, its last
+  page still confirms the range. The report warns of the earlier ones, and all of that plant's
+  verdicts are `bad clock`.
 - **A plant may announce a deletion.** It's a fresh change, which the mirror obeys without waiting
   for a sweep.
 - **Only the plant can write to its link.** Frames aren't signed.
@@ -27,7 +25,8 @@ down for it, so the restored records are newer than all that the plant sent befo
    than it is: the mirror has every edit made up to that time.
 6. Once one round of sweeps gets through after the last edit or restore, the mirror has caught up:
    it has exactly the plant's records, whatever was lost and whoever restarted before. A round is
-   every page of every range, as they are after that edit or restore. Call that P pages.
+   every page of every range, as they are after that edit or restore. Call that P pages, counting a
+   critical range's pages each time that the round repeats them.
    - **At the mirror.** A range has caught up once each of those pages of it has arrived or been
      recovered, with no restart of the mirror in between. They may come in any order, and from
      different rounds.
@@ -39,6 +38,10 @@ down for it, so the restored records are newer than all that the plant sent befo
      up by then. A page that's lost comes again in the next round.
    - **No more is promised.** If either node never stays up for that long, or the link loses the
      same page in every round, a range may stay behind for good. Rules 1 to 5 still hold.
+7. No range is reported as met if it was over its target for longer than allowed, however long the
+   run or short the spells.
+8. Critical ranges never shut out another range: every range is swept in every round, and rule 6
+   still holds.
 
 ## Other rules
 - Keys are numbers below 2^32, in equal ranges that both ends agree on in advance. The mirror
@@ -61,10 +64,12 @@ down for it, so the restored records are newer than all that the plant sent befo
 - A page that's dated more than the limit after its arrival gives its records and deletions, but
   doesn't count toward freshness. Exactly the limit does count. A recovered page arrives when it's
   recovered.
+- A plant sweeps all of its critical ranges in key order, then one other range, and repeats, with
+  the others taking turns in key order. If all are critical, or none, they simply take turns.
 - A plant that restarts loses its unsent changes, its parity and the sweep that it was sending. It
-  goes on with the next range, so that one large range can't hold up the others.
+  goes on with the next sweep in its round, so that one large range can't hold up the others.
 - A restored plant is told so. It has its backup and its clock, which never goes back, and nothing
-  else. It has no changes waiting, and sweeps on from the range that was next in the backup.
+  else. It has no changes waiting, and goes on with the sweep that was next in the backup.
 - A restore doesn't empty the mirror, which keeps its records and freshness until newer ones arrive.
   Old values come back as their pages arrive, and records made since the backup are inferred deleted
   by a complete sweep. A late packet from before the restore undoes neither, but is still taken for
@@ -89,3 +94,16 @@ down for it, so the restored records are newer than all that the plant sent befo
 - "Pages not trusted" counts a page each time that it arrives or is recovered too early, whether or
   not it would have confirmed its range. The count goes on through the office's restarts and lost
   disks.
+- A range with a target is judged from the time that equals its target until the end of the run, by
+  the report's age at every moment. All that a slot does counts at once, from that slot's time. So a
+  range that's lost with the office's disk and confirmed again in one slot is never unknown.
+- A range is over while its age is above the target, or unknown. Exactly the target isn't over, but
+  spells that touch are one. The worst age includes the age that a range has reached when a slot
+  renews it, unless that slot is the very moment at which judging begins.
+- A range has met its target if its exact time over is at most `--allowed-over`. The report rounds
+  times up, so a spell's start can be shown late, and two ranges that show the same time over can
+  have different verdicts.
+- If any of a plant's pages weren't trusted, even before judging began, all its verdicts are
+  `bad clock`, which counts as missed.
+- A critical range has its own target, even if that's longer than `--target`. With no target,
+  `--allowed-over` does nothing.
