@@ -7,6 +7,7 @@ import ./parity { Frame }
 import ./plant { Sent }
 import ./records { RecordKey }
 import ./replica { Replica }
+import ./round { Round }
 import ./schedule { every_run_has_its_share, is_reserved, reserved_among }
 import ./truth { History, Past, agrees, has_latest_page }
 
@@ -75,47 +76,59 @@ pub fn receive_all(
   heard
 }
 
-// The pages in the sweeps of the ranges below `end`.
-spec fn pages_below(past: Past, end: Int) -> Int {
-  past.histories.first_items(max(end, 0)).sum(history => history.page_count())
+// The pages in the sweeps of the turns before `end`.
+spec fn pages_before(histories: [History], round: Round, end: Int) -> Int {
+  range_list(0, end).sum(turn => turn_pages(histories, round, turn))
 }
 
-// This is P in rule 6.
-spec fn round_pages(past: Past) -> Int { pages_below(past, past.layout.range_count) }
+spec fn turn_pages(histories: [History], round: Round, turn: Int) -> Int {
+  if not 0 <= turn < round.turn_count() { return 0 }
+  histories.get(round.range_at(turn))?.page_count() else 0
+}
 
-proof fn ranges_add_up(past: Past, range: Int) {
-  require 0 <= range < past.layout.range_count
-  claim pages_below(past, range + 1) == pages_below(past, range) + past.page_count(range)
-  claim pages_below(past, 0) == 0 and pages_below(past, range) >= 0
-  claim every end in range + 1..=past.layout.range_count {
-    pages_below(past, range + 1) <= pages_below(past, end)
+// This is P in rule 6. It counts a critical range in each of its turns.
+spec fn round_pages(log: Logbook) -> Int {
+  pages_before(log.past.histories, log.plant.disk.round, log.plant.disk.round.turn_count())
+}
+
+proof fn turns_add_up(histories: [History], round: Round, turn: Int) {
+  require 0 <= turn < round.turn_count()
+  claim pages_before(histories, round, turn + 1)
+    == pages_before(histories, round, turn) + turn_pages(histories, round, turn)
+  claim pages_before(histories, round, 0) == 0 and pages_before(histories, round, turn) >= 0
+  claim every end in turn + 1..=round.turn_count() {
+    pages_before(histories, round, turn + 1) <= pages_before(histories, round, end)
   }
 }
 
-// How many pages the plant will send before this one.
+// How many pages the plant will send before this one, at the most. A critical range has other
+// turns, which may come sooner.
 spec fn pages_ahead(log: Logbook, range: Int, index: Int) -> Int {
   queued = log.plant.sweep.items()
-  next = log.plant.disk.next_range
-  wrapped = if range < next { round_pages(log.past) } else { 0 }
+  round = log.plant.disk.round
+  turn = round.first_turn_of(range)
+  next = log.plant.disk.next_turn
+  wrapped = if turn < next { round_pages(log) } else { 0 }
+  between =
+    pages_before(log.past.histories, round, turn) - pages_before(log.past.histories, round, next)
   queued.find_where(page => log.past.is_latest_page(log.plant.disk.era, page, range, index))
-    else (
-      queued.size + wrapped + pages_below(log.past, range) - pages_below(log.past, next) + index
-    )
+    else (queued.size + wrapped + between + index)
 }
 
 // No page is further off than what's left of one sweep, and a round.
 proof fn every_page_is_due(log: Logbook, range: Int, index: Int) {
   require 0 <= range < log.past.layout.range_count, 0 <= index < log.past.page_count(range)
-  claim 0 <= pages_ahead(log, range, index) < log.plant.sweep.size + round_pages(log.past)
+  claim 0 <= pages_ahead(log, range, index) < log.plant.sweep.size + round_pages(log)
 
-  ranges_add_up(log.past, range)
-  ranges_add_up(log.past, log.plant.disk.next_range)
+  turns_add_up(log.past.histories, log.plant.disk.round, log.plant.disk.round.first_turn_of(range))
+  turns_add_up(log.past.histories, log.plant.disk.round, log.plant.disk.next_turn)
 }
 
 // Nothing was edited in between.
 spec fn holds_the_same(before: Logbook, after: Logbook) -> Bool {
   identical(after.past, Past { ..before.past, now: after.past.now })
     and identical(after.plant.disk.sources, before.plant.disk.sources)
+    and identical(after.plant.disk.round, before.plant.disk.round)
     and after.plant.disk.era == before.plant.disk.era
     and after.plant.schedule == before.plant.schedule
 }
@@ -143,14 +156,14 @@ fn send_one(edit log: Logbook, time: Moment) -> Sent {
     }
   }
 
-  proof ranges_add_up(log.past, log.plant.disk.next_range)
+  proof turns_add_up(log.past.histories, log.plant.disk.round, log.plant.disk.next_turn)
   log.wait_until(time)
   log.send()
 }
 
 // The two deadlines in rule 6.
 spec fn is_long_enough(log: Logbook, slots: Int) -> Bool {
-  round = round_pages(log.past)
+  round = round_pages(log)
   schedule = log.plant.schedule
   slots * schedule.sweep_share >= 100 * (log.plant.sweep.size + round)
     or (log.plant.has_just_started() and slots >= round + round / schedule.interleaving.group_size)
@@ -192,13 +205,13 @@ pub fn send_all(edit log: Logbook, times: [Moment]) -> List<Frame> {
 
   proof every_run_has_its_share(start.plant.slot, times.size, share)
   prove if is_long_enough(start, times.size) {
-    pages >= start.plant.sweep.size + round_pages(start.past)
+    pages >= start.plant.sweep.size + round_pages(start)
   }
 
   prove every range in 0..log.past.layout.range_count {
     every index in 0..log.past.page_count(range) {
       pages_ahead(log, range, index) >= 0
-        and pages_ahead(start, range, index) < start.plant.sweep.size + round_pages(start.past)
+        and pages_ahead(start, range, index) < start.plant.sweep.size + round_pages(start)
     }
   } by {
     every_page_is_due(start, range, index)

@@ -11,14 +11,18 @@ const layout = Layout { range_count: 3, keys_per_range: 5 }
 // A record fills a page, so a range has a page for each record, or one if it's empty.
 type Pair {
   plant: Plant,
+  critical: Set<Int>,
   mirror: Mirror = Mirror.new(layout, 1),
   held: List<Value?> = List.filled(layout.key_count(), none),
   now: Moment = Moment.epoch(),
 }
 
-fn Pair.new(sweep_share: Share, group_size: GroupSize, depth: Int) -> Pair {
+fn Pair.new(sweep_share: Share, group_size: GroupSize, depth: Int, critical: [Int] = []) -> Pair {
   schedule = Schedule { sweep_share, interleaving: Interleaving { group_size, depth } }
-  Pair { plant: Plant.boot(Disk.new(layout), schedule) }
+  Pair {
+    plant: Plant.boot(Disk.new(layout, Set.of(critical)), schedule),
+    critical: Set.of(critical),
+  }
 }
 
 fn Pair.write(edit self, key: Int, mark: u8?) {
@@ -48,9 +52,15 @@ fn Pair.fall_behind(edit self, seed: Int) {
   }
 }
 
+// A critical range is swept once for each of the others.
 fn Pair.round_pages(self) -> Int {
-  @held.chunks(5).list().sum(range => max(1, range.count(value => value is not none)))
+  [0, 1, 2].sum(range => {
+    sweeps = if @critical.has(range) { max(1, 3 - @critical.size) } else { 1 }
+    sweeps * max(1, @held[5 * range..][..5].count(value => value is not none))
+  })
 }
+
+const critical_choices: List<List<Int>> = [[], [1], [0, 2], [0, 1, 2]]
 
 // The ranges that the mirror has exactly, and knows to be fresher than this time.
 fn Pair.caught_up(self, since: Moment = Moment.epoch()) -> List<Int> {
@@ -63,7 +73,7 @@ fn Pair.caught_up(self, since: Moment = Moment.epoch()) -> List<Int> {
 
 test "the sweeps' share alone catches up, in what's left of one sweep and a round" {
   (sweep_share, group_size, depth) = each((10, 2, 3), (25, 8, 8), (49, 1, 4), (96, 32, 1))
-  var pair = Pair.new(sweep_share, group_size, depth)
+  var pair = Pair.new(sweep_share, group_size, depth, each(critical_choices))
   pair.fall_behind(each(0..10))
   last_edit = pair.now
   pair.run((100 * (pair.plant.sweep.size + pair.round_pages())).ceil_div(sweep_share))
@@ -72,7 +82,7 @@ test "the sweeps' share alone catches up, in what's left of one sweep and a roun
 
 test "a plant that has restarted needs to stay up for one round and its parity" {
   (sweep_share, group_size, depth) = each((1, 1, 1), (1, 2, 3), (25, 8, 8), (49, 1, 4))
-  var pair = Pair.new(sweep_share, group_size, depth)
+  var pair = Pair.new(sweep_share, group_size, depth, each(critical_choices))
   pair.fall_behind(each(0..10))
   pair.plant.restart()
   last_edit = pair.now
@@ -90,6 +100,18 @@ test "a plant that always restarts one page short of a round never finishes its 
   }
 
   expect pair.caught_up() == [0, 1] and pair.mirror.feeds[0].replicas[2].fresh_as_of is none
+
+  pair.run(1)
+  expect pair.caught_up() == [0, 1, 2]
+}
+
+test "a critical range's repeats make the others wait" {
+  // The round is 0 1 0 2, so its last page is the 20th, where it would have been the 15th.
+  var pair = Pair.new(25, 32, 8, [0])
+  pair.fill()
+  pair.plant.restart()
+  pair.run(19)
+  expect pair.caught_up() == [0, 1]
 
   pair.run(1)
   expect pair.caught_up() == [0, 1, 2]

@@ -5,6 +5,7 @@ import ./labels { Transcript }
 import ./messages { Change, SweepPage }
 import ./parity { Frame }
 import ./records { Era, Layout, RecordKey, Value, first_era }
+import ./round { Round }
 import ./schedule { Schedule, is_reserved }
 import ./source { Source, packed_size, page_bytes }
 import ./truth { Past, a_plant_tells_the_truth, is_current }
@@ -19,18 +20,21 @@ pub type Disk {
   pub readonly sources: List<Source>,  // One for each range.
   pub readonly era: Era = first_era,
   boots: Size = 0,
-  // It's saved, so that restarts can't keep the plant on one range.
-  pub readonly next_range: Size = 0,
+  pub readonly round: Round,
+  // It's saved, so that restarts can't keep the plant on one part of its round.
+  pub readonly next_turn: Int = 0,
 }
-  claim @sources.size == @layout.range_count and @next_range < @layout.range_count
+  claim @sources.size == @layout.range_count == @round.range_count
+  claim 0 <= @next_turn < @round.turn_count()
 
   // Each record is kept in the range that has its key.
   claim every index, source in @sources {
     every key, _ in source.records { @layout.range(index).has(key) }
   }
 
-pub fn Disk.new(layout: Layout) -> Disk {
-  Disk { layout, sources: List.filled(layout.range_count, Source.new()) }
+pub fn Disk.new(layout: Layout, critical_ranges: Set<Int> = Set()) -> Disk {
+  round = Round.new(layout.range_count, critical_ranges)
+  Disk { layout, sources: List.filled(layout.range_count, Source.new()), round }
 }
 
 // Stores the value, or deletes the record if it's none. Only a sweep will tell the mirror.
@@ -105,7 +109,8 @@ pub fn Plant.write(edit self, key: RecordKey, take value: Value?) {
 
   // Editing doesn't move the reserved slots, or disturb the sweep that's being sent.
   claim @slot == old @slot and @schedule == old @schedule
-  claim identical(@sweep, old @sweep) and @disk.next_range == old @disk.next_range
+  claim identical(@sweep, old @sweep) and @disk.next_turn == old @disk.next_turn
+  claim identical(@disk.round, old @disk.round)
   claim every sent: Transcript {
     if (old self).has_sent(sent) { @has_sent(sent) }
   }
@@ -120,7 +125,7 @@ pub fn Plant.unsent_count(self) -> Size { @unsent.size }
 pub fn Plant.send(edit self, now: Moment) -> Sent {
   claim @slot == old @slot + 1 and @schedule == old @schedule
   claim identical(@disk.sources, old @disk.sources) and @disk.layout == old @disk.layout
-  claim @disk.era == old @disk.era
+  claim @disk.era == old @disk.era and identical(@disk.round, old @disk.round)
 
   // However many changes are waiting, a reserved slot carries a sweep.
   claim if is_reserved(old @slot, @schedule.sweep_share) {
@@ -139,14 +144,14 @@ pub fn Plant.send(edit self, now: Moment) -> Sent {
     }
   }
 
-  // The sweeps go through each range's pages in turn, and nothing else moves them on.
+  // The sweeps go through the pages of each turn in the round, and nothing else moves them on.
   claim if result.traffic == :sweep {
     wire.open(result.frame) is some(packet)
       and packet.group.era == @disk.era
       and packet.body is :message(_, :sweep(page))
       and @took_page(old self, page, now)
   } else {
-    identical(@sweep, old @sweep) and @disk.next_range == old @disk.next_range
+    identical(@sweep, old @sweep) and @disk.next_turn == old @disk.next_turn
   }
 
   // With no changes waiting, sweeps get every slot but one of parity for each full group.
@@ -198,16 +203,17 @@ fn Plant.next_page(edit self, now: Moment) -> SweepPage {
 // The pages are all made now, so a sweep shows one revision however much is edited while it's sent.
 fn Plant.begin_sweep(edit self, now: Moment) {
   claim identical(self, Plant { ..old self, disk: @disk, sweep: @sweep })
-  claim identical(@disk, Disk { ..old @disk, next_range: @disk.next_range })
-  spec range = (old @disk).next_range
-  claim @disk.next_range == if range + 1 < @disk.layout.range_count { range + 1 } else { 0 }
+  claim identical(@disk, Disk { ..old @disk, next_turn: @disk.next_turn })
+  spec turn = (old @disk).next_turn
+  spec range = (old @disk).round.range_at(turn)
+  claim @disk.next_turn == if turn + 1 < @disk.round.turn_count() { turn + 1 } else { 0 }
   claim @sweep.items() == @disk.sources[range].sweep(@disk.layout.range(range), now)
   claim every past: Past {
     if past.now == now and (old self).is_at(past) { @is_at(past) }
   }
 
-  range_index = @disk.next_range
-  @disk.next_range = (range_index + 1) % @disk.layout.range_count
+  range_index = @disk.round.range_at(@disk.next_turn)
+  @disk.next_turn = (@disk.next_turn + 1) % @disk.round.turn_count()
   @sweep = Deque.of(@disk.sources[range_index].sweep(@disk.layout.range(range_index), now))
 }
 
@@ -232,14 +238,15 @@ pub spec fn Plant.is_at(self, past: Past) -> Bool {
     and every page in @sweep { past.has_page(@disk.era, page) }
 }
 
-// The page was the next of the sweep that was being sent, or else the first of the next range's.
+// The page was the next of the sweep that was being sent, or else the first of the next turn's.
 spec fn Plant.took_page(self, before: Plant, page: SweepPage, now: Moment) -> Bool {
   pages = [page] + @sweep.items()
-  range = before.disk.next_range
+  turn = before.disk.next_turn
+  range = before.disk.round.range_at(turn)
   if before.sweep.is_empty() {
-    @disk.next_range == (if range + 1 < @disk.layout.range_count { range + 1 } else { 0 })
+    @disk.next_turn == (if turn + 1 < @disk.round.turn_count() { turn + 1 } else { 0 })
       and pages == before.disk.sources[range].sweep(before.disk.layout.range(range), now)
   } else {
-    @disk.next_range == range and pages == before.sweep.items()
+    @disk.next_turn == turn and pages == before.sweep.items()
   }
 }

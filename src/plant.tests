@@ -6,9 +6,9 @@ import ./schedule { Share, leaves_room_for_changes }
 const layout = Layout { range_count: 3, keys_per_range: 10 }
 
 // Its parity is too rare to appear in a short test.
-fn plant_with_share(sweep_share: Share) -> Plant {
+fn plant_with_share(sweep_share: Share, critical_ranges: Set<Int> = Set()) -> Plant {
   interleaving = Interleaving { group_size: 32, depth: 8 }
-  Plant.boot(Disk.new(layout), Schedule { sweep_share, interleaving })
+  Plant.boot(Disk.new(layout, critical_ranges), Schedule { sweep_share, interleaving })
 }
 
 fn filler(size: Size) -> Value { List.filled(size, u8(1)) }
@@ -103,6 +103,32 @@ test "a restored plant goes on from its backup, in a new era that outlasts a res
   expect plant.summarize(2) == ["sweep from 10 []", "sweep from 20 [21]"]
   plant.restart()
   expect wire.open(plant.send(Moment.epoch()).frame)?.group.era == Moment.from_seconds(9)
+}
+
+test "a critical range has every other sweep, and a restart or a restore keeps that order" {
+  order: List<Text> = [
+    "sweep from 10 []", "sweep from 0 []", "sweep from 10 []", "sweep from 20 []",
+  ]
+  var plant = plant_with_share(10, Set.of([1]))
+  done = each(0..=4)
+  expect plant.summarize(done) == order[..done]
+
+  backup = copy plant.disk
+  plant.restart()
+  expect plant.summarize(5) == (order + order + order)[done..][..5]
+
+  plant = Plant.restore(backup, plant.schedule, Moment.from_seconds(9))
+  expect plant.summarize(5) == (order + order + order)[done..][..5]
+}
+
+test "a restart in a critical range's sweep goes on with the next sweep, and doesn't repeat it" {
+  var plant = plant_with_share(90, Set.of([1]))
+  for key in [11, 12] { plant.write(u32(key), filler(1000)) }
+  for other in [0, 20, 0] {
+    expect plant.summarize(1) == ["sweep from 10 [11]"]
+    plant.restart()
+    expect plant.summarize(1) == ["sweep from {other} []"]
+  }
 }
 
 test "under a flood of edits and restarts, every run of slots has its share of sweeps" (

@@ -265,7 +265,7 @@ test "a restored plant has its backup, and the mirror keeps what it had until it
   down = after(scenario, 25s)
   backup = after(plain, 8s).sites[0].plant.disk
   expect down.sites[0].plant.disk.sources == backup.sources
-  expect down.sites[0].plant.disk.next_range == backup.next_range
+  expect down.sites[0].plant.disk.next_turn == backup.next_turn
   expect down.mirror.feeds[0] == after(plain, 20s).mirror.feeds[0] and down.differences(0, 0) > 0
   expect down.mirror.feeds[1] == after(plain, 25s).mirror.feeds[1]
 }
