@@ -16,6 +16,7 @@ pub data Receipt {
   inferred_deletions: Int = 0,
   misfits: Int = 0,  // Changes and pages that were ignored, as they don't fit the agreed layout.
   untrusted_pages: Int = 0,  // Those that were dated too far ahead to count toward freshness.
+  renewed: List<Int> = [],  // The ranges that are now fresh as of a later date.
 }
 
 // All that the mirror has from one plant.
@@ -179,7 +180,9 @@ fn Feed.apply(
         if is_too_far_ahead(page.taken_at, now, clock_limit) {
           receipt.untrusted_pages += 1
         } else {
+          had = @replicas[index].fresh_as_of
           @replicas[index].confirm_freshness(era, page)
+          if @replicas[index].fresh_as_of != had { receipt.renewed.push(index) }
         }
       }
       none => receipt.misfits += 1

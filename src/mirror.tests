@@ -80,7 +80,7 @@ test "a page that's recovered from parity completes its sweep" {
   expect mirror.get(0) is none and mirror.get(1) == value(1)
 
   expect mirror.receive(0, frames[5], start)
-    == Receipt { recovered: frames[0], inferred_deletions: 1 }
+    == Receipt { recovered: frames[0], inferred_deletions: 1, renewed: [0] }
   expect mirror.get(0)?.size == 1000 and mirror.get(1) is none
   expect mirror.feeds[0].replicas[0].fresh_as_of == start
 }
@@ -170,7 +170,7 @@ test "a sweep from too far ahead gives its records and deletions, but no freshne
   expect mirror.get(1) == value(1) and mirror.get(2) is none and mirror.age_of(0, 0, start) is none
 
   // Exactly the limit counts, and a page that doesn't can't take that freshness away.
-  expect mirror.receive(0, sweep_dated(start + limit), start) == Receipt {}
+  expect mirror.receive(0, sweep_dated(start + limit), start) == Receipt { renewed: [0] }
   expect mirror.receive(0, early, start) == Receipt { untrusted_pages: 1 }
   expect mirror.age_of(0, 0, start + 5s) == 5s
 }
@@ -189,7 +189,21 @@ test "a recovered page is judged by when it's recovered" {
   // The first group is frames 0 and 2, which both sweep the first range. Its parity is frame 5.
   frames = List.filled_by(6, _ => plant.send(start + 3s).frame)
   expect mirror.receive(0, frames[2], start) == Receipt { untrusted_pages: 1 }
-  expect mirror.receive(0, frames[5], recovered_at)
-    == Receipt { recovered: frames[0], untrusted_pages: Int(not is_trusted) }
+  expect mirror.receive(0, frames[5], recovered_at) == Receipt {
+    recovered: frames[0],
+    untrusted_pages: Int(not is_trusted),
+    renewed: if is_trusted { [0] } else { [] },
+  }
+
   expect (mirror.age_of(0, 0, recovered_at) is not none) == is_trusted
+}
+
+test "a receipt names the ranges that its frame and a recovered one renewed, and no others" {
+  var plant = new_plant(Layout { range_count: 3, keys_per_range: 3 })
+  var mirror = Mirror.new(plant.disk.layout, 1)
+
+  // The first group sweeps the first and third ranges. Its parity is frame 5.
+  frames = frames_from(edit plant, 6)
+  receipts = mirror.receive_all([frames[5], frames[2], frames[2]])
+  expect receipts.map(receipt => receipt.renewed) == [[], [2, 0], []]
 }

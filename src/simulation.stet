@@ -8,6 +8,7 @@ import ./plant { Plant, Traffic }
 import ./records { Layout }
 import ./restores { Restore, Restores }
 import ./schedule { Schedule }
+import ./targets { Target, Watch }
 import ./workload { Editor, Workload }
 
 pub type PlantCount = Int where 1 <= it <= 65_535, "has to be from 1 to 65535"
@@ -35,6 +36,8 @@ pub data Scenario {
   random_restarts: RandomOutages? = none,  // These happen to each plant, and to the office.
   clocks_ahead: Map<Int, Span> = Map(),  // By plant. The other clocks agree with the office's.
   clock_limit: ClockLimit = 0s,
+  target: Target? = none,                     // For each range that isn't critical.
+  critical: Map<(Int, Int), Target> = Map(),  // By plant and range.
   seed: Int,
 }
 
@@ -55,7 +58,8 @@ pub type Site {
   pub readonly editor: Editor,
   pub readonly tally: Tally = Tally {},
   pub readonly restores: Restores,
-  outages: Outages,  // The plant's restarts and its restores.
+  pub readonly watches: Map<Int, Watch>,  // For the ranges that have a target, in key order.
+  outages: Outages,                       // The plant's restarts and its restores.
   link: Link,
   cuts: Outages,
   clock_ahead: Span,
@@ -98,13 +102,33 @@ fn outages_of(scenario: Scenario, victim: Victim) -> Outages {
   Outages.new(planned, random_outages, dice_for(scenario, node, :outages))
 }
 
+fn critical_ranges_of(scenario: Scenario, plant: Int) -> Set<Int> {
+  var ranges = Set<Int>()
+  for range in 0..scenario.layout.range_count {
+    if scenario.critical.has((plant, range)) { ranges.add(range) }
+  }
+
+  ranges
+}
+
+fn watches_of(scenario: Scenario, plant: Int) -> Map<Int, Watch> {
+  var watches = Map<Int, Watch>()
+  for range in 0..scenario.layout.range_count {
+    target = scenario.critical.get((plant, range)) else scenario.target
+    if target is some(time) { watches[range] = Watch.new(time) }
+  }
+
+  watches
+}
+
 fn Site.new(scenario: Scenario, index: Int) -> Site {
   var editor = Editor.new(scenario.workload, dice_for(scenario, index, :edits))
-  plant = Plant.boot(editor.fill_disk(scenario.layout), scenario.schedule)
+  disk = editor.fill_disk(scenario.layout, critical_ranges_of(scenario, index))
   Site {
-    plant,
+    plant: Plant.boot(disk, scenario.schedule),
     editor,
     restores: Restores.new(restores_of(scenario, index)),
+    watches: watches_of(scenario, index),
     outages: outages_of(scenario, :plant(index)),
     link: Link.new(scenario.conditions, dice_for(scenario, index, :link)),
     cuts: outages_of(scenario, :link(index)),
@@ -141,12 +165,13 @@ pub fn Simulation.run_until(edit self, time: Duration) {
 
 pub fn Simulation.run_slot(edit self) {
   elapsed = @elapsed()
+  now = Moment.epoch() + elapsed
   @slot += 1
   slot_length = @elapsed() - elapsed
   is_editing = if @scenario.edits_end is some(end) { elapsed <= end } else { true }
 
   if @office_restarts.advance(elapsed) { @mirror.restart() }
-  if @office_wipes.advance(elapsed) { @mirror = empty_mirror(@scenario) }
+  if @office_wipes.advance(elapsed) { @wipe_office(now) }
   is_office_down = @office_restarts.is_down(elapsed) or @office_wipes.is_down(elapsed)
 
   for index, edit site in @sites {
@@ -157,8 +182,14 @@ pub fn Simulation.run_slot(edit self) {
       site.running_time += slot_length
     }
 
-    now = Moment.epoch() + elapsed
     if is_office_down { site.drop_arrivals(now) } else { site.deliver(edit @mirror, index, now) }
+  }
+}
+
+fn Simulation.wipe_office(edit self, now: Moment) {
+  @mirror = empty_mirror(@scenario)
+  for edit site in @sites {
+    for _, edit watch in site.watches { watch.set_age(none, now) }
   }
 }
 
@@ -192,6 +223,13 @@ fn Site.deliver(edit self, edit mirror: Mirror, index: Int, now: Moment) {
     @tally.recovered += Int(receipt.recovered is not none)
     @tally.inferred_deletions += receipt.inferred_deletions
     @tally.untrusted_pages += receipt.untrusted_pages
+
+    // Looking at every range in every slot would be too slow.
+    for range in receipt.renewed {
+      if edit @watches.get(range) is some(watch) {
+        watch.set_age(mirror.age_of(index, range, now), now)
+      }
+    }
   }
 }
 

@@ -1,6 +1,7 @@
 import ./decoder { Decoder }
 import ./encoder { Interleaving }
 import ./records { RecordKey, Value }
+import ./targets { Findings, Spell }
 
 const plain = Scenario {
   plant_count: 2,
@@ -299,4 +300,93 @@ test "through restores, restarts and bad links, the mirror is honest and catches
   var simulation = Simulation.new(with_clocks(scenario, each(0s, 2s), 2s))
   simulation.run_audited(80s)
   expect simulation.total_differences() == 0 and simulation.is_fresh_since(0, 50s)
+}
+
+test "a target changes no packet, and a critical range changes only its own plant's" {
+  scenario = Scenario { ..plain, conditions: stormy }
+  without = after(scenario, 20s)
+  watched = after(Scenario { ..scenario, target: 2s }, 20s)
+  expect watched.mirror == without.mirror
+  expect watched.sites.map(site => (site.plant, site.tally))
+    == without.sites.map(site => (site.plant, site.tally))
+
+  favored = after(Scenario { ..scenario, critical: Map.of_pairs([((1, 1), 2s)]) }, 20s)
+  expect favored.sites[0].plant == without.sites[0].plant
+  expect favored.sites.map(site => site.watches.keys()) == [[], [1]]
+  expect favored.mirror.feeds[1] != without.mirror.feeds[1]
+}
+
+// The slow way to judge. `reached` has the age that a range reached by the end of each 50ms of the
+// run. All of the scenario's times have to be multiples of that.
+fn findings_from(reached: [Duration?], target: Duration) -> Findings {
+  var findings = Findings {}, run = 0s
+  for step in target / 50ms..reached.size {
+    end = Moment.epoch() + 50ms * (step + 1)
+    is_over = if reached[step] is some(age) { age > target } else { true }
+    run = if is_over { run + 50ms } else { 0s }
+    if is_over { findings.time_over += 50ms }
+    if run > (findings.longest_spell?.length() else 0s) {
+      findings.longest_spell = Spell { start: end - run, end }
+    }
+
+    findings.worst_age = findings.worst_age.map(worst => max(worst, reached[step] else 0s))
+    if reached[step] is none { findings.worst_age = none }
+  }
+
+  findings
+}
+
+test "whatever happens, the findings are those of asking the mirror for every age all the time" {
+  // With this jitter and parity, a slot can renew several ranges, or one range twice.
+  scenario = Scenario {
+    ..plain,
+    layout: Layout { range_count: 3, keys_per_range: 3 },
+    conditions: stormy,
+    planned_outages: [
+      (:link(1), Outage { start: 10s, length: 5s }),
+      (:office_disk, Outage { start: each(20.05s, 1h), length: each(0s, 2s) }),
+    ],
+    planned_restores: [restore_at(25s, 1s, 5s)],
+    random_restarts: RandomOutages { mean_uptime: 15s, length: 1s },
+    target: 4.05s,
+    critical: Map.of_pairs([((0, 1), 2.5s)]),
+    seed: each(1..=2),
+  }
+
+  (ahead, limit) = each((0s, 0s), (1s, 1s), (1s, 700ms))
+  var simulation = Simulation.new(with_clocks(scenario, ahead, limit))
+  var reached = List.filled(2, List.filled(3, List<Duration?>()))
+  end = 40.05s
+  for step in 1..=end / 50ms {
+    simulation.run_until(50ms * step)
+    for plant in 0..2 {
+      for range in 0..3 {
+        age = simulation.mirror.age_of(plant, range, Moment.epoch() + 50ms * step)
+        reached[plant][range].push(age)
+      }
+    }
+  }
+
+  for plant, site in simulation.sites {
+    for range in 0..3 {
+      target = if plant == 0 and range == 1 { 2.5s } else { 4.05s }
+      expect site.watches[range].findings_at(Moment.epoch() + end)
+        == findings_from(reached[plant][range], target)
+    }
+  }
+
+  expect simulation.sites[1].watches[0].findings_at(Moment.epoch() + end).time_over > 0s
+}
+
+test "a range that's lost and confirmed again in one slot is never unknown" {
+  scenario = Scenario {
+    ..with_outage(:office_disk, 2s, 0s),
+    layout: Layout { range_count: 1, keys_per_range: 1 },
+    workload: Workload { edits_per_second: 0.0, record_bytes: 1 },
+    target: 1s,
+  }
+
+  // Every slot renews the range, but for three of parity in a row.
+  findings = after(scenario, 3s).sites[1].watches[0].findings_at(Moment.epoch() + 3s)
+  expect findings == Findings { worst_age: 400ms }
 }

@@ -19,8 +19,8 @@ pub type Editor { workload: Workload, rng: random.Rng, pub readonly edits: Int =
 pub fn Editor.new(workload: Workload, rng: random.Rng) -> Editor { Editor { workload, rng } }
 
 // The disk of a plant that has been running for a long time.
-pub fn Editor.fill_disk(edit self, layout: Layout) -> Disk {
-  var disk = Disk.new(layout)
+pub fn Editor.fill_disk(edit self, layout: Layout, critical_ranges: Set<Int> = Set()) -> Disk {
+  var disk = Disk.new(layout, critical_ranges)
   for key in 0..layout.key_count() { disk.write(u32(key), @next_value()) }
   disk
 }
