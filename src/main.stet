@@ -6,10 +6,11 @@ import ./encoder { Depth, GroupSize, Interleaving }
 import ./link { BurstLength, Conditions, Percent, Span, can_lose }
 import ./outages { Outage, RandomOutages }
 import ./records { KeyCount, Layout, key_space }
-import ./report
+import ./report { Report }
 import ./restores { Restore }
 import ./schedule { Schedule, Share, leaves_room_for_changes }
 import ./simulation { PlantCount, Scenario, SlotRate, Victim }
+import ./targets { Target }
 import ./workload { EditRate, RecordBytes, Workload }
 
 type RunLength = Duration where it > 0s, "has to be more than 0s"
@@ -42,10 +43,12 @@ data Options {
   restart: List<(PlantCount, Span, Span)>,  // restart a plant
   // restart a plant with its disk as it was at BACKUP
   restore: List<(PlantCount, Span, Span, Span)>,
-  restart_office: List<(Span, Span)>,     // restart the mirror
-  wipe_office: List<(Span, Span)>,        // restart the mirror with an empty disk
+  restart_office: List<(Span, Span)>,  // restart the mirror
+  wipe_office: List<(Span, Span)>,  // restart the mirror with an empty disk
   clock_ahead: List<(PlantCount, Span)>,  // set a plant's clock ahead for the whole run
-  clock_limit: ClockLimit = 0s,           // the agreed most that any plant's clock is ahead
+  clock_limit: ClockLimit = 0s,  // the agreed most that any plant's clock is ahead
+  target: Target?,  // the oldest that every range should get; exits with 3 if one misses it
+  allowed_over: Span = 0s,  // how long each range may be over its target in all
 }
   where ranges <= key_space / range_keys, "--ranges times --range-keys is more than 2^32",
     leaves_room_for_changes(sweep_share, parity_group),
@@ -61,7 +64,8 @@ data Options {
     Map.of_pairs(clock_ahead).size == clock_ahead.size,
     "--clock-ahead is given twice for one plant",
     clock_ahead.all(((_, ahead)) => fits_on_a_clock(ahead + duration)),
-    "--clock-ahead would take a clock past its last date, about 18,000 years on"
+    "--clock-ahead would take a clock past its last date, about 18,000 years on",
+    (target else 0s) < duration, "--target has to be shorter than --duration"
 
 Options is cli.Cli {
   sweep_share as "--sweep-share PERCENT"
@@ -74,6 +78,8 @@ Options is cli.Cli {
   wipe_office as "--wipe-office START LENGTH"
   clock_ahead as "--clock-ahead PLANT TIME"
   clock_limit as "--clock-limit TIME"
+  target as "--target TIME"
+  allowed_over as "--allowed-over TIME"
 }
 
 // The command line counts plants from 1.
@@ -110,13 +116,15 @@ fn Options.scenario(self) -> Scenario {
     },
     clocks_ahead: Map.of(@clock_ahead, ((plant, ahead)) => (plant - 1, ahead)),
     clock_limit: @clock_limit,
+    target: @target,
+    allowed_over: @allowed_over,
     seed: @seed,
   }
 }
 
 fn main() -> u8 {
   options = cli.read<Options>("mirror") catch e { return cli.report(e) }
-  text = report.run(options.scenario(), options.duration)
+  Report { text, missed_targets } = report.run(options.scenario(), options.duration)
   io.with_stdout(add => add(text)) catch e { return io.report(1, "mirror: output was lost: {e}") }
-  0
+  if missed_targets > 0 { 3 } else { 0 }
 }

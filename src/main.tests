@@ -5,9 +5,9 @@ fn with_tool(scene: fn()) { scenarios.run(main, autostart: false, scene) }
 
 const small = "--plants 2 --ranges 2 --range-keys 20 --duration 20s --uptime 0s"
 
-fn report_of(arguments: Str) -> Text {
+fn report_of(arguments: Str, exit_code: Int = 0) -> Text {
   outcome = run_command(arguments)
-  expect outcome.exit_code == 0 and outcome.stderr == ""
+  expect outcome.exit_code == exit_code and outcome.stderr == ""
   outcome.stdout
 }
 
@@ -57,7 +57,7 @@ test "every option reaches the scenario" {
     + " --burst 15 --damage 16 --jitter 17ms --uptime 18s --downtime 19s --cut 1 20s 21s"
     + " --cut 2 22s 23s --restart 4 24s 25s --restart-office 26s 27s --wipe-office 28s 29s"
     + " --clock-ahead 3 30s --clock-ahead 1 31s --clock-limit 32s"
-    + " --restore 2 35s 33s 34s --restore 4 38s 36s 37s"
+    + " --restore 2 35s 33s 34s --restore 4 38s 36s 37s --target 39s --allowed-over 40s"
   expect scenario_for(arguments) == Scenario {
     plant_count: 4,
     layout: Layout { range_count: 5, keys_per_range: 6 },
@@ -83,6 +83,8 @@ test "every option reaches the scenario" {
     random_restarts: RandomOutages { mean_uptime: 18s, length: 19s },
     clocks_ahead: Map.of_pairs([(2, 30s), (0, 31s)]),
     clock_limit: 32s,
+    target: 39s,
+    allowed_over: 40s,
     seed: 2,
   }
 
@@ -319,5 +321,162 @@ test "restores that can't work are refused" with scenarios {
     for times in ["-1s 1s 0s", "1s -1s 0s", "1s 1s -1s"] {
       expect_refusal("--restore 1 {times}", "--restore {not_a_time}")
     }
+  })
+}
+
+// Each range is one page, and each slot takes a second.
+const slow_sweeps =
+  "--range-keys 5 --record-bytes 1 --edits 0 --uptime 0s --loss 0 --damage 0 --rate 1"
+
+test "a target catches the cuts that fall between samples" with scenarios {
+  arguments = "{slow_sweeps} --plants 1 --ranges 2 --duration 20m --cut 1 305s 18s"
+    + " --cut 1 664s 24s --target 15s"
+  expected = """
+    After 20m00s, with 0 restarts at the office
+
+    Plant 1: 0 edits, 0 restarts, 0 changes waiting
+      1,200 packets sent: 0.0% changes, 10.7% parity, 89.3% sweep
+      42 lost, 0 damaged, 0 recovered, 0 deletions inferred
+      keys  records  differ  fresh as of  age over the run
+      0-4         4       0     2.0s ago  ▂▂▂▂▂▂▂▂▂▂▂█▂▂▂▂▂▂▂▂▂▂▂█▂▂▂▂▂▂▂▂▂▂▂█▂▂▂▂
+      5-9         4       0     1.0s ago  ▁▁▁▁▁▁▃▁▁▁▁▄▁▁▁▁▁▁▃▁▁▁▁▄▁▁▁▁▁▁▃▁▁▁▁▄▁▁▁▁
+      keys  target  worst age  time over      longest spell  verdict
+      0-4    15.0s      26.0s      16.0s  11.0s from 11m17s  missed
+      5-9    15.0s      26.0s      16.0s  11.0s from 11m18s  missed
+
+    The mirror knows that it has every edit made before "fresh as of". Only the simulation
+    knows how many records differ from the plant's.
+    In the ages, █ is up to 8.0s old, and · means no complete sweep yet.
+
+    Targets: 0 met, 2 missed
+
+    """
+  with_tool(() => { expect report_of(arguments, exit_code: 3) == expected })
+}
+
+test "exactly the target is met, and the clock limit counts toward it" with scenarios {
+  arguments = "{slow_sweeps} --plants 2 --ranges 2 --duration 40s --clock-ahead 1 2s"
+    + " --clock-limit 2s --target 2s"
+  expected = """
+    After 40.0s, with 0 restarts at the office
+
+    Plant 1: 0 edits, 0 restarts, 0 changes waiting
+      40 packets sent: 0.0% changes, 0.0% parity, 100.0% sweep
+      0 lost, 0 damaged, 0 recovered, 0 deletions inferred
+      keys  records  differ  fresh as of  age over the run
+      0-4         4       0     2.0s ago  ▂▄▂▄▂▄▂▄▂▄▂▄▂▄▂▄▂▄▂▄▂▄▂▄▂▄▂▄▂▄▂▄▂▄▂▄▂▄▂▄
+      5-9         4       0     1.0s ago  ·▂▄▂▄▂▄▂▄▂▄▂▄▂▄▂▄▂▄▂▄▂▄▂▄▂▄▂▄▂▄▂▄▂▄▂▄▂▄▂
+      keys  target  worst age  time over  longest spell  verdict
+      0-4     2.0s       2.0s       0.0s           none  met
+      5-9     2.0s       2.0s       0.0s           none  met
+
+    Plant 2: 0 edits, 0 restarts, 0 changes waiting
+      40 packets sent: 0.0% changes, 0.0% parity, 100.0% sweep
+      0 lost, 0 damaged, 0 recovered, 0 deletions inferred
+      keys  records  differ  fresh as of  age over the run
+      0-4         4       0     4.0s ago  ▆█▆█▆█▆█▆█▆█▆█▆█▆█▆█▆█▆█▆█▆█▆█▆█▆█▆█▆█▆█
+      5-9         3       0     3.0s ago  ·▆█▆█▆█▆█▆█▆█▆█▆█▆█▆█▆█▆█▆█▆█▆█▆█▆█▆█▆█▆
+      keys  target  worst age  time over    longest spell  verdict
+      0-4     2.0s       4.0s      38.0s  38.0s from 2.0s  missed
+      5-9     2.0s       4.0s      38.0s  38.0s from 2.0s  missed
+
+    The mirror knows that it has every edit made before "fresh as of". Only the simulation
+    knows how many records differ from the plant's.
+    In the ages, █ is up to 4.0s old, and · means no complete sweep yet.
+
+    Targets: 2 met, 2 missed
+
+    """
+  with_tool(() => { expect report_of(arguments, exit_code: 3) == expected })
+}
+
+test "an unknown age is over, and a range may be over for exactly the time allowed" with scenarios {
+  arguments = "{slow_sweeps} --plants 1 --ranges 3 --duration 60s --wipe-office 20s 4s"
+    + " --target 5s --allowed-over 5s"
+  expected = """
+    After 1m00s, with 0 restarts and 1 lost disk at the office
+
+    Plant 1: 0 edits, 0 restarts, 0 changes waiting
+      60 packets sent: 0.0% changes, 0.0% parity, 100.0% sweep
+      4 lost, 0 damaged, 0 recovered, 0 deletions inferred
+      keys   records  differ  fresh as of  age over the run
+      0-4          4       0     3.0s ago  ▄█▄█▄█▄█▄█▄█▄···▄█▄█▄█▄█▄█▄█▄█▄█▄█▄█▄█▄█
+      5-9          4       0     2.0s ago  ▂▆▂▆▂▆▂▆▂▆▂▆▂···▂▆▂▆▂▆▂▆▂▆▂▆▂▆▂▆▂▆▂▆▂▆▂▆
+      10-14        5       0     1.0s ago  ·▃▇▃▇▃▇▃▇▃▇▃▇····▃▇▃▇▃▇▃▇▃▇▃▇▃▇▃▇▃▇▃▇▃▇▃
+      keys   target  worst age  time over    longest spell  verdict
+      0-4      5.0s    unknown       4.0s  4.0s from 20.0s  met
+      5-9      5.0s    unknown       5.0s  5.0s from 20.0s  met
+      10-14    5.0s    unknown       6.0s  6.0s from 20.0s  missed
+
+    The mirror knows that it has every edit made before "fresh as of". Only the simulation
+    knows how many records differ from the plant's.
+    In the ages, █ is up to 3.0s old, and · means no complete sweep yet.
+
+    Targets: 2 met, 1 missed
+
+    """
+  with_tool(() => { expect report_of(arguments, exit_code: 3) == expected })
+}
+
+test "a plant with untrusted pages misses all of its targets, however fresh it looks"
+    with scenarios {
+  arguments = "--plants 2 --ranges 2 --uptime 0s --loss 0 --damage 0 --duration 2m"
+    + " --clock-ahead 2 2s --target 1m"
+  expected = """
+    After 2m00s, with 0 restarts at the office
+
+    Plant 1: 1,199 edits, 0 restarts, 0 changes waiting
+      2,400 packets sent: 43.1% changes, 11.0% parity, 45.9% sweep
+      0 lost, 0 damaged, 0 recovered, 0 deletions inferred
+      keys     records  differ  fresh as of  age over the run
+      0-499        410       0    11.4s ago  ·▄▆█▄▆█▄▆█▄▆█▄▆█▄▆█▄▆█▄▆█▄▆█▄▆█▄▆▇▄▆▇▄▅▇
+      500-999      402       0     6.8s ago  ··▃▅▇▃▅▇▃▅▇▃▅▇▃▅▇█▅▇█▅▇█▅▇█▅▇█▅▇█▅▆█▅▆█▅
+      keys     target  worst age  time over  longest spell  verdict
+      0-499     1m00s      13.8s       0.0s           none  met
+      500-999   1m00s      13.7s       0.0s           none  met
+
+    Plant 2: 1,199 edits, 0 restarts, 0 changes waiting
+      2,400 packets sent: 43.1% changes, 11.0% parity, 45.9% sweep
+      0 lost, 0 damaged, 0 recovered, 0 deletions inferred
+      clock too far ahead: 479 pages not trusted
+      keys     records  differ  fresh as of  age over the run
+      0-499        410       0     4.7s ago  ·▃▅▆▃▅▆▂▄▆▂▄▆▂▄▆▇▃▅▇▃▅▇▃▅▆▃▅▆▂▄▆█▄▆▇▄▅▇▃
+      500-999      417       0     9.4s ago  ···▄▆▇▄▅▇▃▅▇▃▅▇▃▅▆▃▄▆▂▄▆█▄▆▇▃▅▇▃▅▇▃▅▆▃▄▆
+      keys     target  worst age  time over  longest spell  verdict
+      0-499     1m00s      12.2s       0.0s           none  bad clock
+      500-999   1m00s      12.3s       0.0s           none  bad clock
+
+    The mirror knows that it has every edit made before "fresh as of". Only the simulation
+    knows how many records differ from the plant's.
+    In the ages, █ is up to 13.5s old, and · means no complete sweep yet.
+
+    Targets: 2 met, 2 missed
+
+    """
+  with_tool(() => { expect report_of(arguments, exit_code: 3) == expected })
+}
+
+test "a verdict goes by exact times, though the report rounds them up" with scenarios {
+  // Each of the five slots leaves the range a microsecond over, before the next renews it.
+  arguments = "{slow_sweeps} --plants 1 --ranges 1 --duration 5s --target 999999us"
+  row = "  0-4     1.0s       1.0s       0.1s  0.1s from 1.0s"
+  with_tool(() => {
+    expect report_of("{arguments} --allowed-over 5us").contains("{row}  met\n")
+    expect report_of("{arguments} --allowed-over 4us", exit_code: 3).contains("{row}  missed\n")
+  })
+}
+
+test "with no target, the time allowed over changes nothing" with scenarios {
+  with_tool(() => {
+    expect report_of("{small} --allowed-over 5s") == report_of(small)
+  })
+}
+
+test "targets that can't work are refused" with scenarios {
+  with_tool(() => {
+    expect_refusal("--target 0s", "--target: a target has to be more than 0s")
+    expect_refusal("--duration 5m --target 5m", "--target has to be shorter than --duration")
+    expect_refusal("--target -1s", "--target {not_a_time}")
+    expect_refusal("--allowed-over -1s", "--allowed-over {not_a_time}")
   })
 }

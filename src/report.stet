@@ -1,7 +1,9 @@
-// Runs a scenario, and says how fresh each range is known to be.
+// Runs a scenario, and says how fresh each range is known to be, and whether it met its target.
 import unicode
 import ./plant { Traffic }
+import ./records { KeyRange, Layout }
 import ./simulation { Scenario, Simulation, Site }
+import ./targets { Findings, Spell, Target, Verdict, verdict_on }
 
 const sample_count = 40
 const bars: List<Text> = ["▁", "▂", "▃", "▄", "▅", "▆", "▇", "█"]
@@ -10,7 +12,11 @@ const unknown_mark = "·"
 // A range's age at even steps through the run. It's none until a sweep has been completed.
 type Ages = List<Duration?>
 
-pub fn run(scenario: Scenario, duration: Duration) -> Text {
+pub data Report { text: Text, missed_targets: Int }
+
+data Judgment { range: Int, target: Target, findings: Findings, verdict: Verdict }
+
+pub fn run(scenario: Scenario, duration: Duration) -> Report {
   var simulation = Simulation.new(scenario)
   var ages = List.filled(scenario.plant_count, List.filled(scenario.layout.range_count, Ages()))
   for sample in 1..=sample_count {
@@ -24,13 +30,31 @@ pub fn run(scenario: Scenario, duration: Duration) -> Text {
   }
 
   oldest = oldest_of(ages)
-  var text = heading(simulation, duration)
+  var text = heading(simulation, duration), verdicts = List<Verdict>()
   for plant, site in simulation.sites {
     text.add("\n{site_summary(plant, site)}{clock_warning(site.tally.untrusted_pages)}")
     text.add(range_table(simulation, plant, ages[plant], oldest))
+    judgments = judge(site, scenario.allowed_over, Moment.epoch() + duration)
+    if not judgments.is_empty() { text.add(target_table(scenario.layout, judgments)) }
+    verdicts += judgments.map(judgment => judgment.verdict)
   }
 
-  text + "\n" + legend(oldest)
+  text.add("\n{legend(oldest)}")
+  met = verdicts.count(verdict => verdict == :met)
+  missed = verdicts.size - met
+  if not verdicts.is_empty() {
+    text.add("\nTargets: {met.with_commas()} met, {missed.with_commas()} missed\n")
+  }
+
+  Report { text, missed_targets: missed }
+}
+
+fn judge(site: Site, allowed_over: Duration, end: Moment) -> List<Judgment> {
+  site.watches.map((range, watch) => {
+    findings = watch.findings_at(end)
+    verdict = verdict_on(findings, allowed_over, site.tally.untrusted_pages)
+    Judgment { range, target: watch.target, findings, verdict }
+  })
 }
 
 fn oldest_of(ages: [List<Ages>]) -> Duration {
@@ -77,9 +101,8 @@ fn clock_warning(untrusted_pages: Int) -> Text {
 fn range_table(simulation: Simulation, plant: Int, ages: [Ages], oldest: Duration) -> Text {
   var rows: List<List<Text>> = [["  keys", "records", "differ", "fresh as of", "age over the run"]]
   for index, replica in simulation.mirror.feeds[plant].replicas {
-    range = simulation.scenario.layout.range(index)
     rows.push([
-      "  {range.first}-{range.last}",
+      keys_text(simulation.scenario.layout.range(index)),
       replica.entries.count((_, entry) => entry.value is not none).with_commas(),
       simulation.differences(plant, index).with_commas(),
       if ages[index][sample_count - 1] is some(age) {
@@ -92,6 +115,31 @@ fn range_table(simulation: Simulation, plant: Int, ages: [Ages], oldest: Duratio
   }
 
   unicode.format_table(rows, [:left, :right, :right, :right, :left])
+}
+
+fn target_table(layout: Layout, judgments: [Judgment]) -> Text {
+  var rows: List<List<Text>> = [
+    ["  keys", "target", "worst age", "time over", "longest spell", "verdict"],
+  ]
+  for judgment in judgments {
+    findings = judgment.findings
+    rows.push([
+      keys_text(layout.range(judgment.range)),
+      duration_text(judgment.target),
+      if findings.worst_age is some(age) { duration_text(age) } else { "unknown" },
+      duration_text(findings.time_over),
+      if findings.longest_spell is some(spell) { spell_text(spell) } else { "none" },
+      judgment.verdict.words,
+    ])
+  }
+
+  unicode.format_table(rows, [:left, :right, :right, :right, :right, :left])
+}
+
+fn keys_text(range: KeyRange) -> Text { "  {range.first}-{range.last}" }
+
+fn spell_text(spell: Spell) -> Text {
+  "{duration_text(spell.length())} from {duration_text(spell.start - Moment.epoch())}"
 }
 
 fn legend(oldest: Duration) -> Text {
@@ -125,6 +173,7 @@ fn duration_text(duration: Duration) -> Text {
 }
 
 test duration_text {
+  0s      => "0.0s"
   1us     => "0.1s"
   59.9s   => "59.9s"
   59.901s => "1m00s"

@@ -20,7 +20,7 @@ fn words_of(line: Str) -> List<Text> { line.words().map(word => Text(word)) }
 test "each row counts the records that the mirror shows, and those that differ from the plant's" {
   var simulation = Simulation.new(busy), marks = 0
   simulation.run_until(30s)
-  text = run(busy, 30s)
+  text = run(busy, 30s).text
   rows = text.lines().filter(line => line.contains("▁")).map(line => words_of(line))
   expect rows.size == 6
 
@@ -51,7 +51,7 @@ test "each plant's summary has its own counts" {
   // leave.
   var simulation = Simulation.new(busy)
   simulation.run_until(30s)
-  text = run(busy, 30s)
+  text = run(busy, 30s).text
   for plant, site in simulation.sites {
     tally = site.tally
     expect text.contains(

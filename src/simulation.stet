@@ -38,6 +38,7 @@ pub data Scenario {
   clock_limit: ClockLimit = 0s,
   target: Target? = none,                     // For each range that isn't critical.
   critical: Map<(Int, Int), Target> = Map(),  // By plant and range.
+  allowed_over: Span = 0s,                    // How long each range may be over its target in all.
   seed: Int,
 }
 
