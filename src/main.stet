@@ -18,6 +18,13 @@ type RunLength = Duration where it > 0s, "has to be more than 0s"
 // A clock would stand still at the last Moment.
 fn fits_on_a_clock(time: Duration) -> Bool { Moment.checked_from_micros(time.micros()) is not none }
 
+fn by_plant_and_range(
+  critical: [(PlantCount, Int, Target)],
+  range_keys: KeyCount,
+) -> Map<(Int, Int), Target> {
+  Map.of(critical, ((plant, key, target)) => ((plant - 1, key / range_keys), target))
+}
+
 // Simulates plants that keep an office mirror current over one-way links, and reports how fresh
 // each range of keys is known to be.
 data Options {
@@ -48,6 +55,8 @@ data Options {
   clock_ahead: List<(PlantCount, Span)>,  // set a plant's clock ahead for the whole run
   clock_limit: ClockLimit = 0s,  // the agreed most that any plant's clock is ahead
   target: Target?,  // the oldest that every range should get; exits with 3 if one misses it
+  // sweep the range that holds KEY more often, with TIME as its target
+  critical: List<(PlantCount, Int, Target)>,
   allowed_over: Span = 0s,  // how long each range may be over its target in all
 }
   where ranges <= key_space / range_keys, "--ranges times --range-keys is more than 2^32",
@@ -65,7 +74,14 @@ data Options {
     "--clock-ahead is given twice for one plant",
     clock_ahead.all(((_, ahead)) => fits_on_a_clock(ahead + duration)),
     "--clock-ahead would take a clock past its last date, about 18,000 years on",
-    (target else 0s) < duration, "--target has to be shorter than --duration"
+    (target else 0s) < duration, "--target has to be shorter than --duration",
+    critical.all(((plant, _, _)) => plant <= plants), "--critical names a plant above --plants",
+    critical.all(((_, key, _)) => key >= 0 and key / range_keys < ranges),
+    "--critical has a KEY that's in no range",
+    critical.all(((_, _, time)) => time < duration),
+    "--critical has a TIME that isn't shorter than --duration",
+    by_plant_and_range(critical, range_keys).size == critical.size,
+    "--critical is given twice for one range"
 
 Options is cli.Cli {
   sweep_share as "--sweep-share PERCENT"
@@ -79,6 +95,7 @@ Options is cli.Cli {
   clock_ahead as "--clock-ahead PLANT TIME"
   clock_limit as "--clock-limit TIME"
   target as "--target TIME"
+  critical as "--critical PLANT KEY TIME"
   allowed_over as "--allowed-over TIME"
 }
 
@@ -117,6 +134,7 @@ fn Options.scenario(self) -> Scenario {
     clocks_ahead: Map.of(@clock_ahead, ((plant, ahead)) => (plant - 1, ahead)),
     clock_limit: @clock_limit,
     target: @target,
+    critical: by_plant_and_range(@critical, @range_keys),
     allowed_over: @allowed_over,
     seed: @seed,
   }

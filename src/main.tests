@@ -58,6 +58,7 @@ test "every option reaches the scenario" {
     + " --cut 2 22s 23s --restart 4 24s 25s --restart-office 26s 27s --wipe-office 28s 29s"
     + " --clock-ahead 3 30s --clock-ahead 1 31s --clock-limit 32s"
     + " --restore 2 35s 33s 34s --restore 4 38s 36s 37s --target 39s --allowed-over 40s"
+    + " --critical 3 29 41s --critical 1 6 42s"
   expect scenario_for(arguments) == Scenario {
     plant_count: 4,
     layout: Layout { range_count: 5, keys_per_range: 6 },
@@ -84,6 +85,7 @@ test "every option reaches the scenario" {
     clocks_ahead: Map.of_pairs([(2, 30s), (0, 31s)]),
     clock_limit: 32s,
     target: 39s,
+    critical: Map.of_pairs([((2, 4), 41s), ((0, 1), 42s)]),
     allowed_over: 40s,
     seed: 2,
   }
@@ -478,5 +480,104 @@ test "targets that can't work are refused" with scenarios {
     expect_refusal("--duration 5m --target 5m", "--target has to be shorter than --duration")
     expect_refusal("--target -1s", "--target {not_a_time}")
     expect_refusal("--allowed-over -1s", "--allowed-over {not_a_time}")
+  })
+}
+
+test "critical ranges keep their order through a restart and a restore" with scenarios {
+  arguments = "{slow_sweeps} --plants 2 --ranges 5 --duration 60s --critical 1 17 4s"
+    + " --critical 1 5 3s --restart 1 20s 2s --restore 1 41s 0s 4s"
+  expected = """
+    After 1m00s, with 0 restarts at the office
+
+    Plant 1: 0 edits, 1 restart, 1 restore, 0 changes waiting
+      58 packets sent: 0.0% changes, 0.0% parity, 100.0% sweep
+      0 lost, 0 damaged, 0 recovered, 0 deletions inferred
+      keys   records  differ  fresh as of  age over the run
+      0-4          4       0     3.0s ago  ·▁▂▄▅▆▇▁▂▄▅▆▇█▁▂▃▄▆▇▁▂▃▄▆▇▁▂▃▄▆▇▂▃▄▅▆█▂▃
+      5-9          4       0     2.0s ago  ▂▃▂▃▂▃▂▃▂▃▂▃▂▃▄▁▂▁▂▁▂▁▂▁▂▁▂▄▁▂▁▂▁▂▁▂▁▂▁▂
+      10-14        5       0     9.0s ago  ···▁▂▄▅▆▇▁▂▄▅▆▇█▁▂▃▄▆▇▁▂▃▄▆▇▂▃▄▅▆█▂▃▄▅▆█
+      15-19        4       0     1.0s ago  ▁▂▁▂▁▂▁▂▁▂▁▂▁▂▃▄▂▃▂▃▂▃▂▃▂▃▂▁▂▁▂▁▂▁▂▁▂▁▂▁
+      20-24        5       0     6.0s ago  ·····▁▂▄▅▆▇▁▂▄▅▆▇█▁▂▃▄▆▇▁▂▃▄▆▇▂▃▄▅▆█▂▃▄▅
+      keys   target  worst age  time over    longest spell  verdict
+      5-9      3.0s       5.0s       4.0s  2.0s from 21.0s  missed
+      15-19    4.0s       5.0s       1.0s  1.0s from 23.0s  missed
+
+    Plant 2: 0 edits, 0 restarts, 0 changes waiting
+      60 packets sent: 0.0% changes, 0.0% parity, 100.0% sweep
+      0 lost, 0 damaged, 0 recovered, 0 deletions inferred
+      keys   records  differ  fresh as of  age over the run
+      0-4          4       0     5.0s ago  ▂▃▄▁▂▄▁▂▃▄▂▃▄▁▂▄▁▂▃▄▂▃▄▁▂▄▁▂▃▄▂▃▄▁▂▄▁▂▃▄
+      5-9          3       0     4.0s ago  ▁▂▃▄▂▃▄▁▂▄▁▂▃▄▂▃▄▁▂▄▁▂▃▄▂▃▄▁▂▄▁▂▃▄▂▃▄▁▂▄
+      10-14        4       0     3.0s ago  ·▁▂▄▁▂▃▄▂▃▄▁▂▄▁▂▃▄▂▃▄▁▂▄▁▂▃▄▂▃▄▁▂▄▁▂▃▄▂▃
+      15-19        4       0     2.0s ago  ··▂▃▄▁▂▄▁▂▃▄▂▃▄▁▂▄▁▂▃▄▂▃▄▁▂▄▁▂▃▄▂▃▄▁▂▄▁▂
+      20-24        5       0     1.0s ago  ··▁▂▃▄▂▃▄▁▂▄▁▂▃▄▂▃▄▁▂▄▁▂▃▄▂▃▄▁▂▄▁▂▃▄▂▃▄▁
+
+    The mirror knows that it has every edit made before "fresh as of". Only the simulation
+    knows how many records differ from the plant's.
+    In the ages, █ is up to 10.0s old, and · means no complete sweep yet.
+
+    Targets: 0 met, 2 missed
+
+    """
+  with_tool(() => { expect report_of(arguments, exit_code: 3) == expected })
+}
+
+test "on a busy link, a critical range meets a shorter target than the others could"
+    with scenarios {
+  arguments = "--plants 1 --uptime 0s --damage 0 --edits 200 --duration 20m --target 6m"
+    + " --critical 1 1234 1m30s --allowed-over 20s"
+  expected = """
+    After 20m00s, with 0 restarts at the office
+
+    Plant 1: 239,990 edits, 0 restarts, 605 changes waiting
+      24,000 packets sent: 63.9% changes, 11.1% parity, 25.0% sweep
+      610 lost, 0 damaged, 388 recovered, 39 deletions inferred
+      keys       records  differ  fresh as of  age over the run
+      0-499          392     155    1m20s ago  ···▁▂▃▁▂▃▂▃▃▄▅▆▇█▁▂▃▁▂▃▁▂▃▂▂▃▂▃▁▂▃▁▂▃▁▂▃
+      500-999        375     127    1m03s ago  ·▂▃▃▂▃▁▂▃▁▂▃▁▂▃▁▂▃▄▅▆▂▃▁▂▃▁▂▃▁▂▃▄▅▆▁▂▃▂▂
+      1000-1499      393     126    20.2s ago  ▁▁▁▁▁▁▁▂▁▁▁▁▁▁▂▁▁▁▁▁▁▁▁▁▂▁▁▁▂▁▁▁▁▁▁▂▁▁▁▁
+      1500-1999      399      87    45.6s ago  ·▁▂▃▁▂▃▁▂▃▁▂▃▂▃▁▂▃▁▂▃▁▂▃▁▂▃▄▅▆▂▂▃▂▃▁▂▃▁▂
+      2000-2499      400      52    28.8s ago  ··▁▂▃▂▂▃▂▃▁▂▃▁▂▃▁▂▃▁▂▃▂▂▃▂▃▁▂▃▁▂▃▄▅▆▇██▁
+      2500-2999      397      26    12.0s ago  ·····▁▂▃▁▂▃▁▂▃▁▂▃▂▃▁▂▃▁▂▃▄▅▆▁▂▃▁▂▃▂▂▃▂▃▁
+      keys       target  worst age  time over  longest spell  verdict
+      0-499       6m00s      4m25s       0.0s           none  met
+      500-999     6m00s      2m59s       0.0s           none  met
+      1000-1499   1m30s      43.4s       0.0s           none  met
+      1500-1999   6m00s      3m00s       0.0s           none  met
+      2000-2499   6m00s      4m26s       0.0s           none  met
+      2500-2999   6m00s      3m00s       0.0s           none  met
+
+    The mirror knows that it has every edit made before "fresh as of". Only the simulation
+    knows how many records differ from the plant's.
+    In the ages, █ is up to 4m17s old, and · means no complete sweep yet.
+
+    Targets: 6 met, 0 missed
+
+    """
+  with_tool(() => { expect report_of(arguments) == expected })
+}
+
+test "if every range is critical, the run is the same as with --target" with scenarios {
+  // The two plants' ranges have the same keys, and aren't the same ranges.
+  critical = "--critical 2 39 9s --critical 1 0 9s --critical 2 19 9s --critical 1 20 9s"
+  with_tool(() => {
+    expect report_of("{small} {critical} --target 1ms") == report_of("{small} --target 9s")
+  })
+}
+
+test "critical ranges that can't work are refused" with scenarios {
+  with_tool(() => {
+    expect_refusal("--critical 4 0 1s", "--critical names a plant above --plants")
+    for key in [-1, 3000, 1 << 32] {
+      expect_refusal("--critical 1 {key} 1s", "--critical has a KEY that's in no range")
+    }
+
+    expect_refusal("--critical 1 0 0s", "--critical: a target has to be more than 0s")
+    expect_refusal("--critical 1 0 -1s", "--critical {not_a_time}")
+    expect_refusal("--critical 1 0 10m", "--critical has a TIME that isn't shorter than --duration")
+    expect_refusal(
+      "--critical 1 0 30s --critical 1 499 1m",
+      "--critical is given twice for one range",
+    )
   })
 }
