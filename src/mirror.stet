@@ -116,6 +116,9 @@ pub fn Mirror.receive(edit self, plant: Int, frame: Frame, now: Moment) -> Recei
     == Int(@is_untrusted(frame, now))
       + Int(result.recovered is some(recovered) and @is_untrusted(recovered, now))
 
+  // Every range whose freshness changes is named.
+  claim @feeds[plant].is_renewed_only_in(result.renewed, (old @feeds)[plant])
+
   packet = wire.open(frame) else return Receipt { is_damaged: true }
   edit feed = @feeds[plant]
   var receipt = Receipt {}
@@ -143,6 +146,8 @@ fn Feed.apply(
   claim @is_ahead_of(old self) and @trusts_no_later_than(old self, now, clock_limit)
   claim receipt.untrusted_pages
     == (old receipt).untrusted_pages + Int(is_untrusted(packet, layout, clock_limit, now))
+  claim @is_renewed_only_in(receipt.renewed, old self)
+  claim every range in (old receipt).renewed { receipt.renewed.has(range) }
   claim if packet.body is :message(_, message) { @has_message(packet.group.era, message, layout) }
   claim if is_ignorable(packet, layout) { identical(@replicas, old @replicas) }
   claim every past: Past {
@@ -234,6 +239,12 @@ spec fn Feed.trusts_no_later_than(self, before: Feed, now: Moment, limit: ClockL
       or (replica.fresh_as_of is some(date)
         and date - now <= limit
         and if had is some(earlier) { earlier < date })
+  }
+}
+
+pub spec fn Feed.is_renewed_only_in(self, ranges: [Int], before: Feed) -> Bool {
+  @replicas.size == before.replicas.size and every index, replica in @replicas {
+    replica.fresh_as_of == before.replicas[index].fresh_as_of or ranges.has(index)
   }
 }
 

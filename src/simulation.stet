@@ -75,6 +75,22 @@ pub type Simulation {
   pub readonly office_wipes: Outages,
   slot: Size = 0,
 }
+  // No watch has missed a change to its range's freshness.
+  claim @sites.size == @mirror.feeds.size == @scenario.plant_count
+  claim @mirror.layout == @scenario.layout
+  claim every index, site in @sites { follow(site.watches, @mirror, index) }
+
+spec fn follow(watches: Map<Int, Watch>, mirror: Mirror, plant: Int) -> Bool {
+  every range, watch in watches {
+    0 <= range < mirror.layout.range_count and watch.age == mirror.age_of(plant, range, watch.since)
+  }
+}
+
+pub spec fn go_on_from(watches: Map<Int, Watch>, before: Map<Int, Watch>, now: Moment) -> Bool {
+  every range, had in before {
+    watches.get(range) is some(watch) and watch.goes_on_from(had, now)
+  }
+}
 
 // Each part has its own random numbers, so that changing the loss, say, doesn't change the edits.
 type Dice = edits | link | outages
@@ -112,7 +128,19 @@ fn critical_ranges_of(scenario: Scenario, plant: Int) -> Set<Int> {
   ranges
 }
 
+// Each range that has a target has a new watch for it.
+pub spec fn are_new_watches(watches: Map<Int, Watch>, scenario: Scenario, plant: Int) -> Bool {
+  (every range, watch in watches {
+    0 <= range < scenario.layout.range_count and watch.age is none and watch.since == Moment.epoch()
+  })
+    and every range in 0..scenario.layout.range_count {
+      watches.get(range)?.target == (scenario.critical.get((plant, range)) else scenario.target)
+    }
+}
+
 fn watches_of(scenario: Scenario, plant: Int) -> Map<Int, Watch> {
+  claim are_new_watches(result, scenario, plant)
+
   var watches = Map<Int, Watch>()
   for range in 0..scenario.layout.range_count {
     target = scenario.critical.get((plant, range)) else scenario.target
@@ -123,6 +151,8 @@ fn watches_of(scenario: Scenario, plant: Int) -> Map<Int, Watch> {
 }
 
 fn Site.new(scenario: Scenario, index: Int) -> Site {
+  claim are_new_watches(result.watches, scenario, index)
+
   var editor = Editor.new(scenario.workload, dice_for(scenario, index, :edits))
   disk = editor.fill_disk(scenario.layout, critical_ranges_of(scenario, index))
   Site {
@@ -147,6 +177,9 @@ fn empty_mirror(scenario: Scenario) -> Mirror {
 }
 
 pub fn Simulation.new(scenario: Scenario) -> Simulation {
+  claim result.elapsed() == 0s and result.sites.size == scenario.plant_count
+  claim every index, site in result.sites { are_new_watches(site.watches, scenario, index) }
+
   Simulation {
     scenario,
     sites: List.filled_by(scenario.plant_count, index => Site.new(scenario, index)),
@@ -165,6 +198,11 @@ pub fn Simulation.run_until(edit self, time: Duration) {
 }
 
 pub fn Simulation.run_slot(edit self) {
+  claim @elapsed() >= (old self).elapsed() and @sites.size == (old @sites).size
+  claim every index, site in @sites {
+    go_on_from(site.watches, (old @sites)[index].watches, Moment.epoch() + (old self).elapsed())
+  }
+
   elapsed = @elapsed()
   now = Moment.epoch() + elapsed
   @slot += 1
@@ -188,10 +226,18 @@ pub fn Simulation.run_slot(edit self) {
 }
 
 fn Simulation.wipe_office(edit self, now: Moment) {
+  claim identical(self, Simulation { ..old self, mirror: @mirror, sites: @sites })
+  claim every index, site in @sites { go_on_from(site.watches, (old @sites)[index].watches, now) }
+
   @mirror = empty_mirror(@scenario)
-  for edit site in @sites {
-    for _, edit watch in site.watches { watch.set_age(none, now) }
-  }
+  for edit site in @sites { site.forget_ages(now) }
+}
+
+fn Site.forget_ages(edit self, now: Moment) {
+  claim go_on_from(@watches, old @watches, now)
+  claim every range, watch in @watches { watch.age is none and (old @watches).has(range) }
+
+  for _, edit watch in @watches { watch.set_age(none, now) }
 }
 
 // A restore is one of the plant's outages too. Of several in one slot, only the last leaves a
@@ -218,7 +264,17 @@ fn Site.drop_arrivals(edit self, now: Moment) {
 }
 
 fn Site.deliver(edit self, edit mirror: Mirror, index: Int, now: Moment) {
+  proved require 0 <= index < mirror.feeds.size and follow(@watches, mirror, index)
+  claim follow(@watches, mirror, index) and go_on_from(@watches, old @watches, now)
+  claim mirror.layout == old mirror.layout and mirror.clock_limit == old mirror.clock_limit
+  claim mirror.feeds.size == (old mirror).feeds.size
+  claim every other in 0..mirror.feeds.size {
+    other == index or identical(mirror.feeds[other], (old mirror).feeds[other])
+  }
+
   while @link.next_arrival(now) is some(frame) {
+    invariant follow(@watches, mirror, index) and go_on_from(@watches, old @watches, now)
+
     receipt = mirror.receive(index, frame, now)
     @tally.damaged += Int(receipt.is_damaged)
     @tally.recovered += Int(receipt.recovered is not none)
@@ -226,7 +282,14 @@ fn Site.deliver(edit self, edit mirror: Mirror, index: Int, now: Moment) {
     @tally.untrusted_pages += receipt.untrusted_pages
 
     // Looking at every range in every slot would be too slow.
-    for range in receipt.renewed {
+    for at, range in receipt.renewed {
+      invariant go_on_from(@watches, old @watches, now)
+      invariant every watched, watch in @watches {
+        0 <= watched < mirror.layout.range_count
+          and (receipt.renewed[at..].has(watched)
+            or watch.age == mirror.age_of(index, watched, watch.since))
+      }
+
       if edit @watches.get(range) is some(watch) {
         watch.set_age(mirror.age_of(index, range, now), now)
       }

@@ -25,47 +25,59 @@ pub type Watch {
   findings: Findings = Findings {},
   last_spell: Spell? = none,
 }
+  claim 0 <= @findings.time_over.micros() <= @since.micros()
 
 pub fn Watch.new(target: Target) -> Watch { Watch { target } }
+
+// The time over by `end`, if the age isn't set again before then.
+pub spec fn Watch.micros_over(self, end: Moment) -> Int {
+  start = max(@since.micros(), @target.micros())
+  at_target = if @age is some(age) { @since.micros() + @target.micros() - age.micros() } else { 0 }
+  @findings.time_over.micros() + max(end.micros() - max(start, at_target), 0)
+}
+
+// Nothing has happened to it but new ages at this time, which leave the time before as it was.
+pub spec fn Watch.goes_on_from(self, before: Watch, now: Moment) -> Bool {
+  @target == before.target
+    and (@since == before.since or @since == now)
+    and @micros_over(now) == before.micros_over(now)
+}
 
 // The range has this age now, and it grows from there. Of several at one time, the last counts.
 pub fn Watch.set_age(edit self, age: Duration?, now: Moment) {
   require now >= @since
+  claim @age == age and @since == now and @goes_on_from(old self, now)
 
-  @judge_until(now)
-  @since = now
-  @age = age
+  since = replace(edit @since, now)
+  had = replace(edit @age, age)
+  start = max(since, Moment.epoch() + @target)
+  if start >= now { return }
+
+  @findings.worst_age = if @findings.worst_age is some(worst) and had is some(known) {
+    max(worst, known + (now - since))
+  } else {
+    none
+  }
+
+  over_from = if had is some(known) { max(start, since + (@target - known)) } else { start }
+  if over_from >= now { return }
+  @findings.time_over += now - over_from
+  @add_spell(Spell { start: over_from, end: now })
 }
 
 // What's found if the run ends at this time.
 pub fn Watch.findings_at(self, end: Moment) -> Findings {
   require end >= @since
+  claim result.time_over.micros() == @micros_over(end)
 
   var ended = copy self
-  ended.judge_until(end)
+  ended.set_age(none, end)
   ended.findings
 }
 
-fn Watch.judge_until(edit self, end: Moment) {
-  start = max(@since, Moment.epoch() + @target)
-  if start >= end { return }
-
-  @findings.worst_age = if @findings.worst_age is some(worst) and @age is some(age) {
-    max(worst, age + (end - @since))
-  } else {
-    none
-  }
-
-  over_from = if @age is some(age) { max(start, @since + (@target - age)) } else { start }
-  if over_from >= end { return }
-  @findings.time_over += end - over_from
-
-  spell = if @last_spell is some(last) and last.end == over_from {
-    Spell { start: last.start, end }
-  } else {
-    Spell { start: over_from, end }
-  }
-
+// Spells that touch are one.
+fn Watch.add_spell(edit self, take spell: Spell) {
+  if @last_spell is some(last) and last.end == spell.start { spell.start = last.start }
   @last_spell = spell
   if spell.length() > (@findings.longest_spell?.length() else 0s) {
     @findings.longest_spell = spell
@@ -80,6 +92,8 @@ pub table Verdict | words: Str {
 
 // One page from too far ahead shows that none of that plant's ages can be trusted.
 pub fn verdict_on(findings: Findings, allowed_over: Duration, untrusted_pages: Int) -> Verdict {
+  claim (result == :met) == (findings.time_over <= allowed_over and untrusted_pages <= 0)
+
   if untrusted_pages > 0 { return :bad_clock }
   if findings.time_over <= allowed_over { :met } else { :missed }
 }

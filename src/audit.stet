@@ -1,0 +1,54 @@
+// The proof of rule 7 in NOTES.md: a watch finds all of the time that its range is over its target.
+// Only its test runs it.
+import ./simulation { Scenario, Simulation }
+import ./targets { Findings, Verdict, verdict_on }
+
+// `micros_over` is counted without the watch that the verdict and the findings come from.
+pub data Audit { micros_over: Int, findings: Findings, verdict: Verdict }
+
+// Runs any scenario, and asks the mirror how old the range has got by the end of every microsecond.
+pub fn audit(scenario: Scenario, plant: Int, range: Int, end: Moment) -> Audit {
+  require 0 <= plant < scenario.plant_count and 0 <= range < scenario.layout.range_count
+  require end >= Moment.epoch()
+  claim result.findings.time_over.micros() == result.micros_over
+  claim if result.verdict == :met { result.micros_over <= scenario.allowed_over.micros() }
+
+  target = scenario.critical.get((plant, range)) else scenario.target else panic("it has no target")
+  var simulation = Simulation.new(scenario), micros_over = 0, now = Moment.epoch()
+  while now < end {
+    invariant Moment.epoch() <= now <= end and simulation.elapsed().micros() >= now.micros()
+    invariant is_judged_until(simulation, plant, range, target, now, micros_over)
+
+    while simulation.elapsed().micros() <= now.micros() {
+      invariant simulation.elapsed().micros() >= now.micros()
+      invariant is_judged_until(simulation, plant, range, target, now, micros_over)
+
+      simulation.run_slot()
+    }
+
+    now += 1us
+    age = simulation.mirror.age_of(plant, range, now)
+    is_over = if age is some(known) { known > target } else { true }
+    if now.micros() > target.micros() and is_over { micros_over += 1 }
+  }
+
+  site = simulation.sites[plant]
+  findings = site.watches[range].findings_at(end)
+  verdict = verdict_on(findings, scenario.allowed_over, site.tally.untrusted_pages)
+  Audit { micros_over, findings, verdict }
+}
+
+spec fn is_judged_until(
+  simulation: Simulation,
+  plant: Int,
+  range: Int,
+  target: Duration,
+  now: Moment,
+  micros_over: Int,
+) -> Bool {
+  simulation.sites.get(plant) is some(site)
+    and site.watches.get(range) is some(watch)
+    and watch.target == target
+    and watch.since <= now
+    and watch.micros_over(now) == micros_over
+}
