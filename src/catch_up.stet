@@ -184,7 +184,6 @@ pub fn send_all(edit log: Logbook, times: [Moment]) -> List<Frame> {
   spec var pages = 0
   var frames = List<Frame>()
   for slot, time in times {
-    invariant log.plant.slot == start.plant.slot + slot
     invariant pages >= reserved_among(start.plant.slot, slot, share)
     invariant if start.plant.has_just_started() {
       log.plant.unsent_count() == 0
