@@ -52,6 +52,31 @@ expect_caught_up 1
 expect_caught_up 1000
 grep -qF ' 0 restarts, 2 restores, ' out || fail "the restores weren't counted"
 
+# Runs the program, and checks its exit code and the report's last line.
+expect_targets() {
+  expected_code=$1 summary=$2 code=0
+  shift 2
+  timeout 45 "$PROGRAM" "$@" > out || code=$?
+  [ "$code" -eq "$expected_code" ] || fail "expected exit code $expected_code, but got $code"
+  [ "$(tail -n 1 out)" = "Targets: $summary" ] || fail "expected $summary"
+}
+
+# A cut of 20 minutes in a day falls between two samples.
+expect_targets 3 '0 met, 6 missed' --plants 1 --duration 24h --cut 1 5h 20m --target 5m
+[ "$(grep -c ' from 5h04m' out)" -eq 6 ] || fail "the longest spells aren't those of the cut"
+
+# This takes a few seconds. If each slot looked at each range, it would take many minutes.
+expect_targets 0 '100,000 met, 0 missed' --plants 1 --ranges 100000 --range-keys 1 --rate 10000 \
+  --edits 0 --loss 0 --damage 0 --uptime 0s --duration 100s --target 12s
+expect_caught_up 100000
+
+# Half of 1,000 ranges are critical, so a round is 250,500 pages. With parity, that's 28.2s from the
+# restore. The critical ranges' target is a hundredth of that, and the others aren't shut out.
+expect_targets 0 '1,000 met, 0 missed' --plants 1 --ranges 1000 --range-keys 5 --rate 10000 \
+  $(seq -f '--critical 1 %g 282ms' 0 10 4990) --edits 100 --edits-end 5s --restore 1 10s 0s 2s \
+  --loss 0 --damage 0 --uptime 0s --duration 38200ms --target 38s
+expect_caught_up 1000
+
 # Far more edits than the link can carry.
 "$PROGRAM" --plants 1 --edits 5000 --sweep-share 40 --duration 5m --uptime 0s > out
 grep -qF ' 40.0% sweep' out || fail "the sweeps didn't get their share"
