@@ -107,3 +107,4 @@ down for it, so the restored records are newer than all that the plant sent befo
   `bad clock`, which counts as missed.
 - A critical range has its own target, even if that's longer than `--target`. With no target,
   `--allowed-over` does nothing.
+- The counts of targets met and missed have commas, as the report's other counts do.

@@ -3,7 +3,7 @@
 Plants keep an office's copy of their equipment records current, over links that allow no replies.
 This has the rules that the plants and the office follow, and a command that runs them over a
 simulated network with loss bursts, restarts, restores and clocks that are ahead. It reports how
-fresh each range of keys is known to be.
+fresh each range of keys is known to be, and whether that met a target.
 
 ## Running it
 Build it with `stet build`. With no options, `tmp/main` simulates three plants for ten minutes, and
@@ -27,15 +27,16 @@ restarts, and then the office loses its disk:
     knows how many records differ from the plant's.
     In the ages, █ is up to 1m09s old, and · means no complete sweep yet.
 
-It exits with 2 for options that can't work. It simulates about 400,000 packets a second, and holds
-every record in memory, which comes to about 400 MB for a million keys. Each restart of a plant
-makes a whole sweep afresh, which takes about a third of a second for a range of a million keys.
-A backup is held until its last restore, and takes about 130 MB for a million keys.
+It exits with 2 for options that can't work, and with 3 if a range missed its target. It simulates
+about 400,000 packets a second, and holds every record in memory, which comes to about 400 MB for a
+million keys. Each restart of a plant makes a whole sweep afresh, which takes about a third of a
+second for a range of a million keys. A backup is held until its last restore, and takes about
+130 MB for a million keys.
 
 ## How it works
 Each slot on a plant's link carries one packet (src/plant.stet):
 1. A **sweep** page, if the slot is one of those reserved by `--sweep-share`. A sweep lists all of a
-   range at one revision, and the ranges take turns.
+   range at one revision, and the ranges take turns, with more for critical ones.
 2. Otherwise **parity**, if any is due. It's the XOR of `--parity-group` packets that are spaced
    apart, so it repairs a lone burst of up to `--parity-depth` losses, unless a node restarts first.
 3. Otherwise fresh **changes**, if any are waiting.
@@ -43,6 +44,52 @@ Each slot on a plant's link carries one packet (src/plant.stet):
 
 The mirror takes whatever is newer than its own copy (src/replica.stet). Once it has every page of a
 sweep, it deletes the older records that weren't listed, and the range is fresh as of that sweep.
+
+## Freshness targets
+The bars are only 40 samples, so they can miss a cut. A target is judged at every moment.
+- `--target TIME` is the oldest that every range should get. It changes no packet.
+- `--critical PLANT KEY TIME` makes the range that holds KEY critical, with TIME as its own target.
+  It can be repeated, and needs no `--target`.
+- `--allowed-over TIME` is how long each range may be over its target in all, and is 0s by default.
+
+A plant's ranges that have a target get a second table, and the report ends with a count:
+
+    $ tmp/main --plants 1 --ranges 4 --range-keys 200 --duration 5m --uptime 0s \
+        --cut 1 1m 20s --target 40s --critical 1 450 15s --allowed-over 5s
+    ...
+      keys     target  worst age  time over     longest spell  verdict
+      0-199     40.0s      35.3s       0.0s              none  met
+      200-399   40.0s      37.4s       0.0s              none  met
+      400-599   15.0s      27.6s      12.6s  12.6s from 1m10s  missed
+      600-799   40.0s      35.4s       0.0s              none  met
+    ...
+    Targets: 3 met, 1 missed
+
+The mirror begins empty, so a range is judged from the time that equals its target. It's over while
+its age, with the clock limit, is above the target or unknown, and a spell is an unbroken stretch of
+that. Times are shown rounded up, but verdicts go by the exact ones. If any of a plant's pages
+weren't trusted, all its verdicts are `bad clock`, which counts as missed.
+
+## Critical ranges, and what they cost the others
+A plant sweeps all of its critical ranges in key order, then one other range, and repeats, with the
+others taking turns. So with the second and fourth of five critical, a round goes 2 4 1 2 4 3 2 4 5.
+If all are critical, they simply take turns. A restart goes on with the next sweep in that order,
+and a restore with the one that was next in the backup.
+
+**The other ranges get older.** Sweeps get no more of the link, and each other range is still swept
+once a round. But with C critical ranges and N others, a round has (C + 1) × N sweeps in place of
+C + N. The others' ages, the wait for a lost page and the deadlines for catching up all grow with
+it. For ranges of equal size:
+
+| Ranges | Critical | A critical range is one sweep in | Another is one in | The others wait |
+|-:|-:|-:|-:|-|
+| 6 | 1 | 2 | 10 | 1.7 times as long |
+| 6 | 3 | 4 | 12 | twice as long |
+| 1,000 | 10 | 11 | 10,890 | 11 times as long |
+| 1,000 | 500 | 501 | 250,500 | 250 times as long |
+
+A critical range with more records than the others costs them more. So keep critical ranges few and
+small, and use `--target` to see what becomes of the rest.
 
 ## Restoring a plant from a backup
 `--restore PLANT START LENGTH BACKUP` takes a plant down as `--restart` does, and puts its disk back
@@ -70,14 +117,15 @@ freshness. The report counts those above the plant's table:
 **A delay can hide a clock that's over the limit.** If a page is delayed by at least as much as the
 clock is over, it's trusted, and its range looks fresher than it is by up to that excess. The delay
 may be on the link, in waiting for parity, or behind the earlier pages of a long sweep. So a report
-with no warning doesn't show that the clocks are within the limit.
+with no warning doesn't show that the clocks are within the limit, and nor does a verdict of `met`.
 
 ## Catching up
 After the last edit or restore, the mirror catches up when one round of sweeps gets through. Rule 6
 in NOTES.md has the exact deadlines. A page holds at least 1,100 / (`--record-bytes` + 20) records,
 rounded down. So with the defaults a round is at most 432 pages, and if nothing is lost, the mirror
 catches up within 101 seconds of the last edit. After a restart or a restore with no more edits, it
-takes at most 25 seconds.
+takes at most 25 seconds. A round counts each repeat of a critical range, so with one of those it's
+at most 720 pages, and those times are 159 and 41 seconds.
 
 ## Limits
 - **A plant has to stay up for a whole round.** A restart drops the sweep that's being sent, so a
@@ -119,6 +167,15 @@ src/catch_up.stet).
 - **Catching up.** A plant that stays up with no edits sends a whole round by rule 6's deadlines. A
   range equals the plant's once all of its pages are in, with no restart of the mirror in between.
   That the range is also reported as fresh by then is only tested.
+- **Critical ranges.** Whichever ranges are critical, every range has a turn in every round, and the
+  deadlines hold for that round with its repeats. That the turns are in the order above, and go on
+  in it after a restart or a restore, is only tested.
+
+One proof covers the simulation's slots, for any scenario (src/audit.stet):
+- **Targets.** A range's time over is exactly the count of microseconds in which the age that
+  `Mirror.age_of` gives is above its target, or unknown, once judging has begun. It's never `met` if
+  that's more than allowed. The worst age, the longest spell, the count of untrusted pages that
+  makes a `bad clock`, and how all this reaches the report and the exit code are only tested.
 
 The proofs stop at these points:
 - A frame is taken to arrive either as it was sent, or with a checksum that fails.
@@ -126,7 +183,7 @@ The proofs stop at these points:
 - A plant's disk is taken to go back only in a restore that it's told of, and no two of its restores
   to be at the same microsecond.
 - They cover calls that return, so they don't rule out a panic or running out of memory.
-- They don't cover the simulation, the report or the command line.
+- They don't cover the rest of the simulation, the report or the command line.
 
 ## What's only tested, or checked as it runs
 - Every frame's CRC-32C is checked, including a recovered one's. Random damage gets past that about
@@ -141,5 +198,9 @@ The proofs stop at these points:
 - The simulation, its backups, the report's counts and the options are tested. Those tests compare
   the mirror with a plain history of the plant, key by key (src/protocol.tests and
   src/simulation.tests).
+- Worst ages and spells are compared with a slow judge that looks at every moment (src/targets.tests
+  and src/simulation.tests).
+- What `--target` adds to a run's time was measured by hand. With 1,000 ranges it's 2 to 17%, and
+  most in the shortest runs.
 
-NOTES.md has the open questions about the spec, and what we decided where it's silent.
+NOTES.md has the questions that the owner decided, and what we decided where the spec is silent.
