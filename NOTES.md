@@ -1,7 +1,15 @@
 # Notes
 
 ## Open questions about the spec
-None is open. The owner has decided these:
+**May a critical change take a slot that's reserved for sweeps?** The ticket for `--critical-first`
+lets only parity go ahead of a critical change. But then heavy editing of a critical range would
+take the sweeps' share, against SPEC.md and rule 3, and could shut out every sweep, against rule 8.
+The ticket doesn't name those rules, so we kept them: a reserved slot still carries a sweep page,
+and the change goes in the first slot that's neither reserved nor needed for parity. At the default
+share, reserved slots are never next to each other, so that's one slot later unless parity is due.
+To let it go sooner, the owner would have to say how far the sweeps may fall behind their share.
+
+The owner has decided these:
 - **The mirror judges each page's date alone,** when it arrives or is recovered. A sweep's pages all
   have one date, so if the sweep takes longer to send than the clock is over the limit, its last
   page still confirms the range. The report warns of the earlier ones, and all of that plant's
@@ -42,6 +50,9 @@ down for it, so the restored records are newer than all that the plant sent befo
    run or short the spells.
 8. Critical ranges never shut out another range: every range is swept in every round, and rule 6
    still holds.
+9. With `--critical-first`, a plant never sends an ordinary change ahead of a critical one that's
+   waiting.
+10. A change that's overtaken is never dropped. If the plant stays up, it's sent once there's room.
 
 ## Other rules
 - Keys are numbers below 2^32, in equal ranges that both ends agree on in advance. The mirror
@@ -50,7 +61,13 @@ down for it, so the restored records are newer than all that the plant sent befo
 - A record is at most 1,000 bytes, so that it fits in one packet. No frame is over 1,400 bytes.
 - A sweep that's at the same revision as the mirror's copy, with no restore between them, isn't
   newer, and doesn't delete it.
-- If a key is edited again before its change is sent, only its latest value is sent.
+- Waiting changes stand oldest first. With `--critical-first`, those to any of the plant's critical
+  ranges stand ahead of the others, after a restart or a restore too. A packet takes changes from
+  the front, and stops at the first that doesn't fit.
+- If a key is edited again before its change is sent, it keeps its place, and only its latest value
+  is sent.
+- `--critical-first` is accepted with no `--critical`. It changes nothing at a plant where no range
+  is critical, or all are.
 - Sweeps of an unchanged range fill each other's gaps. Once the mirror has that revision, any one
   page renews the range's freshness.
 - The mirror waits for the rest of an unfinished sweep while up to 16,384 other pages of its range
