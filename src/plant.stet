@@ -1,5 +1,6 @@
 // A plant's node: it keeps the records, and chooses the packet for each slot on its link. It never
 // hears from the office, so nothing here depends on what arrived.
+import ./backlog { Backlog }
 import ./encoder { Encoder }
 import ./labels { Transcript }
 import ./messages { Change, SweepPage }
@@ -20,6 +21,7 @@ pub type Disk {
   pub readonly sources: List<Source>,  // One for each range.
   pub readonly era: Era = first_era,
   boots: Size = 0,
+  pub readonly critical_ranges: Set<Int>,
   pub readonly round: Round,
   // It's saved, so that restarts can't keep the plant on one part of its round.
   pub readonly next_turn: Int = 0,
@@ -34,7 +36,7 @@ pub type Disk {
 
 pub fn Disk.new(layout: Layout, critical_ranges: Set<Int> = Set()) -> Disk {
   round = Round.new(layout.range_count, critical_ranges)
-  Disk { layout, sources: List.filled(layout.range_count, Source.new()), round }
+  Disk { layout, sources: List.filled(layout.range_count, Source.new()), critical_ranges, round }
 }
 
 // Stores the value, or deletes the record if it's none. Only a sweep will tell the mirror.
@@ -57,10 +59,7 @@ pub type Plant {
   pub readonly schedule: Schedule,
   pub readonly slot: Size = 0,
   pub readonly encoder: Encoder,
-  // The keys whose changes haven't been sent, oldest first. However often a key is edited, it's
-  // here once, so an overloaded link can't make the queue outgrow the keys.
-  unsent: Deque<RecordKey> = Deque(),
-  is_unsent: Set<RecordKey> = Set(),
+  unsent: Backlog = Backlog.new(),
   pub readonly sweep: Deque<SweepPage> = Deque(),  // What's left of the sweep that's being sent.
 }
   claim @encoder.interleaving == @schedule.interleaving and @encoder.is_dealt_evenly()
@@ -116,10 +115,17 @@ pub fn Plant.write(edit self, key: RecordKey, take value: Value?) {
   }
 
   @disk.write(key, value)
-  if @is_unsent.add(key) { @unsent.push_back(key) }
+  @unsent.add(key, is_urgent: @is_urgent(key))
 }
 
-pub fn Plant.unsent_count(self) -> Size { @unsent.size }
+// Whether a change to this key goes ahead of the ordinary ones.
+fn Plant.is_urgent(self, key: RecordKey) -> Bool {
+  @schedule.critical_first
+    and @disk.layout.range_of(key) is some(range)
+    and @disk.critical_ranges.has(range)
+}
+
+pub fn Plant.unsent_count(self) -> Size { @unsent.count() }
 
 // Fills the next slot. Sweeps get their reserved slots, and any that nothing else wants.
 pub fn Plant.send(edit self, now: Moment) -> Sent {
@@ -127,7 +133,7 @@ pub fn Plant.send(edit self, now: Moment) -> Sent {
   claim identical(@disk.sources, old @disk.sources) and @disk.layout == old @disk.layout
   claim @disk.era == old @disk.era and identical(@disk.round, old @disk.round)
 
-  // However many changes are waiting, a reserved slot carries a sweep.
+  // However many changes are waiting, even urgent ones, a reserved slot carries a sweep.
   claim if is_reserved(old @slot, @schedule.sweep_share) {
     result.traffic == :sweep and wire.open(result.frame)?.body is some(:message(_, :sweep(_)))
   }
@@ -163,7 +169,7 @@ pub fn Plant.send(edit self, now: Moment) -> Sent {
   @slot += 1
   if not is_sweep_due {
     if @encoder.frame_parity() is some(frame) { return Sent { traffic: :parity, frame } }
-    if not @unsent.is_empty() {
+    if @unsent.count() > 0 {
       changes = @next_changes()
       return Sent { traffic: :changes, frame: @encoder.frame_message(:changes(changes)) }
     }
@@ -174,7 +180,7 @@ pub fn Plant.send(edit self, now: Moment) -> Sent {
 }
 
 fn Plant.next_changes(edit self) -> List<Change> {
-  claim identical(self, Plant { ..old self, unsent: @unsent, is_unsent: @is_unsent })
+  claim identical(self, Plant { ..old self, unsent: @unsent })
   claim every change in result {
     @disk.layout.range_of(change.key) is some(index)
       and change == @disk.sources[index].change_for(change.key)
@@ -188,8 +194,7 @@ fn Plant.next_changes(edit self) -> List<Change> {
     used += packed_size(change.value?.size else 0)
     if used > page_bytes { break }
     changes.push(change)
-    @is_unsent.swap_remove(key)
-    @unsent.pop_front()
+    @unsent.remove_first()
   }
 
   changes
@@ -219,7 +224,7 @@ fn Plant.begin_sweep(edit self, now: Moment) {
 
 // It has no changes, pages or parity in hand.
 pub spec fn Plant.has_just_started(self) -> Bool {
-  @unsent.is_empty() and @sweep.is_empty() and @encoder.uncovered() == 0
+  @unsent.count() == 0 and @sweep.is_empty() and @encoder.uncovered() == 0
 }
 
 // The frames that were sent are labeled truly, and the plant is ready to go on from them.

@@ -6,9 +6,17 @@ import ./schedule { Share, leaves_room_for_changes }
 const layout = Layout { range_count: 3, keys_per_range: 10 }
 
 // Its parity is too rare to appear in a short test.
-fn plant_with_share(sweep_share: Share, critical_ranges: Set<Int> = Set()) -> Plant {
+fn plant_with_share(
+  sweep_share: Share,
+  critical_ranges: Set<Int> = Set(),
+  critical_first: Bool = false,
+) -> Plant {
   interleaving = Interleaving { group_size: 32, depth: 8 }
-  Plant.boot(Disk.new(layout, critical_ranges), Schedule { sweep_share, interleaving })
+  Plant.boot(Disk.new(layout, critical_ranges), Schedule {
+    sweep_share,
+    interleaving,
+    critical_first,
+  })
 }
 
 fn filler(size: Size) -> Value { List.filled(size, u8(1)) }
@@ -131,14 +139,76 @@ test "a restart in a critical range's sweep goes on with the next sweep, and doe
   }
 }
 
+// It has used its first slot, and the next 99 aren't reserved.
+fn critical_first_plant(critical_ranges: [Int]) -> Plant {
+  var plant = plant_with_share(1, Set.of(critical_ranges), critical_first: true)
+  _ = plant.next_message()
+  plant
+}
+
+test "critical changes go first, oldest first whichever range they're in, and others fill up" {
+  var plant = critical_first_plant([0, 2])
+  for key in [15, 21, 11, 3, 22, 21, 15] { plant.write(u32(key), filler(500)) }
+  expect plant.unsent_count() == 5
+  expect plant.summarize(3) == ["changes [21, 3]", "changes [22, 15]", "changes [11]"]
+}
+
+test "a small ordinary change doesn't slip past a critical one that doesn't fit" {
+  var plant = critical_first_plant([2])
+  plant.write(1, none)
+  for key in [21, 22] { plant.write(u32(key), filler(600)) }
+  expect plant.summarize(2) == ["changes [21]", "changes [22, 1]"]
+}
+
+test "an overtaken change waits for as long as critical ones leave no room, and is then sent" {
+  var plant = critical_first_plant([2])
+  plant.write(1, filler(600))
+  for _ in 0..50 {
+    plant.write(21, filler(600))
+    expect plant.summarize(1) == ["changes [21]"]
+  }
+
+  plant.write(21, filler(5))
+  expect plant.summarize(1) == ["changes [21, 1]"] and plant.unsent_count() == 0
+}
+
+test "a critical change waits for parity that's due and for a reserved slot, and for nothing else" {
+  interleaving = Interleaving { group_size: 3, depth: 1 }
+  schedule = Schedule { sweep_share: 25, interleaving, critical_first: true }
+  var plant = Plant.boot(Disk.new(layout, Set.of([2])), schedule)
+  for _ in 0..3 { _ = plant.next_message() }
+  for key in [1, 21] { plant.write(u32(key), filler(600)) }
+  expect plant.send(Moment.epoch()).traffic == :parity
+  expect plant.summarize(3) == ["sweep from 10 []", "changes [21]", "changes [1]"]
+}
+
+test "a restart or a restore loses both kinds of change, and critical ones still go first" {
+  var plant = critical_first_plant([2])
+  backup = copy plant.disk
+  for key in [1, 21] { plant.write(u32(key), filler(5)) }
+  if each(false, true) {
+    plant.restart()
+  } else {
+    plant = Plant.restore(backup, plant.schedule, Moment.from_seconds(9))
+  }
+
+  expect plant.unsent_count() == 0 and plant.next_message() is :sweep(_)
+  for key in [2, 1, 21] { plant.write(u32(key), filler(5)) }
+  expect plant.summarize(1) == ["changes [21, 2, 1]"]
+}
+
 test "under a flood of edits and restarts, every run of slots has its share of sweeps" (
   sweep_share: Share,
   group_size: GroupSize,
   restart_slot: u8,
+  critical_first: Bool,
 ) {
   interleaving = Interleaving { group_size, depth: 3 }
   if not leaves_room_for_changes(sweep_share, group_size) { return }
-  var plant = Plant.boot(Disk.new(layout), Schedule { sweep_share, interleaving })
+
+  // The critical edits alone are more than the link can carry.
+  disk = Disk.new(layout, if critical_first { Set.of([0, 2]) } else { Set() })
+  var plant = Plant.boot(disk, Schedule { sweep_share, interleaving, critical_first })
   var sweeps_before: List<Int> = [0]
   for slot in 0..120 {
     if slot == restart_slot { plant.restart() }

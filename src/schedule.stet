@@ -10,8 +10,11 @@ pub fn leaves_room_for_changes(sweep_share: Share, group_size: GroupSize) -> Boo
   sweep_share * (group_size + 1) < 100 * group_size
 }
 
-pub data Schedule { sweep_share: Share, interleaving: Interleaving }
-  where leaves_room_for_changes(sweep_share, interleaving.group_size)
+pub data Schedule {
+  sweep_share: Share,
+  interleaving: Interleaving,
+  critical_first: Bool = false,  // Changes to critical ranges go ahead of the other changes.
+} where leaves_room_for_changes(sweep_share, interleaving.group_size)
 
 // Spreads the reserved slots evenly. Slots are counted from the plant's last start, and the share
 // is rounded up, so that even constant restarts cost the sweeps none of it.
