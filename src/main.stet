@@ -57,6 +57,8 @@ data Options {
   target: Target?,  // the oldest that every range should get; exits with 3 if one misses it
   // sweep the range that holds KEY more often, with TIME as its target
   critical: List<(PlantCount, Int, Target)>,
+  // send changes to critical ranges ahead of the others; sweeps keep their share
+  critical_first: Bool,
   allowed_over: Span = 0s,  // how long each range may be over its target in all
 }
   where ranges <= key_space / range_keys, "--ranges times --range-keys is more than 2^32",
@@ -117,7 +119,7 @@ fn Options.scenario(self) -> Scenario {
   Scenario {
     plant_count: @plants,
     layout: Layout { range_count: @ranges, keys_per_range: @range_keys },
-    schedule: Schedule { sweep_share: @sweep_share, interleaving },
+    schedule: Schedule { sweep_share: @sweep_share, interleaving, critical_first: @critical_first },
     slots_per_second: @rate,
     conditions: Conditions { loss: @loss, burst: @burst, damage: @damage, jitter: @jitter },
     workload: Workload { edits_per_second: @edits, record_bytes: @record_bytes },

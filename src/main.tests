@@ -58,13 +58,14 @@ test "every option reaches the scenario" {
     + " --cut 2 22s 23s --restart 4 24s 25s --restart-office 26s 27s --wipe-office 28s 29s"
     + " --clock-ahead 3 30s --clock-ahead 1 31s --clock-limit 32s"
     + " --restore 2 35s 33s 34s --restore 4 38s 36s 37s --target 39s --allowed-over 40s"
-    + " --critical 3 29 41s --critical 1 6 42s"
+    + " --critical 3 29 41s --critical 1 6 42s --critical-first"
   expect scenario_for(arguments) == Scenario {
     plant_count: 4,
     layout: Layout { range_count: 5, keys_per_range: 6 },
     schedule: Schedule {
       sweep_share: 11,
       interleaving: Interleaving { group_size: 12, depth: 13 },
+      critical_first: true,
     },
     slots_per_second: 10,
     conditions: Conditions { loss: 14.0, burst: 15.0, damage: 16.0, jitter: 17ms },
@@ -579,5 +580,204 @@ test "critical ranges that can't work are refused" with scenarios {
       "--critical 1 0 30s --critical 1 499 1m",
       "--critical is given twice for one range",
     )
+  })
+}
+
+const perfect_link = "--uptime 0s --loss 0 --damage 0"
+
+test "critical changes go first, and the sweeps keep their share" with scenarios {
+  arguments = "--plants 1 {perfect_link} --ranges 3 --range-keys 30 --record-bytes 500 --edits 70"
+    + " --sweep-share 10 --duration 4s --critical 1 60 3s --critical-first --seed 2341"
+  expected = """
+    After 4.0s, with 0 restarts at the office
+
+    Plant 1: 276 edits, 0 restarts, 27 changes waiting
+      80 packets sent: 80.0% changes, 10.0% parity, 10.0% sweep
+      0 lost, 0 damaged, 0 recovered, 0 deletions inferred
+      keys   records  differ  fresh as of  age over the run
+      0-29        24      17      unknown  ········································
+      30-59       20      10      unknown  ········································
+      60-89       23       0     4.0s ago  ···································█████
+      keys   target  worst age  time over   longest spell  verdict
+      60-89    3.0s    unknown       1.0s  1.0s from 3.0s  missed
+
+    The mirror knows that it has every edit made before "fresh as of". Only the simulation
+    knows how many records differ from the plant's.
+    In the ages, █ is up to 4.0s old, and · means no complete sweep yet.
+
+    Targets: 0 met, 1 missed
+
+    """
+  with_tool(() => { expect report_of(arguments, exit_code: 3) == expected })
+}
+
+test "parity that's due goes before critical changes" with scenarios {
+  arguments = "--plants 1 {perfect_link} --ranges 3 --range-keys 40 --edits 400 --sweep-share 1"
+    + " --parity-group 4 --parity-depth 2 --duration 4s --critical 1 80 3s --critical-first"
+    + " --seed 1"
+  expected = """
+    After 4.0s, with 0 restarts at the office
+
+    Plant 1: 1,580 edits, 0 restarts, 63 changes waiting
+      80 packets sent: 78.8% changes, 20.0% parity, 1.3% sweep
+      0 lost, 0 damaged, 0 recovered, 0 deletions inferred
+      keys    records  differ  fresh as of  age over the run
+      0-39         36      37      unknown  ········································
+      40-79        32      20      unknown  ········································
+      80-119       25       7      unknown  ········································
+      keys    target  worst age  time over   longest spell  verdict
+      80-119    3.0s    unknown       1.0s  1.0s from 3.0s  missed
+
+    The mirror knows that it has every edit made before "fresh as of". Only the simulation
+    knows how many records differ from the plant's.
+    In the ages, · means no complete sweep yet.
+
+    Targets: 0 met, 1 missed
+
+    """
+  with_tool(() => { expect report_of(arguments, exit_code: 3) == expected })
+}
+
+test "changes to two critical ranges go oldest first, and can leave no room for the others"
+    with scenarios {
+  arguments = "--plants 1 {perfect_link} --ranges 3 --range-keys 20 --record-bytes 700 --edits 100"
+    + " --sweep-share 1 --duration 3s --critical 1 20 2s --critical 1 0 2s --critical-first"
+    + " --seed 1"
+  expected = """
+    After 3.0s, with 0 restarts at the office
+
+    Plant 1: 295 edits, 0 restarts, 33 changes waiting
+      60 packets sent: 98.3% changes, 0.0% parity, 1.7% sweep
+      0 lost, 0 damaged, 0 recovered, 0 deletions inferred
+      keys   records  differ  fresh as of  age over the run
+      0-19        14      10      unknown  ········································
+      20-39       19       8      unknown  ········································
+      40-59        0      16      unknown  ········································
+      keys   target  worst age  time over   longest spell  verdict
+      0-19     2.0s    unknown       1.0s  1.0s from 2.0s  missed
+      20-39    2.0s    unknown       1.0s  1.0s from 2.0s  missed
+
+    The mirror knows that it has every edit made before "fresh as of". Only the simulation
+    knows how many records differ from the plant's.
+    In the ages, · means no complete sweep yet.
+
+    Targets: 0 met, 2 missed
+
+    """
+  with_tool(() => { expect report_of(arguments, exit_code: 3) == expected })
+}
+
+test "--critical-first changes nothing at a plant that has no critical range" with scenarios {
+  arguments = "--plants 2 {perfect_link} --ranges 2 --range-keys 30 --record-bytes 500 --edits 80"
+    + " --sweep-share 1 --duration 3s --critical 1 30 2s --critical-first --seed 1"
+  expected = """
+    After 3.0s, with 0 restarts at the office
+
+    Plant 1: 236 edits, 0 restarts, 15 changes waiting
+      60 packets sent: 98.3% changes, 0.0% parity, 1.7% sweep
+      0 lost, 0 damaged, 0 recovered, 0 deletions inferred
+      keys   records  differ  fresh as of  age over the run
+      0-29        21      13      unknown  ········································
+      30-59       18       5      unknown  ········································
+      keys   target  worst age  time over   longest spell  verdict
+      30-59    2.0s    unknown       1.0s  1.0s from 2.0s  missed
+
+    Plant 2: 236 edits, 0 restarts, 13 changes waiting
+      60 packets sent: 98.3% changes, 0.0% parity, 1.7% sweep
+      0 lost, 0 damaged, 0 recovered, 0 deletions inferred
+      keys   records  differ  fresh as of  age over the run
+      0-29        22       9      unknown  ········································
+      30-59       18       8      unknown  ········································
+
+    The mirror knows that it has every edit made before "fresh as of". Only the simulation
+    knows how many records differ from the plant's.
+    In the ages, · means no complete sweep yet.
+
+    Targets: 0 met, 1 missed
+
+    """
+  with_tool(() => { expect report_of(arguments, exit_code: 3) == expected })
+}
+
+test "critical changes still go first after a restart and a restore" with scenarios {
+  arguments = "--plants 1 {perfect_link} --ranges 2 --range-keys 30 --record-bytes 500 --edits 80"
+    + " --sweep-share 1 --duration 8s --critical 1 30 5s --restart 1 2s 1s --restore 1 4s 1s 1s"
+    + " --critical-first --seed 4"
+  expected = """
+    After 8.0s, with 0 restarts at the office
+
+    Plant 1: 476 edits, 1 restart, 1 restore, 12 changes waiting
+      120 packets sent: 97.5% changes, 0.0% parity, 2.5% sweep
+      0 lost, 0 damaged, 0 recovered, 0 deletions inferred
+      keys   records  differ  fresh as of  age over the run
+      0-29        25      12      unknown  ········································
+      30-59       26       6      unknown  ········································
+      keys   target  worst age  time over   longest spell  verdict
+      30-59    5.0s    unknown       3.0s  3.0s from 5.0s  missed
+
+    The mirror knows that it has every edit made before "fresh as of". Only the simulation
+    knows how many records differ from the plant's.
+    In the ages, · means no complete sweep yet.
+
+    Targets: 0 met, 1 missed
+
+    """
+  with_tool(() => { expect report_of(arguments, exit_code: 3) == expected })
+}
+
+test "the changes that were overtaken are all sent once the editing stops" with scenarios {
+  arguments = "--plants 1 {perfect_link} --ranges 2 --range-keys 30 --record-bytes 500 --edits 80"
+    + " --edits-end 2s --sweep-share 1 --duration 20s --critical 1 30 10s --critical-first --seed 1"
+  expected = """
+    After 20.0s, with 0 restarts at the office
+
+    Plant 1: 160 edits, 0 restarts, 0 changes waiting
+      400 packets sent: 10.8% changes, 10.0% parity, 79.3% sweep
+      0 lost, 0 damaged, 0 recovered, 0 deletions inferred
+      keys   records  differ  fresh as of  age over the run
+      0-29        22       0     0.6s ago  ·······▃▁▂▁▂▁▂▃▁▂▁▂▁▂▃▁▂▁▂▁▂▃▁▂▁▂▁▂▃▁▂▁▂
+      30-59       24       0     0.1s ago  ·····▆▇█▂▁▂▁▂▃▁▂▁▂▁▂▁▂▃▁▂▁▂▁▂▃▁▂▁▂▁▂▃▁▂▁
+      keys   target  worst age  time over  longest spell  verdict
+      30-59   10.0s       1.5s       0.0s           none  met
+
+    The mirror knows that it has every edit made before "fresh as of". Only the simulation
+    knows how many records differ from the plant's.
+    In the ages, █ is up to 4.0s old, and · means no complete sweep yet.
+
+    Targets: 1 met, 0 missed
+
+    """
+  with_tool(() => { expect report_of(arguments) == expected })
+}
+
+test "--critical-first needs no critical range" with scenarios {
+  arguments = "--plants 1 --ranges 3 --range-keys 200 {perfect_link} --edits 300 --duration 1m"
+    + " --critical-first"
+  expected = """
+    After 1m00s, with 0 restarts at the office
+
+    Plant 1: 17,985 edits, 0 restarts, 212 changes waiting
+      1,200 packets sent: 64.3% changes, 10.7% parity, 25.0% sweep
+      0 lost, 0 damaged, 0 recovered, 0 deletions inferred
+      keys     records  differ  fresh as of  age over the run
+      0-199        157      97     8.8s ago  ··▃▄▅▆▇█▃▃▄▅▆▇█▃▃▄▅▆▇█▃▄▅▅▆▇█▃▄▅▆▆▇█▃▄▅▆
+      200-399      159      67     5.2s ago  ····▃▄▅▆▇▇█▃▄▅▆▇██▃▄▅▆▇█▃▃▄▅▆▇█▃▄▄▅▆▇█▃▄
+      400-599      166      41    12.4s ago  ······▃▄▅▅▆▇█▃▄▅▅▆▇█▃▄▅▆▆▇█▃▄▅▆▇██▃▄▅▆▇█
+
+    The mirror knows that it has every edit made before "fresh as of". Only the simulation
+    knows how many records differ from the plant's.
+    In the ages, █ is up to 13.6s old, and · means no complete sweep yet.
+
+    """
+  with_tool(() => { expect report_of(arguments) == expected })
+}
+
+test "--help describes --critical-first, which takes no value" with scenarios {
+  with_tool(() => {
+    help = report_of("--help")
+    line = help.lines().first_where(each => each.contains("--critical-first")) else panic("no line")
+    expect line.words().list().join(" ")
+      == "--critical-first send changes to critical ranges ahead of the others; sweeps keep their share"
+    expect run_command("--critical-first 1").exit_code == 2
   })
 }
