@@ -1,3 +1,4 @@
+import random
 import ./encoder { GroupSize, Interleaving }
 import ./messages { Message }
 import ./records { max_value_bytes }
@@ -224,4 +225,100 @@ test "under a flood of edits and restarts, every run of slots has its share of s
   }
 
   expect plant.unsent_count() <= layout.key_count()
+}
+
+type TestKey = Int where 0 <= it < 30
+type Step = put(TestKey, size: u8) | delete(TestKey) | send | restart | restore
+
+// A plant beside a slow model of its changes, which keeps one list and sorts it for each packet.
+type Modeled {
+  plant: Plant,
+  goes_first: List<Int>,    // The ranges whose changes do.
+  waiting: List<Int> = [],  // Oldest first.
+  held: List<Value?> = List.filled(30, none),
+  now: Moment = Moment.epoch(),
+}
+
+fn Modeled.new(critical: [Int], critical_first: Bool) -> Modeled {
+  interleaving = Interleaving { group_size: 3, depth: 2 }
+  schedule = Schedule { sweep_share: 20, interleaving, critical_first }
+  Modeled {
+    plant: Plant.boot(Disk.new(layout, Set.of(critical)), schedule),
+    goes_first: critical.filter(_ => critical_first),
+  }
+}
+
+fn Modeled.write(edit self, key: Int, value: Value?) {
+  @plant.write(u32(key), value)
+  @held[key] = value
+  @waiting.push_unique(key)
+}
+
+fn Modeled.next_keys(self) -> List<Int> {
+  var keys = @waiting.sorted_by(key => not @goes_first.has(key / 10))
+  while keys.sum(key => 20 + (@held[key]?.size else 0)) > 1100 { keys.pop() }
+  keys
+}
+
+fn Modeled.send(edit self) {
+  is_sweep_due = @plant.slot % 5 == 0
+  packet = wire.open(@plant.send(@now).frame) else panic("a new frame is intact")
+  match packet.body {
+    :parity(_) => { expect not is_sweep_due }
+    :message(_, :sweep(_)) => { expect is_sweep_due or @waiting.is_empty() }
+    :message(_, :changes(changes)) => {
+      keys = @next_keys()
+      expect not is_sweep_due and not keys.is_empty()
+      expect changes.map(change => Int(change.key)) == keys
+      expect changes.all(change => change.value == @held[Int(change.key)])
+      @waiting.retain(key => not keys.has(key))
+    }
+  }
+}
+
+fn Modeled.take_step(edit self, step: Step) {
+  @now += 1s
+  match step {
+    :put(key, size) => @write(key, List.filled(3 * Int(size), u8.wrap(@now.seconds())))
+    :delete(key) => @write(key, none)
+    :send => @send()
+    :restart => @plant.restart()
+    :restore => @plant = Plant.restore(@plant.disk, @plant.schedule, @now)
+  }
+
+  if step is :restart | :restore { @waiting.clear() }
+  expect @plant.unsent_count() == @waiting.size
+}
+
+// Over half of the slots are free for changes, and each of those takes at least one.
+fn Modeled.expect_to_drain(edit self) {
+  for _ in 0..2 * @waiting.size + 5 { @take_step(:send) }
+  expect @waiting.is_empty()
+}
+
+test "changes go out as the model says, and none is dropped" (
+  is_critical: [Bool; 3],
+  critical_first: Bool,
+  steps: List<Step>,
+) {
+  var modeled = Modeled.new([0, 1, 2].filter(range => is_critical[range]), critical_first)
+  for step in steps { modeled.take_step(step) }
+  modeled.expect_to_drain()
+}
+
+test "the same holds in long runs, with more edits than the link can carry" {
+  chosen = each(0..8)
+  critical = [0, 1, 2].filter(range => ((chosen >> range) & 1) == 1)
+  var modeled = Modeled.new(critical, each(false, true)), rng = random.new(chosen)
+  for _ in 0..1000 {
+    modeled.take_step(match rng.below(200) {
+      0..=109 => :put(rng.below(30), u8(rng.below(256)))
+      110..=129 => :delete(rng.below(30))
+      130..=197 => :send
+      198 => :restart
+      else => :restore
+    })
+  }
+
+  modeled.expect_to_drain()
 }

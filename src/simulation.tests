@@ -390,3 +390,33 @@ test "a range that's lost and confirmed again in one slot is never unknown" {
   findings = after(scenario, 3s).sites[1].watches[0].findings_at(Moment.epoch() + 3s)
   expect findings == Findings { worst_age: 400ms }
 }
+
+const critical_first = Scenario {
+  ..plain,
+  schedule: Schedule { ..plain.schedule, critical_first: true },
+  critical: Map.of_pairs([((0, 0), 5s), ((1, 1), 5s)]),
+}
+
+test "a flood of critical edits leaves the sweeps their share, and every range fresh" {
+  workload = Workload { edits_per_second: 200.0, record_bytes: 600 }
+  simulation = after(Scenario { ..critical_first, workload }, 20s)
+  for index, site in simulation.sites {
+    expect site.tally.sent_as(:sweep) == 50 and site.plant.unsent_count() > 8
+    expect simulation.is_fresh_since(index, 14s)
+  }
+}
+
+test "with critical changes first, the mirror is honest through any trouble, and catches up" {
+  var simulation = Simulation.new(Scenario {
+    ..critical_first,
+    workload: Workload { edits_per_second: 9.0, record_bytes: 1000 },
+    conditions: stormy,
+    planned_restores: [restore_at(15s, 1s, 5s)],
+    random_restarts: RandomOutages { mean_uptime: 20s, length: 1s },
+    edits_end: 40s,
+    seed: each(1..=3),
+  })
+
+  simulation.run_audited(90s)
+  expect simulation.total_differences() == 0 and simulation.sites[1].tally.recovered > 0
+}
