@@ -4,10 +4,16 @@
 import ./records { RecordKey }
 
 pub type Backlog {
-  urgent: Deque<RecordKey> = Deque(),
-  others: Deque<RecordKey> = Deque(),
+  pub readonly urgent: Deque<RecordKey> = Deque(),
+  pub readonly others: Deque<RecordKey> = Deque(),
   is_waiting: Set<RecordKey> = Set(),
 }
+  claim every key: RecordKey {
+    @keys().count(each => each == key) == Int(@is_waiting.has(key))
+  }
+  claim @is_waiting.size == @urgent.size + @others.size
+
+pub spec fn Backlog.keys(self) -> [RecordKey] { @urgent.items() + @others.items() }
 
 pub fn Backlog.new() -> Backlog { Backlog {} }
 
@@ -15,6 +21,10 @@ pub fn Backlog.count(self) -> Size { @is_waiting.size }
 
 // A key that's already waiting keeps its place.
 pub fn Backlog.add(edit self, key: RecordKey, is_urgent: Bool) {
+  spec is_new = not (old self).keys().has(key)
+  claim @urgent.items() == (old @urgent).items() + if is_new and is_urgent { [key] } else { [] }
+  claim @others.items() == (old @others).items() + if is_new and not is_urgent { [key] } else { [] }
+
   if not @is_waiting.add(key) { return }
   if is_urgent { @urgent.push_back(key) } else { @others.push_back(key) }
 }
@@ -22,6 +32,10 @@ pub fn Backlog.add(edit self, key: RecordKey, is_urgent: Bool) {
 pub fn Backlog.first(self) -> RecordKey? { @urgent.first() else @others.first() }
 
 pub fn Backlog.remove_first(edit self) {
+  claim @keys() == (old self).keys()[1..]
+  claim every key in @urgent { (old @urgent).has(key) }
+  claim every key in @others { (old @others).has(key) }
+
   key = @urgent.pop_front() else @others.pop_front() else panic("no change is waiting")
   @is_waiting.swap_remove(key)
 }

@@ -64,6 +64,8 @@ pub type Plant {
 }
   claim @encoder.interleaving == @schedule.interleaving and @encoder.is_dealt_evenly()
   claim @encoder.era == @disk.era
+  claim every key in @unsent.urgent { @goes_first(key) }
+  claim every key in @unsent.others { not @goes_first(key) }
 
 pub fn Plant.boot(take disk: Disk, schedule: Schedule) -> Plant {
   claim result.has_just_started() and result.has_sent(Transcript { frames: [] })
@@ -77,6 +79,8 @@ pub fn Plant.boot(take disk: Disk, schedule: Schedule) -> Plant {
 pub fn Plant.restore(take backup: Disk, schedule: Schedule, now: Moment) -> Plant {
   claim identical(result.disk.sources, old backup.sources) and result.disk.era == now
   claim result.disk.layout == old backup.layout and result.slot == 0 and result.has_just_started()
+  claim result.schedule == schedule
+  claim identical(result.disk.critical_ranges, old backup.critical_ranges)
 
   // Its parity groups are new, whatever was sent in earlier eras.
   claim every sent: Transcript {
@@ -90,6 +94,7 @@ pub fn Plant.restore(take backup: Disk, schedule: Schedule, now: Moment) -> Plan
 // Loses all that isn't on the disk. The changes that weren't sent are left for the sweeps.
 pub fn Plant.restart(edit self) {
   claim @slot == 0 and identical(@disk.sources, old @disk.sources) and @has_just_started()
+  claim @schedule == old @schedule and identical(@disk.critical_ranges, old @disk.critical_ranges)
   claim every sent: Transcript {
     if (old self).has_sent(sent) { @has_sent(sent) }
   }
@@ -110,6 +115,14 @@ pub fn Plant.write(edit self, key: RecordKey, take value: Value?) {
   claim @slot == old @slot and @schedule == old @schedule
   claim identical(@sweep, old @sweep) and @disk.next_turn == old @disk.next_turn
   claim identical(@disk.round, old @disk.round)
+
+  // A key that's waiting keeps its place. Any other goes behind those of its own kind.
+  spec waiting = (old @unsent).keys()
+  spec place = if (old self).goes_first(key) { (old @unsent).urgent.size } else { waiting.size }
+  claim @unsent.keys()
+    == if waiting.has(key) { waiting } else { waiting[..place] + [key] + waiting[place..] }
+  claim identical(@disk.critical_ranges, old @disk.critical_ranges)
+
   claim every sent: Transcript {
     if (old self).has_sent(sent) { @has_sent(sent) }
   }
@@ -120,6 +133,8 @@ pub fn Plant.write(edit self, key: RecordKey, take value: Value?) {
 
 // Whether a change to this key goes ahead of the ordinary ones.
 fn Plant.is_urgent(self, key: RecordKey) -> Bool {
+  claim result == @goes_first(key)
+
   @schedule.critical_first
     and @disk.layout.range_of(key) is some(range)
     and @disk.critical_ranges.has(range)
@@ -160,6 +175,27 @@ pub fn Plant.send(edit self, now: Moment) -> Sent {
     identical(@sweep, old @sweep) and @disk.next_turn == old @disk.next_turn
   }
 
+  // Rule 10: a change only stops waiting when it's sent. Only a reserved slot or parity holds up
+  // the first in line.
+  claim if wire.open(result.frame)?.body is some(:message(_, :changes(changes))) {
+    @took_changes(old self, changes)
+  } else {
+    identical(@unsent, old @unsent)
+      and (@unsent_count() == 0
+        or is_reserved(old @slot, @schedule.sweep_share)
+        or wire.open(result.frame)?.body is some(:parity(_)))
+  }
+
+  // Rule 9: no critical change is behind an ordinary one in the packet, or left waiting by it.
+  claim identical(@disk.critical_ranges, old @disk.critical_ranges)
+  claim if wire.open(result.frame)?.body is some(:message(_, :changes(changes))) {
+    every at, change in changes {
+      @goes_first(change.key)
+        or ((every later in changes[at..] { not @goes_first(later.key) })
+          and every key in @unsent.keys() { not @goes_first(key) })
+    }
+  }
+
   // With no changes waiting, sweeps get every slot but one of parity for each full group.
   claim if (old self).unsent_count() == 0 { @unsent_count() == 0 and result.traffic != :changes }
   claim @encoder.uncovered() - (old @encoder).uncovered()
@@ -187,9 +223,13 @@ fn Plant.next_changes(edit self) -> List<Change> {
   }
 
   claim result.sum(change => packed_size(change.value?.size else 0)) <= page_bytes
+  claim if (old self).unsent_count() > 0 { @took_changes(old self, result) }
 
   var changes = List<Change>(), used = 0
   while @unsent.first() is some(key) {
+    invariant changes.map(change => change.key) + @unsent.keys() == (old @unsent).keys()
+    invariant used == changes.sum(change => packed_size(change.value?.size else 0)) <= page_bytes
+
     change = @disk.source_of(key).change_for(key)
     used += packed_size(change.value?.size else 0)
     if used > page_bytes { break }
@@ -254,4 +294,23 @@ spec fn Plant.took_page(self, before: Plant, page: SweepPage, now: Moment) -> Bo
   } else {
     @disk.next_turn == turn and pages == before.sweep.items()
   }
+}
+
+// The option is on, and the key is in a critical range.
+spec fn Plant.goes_first(self, key: RecordKey) -> Bool {
+  @schedule.critical_first and any range in 0..@disk.layout.range_count {
+    @disk.critical_ranges.has(range) and @disk.layout.range(range).has(key)
+  }
+}
+
+// The changes were the first in line, up to one that didn't fit, and have their keys' latest
+// values.
+spec fn Plant.took_changes(self, before: Plant, changes: [Change]) -> Bool {
+  used = changes.sum(change => packed_size(change.value?.size else 0))
+  changes.size >= 1
+    and changes.map(change => change.key) + @unsent.keys() == before.unsent.keys()
+    and (every change in changes { change.value == @disk.get(change.key) })
+    and if @unsent.keys().first() is some(next) {
+      used + packed_size(@disk.get(next)?.size else 0) > page_bytes
+    }
 }
