@@ -189,11 +189,7 @@ pub fn Plant.send(edit self, now: Moment) -> Sent {
   // Rule 9: no critical change is behind an ordinary one in the packet, or left waiting by it.
   claim identical(@disk.critical_ranges, old @disk.critical_ranges)
   claim if wire.open(result.frame)?.body is some(:message(_, :changes(changes))) {
-    every at, change in changes {
-      @goes_first(change.key)
-        or ((every later in changes[at..] { not @goes_first(later.key) })
-          and every key in @unsent.keys() { not @goes_first(key) })
-    }
+    (old self).has_critical_first(changes.map(change => change.key) + @unsent.keys())
   }
 
   // With no changes waiting, sweeps get every slot but one of parity for each full group.
@@ -201,6 +197,7 @@ pub fn Plant.send(edit self, now: Moment) -> Sent {
   claim @encoder.uncovered() - (old @encoder).uncovered()
     == if result.traffic == :parity { -@schedule.interleaving.group_size } else { 1 }
 
+  proof the_line_has_critical_first(self)
   is_sweep_due = is_reserved(@slot, @schedule.sweep_share)
   @slot += 1
   if not is_sweep_due {
@@ -298,14 +295,35 @@ spec fn Plant.took_page(self, before: Plant, page: SweepPage, now: Moment) -> Bo
 
 // The option is on, and the key is in a critical range.
 spec fn Plant.goes_first(self, key: RecordKey) -> Bool {
+  opaque
+
   @schedule.critical_first and any range in 0..@disk.layout.range_count {
     @disk.critical_ranges.has(range) and @disk.layout.range(range).has(key)
   }
 }
 
+// No key that goes first is behind one that doesn't.
+spec fn Plant.has_critical_first(self, keys: [RecordKey]) -> Bool {
+  opaque
+
+  every at, key in keys {
+    @goes_first(key) or every later in at..keys.size { not @goes_first(keys[later]) }
+  }
+}
+
+proof fn the_line_has_critical_first(plant: Plant) {
+  claim plant.has_critical_first(plant.unsent.keys())
+}
+
 // The changes were the first in line, up to one that didn't fit, and have their keys' latest
 // values.
 spec fn Plant.took_changes(self, before: Plant, changes: [Change]) -> Bool {
+  opaque
+
+  claim if result {
+    changes.map(change => change.key) + @unsent.keys() == before.unsent.keys()
+  }
+
   used = changes.sum(change => packed_size(change.value?.size else 0))
   changes.size >= 1
     and changes.map(change => change.key) + @unsent.keys() == before.unsent.keys()
