@@ -224,6 +224,7 @@ fn Plant.next_changes(edit self) -> List<Change> {
 
   var changes = List<Change>(), used = 0
   while @unsent.first() is some(key) {
+    // Each key that has left the line is in the packet, in the same order.
     invariant changes.map(change => change.key) + @unsent.keys() == (old @unsent).keys()
     invariant used == changes.sum(change => packed_size(change.value?.size else 0)) <= page_bytes
 
