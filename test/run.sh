@@ -82,6 +82,27 @@ expect_caught_up 1000
 grep -qF ' 40.0% sweep' out || fail "the sweeps didn't get their share"
 if grep -q unknown out; then fail "a range was never swept"; fi
 
+# The same, though the critical ranges' edits alone are too many, and go first.
+expect_targets 0 '6 met, 0 missed' --plants 1 --edits 5000 --sweep-share 40 --duration 5m \
+  --uptime 0s --loss 0 --damage 0 --critical 1 0 1m --critical 1 500 1m --critical-first --target 2m
+grep -qF ' 40.0% sweep' out || fail "critical changes took the sweeps' share"
+
+# A million keys are edited for 20s, far faster than the link can carry. Ten ranges are critical.
+run_critical_first() {
+  expect_targets 0 '10 met, 0 missed' --plants 1 --ranges 1000 --range-keys 1000 --rate 2000 \
+    --edits 50000 --edits-end 20s --loss 0 --damage 0 --uptime 0s --duration "$1" \
+    $(seq -f '--critical 1 %g 19s' 0 100000 900000) --critical-first
+}
+
+# Those ten are current, while 400,000 other changes wait.
+run_critical_first 20s
+expect_caught_up 10
+grep -qE ' 4[0-9]{2},[0-9]{3} changes waiting' out || fail "the other changes aren't waiting"
+
+# They're all sent once there's room.
+run_critical_first 60s
+grep -qF ' 0 changes waiting' out || fail "the overtaken changes weren't all sent"
+
 # The deepest and largest groups, with parity as late as it can be. The cut takes 256 sweep pages.
 "$PROGRAM" --plants 1 --parity-depth 256 --parity-group 32 --sweep-share 96 --edits 0 --loss 0 \
   --damage 0 --uptime 0s --cut 1 10s 12800ms --duration 15m > out
