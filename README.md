@@ -39,7 +39,8 @@ Each slot on a plant's link carries one packet (src/plant.stet):
    range at one revision, and the ranges take turns, with more for critical ones.
 2. Otherwise **parity**, if any is due. It's the XOR of `--parity-group` packets that are spaced
    apart, so it repairs a lone burst of up to `--parity-depth` losses, unless a node restarts first.
-3. Otherwise fresh **changes**, if any are waiting.
+3. Otherwise fresh **changes**, if any are waiting. They go oldest first, or critical ones first with
+   `--critical-first`.
 4. Otherwise another sweep page.
 
 The mirror takes whatever is newer than its own copy (src/replica.stet). Once it has every page of a
@@ -90,6 +91,31 @@ it. For ranges of equal size:
 
 A critical range with more records than the others costs them more. So keep critical ranges few and
 small, and use `--target` to see what becomes of the rest.
+
+## Letting critical changes go first
+A critical range's changes wait their turn, unless you add `--critical-first`, which applies to
+every plant. Then the changes to a plant's critical ranges stand first, oldest first, and the others
+behind them. A packet takes changes from the front, and stops at the first that doesn't fit. A key
+that's edited again keeps its place. A restart or a restore still loses the changes that were
+waiting, and the option goes on working afterward.
+
+**A critical change still waits for a slot that's reserved for sweeps,** and for parity that's due.
+Otherwise heavy editing of a critical range could stop the sweeps, and no range would be known to be
+fresh. It goes in the next slot that's free of both, if the older critical changes leave room.
+
+**The other ranges' changes wait longer, with no limit.** Changes get no more of the link, so the
+others have only the room that critical ones leave. If those fill it, no other change is sent until
+they let up, and the other ranges get their edits only from sweeps. No change is dropped for that.
+Here's the end of a run with `--plants 1 --uptime 0s --edits 200`, without the option and with it:
+
+| Critical keys | Changes waiting | Critical records that differ | Other records that differ |
+|-|-:|-:|-:|
+| 1000-1499 | 579 → 603 | 100 → 0 | 443 → 569 |
+| 0-499, the busiest | 579 → 712 | 145 → 0 | 398 → 672 |
+| 0-1499 | 579 → 1,422 | 375 → 10 | 170 → 1,037 |
+
+Ages and targets go by sweeps, so they show neither this gain nor this cost. Look at "differ" and
+"changes waiting", which counts both kinds.
 
 ## Restoring a plant from a backup
 `--restore PLANT START LENGTH BACKUP` takes a plant down as `--restart` does, and puts its disk back
@@ -162,14 +188,24 @@ src/catch_up.stet).
   however many other sweeps begin meanwhile. That parity brings a page back within that time is only
   tested.
 - **The sweeps' share.** A reserved slot always carries a sweep page, and editing doesn't move those
-  slots or disturb a sweep. While a plant is running, any run of slots has its share of reserved
-  ones, to within one slot.
+  slots or disturb a sweep, even with `--critical-first`. While a plant is running, any run of slots
+  has its share of reserved ones, to within one slot.
 - **Catching up.** A plant that stays up with no edits sends a whole round by rule 6's deadlines. A
   range equals the plant's once all of its pages are in, with no restart of the mirror in between.
   That the range is also reported as fresh by then is only tested.
 - **Critical ranges.** Whichever ranges are critical, every range has a turn in every round, and the
   deadlines hold for that round with its repeats. That the turns are in the order above, and go on
   in it after a restart or a restore, is only tested.
+
+These are proved of each edit and each slot, from any state of a plant (src/plant.stet):
+- **Critical changes first.** With `--critical-first`, no packet has an ordinary change ahead of a
+  critical one, or leaves a critical one waiting while it carries an ordinary one. Each kind goes
+  oldest first, and a key that's edited again keeps its place. That the command line's critical
+  ranges and option reach the plant, at its start and at a restore, is only tested.
+- **No change is dropped.** An edited key waits until a packet carries its latest value, or the
+  plant restarts or is restored. If any change is waiting, a slot that has neither a reserved sweep
+  page nor parity carries the first in line, and those behind it up to one that doesn't fit. That
+  parity goes first when it's due, and that the line empties once editing stops, is only tested.
 
 One proof covers the simulation's slots, for any scenario (src/audit.stet):
 - **Targets.** A range's time over is exactly the count of microseconds in which the age that
@@ -193,8 +229,8 @@ The proofs stop at these points:
   (src/repair.tests and test/run.sh).
 - That a frame is at most 1,400 bytes is tested. It's proved only that the records or changes in one
   come to at most 1,100, counting 20 extra for each.
-- That each edit is sent as a change, oldest first, is tested, and so is the estimate of a round's
-  pages above.
+- A plant's packets of changes are compared with a slow model's (src/plant.tests).
+- The estimate of a round's pages above is tested.
 - The simulation, its backups, the report's counts and the options are tested. Those tests compare
   the mirror with a plain history of the plant, key by key (src/protocol.tests and
   src/simulation.tests).
@@ -203,4 +239,5 @@ The proofs stop at these points:
 - What `--target` adds to a run's time was measured by hand. With 1,000 ranges it's 2 to 17%, and
   most in the shortest runs.
 
-NOTES.md has the questions that the owner decided, and what we decided where the spec is silent.
+NOTES.md has an open question about critical changes and the sweeps' share, the questions that the
+owner decided, and what we decided where the spec is silent.
