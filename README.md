@@ -166,60 +166,58 @@ at most 720 pages, and those times are 159 and 41 seconds.
   could fix a false record in the mirror for good.
 
 ## What's proved
-The proofs cover `Plant.send` and `Mirror.receive`, which the simulation calls, over whole runs with
-any edits, restarts, restores, losses, repeats and delays (src/end_to_end.stet and
-src/catch_up.stet).
+These hold for a plant and the mirror, through any edits, restarts, restores, losses, repeats and
+delays (src/end_to_end.stet, src/catch_up.stet and src/plant.stet).
 - **Deletions.** A sweep removes a record only when all of its pages have arrived, and it's newer
-  than the mirror's copy. A page is ignored unless it's of one agreed range, and lists only its
-  keys.
-- **No false or outdated records.** Each key shows what its own plant held at some time, and never
-  goes back to an earlier one unless the office loses its disk. A restore counts as an edit of every
-  record, so no late packet undoes it. One plant's frames never affect another's records.
+  than the mirror's copy. A page is ignored unless it's of an agreed range, and lists no key outside
+  that range.
+- **No false records, and no going back.** A record in the mirror may be out of date, but its plant
+  did hold it. It never goes back to an earlier version unless the office loses its disk. A restore
+  counts as an edit of every record, so no late packet undoes it. One plant's packets never affect
+  another's records.
 - **Freshness.** If the plant's clock is within the limit, a range has every edit and restore that's
-  older than the age that `Mirror.age_of` gives. A date that's more than the limit after its arrival
-  never confirms a range, and each such page is counted. That the age is no older than it need be is
-  only tested.
-- **Recovery.** A plant labels its parity groups truly, across restarts and restores too, and a
-  recovered frame is one that it sent, byte for byte. The mirror takes a recovered message as it
-  does any other. A group that the mirror holds with its parity and one gap is always rebuilt, and a
-  late frame never makes it drop a later group. That it stores each frame, and that parity comes in
-  time, is only tested.
-- **Slow sweeps.** A range remembers the pages of an unfinished sweep for as long as NOTES.md says,
-  however many other sweeps begin meanwhile. That parity brings a page back within that time is only
+  older than the age that the mirror gives it. A date that's more than the limit after its page's
+  arrival never makes a range fresh. That the age is no older than it need be is only tested.
+- **Recovery.** A recovered packet is one that the plant sent, byte for byte, and it's used like any
+  other. If the mirror holds a group's parity and all but one of its packets, it rebuilds that one.
+  A late packet never makes it drop a later group. That it stores each packet that arrives, and that
+  parity is sent in time, is only tested.
+- **Slow sweeps.** Unless it restarts, the mirror waits for the rest of a sweep while up to 16,384
+  other pages of that range arrive in a row. That parity brings a page back within that time is only
   tested.
 - **The sweeps' share.** A reserved slot always carries a sweep page, and editing doesn't move those
   slots or disturb a sweep, even with `--critical-first`. While a plant is running, any run of slots
   has its share of reserved ones, to within one slot.
-- **Catching up.** A plant that stays up with no edits sends a whole round by rule 6's deadlines. A
-  range equals the plant's once all of its pages are in, with no restart of the mirror in between.
-  That the range is also reported as fresh by then is only tested.
-- **Critical ranges.** Whichever ranges are critical, every range has a turn in every round, and the
-  deadlines hold for that round with its repeats. That the turns are in the order above, and go on
-  in it after a restart or a restore, is only tested.
+- **Catching up.** Once editing stops, a plant that stays up sends every page of every range by the
+  deadlines in rule 6 of NOTES.md. A range equals the plant's once all of those pages of it are in,
+  with no restart of the mirror in between. The deadlines go by the number of pages. How many
+  records a page holds is only tested, and so the times in seconds above aren't proved. That the
+  range is also reported as fresh by then is only tested.
+- **Critical ranges shut out no others.** Every range is swept in every round, and the deadlines
+  hold for the longer round. That critical ranges are swept more often, in the order above and after
+  a restart or a restore too, is only tested.
+- **Critical changes first.** With `--critical-first`, a plant never sends an ordinary change ahead
+  of a critical one that's waiting. Each kind goes oldest first, and a key that's edited again keeps
+  its place. That the plant is given the option and its critical ranges, at the start and at a
+  restore, is only tested.
+- **A plant that stays up drops no change.** An edited key waits until a packet carries its latest
+  value, though the link may lose that packet. Each slot that isn't reserved for a sweep or used for
+  parity takes waiting changes from the front, up to one that doesn't fit. That parity goes first
+  when it's due, and that all changes are sent once editing stops, is only tested.
 
-These are proved of each edit and each slot, from any state of a plant (src/plant.stet):
-- **Critical changes first.** With `--critical-first`, no packet has an ordinary change ahead of a
-  critical one, or leaves a critical one waiting while it carries an ordinary one. Each kind goes
-  oldest first, and a key that's edited again keeps its place. That the command line's critical
-  ranges and option reach the plant, at its start and at a restore, is only tested.
-- **No change is dropped.** An edited key waits until a packet carries its latest value, or the
-  plant restarts or is restored. If any change is waiting, a slot that has neither a reserved sweep
-  page nor parity carries the first in line, and those behind it up to one that doesn't fit. That
-  parity goes first when it's due, and that the line empties once editing stops, is only tested.
-
-One proof covers the simulation's slots, for any scenario (src/audit.stet):
-- **Targets.** A range's time over is exactly the count of microseconds in which the age that
-  `Mirror.age_of` gives is above its target, or unknown, once judging has begun. It's never `met` if
-  that's more than allowed. The worst age, the longest spell, the count of untrusted pages that
-  makes a `bad clock`, and how all this reaches the report and the exit code are only tested.
+This holds for any simulated run (src/audit.stet):
+- **Targets.** Once judging has begun, a range's time over counts exactly the microseconds in which
+  its age is above its target, or unknown. It's never `met` if that's more than allowed. The worst
+  age, the longest spell and the count of untrusted pages that makes a `bad clock` are only tested.
 
 The proofs stop at these points:
-- A frame is taken to arrive either as it was sent, or with a checksum that fails.
+- A packet is taken to arrive either as it was sent, or with a checksum that fails.
 - Both ends are taken to have the same ranges, and a plant's clock never to go back.
 - A plant's disk is taken to go back only in a restore that it's told of, and no two of its restores
   to be at the same microsecond.
 - They cover calls that return, so they don't rule out a panic or running out of memory.
-- They don't cover the rest of the simulation, the report or the command line.
+- They don't cover the rest of the simulation, the command line, the report or the exit code. So
+  it's only tested that the ages and verdicts that you see are the proved ones.
 
 ## What's only tested, or checked as it runs
 - Every frame's CRC-32C is checked, including a recovered one's. Random damage gets past that about
@@ -230,7 +228,6 @@ The proofs stop at these points:
 - That a frame is at most 1,400 bytes is tested. It's proved only that the records or changes in one
   come to at most 1,100, counting 20 extra for each.
 - A plant's packets of changes are compared with a slow model's (src/plant.tests).
-- The estimate of a round's pages above is tested.
 - The simulation, its backups, the report's counts and the options are tested. Those tests compare
   the mirror with a plain history of the plant, key by key (src/protocol.tests and
   src/simulation.tests).
@@ -240,4 +237,4 @@ The proofs stop at these points:
   most in the shortest runs.
 
 NOTES.md has an open question about critical changes and the sweeps' share, the questions that the
-owner decided, and what we decided where the spec is silent.
+owner decided, and what we decided where the spec is silent. REVIEWS.md has examples of the gaps.
