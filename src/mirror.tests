@@ -207,3 +207,24 @@ test "a receipt names the ranges that its frame and a recovered one renewed, and
   receipts = mirror.receive_all([frames[5], frames[2], frames[2]])
   expect receipts.map(receipt => receipt.renewed) == [[], [2, 0], []]
 }
+
+// The plant fills a slot each second, and every frame arrives on the first link.
+fn Mirror.listen(edit self, edit plant: Plant, edit now: Moment, seconds: Int) {
+  for _ in 0..seconds {
+    now += 1s
+    _ = @receive(0, plant.send(now).frame, now)
+  }
+}
+
+test "one page from another plant, over crossed cables, doesn't keep out this plant's edits" {
+  var plant = new_plant(), other = new_plant(), mirror = Mirror.new(small_layout, 2), now = start
+  mirror.listen(edit plant, edit now, 10)
+  for _ in 0..each(1, 1000) { other.write(1, value(2)) }
+  if each(false, true) { other = Plant.restore(other.disk, test_schedule, now) }
+  mirror.listen(edit other, edit now, 1)
+
+  plant.write(1, value(1))
+  mirror.listen(edit plant, edit now, 1000)
+  expect mirror.get(1)?.first() == 1
+  expect mirror.age_of(0, 0, now) is some(age) and age < 5s
+}
