@@ -132,3 +132,21 @@ test "the same holds in long runs, which recover frames and infer deletions" {
   expect trial.recoveries > 0 and trial.inferred_deletions > 0
   trial.expect_to_catch_up()
 }
+
+test "no frame from another plant changes the mirror, whatever either plant has done" (
+  steps: List<(Step, Step)>,
+) {
+  var trial = Trial {}, other = Trial {}
+  for (step, others_step) in steps {
+    trial.take_step(step)
+    other.take_step(others_step)
+
+    // The whole mirror is compared, so this covers the groups that it holds for later repairs.
+    before = copy trial.mirror
+    other.send()
+    receipt = trial.mirror.receive(0, other.sent[other.sent.size - 1], trial.now())
+    expect trial.mirror == before and receipt.recovered is none
+  }
+
+  trial.expect_to_catch_up()
+}
