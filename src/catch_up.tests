@@ -20,7 +20,7 @@ type Pair {
 fn Pair.new(sweep_share: Share, group_size: GroupSize, depth: Int, critical: [Int] = []) -> Pair {
   schedule = Schedule { sweep_share, interleaving: Interleaving { group_size, depth } }
   Pair {
-    plant: Plant.boot(Disk.new(layout, Set.of(critical)), schedule),
+    plant: Plant.boot(0, Disk.new(layout, Set.of(critical)), schedule),
     critical: Set.of(critical),
   }
 }

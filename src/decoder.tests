@@ -9,7 +9,7 @@ fn frames_sent(
   blocks: Int,
   era: Era = first_era,
 ) -> List<Frame> {
-  var sender = Encoder.new(interleaving, era, boot), frames = List<Frame>()
+  var sender = Encoder.new(0, interleaving, era, boot), frames = List<Frame>()
   for n in 0..blocks * interleaving.depth * (interleaving.group_size + 1) {
     change = Change { key: u32(n), revision: boot + 1, value: List.filled(n * 7 % 23, u8.wrap(n)) }
     frames.push(sender.frame_parity() else sender.frame_message(:changes([change])))

@@ -6,7 +6,7 @@
 import ./labels { Transcript, is_before_boot, is_parity_of }
 import ./messages { Message }
 import ./parity { Frame, max_group_size, parity_of }
-import ./records { Era }
+import ./records { Era, PlantNumber }
 import ./wire { GroupId, Packet }
 
 pub const max_depth = 256
@@ -16,6 +16,7 @@ pub type Depth = Int where 1 <= it <= max_depth
 pub data Interleaving { group_size: GroupSize, depth: Depth }
 
 pub type Encoder {
+  pub readonly sender: PlantNumber,
   pub readonly interleaving: Interleaving,
   pub readonly era: Era,
   pub readonly boot: Size,
@@ -26,7 +27,12 @@ pub type Encoder {
 }
   claim every packet in @waiting { packet.body is :parity(_) }
 
-pub fn Encoder.new(interleaving: Interleaving, era: Era, boot: Size) -> Encoder {
+pub fn Encoder.new(
+  sender: PlantNumber,
+  interleaving: Interleaving,
+  era: Era,
+  boot: Size,
+) -> Encoder {
   claim result.interleaving == interleaving and result.is_dealt_evenly() and result.uncovered() == 0
 
   // It can take over from the encoder of any earlier boot, or of any boot in an earlier era.
@@ -34,7 +40,13 @@ pub fn Encoder.new(interleaving: Interleaving, era: Era, boot: Size) -> Encoder 
     if sent.has_true_labels() and sent.is_before_boot(era, boot) { result.has_made(sent) }
   }
 
-  Encoder { interleaving, era, boot, groups: List.filled(interleaving.depth, List<Frame>()) }
+  Encoder {
+    sender,
+    interleaving,
+    era,
+    boot,
+    groups: List.filled(interleaving.depth, List<Frame>()),
+  }
 }
 
 pub fn Encoder.frame_message(edit self, take message: Message) -> Frame {
@@ -51,7 +63,7 @@ pub fn Encoder.frame_message(edit self, take message: Message) -> Frame {
 
   index = @next_group
   body = wire.Body.message(@groups[index].size, message)
-  frame = wire.seal(Packet { group: @id_of(index), body })
+  frame = wire.seal(Packet { sender: @sender, group: @id_of(index), body })
   @groups[index].push(frame)
   prove every sent: Transcript {
     if (old self).has_made(sent) { @has_made(sent.plus(frame)) }
@@ -107,7 +119,8 @@ fn Encoder.close_groups(edit self) {
         and is_parity_of(parity, (old @groups)[at - queued])
     }
 
-    @waiting.push_back(Packet { group: @id_of(index), body: :parity(parity_of(@groups[index])) })
+    body = wire.Body.parity(parity_of(@groups[index]))
+    @waiting.push_back(Packet { sender: @sender, group: @id_of(index), body })
     @groups[index].clear()
   }
 
@@ -175,7 +188,7 @@ pub spec fn Encoder.has_made(self, sent: Transcript) -> Bool {
 }
 
 test "messages are dealt round the groups, and parity follows when all are full" {
-  var encoder = Encoder.new(Interleaving { group_size: 2, depth: 3 }, records.first_era, 1)
+  var encoder = Encoder.new(0, Interleaving { group_size: 2, depth: 3 }, records.first_era, 1)
   var sent = List<Text>()
   for _ in 0..14 {
     frame = encoder.frame_parity() else encoder.frame_message(:changes([]))

@@ -8,7 +8,7 @@ import ./labels { Transcript }
 import ./mirror { Feed, Mirror }
 import ./parity { Frame }
 import ./plant { Disk, Plant, Sent }
-import ./records { Era, RecordKey, Stamp, Value }
+import ./records { Era, PlantNumber, RecordKey, Stamp, Value }
 import ./schedule { Schedule }
 import ./source { Source }
 import ./truth { History, Past, is_current, is_history }
@@ -38,11 +38,11 @@ fn first_history(source: Source, era: Era, now: Moment) -> History {
 }
 
 // The disk may already have records on it.
-pub fn Logbook.new(disk: Disk, schedule: Schedule, now: Moment) -> Logbook {
+pub fn Logbook.new(number: PlantNumber, disk: Disk, schedule: Schedule, now: Moment) -> Logbook {
   var histories = List<History>()
   for source in disk.sources { histories.push(first_history(source, disk.era, now)) }
   Logbook {
-    plant: Plant.boot(disk, schedule),
+    plant: Plant.boot(number, disk, schedule),
     past: Past { layout: disk.layout, histories, now },
     sent: proof_only(Transcript { frames: [] }),
   }
@@ -68,7 +68,7 @@ pub fn Logbook.restore(edit self, backup: Disk) {
   require backup.layout == @past.layout and @past.now > @plant.disk.era
   claim identical(@plant.disk.sources, backup.sources)
 
-  @plant = Plant.restore(backup, @plant.schedule, @past.now)
+  @plant = Plant.restore(@plant.number, backup, @plant.schedule, @past.now)
   for index, source in backup.sources { @past.histories[index].add(source, @past.now, @past.now) }
 }
 

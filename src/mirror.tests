@@ -14,7 +14,9 @@ const test_schedule = Schedule {
 
 const start = Moment.epoch()
 
-fn new_plant(layout: Layout = small_layout) -> Plant { Plant.boot(Disk.new(layout), test_schedule) }
+fn new_plant(layout: Layout = small_layout, number: Size = 0) -> Plant {
+  Plant.boot(number, Disk.new(layout), test_schedule)
+}
 
 // Two of these fill a page, so a full range takes two.
 fn value(mark: Int) -> Value { List.filled(500, u8(mark)) }
@@ -25,7 +27,7 @@ fn frames_from(edit plant: Plant, count: Size) -> List<Frame> {
 
 // A frame that no plant made.
 fn frame_of(message: Message) -> Frame {
-  wire.seal(Packet { group: GroupId { boot: 0, number: 9 }, body: :message(0, message) })
+  wire.seal(Packet { sender: 0, group: GroupId { boot: 0, number: 9 }, body: :message(0, message) })
 }
 
 fn Mirror.get(self, key: RecordKey) -> Value? { @feeds[0].replicas[Int(key) / 3].get(key) }
@@ -217,10 +219,14 @@ fn Mirror.listen(edit self, edit plant: Plant, edit now: Moment, seconds: Int) {
 }
 
 test "one page from another plant, over crossed cables, doesn't keep out this plant's edits" {
-  var plant = new_plant(), other = new_plant(), mirror = Mirror.new(small_layout, 2), now = start
+  var plant = new_plant(), other = new_plant(number: 1)
+  var mirror = Mirror.new(small_layout, 2), now = start
   mirror.listen(edit plant, edit now, 10)
   for _ in 0..each(1, 1000) { other.write(1, value(2)) }
-  if each(false, true) { other = Plant.restore(other.disk, test_schedule, now) }
+  if each(false, true) {
+    other = Plant.restore(other.number, other.disk, test_schedule, now)
+  }
+
   mirror.listen(edit other, edit now, 1)
 
   plant.write(1, value(1))

@@ -5,7 +5,7 @@ import ./encoder { Encoder }
 import ./labels { Transcript }
 import ./messages { Change, SweepPage }
 import ./parity { Frame }
-import ./records { Era, Layout, RecordKey, Value, first_era }
+import ./records { Era, Layout, PlantNumber, RecordKey, Value, first_era }
 import ./round { Round }
 import ./schedule { Schedule, is_reserved }
 import ./source { Source, packed_size, page_bytes }
@@ -55,6 +55,7 @@ fn Disk.source_of(self, key: RecordKey) -> edit Source {
 }
 
 pub type Plant {
+  pub readonly number: PlantNumber,
   pub readonly disk: Disk,
   pub readonly schedule: Schedule,
   pub readonly slot: Size = 0,
@@ -67,16 +68,21 @@ pub type Plant {
   claim every key in @unsent.urgent { @goes_first(key) }
   claim every key in @unsent.others { not @goes_first(key) }
 
-pub fn Plant.boot(take disk: Disk, schedule: Schedule) -> Plant {
+pub fn Plant.boot(number: PlantNumber, take disk: Disk, schedule: Schedule) -> Plant {
   claim result.has_just_started() and result.has_sent(Transcript { frames: [] })
 
   disk.boots += 1
-  encoder = Encoder.new(schedule.interleaving, disk.era, disk.boots)
-  Plant { disk, schedule, encoder }
+  encoder = Encoder.new(number, schedule.interleaving, disk.era, disk.boots)
+  Plant { number, disk, schedule, encoder }
 }
 
 // Boots from a backup. The clock has to have moved on since the plant was last restored.
-pub fn Plant.restore(take backup: Disk, schedule: Schedule, now: Moment) -> Plant {
+pub fn Plant.restore(
+  number: PlantNumber,
+  take backup: Disk,
+  schedule: Schedule,
+  now: Moment,
+) -> Plant {
   claim identical(result.disk.sources, old backup.sources) and result.disk.era == now
   claim result.disk.layout == old backup.layout and result.slot == 0 and result.has_just_started()
   claim result.schedule == schedule
@@ -88,7 +94,7 @@ pub fn Plant.restore(take backup: Disk, schedule: Schedule, now: Moment) -> Plan
   }
 
   backup.era = now
-  Plant.boot(backup, schedule)
+  Plant.boot(number, backup, schedule)
 }
 
 // Loses all that isn't on the disk. The changes that weren't sent are left for the sweeps.
@@ -99,7 +105,7 @@ pub fn Plant.restart(edit self) {
     if (old self).has_sent(sent) { @has_sent(sent) }
   }
 
-  self = Plant.boot(@disk, @schedule)
+  self = Plant.boot(@number, @disk, @schedule)
 }
 
 // Stores the value, or deletes the record if it's none, and queues the change.

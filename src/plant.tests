@@ -13,7 +13,7 @@ fn plant_with_share(
   critical_first: Bool = false,
 ) -> Plant {
   interleaving = Interleaving { group_size: 32, depth: 8 }
-  Plant.boot(Disk.new(layout, critical_ranges), Schedule {
+  Plant.boot(0, Disk.new(layout, critical_ranges), Schedule {
     sweep_share,
     interleaving,
     critical_first,
@@ -76,7 +76,7 @@ test "no frame is too large, whatever the size of the records" {
   size = each(0, 1, 40, 120, 330, 530, 650, max_value_bytes)
   count = 5000 / (size + 5)  // That's enough to fill several packets, even with no overhead.
   schedule = Schedule { sweep_share: 25, interleaving: Interleaving { group_size: 2, depth: 1 } }
-  var plant = Plant.boot(Disk.new(Layout { range_count: 1, keys_per_range: count }), schedule)
+  var plant = Plant.boot(0, Disk.new(Layout { range_count: 1, keys_per_range: count }), schedule)
   for key in 0..count { plant.write(u32(key), filler(size)) }
   for _ in 0..12 {
     expect plant.send(Moment.epoch()).frame.size <= wire.max_frame_bytes
@@ -108,7 +108,7 @@ test "a restored plant goes on from its backup, in a new era that outlasts a res
   backup = copy plant.disk
   plant.write(22, filler(5))
 
-  plant = Plant.restore(backup, plant.schedule, Moment.from_seconds(9))
+  plant = Plant.restore(plant.number, backup, plant.schedule, Moment.from_seconds(9))
   expect plant.summarize(2) == ["sweep from 10 []", "sweep from 20 [21]"]
   plant.restart()
   expect wire.open(plant.send(Moment.epoch()).frame)?.group.era == Moment.from_seconds(9)
@@ -126,7 +126,7 @@ test "a critical range has every other sweep, and a restart or a restore keeps t
   plant.restart()
   expect plant.summarize(5) == (order + order + order)[done..][..5]
 
-  plant = Plant.restore(backup, plant.schedule, Moment.from_seconds(9))
+  plant = Plant.restore(plant.number, backup, plant.schedule, Moment.from_seconds(9))
   expect plant.summarize(5) == (order + order + order)[done..][..5]
 }
 
@@ -176,7 +176,7 @@ test "an overtaken change waits for as long as critical ones leave no room, and 
 test "a critical change waits for parity that's due and for a reserved slot, and for nothing else" {
   interleaving = Interleaving { group_size: 3, depth: 1 }
   schedule = Schedule { sweep_share: 25, interleaving, critical_first: true }
-  var plant = Plant.boot(Disk.new(layout, Set.of([2])), schedule)
+  var plant = Plant.boot(0, Disk.new(layout, Set.of([2])), schedule)
   for _ in 0..3 { _ = plant.next_message() }
   for key in [1, 21] { plant.write(u32(key), filler(600)) }
   expect plant.send(Moment.epoch()).traffic == :parity
@@ -190,7 +190,7 @@ test "a restart or a restore loses both kinds of change, and critical ones still
   if each(false, true) {
     plant.restart()
   } else {
-    plant = Plant.restore(backup, plant.schedule, Moment.from_seconds(9))
+    plant = Plant.restore(plant.number, backup, plant.schedule, Moment.from_seconds(9))
   }
 
   expect plant.unsent_count() == 0 and plant.next_message() is :sweep(_)
@@ -209,7 +209,7 @@ test "under a flood of edits and restarts, every run of slots has its share of s
 
   // The critical edits alone are more than the link can carry.
   disk = Disk.new(layout, if critical_first { Set.of([0, 2]) } else { Set() })
-  var plant = Plant.boot(disk, Schedule { sweep_share, interleaving, critical_first })
+  var plant = Plant.boot(0, disk, Schedule { sweep_share, interleaving, critical_first })
   var sweeps_before: List<Int> = [0]
   for slot in 0..120 {
     if slot == restart_slot { plant.restart() }
@@ -243,7 +243,7 @@ fn Modeled.new(critical: [Int], critical_first: Bool) -> Modeled {
   interleaving = Interleaving { group_size: 3, depth: 2 }
   schedule = Schedule { sweep_share: 20, interleaving, critical_first }
   Modeled {
-    plant: Plant.boot(Disk.new(layout, Set.of(critical)), schedule),
+    plant: Plant.boot(0, Disk.new(layout, Set.of(critical)), schedule),
     goes_first: critical.filter(_ => critical_first),
   }
 }
@@ -283,7 +283,7 @@ fn Modeled.take_step(edit self, step: Step) {
     :delete(key) => @write(key, none)
     :send => @send()
     :restart => @plant.restart()
-    :restore => @plant = Plant.restore(@plant.disk, @plant.schedule, @now)
+    :restore => @plant = Plant.restore(@plant.number, @plant.disk, @plant.schedule, @now)
   }
 
   if step is :restart | :restore { @waiting.clear() }
@@ -321,4 +321,19 @@ test "the same holds in long runs, with more edits than the link can carry" {
   }
 
   modeled.expect_to_drain()
+}
+
+test "every kind of frame names its plant, after a restart or a restore of another's backup too" {
+  schedule = Schedule { sweep_share: 25, interleaving: Interleaving { group_size: 2, depth: 1 } }
+  var plant = Plant.boot(7, Disk.new(layout), schedule)
+  if each(false, true) {
+    plant = Plant.restore(7, plant_with_share(10).disk, schedule, Moment.epoch())
+  }
+
+  if each(false, true) { plant.restart() }
+  plant.write(1, filler(5))
+  for traffic in [Traffic.sweep, :changes, :parity] {
+    sent = plant.send(Moment.epoch())
+    expect sent.traffic == traffic and wire.open(sent.frame)?.sender == 7
+  }
 }

@@ -25,9 +25,13 @@ type Step =
   | back_up
   | restore(backups_ago: u8)
 
+fn new_plant(number: Size) -> Plant {
+  Plant.boot(number, Disk.new(layout), Schedule { sweep_share: 30, interleaving })
+}
+
 // Step n happens at second n. `held[n]` is what the plant held after it.
 type Trial {
-  plant: Plant = Plant.boot(Disk.new(layout), Schedule { sweep_share: 30, interleaving }),
+  plant: Plant = new_plant(0),
   mirror: Mirror = Mirror.new(layout, 1),
   held: List<List<Value?>> = [List.filled(key_count, none)],
   shown_step: List<Int> = List.filled(key_count, 0),  // The earliest step that each key can be at.
@@ -48,7 +52,7 @@ fn Trial.write(edit self, key: Int, value: Value?) {
 
 fn Trial.restore(edit self, backups_ago: Int) {
   (disk, step) = @backups[@backups.size - 1 - backups_ago % @backups.size]
-  @plant = Plant.restore(disk, @plant.schedule, @now())
+  @plant = Plant.restore(@plant.number, disk, @plant.schedule, @now())
   @held[@held.size - 1] = @held[step]
 }
 
@@ -136,7 +140,7 @@ test "the same holds in long runs, which recover frames and infer deletions" {
 test "no frame from another plant changes the mirror, whatever either plant has done" (
   steps: List<(Step, Step)>,
 ) {
-  var trial = Trial {}, other = Trial {}
+  var trial = Trial {}, other = Trial { plant: new_plant(1) }
   for (step, others_step) in steps {
     trial.take_step(step)
     other.take_step(others_step)

@@ -1,5 +1,9 @@
 // What the plants and the office agree on in advance: what a record is, and how keys form ranges.
 
+// Each plant is told its own, counting from 0. It isn't on the plant's disk, so a backup that was
+// made elsewhere can't change it.
+pub type PlantNumber = Size
+
 // A record has to fit in one packet.
 pub const max_value_bytes = 1000
 

@@ -21,7 +21,7 @@ fn block_slots(interleaving: Interleaving) -> Int {
 
 // An edit every third slot gives a mix of changes and sweep pages, of different sizes.
 fn sent_by_plant(schedule: Schedule, slots: Size) -> List<Sent> {
-  var plant = Plant.boot(Disk.new(layout), schedule)
+  var plant = Plant.boot(0, Disk.new(layout), schedule)
   List.filled_by(slots, slot => {
     if slot % 3 == 0 {
       plant.write(u32(slot % 8), List.filled(slot % 5, u8.wrap(slot)))
@@ -77,7 +77,7 @@ test "a recovered page completes its sweep, however late its parity is" {
   var disk = Disk.new(one_range), mirror = Mirror.new(one_range, 1)
   for key in 0..8 { disk.write(u32(key), List.filled(600, u8(key))) }
   first_revision = disk.sources[0].revision
-  var plant = Plant.boot(disk, Schedule { sweep_share: largest_share(group_size), interleaving })
+  var plant = Plant.boot(0, disk, Schedule { sweep_share: largest_share(group_size), interleaving })
 
   // The first frame is lost, and it's the only one that its group loses. Each later sweep is of a
   // new revision, and loses at least one of its last two pages for good.

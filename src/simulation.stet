@@ -156,7 +156,7 @@ fn Site.new(scenario: Scenario, index: Int) -> Site {
   var editor = Editor.new(scenario.workload, dice_for(scenario, index, :edits))
   disk = editor.fill_disk(scenario.layout, critical_ranges_of(scenario, index))
   Site {
-    plant: Plant.boot(disk, scenario.schedule),
+    plant: Plant.boot(index, disk, scenario.schedule),
     editor,
     restores: Restores.new(restores_of(scenario, index)),
     watches: watches_of(scenario, index),
@@ -246,7 +246,7 @@ fn Site.begin_outages(edit self, elapsed: Duration) {
   backup = @restores.advance(elapsed, @plant.disk)
   if not @outages.advance(elapsed) { return }
   match take backup {
-    some(disk) => @plant = Plant.restore(disk, @plant.schedule, @clock(elapsed))
+    some(disk) => @plant = Plant.restore(@plant.number, disk, @plant.schedule, @clock(elapsed))
     none => @plant.restart()
   }
 }

@@ -3,7 +3,7 @@ import bytes { Bytes }
 import crc
 import ./messages { Message }
 import ./parity { Frame, Parity, max_group_size }
-import ./records { Era, first_era }
+import ./records { Era, PlantNumber, first_era }
 
 // No frame is larger, so one fits in a UDP datagram on Ethernet.
 pub const max_frame_bytes = 1400
@@ -15,7 +15,9 @@ pub data GroupId { era: Era = first_era, boot: Size, number: Size }
 
 pub type Position = Int where 0 <= it < max_group_size
 pub type Body = message(position: Position, message: Message) | parity(Parity)
-pub data Packet { group: GroupId, body: Body }
+
+// `sender` is none in a frame from a release whose plants had no numbers.
+pub data Packet { sender: PlantNumber? = none, group: GroupId, body: Body }
 
 Packet is Bytes
 

@@ -20,10 +20,11 @@ test "a frame with any one bit flipped is refused" {
   }
 }
 
-test "a frame from a release that had no eras is of the first era" {
+test "a frame from a release that had no eras is of the first era, and names no plant" {
   hex = "823541dfa282766b41710001c2162c00c163eca103949179a08eb94470756d70070210beb18e"
   packet = open(codec.from_hex(hex) else panic("it's hex"))
   expect packet == open(sample_frame()) and packet?.group.era == first_era
+  expect packet?.sender is none
 }
 
 test "a frame that's cut short is refused" {
@@ -38,6 +39,7 @@ test "the fullest packets, and their parity, fit in a frame" {
     number: Size.largest(),
   }
 
+  sender = Size.largest()
   key = u32.max_value()
   revision = Int.max_value()
   for value_bytes in 0..=max_value_bytes {
@@ -54,9 +56,9 @@ test "the fullest packets, and their parity, fit in a frame" {
 
     changes = List.filled(count, Change { key, revision, value })
     for message in [Message.sweep(page), :changes(changes)] {
-      frame = seal(Packet { group, body: :message(max_group_size - 1, message) })
+      frame = seal(Packet { sender, group, body: :message(max_group_size - 1, message) })
       fullest = Parity { sizes: List.filled(max_group_size, u16(frame.size)), bytes: frame }
-      expect seal(Packet { group, body: :parity(fullest) }).size <= max_frame_bytes
+      expect seal(Packet { sender, group, body: :parity(fullest) }).size <= max_frame_bytes
     }
   }
 }
