@@ -1,6 +1,12 @@
 # Notes
 
 ## Open questions about the spec
+**Should the mirror take a frame that names no plant?** Earlier releases send those. They still
+open, but the mirror can't tell whose they are, so it ignores them to keep rule 11. A plant on an
+earlier release then shows as unknown, or grows old, so the plants and the office have to be
+upgraded together. Taking them would allow the office to go first, but crossed cables could spoil
+the mirror until the last plant was upgraded.
+
 **May a critical change take a slot that's reserved for sweeps?** The ticket for `--critical-first`
 lets only parity go ahead of a critical change. But then heavy editing of a critical range would
 take the sweeps' share, against SPEC.md and rule 3, and could shut out every sweep, against rule 8.
@@ -53,11 +59,14 @@ down for it, so the restored records are newer than all that the plant sent befo
 9. With `--critical-first`, a plant never sends an ordinary change ahead of a critical one that's
    waiting.
 10. A change that's overtaken is never dropped. If the plant stays up, it's sent once there's room.
+11. A frame from another plant changes nothing in the mirror.
 
 ## Other rules
 - Keys are numbers below 2^32, in equal ranges that both ends agree on in advance. The mirror
   ignores a sweep of any other range, a page that lists a key outside its range, and a change past
   the last range.
+- A plant is told its number each time that it boots, and puts it in every frame. The number isn't
+  in a backup. The mirror ignores a frame that doesn't name the plant whose link it came on.
 - A record is at most 1,000 bytes, so that it fits in one packet. No frame is over 1,400 bytes.
 - A sweep that's at the same revision as the mirror's copy, with no restore between them, isn't
   newer, and doesn't delete it.

@@ -10,6 +10,7 @@ import ./replica { Replica }
 import ./round { Round }
 import ./schedule { every_run_has_its_share, is_reserved, reserved_among }
 import ./truth { History, Past, agrees, has_latest_page }
+import ./wire
 
 // Whether these frames include every page of the range's last revision.
 spec fn covers(frames: [Frame], past: Past, range: Int) -> Bool {
@@ -36,8 +37,8 @@ proof fn every_page_finishes_a_sweep(replica: Replica, history: History) {
   prove replica.swept == history.latest
 }
 
-// Returns the frames that arrived or were recovered. The mirror doesn't restart meanwhile, but it
-// may start from any state that `mirror_after` can leave it in.
+// Returns the frames that arrived or were recovered, except for strays. The mirror doesn't restart
+// meanwhile, but it may start from any state that `mirror_after` can leave it in.
 pub fn receive_all(
   edit mirror: Mirror,
   plant: Int,
@@ -46,9 +47,9 @@ pub fn receive_all(
 ) -> List<Frame> {
   proved require 0 <= plant < mirror.feeds.size and mirror.layout == log.past.layout
   proved require log.is_mirrored_by(mirror.feeds[plant])
-  proved require every arrival in arrivals { log.sent.can_deliver(arrival.0) }
+  proved require every arrival in arrivals { log.sent.can_deliver(arrival.0, plant) }
   claim mirror.feeds.size == (old mirror).feeds.size and mirror.layout == log.past.layout
-  claim every arrival in arrivals { result.has(arrival.0) }
+  claim every arrival in arrivals { result.has(arrival.0) or wire.is_stray(arrival.0, plant) }
 
   // A range has caught up once all of its pages are in, in any order, and whatever else arrives.
   claim every range in 0..mirror.layout.range_count {
@@ -59,12 +60,16 @@ pub fn receive_all(
   for at, arrival in arrivals {
     invariant mirror.feeds.size == (old mirror).feeds.size and mirror.layout == log.past.layout
     invariant log.is_mirrored_by(mirror.feeds[plant])
-    invariant every earlier in arrivals[..at] { heard.has(earlier.0) }
+    invariant every earlier in arrivals[..at] {
+      heard.has(earlier.0) or wire.is_stray(earlier.0, plant)
+    }
+
     invariant every frame in heard { mirror.feeds[plant].has_page_in(frame, log.past) }
 
     (frame, now) = arrival
-    heard.push(frame)
-    if mirror.receive(plant, frame, now).recovered is some(recovered) { heard.push(recovered) }
+    receipt = mirror.receive(plant, frame, now)
+    if not receipt.is_stray { heard.push(frame) }
+    if receipt.recovered is some(recovered) { heard.push(recovered) }
   }
 
   prove every range in 0..mirror.layout.range_count {
@@ -131,6 +136,7 @@ spec fn holds_the_same(before: Logbook, after: Logbook) -> Bool {
     and identical(after.plant.disk.round, before.plant.disk.round)
     and after.plant.disk.era == before.plant.disk.era
     and after.plant.schedule == before.plant.schedule
+    and after.plant.number == before.plant.number
 }
 
 fn send_one(edit log: Logbook, time: Moment) -> Sent {
@@ -229,7 +235,7 @@ pub fn catches_up(
   plant: Int,
   times: [Moment],
 ) -> Mirror {
-  proved require 0 <= plant < plant_count and log.explains(earlier, plant)
+  proved require plant == log.plant.number and plant < plant_count and log.explains(earlier, plant)
   claim if is_long_enough(old log, times.size) {
     every range in 0..(old log).past.layout.range_count {
       has_caught_up(result, plant, old log, range)

@@ -25,7 +25,7 @@ pub type Encoder {
   next_group: Size = 0,
   waiting: Deque<Packet> = Deque(),
 }
-  claim every packet in @waiting { packet.body is :parity(_) }
+  claim every packet in @waiting { packet.body is :parity(_) and packet.sender == @sender }
 
 pub fn Encoder.new(
   sender: PlantNumber,
@@ -33,6 +33,7 @@ pub fn Encoder.new(
   era: Era,
   boot: Size,
 ) -> Encoder {
+  claim result.sender == sender
   claim result.interleaving == interleaving and result.is_dealt_evenly() and result.uncovered() == 0
 
   // It can take over from the encoder of any earlier boot, or of any boot in an earlier era.
@@ -52,6 +53,7 @@ pub fn Encoder.new(
 pub fn Encoder.frame_message(edit self, take message: Message) -> Frame {
   claim wire.open(result)?.body is some(:message(_, sent)) and sent == old message
   claim wire.open(result)?.group.era == @era and @era == old @era
+  claim wire.open(result)?.sender == @sender and @sender == old @sender
   claim @interleaving == old @interleaving
   claim if (old self).is_dealt_evenly() {
     @is_dealt_evenly() and @uncovered() == (old self).uncovered() + 1
@@ -76,7 +78,10 @@ pub fn Encoder.frame_message(edit self, take message: Message) -> Frame {
 
 // Returns none if no parity is waiting to be sent.
 pub fn Encoder.frame_parity(edit self) -> Frame? {
-  claim if result is some(frame) { wire.open(frame)?.body is some(:parity(_)) }
+  claim if result is some(frame) {
+    wire.open(frame)?.body is some(:parity(_)) and wire.open(frame)?.sender == @sender
+  }
+
   claim identical(self, Encoder { ..old self, waiting: @waiting })
   claim @uncovered()
     == (old self).uncovered() - if result is none { 0 } else { @interleaving.group_size }
@@ -99,7 +104,7 @@ fn Encoder.id_of(self, index: Size) -> GroupId {
 fn Encoder.close_groups(edit self) {
   claim @interleaving == old @interleaving and @next_group == old @next_group
   claim @waiting.size == (old @waiting).size + @groups.size
-  claim @era == old @era and @boot == old @boot
+  claim @sender == old @sender and @era == old @era and @boot == old @boot
   claim @first_number == old @first_number + @groups.size
   claim @groups.size == (old @groups).size and every frames in @groups { frames.is_empty() }
   claim every sent: Transcript {
@@ -112,7 +117,8 @@ fn Encoder.close_groups(edit self) {
     invariant every at in 0..queued { @waiting.items()[at] == (old @waiting).items()[at] }
     invariant every at in queued..queued + index {
       packet = @waiting.items()[at]
-      packet.group.era == @era
+      packet.sender == @sender
+        and packet.group.era == @era
         and packet.group.boot == @boot
         and packet.group.number == @first_number + at - queued
         and packet.body is :parity(parity)

@@ -12,6 +12,7 @@ import ./records { Era, PlantNumber, RecordKey, Stamp, Value }
 import ./schedule { Schedule }
 import ./source { Source }
 import ./truth { History, Past, is_current, is_history }
+import ./wire
 
 // A real plant, beside a record of all that it has held and sent.
 pub type Logbook {
@@ -21,6 +22,7 @@ pub type Logbook {
 }
   // Every frame that was ever sent is true, and truly labeled.
   claim @sent.has_true_labels() and every frame in @sent.frames { @past.is_true_frame(frame) }
+  claim every frame in @sent.frames { wire.open(frame)?.sender == @plant.number }
 
   claim @past.is_sound() and @plant.is_at(@past) and @plant.has_sent(@sent)
   claim every index, source in @plant.disk.sources {
@@ -77,10 +79,10 @@ pub fn Logbook.wait_until(edit self, time: Moment) { @past.now = max(@past.now, 
 
 pub type OfficeEvent = arrival(plant: Int, frame: Frame, now: Moment) | restart | lost_disk
 
-// All that arrived on this plant's link was either sent by it, or fails its checksum.
+// All that arrived on this plant's link was sent by it, fails its checksum, or is a stray.
 pub spec fn Logbook.explains(self, events: [OfficeEvent], plant: Int) -> Bool {
   every event in events {
-    if event is :arrival(sender, frame, _) and sender == plant { @sent.can_deliver(frame) }
+    if event is :arrival(sender, frame, _) and sender == plant { @sent.can_deliver(frame, plant) }
   }
 }
 
@@ -116,6 +118,13 @@ pub fn mirror_after(
   }
 
   mirror
+}
+
+// Rule 11. Whatever a plant has ever sent is a stray on any other's link, and `Mirror.receive` is
+// proved to ignore those.
+pub proof fn frames_are_strays_on_other_links(log: Logbook, link: Int) {
+  require link != log.plant.number
+  claim every frame in log.sent.frames { wire.is_stray(frame, link) }
 }
 
 // Rule 5. Take any edit or restore, which was really made at `true_time`, when the plant's clock

@@ -11,9 +11,9 @@ pub spec fn Transcript.plus(self, frame: Frame) -> Transcript {
   Transcript { frames: @frames + [frame] }
 }
 
-// A link can deliver any frame that was sent, or one that fails its checksum.
-pub spec fn Transcript.can_deliver(self, frame: Frame) -> Bool {
-  @frames.has(frame) or wire.open(frame) is none
+// A plant's link can deliver any frame that it sent, one that fails its checksum, or a stray.
+pub spec fn Transcript.can_deliver(self, frame: Frame, plant: Int) -> Bool {
+  @frames.has(frame) or wire.open(frame) is none or wire.is_stray(frame, plant)
 }
 
 // The messages that were sent in this group.

@@ -1,4 +1,4 @@
-// The office's node. Each plant has a link of its own, which tells the mirror who sent a frame.
+// The office's node. Each plant has a link of its own, on which only its own frames count.
 import ./clocks { ClockLimit, is_too_far_ahead }
 import ./decoder { Decoder }
 import ./labels { Transcript }
@@ -12,6 +12,7 @@ import ./wire { Packet }
 // What came of one frame.
 pub data Receipt {
   is_damaged: Bool = false,
+  is_stray: Bool = false,  // It didn't name the plant whose link it came on, so it was ignored.
   recovered: Frame? = none,
   inferred_deletions: Int = 0,
   misfits: Int = 0,  // Changes and pages that were ignored, as they don't fit the agreed layout.
@@ -56,6 +57,12 @@ pub fn Mirror.restart(edit self) {
 pub fn Mirror.receive(edit self, plant: Int, frame: Frame, now: Moment) -> Receipt {
   require 0 <= plant < @feeds.size
 
+  // Rule 11: a frame from another plant changes nothing.
+  claim result.is_stray == wire.is_stray(frame, plant)
+  claim if result.is_stray {
+    identical(self, old self) and result == Receipt { is_stray: true }
+  }
+
   // What one plant sends never affects another's records.
   claim @feeds.size == (old @feeds).size
   claim every other in 0..@feeds.size {
@@ -65,7 +72,7 @@ pub fn Mirror.receive(edit self, plant: Int, frame: Frame, now: Moment) -> Recei
   // A recovered frame is one that the plant sent, byte for byte.
   claim every sent: Transcript {
     if sent.has_true_labels()
-        and sent.can_deliver(frame)
+        and sent.can_deliver(frame, plant)
         and (old @feeds)[plant].decoder.holds_only(sent) {
       @feeds[plant].decoder.holds_only(sent)
         and if result.recovered is some(recovered) { sent.frames.has(recovered) }
@@ -79,6 +86,7 @@ pub fn Mirror.receive(edit self, plant: Int, frame: Frame, now: Moment) -> Recei
         and sent.frames.has(frame)
         and decoder.holds_only(sent)
         and wire.open(frame) is some(packet)
+        and packet.sender == plant
         and decoder.is_left_one_gap(packet, sent, gap) {
       result.recovered == sent.frames_in(packet.group)[gap]
     }
@@ -113,13 +121,15 @@ pub fn Mirror.receive(edit self, plant: Int, frame: Frame, now: Moment) -> Recei
   claim @clock_limit == old @clock_limit
   claim @feeds[plant].trusts_no_later_than((old @feeds)[plant], now, @clock_limit)
   claim result.untrusted_pages
-    == Int(@is_untrusted(frame, now))
+    == Int(not result.is_stray and @is_untrusted(frame, now))
       + Int(result.recovered is some(recovered) and @is_untrusted(recovered, now))
 
   // Every range whose freshness changes is named.
   claim @feeds[plant].is_renewed_only_in(result.renewed, (old @feeds)[plant])
 
   packet = wire.open(frame) else return Receipt { is_damaged: true }
+  if packet.sender != plant { return Receipt { is_stray: true } }
+
   edit feed = @feeds[plant]
   var receipt = Receipt {}
   feed.apply(packet, @layout, @clock_limit, now, edit receipt)
@@ -248,8 +258,9 @@ pub spec fn Feed.is_renewed_only_in(self, ranges: [Int], before: Feed) -> Bool {
   }
 }
 
-// The frame that arrived, and any that it let the mirror recover.
+// The frame that arrived, unless it was a stray, and any that it let the mirror recover.
 spec fn Receipt.frames_heard(self, arrived: Frame) -> [Frame] {
+  if @is_stray { return [] }
   if @recovered is some(recovered) { [arrived, recovered] } else { [arrived] }
 }
 

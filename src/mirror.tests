@@ -234,3 +234,23 @@ test "one page from another plant, over crossed cables, doesn't keep out this pl
   expect mirror.get(1)?.first() == 1
   expect mirror.age_of(0, 0, now) is some(age) and age < 5s
 }
+
+test "another plant's frame or parity, with the same group number, doesn't spoil a repair" {
+  var plant = new_plant(), other = new_plant(number: 1), mirror = Mirror.new(small_layout, 2)
+  other.write(1, value(2))
+
+  // The first group is frames 0 and 2, and its parity is frame 5.
+  frames = frames_from(edit plant, 6)
+  stray = frames_from(edit other, 6)[each(0, 2, 5)]
+  receipts = mirror.receive_all([frames[0], stray, frames[5]])
+  expect receipts[1] == Receipt { is_stray: true } and receipts[2].recovered == frames[2]
+}
+
+test "a frame that names no plant could be anyone's, so it's ignored on every link" {
+  change = Change { key: 1, revision: 2, value: value(1) }
+  body = wire.Body.message(0, :changes([change]))
+  frame = wire.seal(Packet { group: GroupId { boot: 1, number: 0 }, body })
+  var mirror = Mirror.new(small_layout, 2)
+  expect mirror.receive(each(0, 1), frame, start) == Receipt { is_stray: true }
+  expect mirror == Mirror.new(small_layout, 2)
+}

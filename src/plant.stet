@@ -64,11 +64,12 @@ pub type Plant {
   pub readonly sweep: Deque<SweepPage> = Deque(),  // What's left of the sweep that's being sent.
 }
   claim @encoder.interleaving == @schedule.interleaving and @encoder.is_dealt_evenly()
-  claim @encoder.era == @disk.era
+  claim @encoder.sender == @number and @encoder.era == @disk.era
   claim every key in @unsent.urgent { @goes_first(key) }
   claim every key in @unsent.others { not @goes_first(key) }
 
 pub fn Plant.boot(number: PlantNumber, take disk: Disk, schedule: Schedule) -> Plant {
+  claim result.number == number
   claim result.has_just_started() and result.has_sent(Transcript { frames: [] })
 
   disk.boots += 1
@@ -85,7 +86,7 @@ pub fn Plant.restore(
 ) -> Plant {
   claim identical(result.disk.sources, old backup.sources) and result.disk.era == now
   claim result.disk.layout == old backup.layout and result.slot == 0 and result.has_just_started()
-  claim result.schedule == schedule
+  claim result.number == number and result.schedule == schedule
   claim identical(result.disk.critical_ranges, old backup.critical_ranges)
 
   // Its parity groups are new, whatever was sent in earlier eras.
@@ -101,6 +102,7 @@ pub fn Plant.restore(
 pub fn Plant.restart(edit self) {
   claim @slot == 0 and identical(@disk.sources, old @disk.sources) and @has_just_started()
   claim @schedule == old @schedule and identical(@disk.critical_ranges, old @disk.critical_ranges)
+  claim @number == old @number
   claim every sent: Transcript {
     if (old self).has_sent(sent) { @has_sent(sent) }
   }
@@ -158,6 +160,9 @@ pub fn Plant.send(edit self, now: Moment) -> Sent {
   claim if is_reserved(old @slot, @schedule.sweep_share) {
     result.traffic == :sweep and wire.open(result.frame)?.body is some(:message(_, :sweep(_)))
   }
+
+  // Every frame names the plant that sent it.
+  claim wire.open(result.frame)?.sender == @number and @number == old @number
 
   // Every frame is labeled truly, and stays so.
   claim every sent: Transcript {

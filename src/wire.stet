@@ -36,3 +36,8 @@ pub fn open(frame: [u8]) -> Packet? {
   if checksum != crc.crc32c(0, frame[..end]) { return none }
   bytes.try_decode<Packet>(frame[..end])
 }
+
+// The frame is intact, but doesn't name this plant as its sender.
+pub spec fn is_stray(frame: Frame, plant: Int) -> Bool {
+  open(frame) is some(packet) and packet.sender != plant
+}
