@@ -254,3 +254,28 @@ test "a frame that names no plant could be anyone's, so it's ignored on every li
   expect mirror.receive(each(0, 1), frame, start) == Receipt { is_stray: true }
   expect mirror == Mirror.new(small_layout, 2)
 }
+
+// The plant is restored with its clock an hour ahead, and a minute later with the clock put right.
+// Then it edits a key.
+fn Mirror.put_a_clock_right(edit self, edit plant: Plant, edit now: Moment) {
+  plant = Plant.restore(plant.number, plant.disk, test_schedule, now + 1h)
+  for _ in 0..60 {
+    now += 1s
+    _ = @receive(0, plant.send(now + 1h).frame, now)
+  }
+
+  plant = Plant.restore(plant.number, plant.disk, test_schedule, now)
+  plant.write(1, value(1))
+}
+
+test "a range that's frozen by putting a clock right stays unknown, or grows old" {
+  was_confirmed = each(false, true)
+  var plant = new_plant(), mirror = Mirror.new(small_layout, 1), now = start
+  if was_confirmed { mirror.listen(edit plant, edit now, 1) }
+  mirror.put_a_clock_right(edit plant, edit now)
+  if each(false, true) { mirror.restart() }
+
+  mirror.listen(edit plant, edit now, 10_000)
+  expect mirror.get(1) is none
+  expect mirror.age_of(0, 0, now) == if was_confirmed { 10_060s } else { none }
+}
