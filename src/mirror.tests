@@ -1,5 +1,6 @@
 import ./encoder { Interleaving }
 import ./messages { Change, Message }
+import ./parity { parity_of }
 import ./plant { Disk, Plant }
 import ./records { KeyRange, Record, RecordKey, Value }
 import ./schedule { Schedule }
@@ -278,4 +279,59 @@ test "a range that's frozen by putting a clock right stays unknown, or grows old
   mirror.listen(edit plant, edit now, 10_000)
   expect mirror.get(1) is none
   expect mirror.age_of(0, 0, now) == if was_confirmed { 10_060s } else { none }
+}
+
+type Few = Int where 0 <= it <= 2
+type Bit = Int where 0 <= it <= 1
+type News = change | whole_sweep | half_sweep(index: Bit)
+
+// A message about one range, from one of three eras.
+data Arrival {
+  era: Few,
+  range: Bit,
+  revision: Few,
+  news: News,
+  is_trusted: Bool,
+  is_recovered: Bool,
+  follows_restart: Bool,
+}
+
+// A message that's recovered is alone in its group, and only that group's parity arrives.
+fn Arrival.frame(self, now: Moment) -> Frame {
+  range = small_layout.range(@range)
+  revision = @revision + 1
+  taken_at = if @is_trusted { now } else { now + 1h }
+  page = SweepPage { range, revision, taken_at, index: 0, page_count: 1, records: [] }
+  message: Message = match @news {
+    :change => :changes([Change { key: range.first, revision, value: none }])
+    :whole_sweep => :sweep(page)
+    :half_sweep(index) => :sweep(SweepPage { ..page, index, page_count: 2 })
+  }
+
+  group = GroupId { era: Moment.from_seconds(@era), boot: 1, number: now.seconds() }
+  frame = wire.seal(Packet { sender: 0, group, body: :message(0, message) })
+  if not @is_recovered { return frame }
+  wire.seal(Packet { sender: 0, group, body: :parity(parity_of([frame])) })
+}
+
+test "a page renews its range only if nothing of that range has come from a later era" (
+  arrivals: List<Arrival>,
+) {
+  var mirror = Mirror.new(small_layout, 1), expected: List<Moment?> = [none, none]
+  for at, arrival in arrivals {
+    now = Moment.from_seconds(at)
+    if arrival.follows_restart { mirror.restart() }
+    _ = mirror.receive(0, arrival.frame(now), now)
+
+    swept = mirror.feeds[0].replicas[arrival.range].swept
+    has_revision =
+      swept.era == Moment.from_seconds(arrival.era) and swept.revision > arrival.revision
+    is_outdated =
+      arrivals[..at].any(earlier => earlier.range == arrival.range and earlier.era > arrival.era)
+    if arrival.news is not :change and arrival.is_trusted and has_revision and not is_outdated {
+      expected[arrival.range] = now
+    }
+
+    expect mirror.feeds[0].replicas.map(replica => replica.fresh_as_of) == expected
+  }
 }

@@ -205,6 +205,9 @@ pub fn Replica.confirm_freshness(edit self, era: Era, page: SweepPage) {
   claim @fresh_as_of == old @fresh_as_of
     or (@fresh_as_of == page.taken_at and if old @fresh_as_of is some(had) { had < page.taken_at })
 
+  // A range never looks fresher for a page whose plant's edits it would ignore as of an older era.
+  claim @fresh_as_of == old @fresh_as_of or every key: RecordKey { @stamp_of(key).era <= era }
+
   // Any page of a revision that the mirror has in full renews the range's freshness.
   claim if page.stamp(era) <= @swept { @fresh_as_of is some(time) and time >= page.taken_at }
 
