@@ -29,7 +29,8 @@ The owner has decided these:
 
 ## Rules that must always hold
 They hold across restores too. A restore counts as an edit of every record, made when the plant goes
-down for it, so the restored records are newer than all that the plant sent before.
+down for it, so the restored records are newer than all that the plant sent before. That takes a
+clock that has moved on since each earlier restore. If it hasn't, README.md says what happens.
 1. The mirror infers a deletion only from a complete sweep that's newer than its copy of the record.
 2. A recovered packet matches the original byte for byte.
 3. Heavy editing never takes away the share of the link reserved for sweeps.
@@ -60,6 +61,8 @@ down for it, so the restored records are newer than all that the plant sent befo
    waiting.
 10. A change that's overtaken is never dropped. If the plant stays up, it's sent once there's room.
 11. A frame from another plant changes nothing in the mirror.
+12. No page from an earlier era renews a range that has taken a change or a page from a later one,
+    trusted or not, even after the office restarts.
 
 ## Other rules
 - Keys are numbers below 2^32, in equal ranges that both ends agree on in advance. The mirror
@@ -78,7 +81,7 @@ down for it, so the restored records are newer than all that the plant sent befo
 - `--critical-first` is accepted with no `--critical`. It changes nothing at a plant where no range
   is critical, or all are.
 - Sweeps of an unchanged range fill each other's gaps. Once the mirror has that revision, any one
-  page renews the range's freshness.
+  page renews the range's freshness, unless rule 12 forbids it.
 - The mirror waits for the rest of an unfinished sweep while up to 16,384 other pages of its range
   arrive in a row, which is longer than parity can take. After that it may forget the sweep, unless
   it's the range's newest.
@@ -94,14 +97,16 @@ down for it, so the restored records are newer than all that the plant sent befo
   the others taking turns in key order. If all are critical, or none, they simply take turns.
 - A plant that restarts loses its unsent changes, its parity and the sweep that it was sending. It
   goes on with the next sweep in its round, so that one large range can't hold up the others.
-- A restored plant is told so. It has its backup and its clock, which never goes back, and nothing
-  else. It has no changes waiting, and goes on with the sweep that was next in the backup.
+- A restored plant is told so. It has its backup, its number and its clock, and nothing else. It
+  has no changes waiting, and goes on with the sweep that was next in the backup.
 - A restore doesn't empty the mirror, which keeps its records and freshness until newer ones arrive.
   Old values come back as their pages arrive, and records made since the backup are inferred deleted
   by a complete sweep. A late packet from before the restore undoes neither, but is still taken for
   a key of which the mirror has nothing newer.
-- A mirror that restarts keeps its records and their freshness, and loses its unfinished sweeps and
-  parity groups.
+- Rule 12 goes range by range. Parity, and a change or a page that's ignored as not fitting the
+  agreed ranges, count for no range's era. A page that's merely late renews nothing either.
+- A mirror that restarts keeps its records, their freshness and each range's latest era, and loses
+  its unfinished sweeps and parity groups. One that loses its disk forgets the eras too.
 - The sweeps' share is of the packets that a plant sends while it's running. A share that, with
   parity, would leave no room for changes is refused.
 - In the simulation, plants begin with about four keys in five filled, and the mirror begins empty.

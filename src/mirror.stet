@@ -105,7 +105,7 @@ pub fn Mirror.receive(edit self, plant: Int, frame: Frame, now: Moment) -> Recei
     }
   }
 
-  // Whatever the frame holds, no record goes back to an older stamp.
+  // Whatever the frame holds, no record goes back to an older stamp, and no range forgets an era.
   claim @layout == old @layout and @feeds[plant].is_ahead_of((old @feeds)[plant])
 
   // The frame's message is taken, and so is a recovered one.
@@ -123,6 +123,14 @@ pub fn Mirror.receive(edit self, plant: Int, frame: Frame, now: Moment) -> Recei
   claim result.untrusted_pages
     == Int(not result.is_stray and @is_untrusted(frame, now))
       + Int(result.recovered is some(recovered) and @is_untrusted(recovered, now))
+
+  // Rule 12: a range is only renewed from the latest era that it has had a change or a page from.
+  claim every range, had in (old @feeds)[plant].replicas {
+    @feeds[plant].replicas[range].fresh_as_of == had.fresh_as_of
+      or any heard in result.frames_heard(frame) {
+        wire.open(heard) is some(packet) and packet.group.era >= had.latest_era
+      }
+  }
 
   // Every range whose freshness changes is named.
   claim @feeds[plant].is_renewed_only_in(result.renewed, (old @feeds)[plant])
@@ -157,6 +165,10 @@ fn Feed.apply(
   claim receipt.untrusted_pages
     == (old receipt).untrusted_pages + Int(is_untrusted(packet, layout, clock_limit, now))
   claim @is_renewed_only_in(receipt.renewed, old self)
+  claim every range, had in old @replicas {
+    @replicas[range].fresh_as_of == had.fresh_as_of or packet.group.era >= had.latest_era
+  }
+
   claim every range in (old receipt).renewed { receipt.renewed.has(range) }
   claim if packet.body is :message(_, message) { @has_message(packet.group.era, message, layout) }
   claim if is_ignorable(packet, layout) { identical(@replicas, old @replicas) }
@@ -172,10 +184,12 @@ fn Feed.apply(
     }
   }
 
-  // A page that's dated within the limit confirms its range, if the mirror has all of its revision.
+  // A page that's dated within the limit confirms its range, if the mirror has all of its revision,
+  // and nothing from a later era.
   claim if packet.body is :message(_, :sweep(page))
       and range_swept_by(page, layout) is some(index)
       and page.taken_at - now <= clock_limit
+      and packet.group.era >= @replicas[index].latest_era
       and page.stamp(packet.group.era) <= @replicas[index].swept {
     @replicas[index].fresh_as_of is some(date) and date >= page.taken_at
   }
@@ -292,7 +306,7 @@ pub spec fn Feed.has_page_in(self, frame: Frame, past: Past) -> Bool {
   }
 }
 
-// It has the same records and freshness, and nothing else.
+// It has the same records, freshness and latest eras, and nothing else.
 spec fn Feed.is_restart_of(self, before: Feed) -> Bool {
   (every sent: Transcript { @decoder.holds_only(sent) })
     and @replicas.size == before.replicas.size
@@ -310,16 +324,18 @@ pub spec fn Feed.has_taken(self, frame: Frame, layout: Layout) -> Bool {
   }
 }
 
-// Each record in the message is in the replica of its range, at that stamp or a newer one.
+// Each record in the message is in the replica of its range, at that stamp or a newer one. That
+// replica knows of the message's era, as does that of a page with no records.
 spec fn Feed.has_message(self, era: Era, message: Message, layout: Layout) -> Bool {
   @replicas.size == layout.range_count and match message {
     :changes(changes) => every change in changes {
       if layout.range_of(change.key) is some(index) {
         @replicas[index].stamp_of(change.key) >= change.stamp(era)
+          and @replicas[index].latest_era >= era
       }
     }
-    :sweep(page) => every record in page.records {
-      if range_swept_by(page, layout) is some(index) {
+    :sweep(page) => if range_swept_by(page, layout) is some(index) {
+      @replicas[index].latest_era >= era and every record in page.records {
         @replicas[index].stamp_of(record.key) >= page.stamp(era)
       }
     }

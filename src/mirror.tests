@@ -281,6 +281,20 @@ test "a range that's frozen by putting a clock right stays unknown, or grows old
   expect mirror.age_of(0, 0, now) == if was_confirmed { 10_060s } else { none }
 }
 
+test "it recovers if the office loses its disk, or by a restore once the wrong date has passed" {
+  var plant = new_plant(), mirror = Mirror.new(small_layout, 1), now = start
+  mirror.put_a_clock_right(edit plant, edit now)
+  if each(false, true) {
+    mirror = Mirror.new(small_layout, 1)
+  } else {
+    now = start + 1h + 1us
+    plant = Plant.restore(plant.number, plant.disk, test_schedule, now)
+  }
+
+  mirror.listen(edit plant, edit now, 10)
+  expect mirror.get(1) == value(1) and mirror.age_of(0, 0, now) is some(age) and age < 5s
+}
+
 type Few = Int where 0 <= it <= 2
 type Bit = Int where 0 <= it <= 1
 type News = change | whole_sweep | half_sweep(index: Bit)

@@ -5,7 +5,7 @@
 import ./encoder { max_depth }
 import ./messages { Change, SweepPage }
 import ./parity { max_group_size }
-import ./records { Era, RecordKey, Stamp, Value, no_stamp }
+import ./records { Era, RecordKey, Stamp, Value, first_era, no_stamp }
 import ./truth {
   History, agrees, has_latest_page, is_history, keeps_latest_pages, is_true_change, is_true_page,
 }
@@ -30,7 +30,8 @@ pub data OpenSweep { arrived: Set<Int> = Set(), last_heard: Size = 0 }
 
 pub type Replica {
   pub readonly entries: Map<RecordKey, Entry> = Map(),
-  pub readonly swept: Stamp = no_stamp,  // That of the newest complete sweep.
+  pub readonly swept: Stamp = no_stamp,      // That of the newest complete sweep.
+  pub readonly latest_era: Era = first_era,  // Of all the changes and pages that have come.
   pub readonly open_sweeps: Map<SweepId, OpenSweep> = Map(),
   pub readonly pages_heard: Size = 0,  // Those of sweeps that were unfinished when they came.
   // It has every edit that was made before this time on the plant's clock, which may be ahead. So
@@ -38,6 +39,7 @@ pub type Replica {
   pub readonly fresh_as_of: Moment? = none,
 }
   claim @swept >= no_stamp and every _, entry in @entries { entry.stamp >= @swept }
+  claim @swept.era <= @latest_era and every _, entry in @entries { entry.stamp.era <= @latest_era }
 
 pub fn Replica.new() -> Replica { Replica {} }
 
@@ -66,11 +68,13 @@ pub fn Replica.apply_change(edit self, era: Era, change: Change) {
     }
   }
 
-  claim identical(self, Replica { ..old self, entries: @entries })
+  claim identical(self, Replica { ..old self, entries: @entries, latest_era: @latest_era })
+  claim @latest_era == max(old @latest_era, era)
   claim every history: History {
     if agrees(old self, history) and is_true_change(history, era, change) { agrees(self, history) }
   }
 
+  @latest_era = max(@latest_era, era)
   if change.stamp(era) > @stamp_of(change.key) {
     @entries[change.key] = Entry { stamp: change.stamp(era), value: change.value }
   }
@@ -134,6 +138,9 @@ pub fn Replica.apply_page(edit self, era: Era, page: SweepPage) -> Int {
   // A complete sweep is acted on, and no other.
   claim @swept == if completes(old self, era, page) { page.stamp(era) } else { old @swept }
 
+  // Any page's era is remembered, even if it lists nothing and its sweep is never finished.
+  claim @latest_era == max(old @latest_era, era)
+
   // A key is left alone, or given the page's value, or found to be missing from the sweep.
   claim every key: RecordKey {
     is_unchanged(old self, self, key)
@@ -159,6 +166,7 @@ pub fn Replica.apply_page(edit self, era: Era, page: SweepPage) -> Int {
     }
   }
 
+  @latest_era = max(@latest_era, era)
   if page.stamp(era) <= @swept { return 0 }
 
   @take_records(era, page)
@@ -198,6 +206,9 @@ pub fn Replica.apply_page(edit self, era: Era, page: SweepPage) -> Int {
 
 // If the mirror has all of a page's revision, then it has all that the plant had when the page was
 // made. So a single page is enough to confirm a range that hasn't changed.
+//
+// That isn't so of a page from an earlier era. It may just be late, but if a clock was set back
+// between two restores, it's the plant's newest, and the mirror is ignoring the plant's edits.
 pub fn Replica.confirm_freshness(edit self, era: Era, page: SweepPage) {
   claim identical(self, Replica { ..old self, fresh_as_of: @fresh_as_of })
 
@@ -208,14 +219,18 @@ pub fn Replica.confirm_freshness(edit self, era: Era, page: SweepPage) {
   // A range never looks fresher for a page whose plant's edits it would ignore as of an older era.
   claim @fresh_as_of == old @fresh_as_of or every key: RecordKey { @stamp_of(key).era <= era }
 
-  // Any page of a revision that the mirror has in full renews the range's freshness.
-  claim if page.stamp(era) <= @swept { @fresh_as_of is some(time) and time >= page.taken_at }
+  // A page from an earlier era renews nothing. Any other does, if the mirror has its revision in
+  // full.
+  claim if era < @latest_era { @fresh_as_of == old @fresh_as_of }
+  claim if era >= @latest_era and page.stamp(era) <= @swept {
+    @fresh_as_of is some(time) and time >= page.taken_at
+  }
 
   claim every history: History {
     if agrees(old self, history) and is_true_page(history, era, page) { agrees(self, history) }
   }
 
-  if page.stamp(era) > @swept { return }
+  if era < @latest_era or page.stamp(era) > @swept { return }
   if @fresh_as_of is some(known) and known >= page.taken_at { return }
   @fresh_as_of = page.taken_at
 }
@@ -224,7 +239,7 @@ pub spec fn Replica.is_restart_of(self, before: Replica) -> Bool {
   @open_sweeps.is_empty() and identical(self, Replica { ..before, open_sweeps: @open_sweeps })
 }
 
-// The records and their freshness are saved, but which pages have arrived isn't.
+// The records, their freshness and the latest era are saved, but which pages have arrived isn't.
 pub fn Replica.restart(edit self) {
   claim @is_restart_of(old self)
   claim every history: History {
@@ -235,6 +250,7 @@ pub fn Replica.restart(edit self) {
 }
 
 fn Replica.take_records(edit self, era: Era, page: SweepPage) {
+  proved require era <= @latest_era
   claim every record in page.records { @stamp_of(record.key) >= page.stamp(era) }
   claim every key: RecordKey {
     is_unchanged(old self, self, key)
@@ -265,7 +281,7 @@ fn has_every_page(arrived: Set<Int>, page_count: Size) -> Bool {
 }
 
 fn Replica.finish_sweep(edit self, stamp: Stamp) -> Int {
-  proved require stamp > @swept
+  proved require stamp > @swept and stamp.era <= @latest_era
   claim identical(self, Replica {
     ..old self,
     entries: @entries,

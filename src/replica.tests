@@ -227,3 +227,16 @@ test "records made since a backup stay until a sweep from after the restore is c
   expect replica.apply_page(first_era, page(99, 0, 1, [3])) == 0
   expect replica.entries.keys().sorted() == [1, 2]
 }
+
+test "after a change or a page from a later era, an earlier one's sweep gives records but no date" {
+  var replica = replica_before_restore()
+  if each(false, true) {
+    replica.apply_change(restored, put(5, 2, "restored"))
+  } else {
+    _ = replica.apply_page(restored, page(2, 0, 2, []))
+  }
+
+  if each(false, true) { replica.restart() }
+  replica.receive(page(8, 0, 1, [4]), at(20))
+  expect replica.text(4) == "swept" and replica.get(1) is none and replica.fresh_as_of == at(10)
+}

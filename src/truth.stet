@@ -120,7 +120,8 @@ pub spec fn keeps_latest_pages(before: Replica, after: Replica, history: History
 }
 
 pub spec fn goes_forward(before: Replica, after: Replica) -> Bool {
-  every key: RecordKey { after.stamp_of(key) >= before.stamp_of(key) }
+  after.latest_era >= before.latest_era
+    and every key: RecordKey { after.stamp_of(key) >= before.stamp_of(key) }
 }
 
 // The source is at one of the history's versions, and the later ones haven't been made yet.
