@@ -781,3 +781,85 @@ test "--help describes --critical-first, which takes no value" with scenarios {
     expect run_command("--critical-first 1").exit_code == 2
   })
 }
+
+test "a bad clock that a delay hides doesn't turn a miss into a pass" with scenarios {
+  arguments = "{perfect_range} --rate 1 --range-keys 5 --jitter 10ms --target 4s --clock-ahead 1 1s"
+  expected = """
+    After 10m00s, with 0 restarts at the office
+
+    Plant 1: 5,990 edits, 0 restarts, 0 changes waiting
+      600 packets sent: 64.3% changes, 10.7% parity, 25.0% sweep
+      0 lost, 0 damaged, 0 recovered, 108 deletions inferred
+      clock too far ahead: the office didn't notice
+      keys  records  differ  fresh as of  age over the run
+      0-4         5       5     3.0s ago  ▄▂█▆▄▂█▆▄▂█▆▄▂█▆▄▂█▆▄▂█▆▄▂█▆▄▂█▆▄▂█▆▄▂█▆
+      keys  target  worst age  time over  longest spell  verdict
+      0-4     4.0s       4.0s       0.0s           none  bad clock
+
+    The mirror knows that it has every edit made before "fresh as of". Only the simulation
+    knows how many records differ from the plant's.
+    In the ages, █ is up to 4.0s old, and · means no complete sweep yet.
+
+    Targets: 0 met, 1 missed
+
+    """
+  with_tool(() => { expect report_of(arguments, exit_code: 3) == expected })
+}
+
+test "a clock may be ahead by exactly the limit, and no more, though the office can't tell"
+    with scenarios {
+  arguments = "{slow_sweeps} --plants 2 --ranges 2 --duration 40s --jitter 300ms --target 10s"
+    + " --clock-ahead 1 2s --clock-ahead 2 2001ms --clock-limit 2s"
+  expected = """
+    After 40.0s, with 0 restarts at the office
+
+    Plant 1: 0 edits, 0 restarts, 0 changes waiting
+      40 packets sent: 0.0% changes, 0.0% parity, 100.0% sweep
+      0 lost, 0 damaged, 0 recovered, 0 deletions inferred
+      keys  records  differ  fresh as of  age over the run
+      0-4         4       0     2.0s ago  ·▆█▆█▆█▆█▆█▆█▆█▆█▆█▆█▆█▆█▆█▆█▆█▆█▆█▆█▆█▆
+      5-9         4       0     3.0s ago  ··▆█▆█▆█▆█▆█▆█▆█▆█▆█▆█▆█▆█▆█▆█▆█▆█▆█▆█▆█
+      keys  target  worst age  time over  longest spell  verdict
+      0-4    10.0s       3.0s       0.0s           none  met
+      5-9    10.0s       3.0s       0.0s           none  met
+
+    Plant 2: 0 edits, 0 restarts, 0 changes waiting
+      40 packets sent: 0.0% changes, 0.0% parity, 100.0% sweep
+      0 lost, 0 damaged, 0 recovered, 0 deletions inferred
+      clock too far ahead: the office didn't notice
+      keys  records  differ  fresh as of  age over the run
+      0-4         4       0     2.0s ago  ·▆█▆█▆█▆█▆█▆█▆█▆█▆█▆█▆█▆█▆█▆█▆█▆█▆█▆█▆█▆
+      5-9         3       0     3.0s ago  ··▆█▆█▆█▆█▆█▆█▆█▆█▆█▆█▆█▆█▆█▆█▆█▆█▆█▆█▆█
+      keys  target  worst age  time over  longest spell  verdict
+      0-4    10.0s       3.0s       0.0s           none  bad clock
+      5-9    10.0s       3.0s       0.0s           none  bad clock
+
+    The mirror knows that it has every edit made before "fresh as of". Only the simulation
+    knows how many records differ from the plant's.
+    In the ages, █ is up to 3.0s old, and · means no complete sweep yet.
+
+    Targets: 2 met, 2 missed
+
+    """
+  with_tool(() => { expect report_of(arguments, exit_code: 3) == expected })
+}
+
+test "a bad clock that the office didn't notice is reported with no target too" with scenarios {
+  arguments = "{slow_sweeps} --plants 1 --ranges 1 --duration 20s --jitter 300ms --clock-ahead 1 1s"
+  expected = """
+    After 20.0s, with 0 restarts at the office
+
+    Plant 1: 0 edits, 0 restarts, 0 changes waiting
+      20 packets sent: 0.0% changes, 0.0% parity, 100.0% sweep
+      0 lost, 0 damaged, 0 recovered, 0 deletions inferred
+      clock too far ahead: the office didn't notice
+      keys  records  differ  fresh as of  age over the run
+      0-4         4       0     1.0s ago  ··▄█▄█▄█▄█▄█▄█▄█▄█▄█▄█▄█▄█▄█▄█▄█▄█▄█▄█▄█
+
+    The mirror knows that it has every edit made before "fresh as of". Only the simulation
+    knows how many records differ from the plant's.
+    In the ages, █ is up to 1.0s old, and · means no complete sweep yet.
+
+    """
+  with_tool(() => { expect report_of(arguments) == expected })
+}
