@@ -13,6 +13,9 @@ pub fn audit(scenario: Scenario, plant: Int, range: Int, end: Moment) -> Audit {
   claim result.findings.time_over.micros() == result.micros_over
   claim if result.verdict == :met { result.micros_over <= scenario.allowed_over.micros() }
 
+  // Rule 13: the ages of a plant whose clock is over the limit earn it no pass.
+  claim if result.verdict == :met { (scenario.clocks_ahead.get(plant) else 0s) <= scenario.clock_limit }
+
   target = scenario.critical.get((plant, range)) else scenario.target else panic("it has no target")
   var simulation = Simulation.new(scenario), micros_over = 0, now = Moment.epoch()
   while now < end {

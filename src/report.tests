@@ -62,3 +62,32 @@ test "each plant's summary has its own counts" {
     )
   }
 }
+
+type Tenths = Int where 0 <= it <= 20
+
+test "a plant has a warning and bad verdicts just if its clock is over the limit, whatever the delay" (
+  ahead: [Tenths; 2],
+  limit: Tenths,
+  jitter: Tenths,
+) {
+  scenario = Scenario {
+    ..busy,
+    layout: Layout { range_count: 2, keys_per_range: 2 },
+    slots_per_second: 1,
+    conditions: Conditions { jitter: 100ms * jitter },
+    workload: Workload { edits_per_second: 0.0, record_bytes: 1 },
+    clocks_ahead: Map.of([0, 1], plant => (plant, 100ms * ahead[plant])),
+    clock_limit: 100ms * limit,
+    target: 9s,
+  }
+
+  found = run(scenario, 10s)
+  sections = found.text.split_text("\nPlant ").list()[1..].map(section => Text(section))
+  for plant, section in sections {
+    is_over = ahead[plant] > limit
+    expect section.count("  clock too far ahead: ") == Int(is_over)
+    expect section.count(if is_over { "  bad clock\n" } else { "  met\n" }) == 2
+  }
+
+  expect sections.size == 2 and found.missed_targets == 2 * ahead.count(tenths => tenths > limit)
+}
