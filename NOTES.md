@@ -63,6 +63,7 @@ clock that has moved on since each earlier restore. If it hasn't, README.md says
 11. A frame from another plant changes nothing in the mirror.
 12. No page from an earlier era renews a range that has taken a change or a page from a later one,
     trusted or not, even after the office restarts.
+13. No range is reported as met if its plant's clock is over the limit.
 
 ## Other rules
 - Keys are numbers below 2^32, in equal ranges that both ends agree on in advance. The mirror
@@ -134,8 +135,8 @@ clock that has moved on since each earlier restore. If it hasn't, README.md says
 - A range has met its target if its exact time over is at most `--allowed-over`. The report rounds
   times up, so a spell's start can be shown late, and two ranges that show the same time over can
   have different verdicts.
-- If any of a plant's pages weren't trusted, even before judging began, all its verdicts are
-  `bad clock`, which counts as missed.
+- A plant whose clock is over the limit gets a warning and `bad clock` verdicts even if none of its
+  pages arrived. The warning alone doesn't change the exit code.
 - A critical range has its own target, even if that's longer than `--target`. With no target,
   `--allowed-over` does nothing.
 - The counts of targets met and missed have commas, as the report's other counts do.

@@ -14,7 +14,9 @@ pub fn audit(scenario: Scenario, plant: Int, range: Int, end: Moment) -> Audit {
   claim if result.verdict == :met { result.micros_over <= scenario.allowed_over.micros() }
 
   // Rule 13: the ages of a plant whose clock is over the limit earn it no pass.
-  claim if result.verdict == :met { (scenario.clocks_ahead.get(plant) else 0s) <= scenario.clock_limit }
+  claim if result.verdict == :met {
+    (scenario.clocks_ahead.get(plant) else 0s) <= scenario.clock_limit
+  }
 
   target = scenario.critical.get((plant, range)) else scenario.target else panic("it has no target")
   var simulation = Simulation.new(scenario), micros_over = 0, now = Moment.epoch()
@@ -37,7 +39,12 @@ pub fn audit(scenario: Scenario, plant: Int, range: Int, end: Moment) -> Audit {
 
   site = simulation.sites[plant]
   findings = site.watches[range].findings_at(end)
-  verdict = verdict_on(findings, scenario.allowed_over, site.tally.untrusted_pages)
+  verdict = verdict_on(
+    findings,
+    scenario.allowed_over,
+    site.tally.untrusted_pages,
+    scenario.is_clock_over_limit(plant),
+  )
   Audit { micros_over, findings, verdict }
 }
 

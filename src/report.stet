@@ -32,9 +32,11 @@ pub fn run(scenario: Scenario, duration: Duration) -> Report {
   oldest = oldest_of(ages)
   var text = heading(simulation, duration), verdicts = List<Verdict>()
   for plant, site in simulation.sites {
-    text.add("\n{site_summary(plant, site)}{clock_warning(site.tally.untrusted_pages)}")
+    is_clock_over_limit = scenario.is_clock_over_limit(plant)
+    text.add("\n{site_summary(plant, site)}")
+    text.add(clock_warning(site.tally.untrusted_pages, is_clock_over_limit))
     text.add(range_table(simulation, plant, ages[plant], oldest))
-    judgments = judge(site, scenario.allowed_over, Moment.epoch() + duration)
+    judgments = judge(site, scenario.allowed_over, is_clock_over_limit, Moment.epoch() + duration)
     if not judgments.is_empty() { text.add(target_table(scenario.layout, judgments)) }
     verdicts += judgments.map(judgment => judgment.verdict)
   }
@@ -49,10 +51,15 @@ pub fn run(scenario: Scenario, duration: Duration) -> Report {
   Report { text, missed_targets: missed }
 }
 
-fn judge(site: Site, allowed_over: Duration, end: Moment) -> List<Judgment> {
+fn judge(
+  site: Site,
+  allowed_over: Duration,
+  is_clock_over_limit: Bool,
+  end: Moment,
+) -> List<Judgment> {
   site.watches.map((range, watch) => {
     findings = watch.findings_at(end)
-    verdict = verdict_on(findings, allowed_over, site.tally.untrusted_pages)
+    verdict = verdict_on(findings, allowed_over, site.tally.untrusted_pages, is_clock_over_limit)
     Judgment { range, target: watch.target, findings, verdict }
   })
 }
@@ -93,9 +100,12 @@ fn site_summary(plant: Int, site: Site) -> Text {
   ].join("\n")
 }
 
-fn clock_warning(untrusted_pages: Int) -> Text {
-  if untrusted_pages == 0 { return "" }
-  "  clock too far ahead: {untrusted_pages.with_noun("page", "pages")} not trusted\n"
+fn clock_warning(untrusted_pages: Int, is_clock_over_limit: Bool) -> Text {
+  if untrusted_pages > 0 {
+    return "  clock too far ahead: {untrusted_pages.with_noun("page", "pages")} not trusted\n"
+  }
+
+  if is_clock_over_limit { "  clock too far ahead: the office didn't notice\n" } else { "" }
 }
 
 fn range_table(simulation: Simulation, plant: Int, ages: [Ages], oldest: Duration) -> Text {
@@ -193,7 +203,8 @@ test bar {
 test "a huge clock limit doesn't flatten the bars" { expect bar(300_000_000h, 300_000_000h) == "█" }
 
 test clock_warning {
-  0    => ""
-  1    => "  clock too far ahead: 1 page not trusted\n"
-  1200 => "  clock too far ahead: 1,200 pages not trusted\n"
+  0, false   => ""
+  0, true    => "  clock too far ahead: the office didn't notice\n"
+  1, true    => "  clock too far ahead: 1 page not trusted\n"
+  1200, true => "  clock too far ahead: 1,200 pages not trusted\n"
 }

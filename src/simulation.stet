@@ -42,6 +42,11 @@ pub data Scenario {
   seed: Int,
 }
 
+// The office can't always tell, since a delay can hide it.
+pub fn Scenario.is_clock_over_limit(self, plant: Int) -> Bool {
+  (@clocks_ahead.get(plant) else 0s) > @clock_limit
+}
+
 // What happened on one link. The simulation sees both ends, which no real node could.
 pub data Tally {
   sent: [Int; 3] = [0; 3],  // By Traffic.

@@ -90,10 +90,17 @@ pub table Verdict | words: Str {
   bad_clock       | "bad clock"
 }
 
-// One page from too far ahead shows that none of that plant's ages can be trusted.
-pub fn verdict_on(findings: Findings, allowed_over: Duration, untrusted_pages: Int) -> Verdict {
-  claim (result == :met) == (findings.time_over <= allowed_over and untrusted_pages <= 0)
+// None of a plant's ages can be trusted if its clock is over the limit, whether or not a page from
+// too far ahead showed that.
+pub fn verdict_on(
+  findings: Findings,
+  allowed_over: Duration,
+  untrusted_pages: Int,
+  is_clock_over_limit: Bool,
+) -> Verdict {
+  claim (result == :bad_clock) == (untrusted_pages > 0 or is_clock_over_limit)
+  claim (result == :met) == (findings.time_over <= allowed_over and result != :bad_clock)
 
-  if untrusted_pages > 0 { return :bad_clock }
+  if untrusted_pages > 0 or is_clock_over_limit { return :bad_clock }
   if findings.time_over <= allowed_over { :met } else { :missed }
 }

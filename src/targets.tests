@@ -92,8 +92,10 @@ test "the findings are those of looking at every microsecond" (
   expect watch.findings_at(at(1us * reached.size)) == expected
 }
 
-test "a verdict compares exact times, and one untrusted page overrides it" {
+test "a verdict compares exact times, and an untrusted page or a bad clock overrides it" {
   findings = Findings { worst_age: none, time_over: 5s }
-  expect verdict_on(findings, 5s, 0) == :met and verdict_on(findings, 5s - 1us, 0) == :missed
-  expect verdict_on(findings, each(0s, 5s), 1) == :bad_clock
+  expect verdict_on(findings, 5s, 0, false) == :met
+  expect verdict_on(findings, 5s - 1us, 0, false) == :missed
+  expect verdict_on(findings, each(0s, 5s), 1, false) == :bad_clock
+  expect verdict_on(findings, each(0s, 5s), 0, true) == :bad_clock
 }
