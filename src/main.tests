@@ -863,3 +863,37 @@ test "a bad clock that the office didn't notice is reported with no target too" 
     """
   with_tool(() => { expect report_of(arguments) == expected })
 }
+
+const cannot_miss = "--allowed-over plus each target has to be shorter than --duration"
+
+test "a target that a range could meet with no record at all is refused" with scenarios {
+  with_tool(() => {
+    all_lost = "--plants 1 --uptime 0s --ranges 1 --cut 1 0s 10m"
+    expect_refusal("{all_lost} --target 5m --allowed-over 5m", cannot_miss)
+    expect_refusal("--duration 1m --target 10s --critical 2 0 40s --allowed-over 20s", cannot_miss)
+  })
+}
+
+test "with a little less time allowed, that range misses its target" with scenarios {
+  arguments = "{slow_sweeps} --plants 1 --ranges 1 --duration 60s --cut 1 0s 60s --target 30s"
+    + " --allowed-over 29999ms"
+  expected = """
+    After 1m00s, with 0 restarts at the office
+
+    Plant 1: 0 edits, 0 restarts, 0 changes waiting
+      60 packets sent: 0.0% changes, 0.0% parity, 100.0% sweep
+      60 lost, 0 damaged, 0 recovered, 0 deletions inferred
+      keys  records  differ  fresh as of  age over the run
+      0-4         0       4      unknown  ········································
+      keys  target  worst age  time over     longest spell  verdict
+      0-4    30.0s    unknown      30.0s  30.0s from 30.0s  missed
+
+    The mirror knows that it has every edit made before "fresh as of". Only the simulation
+    knows how many records differ from the plant's.
+    In the ages, · means no complete sweep yet.
+
+    Targets: 0 met, 1 missed
+
+    """
+  with_tool(() => { expect report_of(arguments, exit_code: 3) == expected })
+}
