@@ -1,10 +1,11 @@
-// The proof of rule 7 in NOTES.md: a watch finds all of the time that its range is over its target.
-// Only its test runs it.
+// The proofs of rules 7 and 13 in NOTES.md, which say when a range can't have met its target. Only
+// its test runs it.
 import ./simulation { Scenario, Simulation }
 import ./targets { Findings, Verdict, verdict_on }
 
-// `micros_over` is counted without the watch that the verdict and the findings come from.
-pub data Audit { micros_over: Int, findings: Findings, verdict: Verdict }
+// `micros_over` and `was_confirmed` are found without the watch that the verdict and the findings
+// come from.
+pub data Audit { micros_over: Int, was_confirmed: Bool, findings: Findings, verdict: Verdict }
 
 // Runs any scenario, and asks the mirror how old the range has got by the end of every microsecond.
 pub fn audit(scenario: Scenario, plant: Int, range: Int, end: Moment) -> Audit {
@@ -13,16 +14,19 @@ pub fn audit(scenario: Scenario, plant: Int, range: Int, end: Moment) -> Audit {
   claim result.findings.time_over.micros() == result.micros_over
   claim if result.verdict == :met { result.micros_over <= scenario.allowed_over.micros() }
 
-  // Rule 13: the ages of a plant whose clock is over the limit earn it no pass.
+  // Neither a range that the mirror knows nothing of, nor a bad clock, earns a pass.
+  claim if result.verdict == :met { result.was_confirmed }
   claim if result.verdict == :met {
     (scenario.clocks_ahead.get(plant) else 0s) <= scenario.clock_limit
   }
 
   target = scenario.critical.get((plant, range)) else scenario.target else panic("it has no target")
   var simulation = Simulation.new(scenario), micros_over = 0, now = Moment.epoch()
+  var was_confirmed = false
   while now < end {
     invariant Moment.epoch() <= now <= end and simulation.elapsed().micros() >= now.micros()
     invariant is_judged_until(simulation, plant, range, target, now, micros_over)
+    invariant was_confirmed or micros_over == max(now.micros() - target.micros(), 0)
 
     while simulation.elapsed().micros() <= now.micros() {
       invariant simulation.elapsed().micros() >= now.micros()
@@ -33,6 +37,7 @@ pub fn audit(scenario: Scenario, plant: Int, range: Int, end: Moment) -> Audit {
 
     now += 1us
     age = simulation.mirror.age_of(plant, range, now)
+    if age is not none { was_confirmed = true }
     is_over = if age is some(known) { known > target } else { true }
     if now.micros() > target.micros() and is_over { micros_over += 1 }
   }
@@ -45,7 +50,7 @@ pub fn audit(scenario: Scenario, plant: Int, range: Int, end: Moment) -> Audit {
     site.tally.untrusted_pages,
     scenario.is_clock_over_limit(plant),
   )
-  Audit { micros_over, findings, verdict }
+  Audit { micros_over, was_confirmed, findings, verdict }
 }
 
 spec fn is_judged_until(

@@ -897,3 +897,31 @@ test "with a little less time allowed, that range misses its target" with scenar
     """
   with_tool(() => { expect report_of(arguments, exit_code: 3) == expected })
 }
+
+type Seconds = Int where 1 <= it <= 6
+
+test "where nothing arrives, a run is refused or misses all its targets, whatever its times" (
+  duration: Seconds,
+  target: Seconds?,
+  critical: [Seconds?; 2],
+  allowed_over: Seconds,
+) with scenarios {
+  var arguments = "{slow_sweeps} --plants 1 --ranges 2 --cut 1 0s 1h --duration {duration}s"
+    + " --allowed-over {allowed_over - 1}s"
+  if target is some(time) { arguments += " --target {time}s" }
+  for range, own in critical {
+    if own is some(time) { arguments += " --critical 1 {5 * range} {time}s" }
+  }
+
+  longest = [target, critical[0], critical[1]].filter_map(time => time).max()
+  with_tool(() => {
+    outcome = run_command(arguments)
+    expect not outcome.stdout.contains("  met\n")
+    if longest is some(time) and time + allowed_over - 1 >= duration {
+      expect outcome.exit_code == 2 and outcome.stdout == ""
+      expect outcome.stderr.contains("--allowed-over") == (time < duration)
+    } else {
+      expect outcome.exit_code == if longest is none { 0 } else { 3 }
+    }
+  })
+}
