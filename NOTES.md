@@ -63,7 +63,8 @@ clock that has moved on since each earlier restore. If it hasn't, README.md says
 11. A frame from another plant changes nothing in the mirror.
 12. No page from an earlier era renews a range that has taken a change or a page from a later one,
     trusted or not, even after the office restarts.
-13. No range is reported as met if its plant's clock is over the limit.
+13. No range is reported as met if its plant's clock is over the limit, or if it was never
+    confirmed.
 
 ## Other rules
 - Keys are numbers below 2^32, in equal ranges that both ends agree on in advance. The mirror
@@ -137,6 +138,7 @@ clock that has moved on since each earlier restore. If it hasn't, README.md says
   have different verdicts.
 - A plant whose clock is over the limit gets a warning and `bad clock` verdicts even if none of its
   pages arrived. The warning alone doesn't change the exit code.
+- `--target` plus `--allowed-over` has to be shorter than the run even if every range is critical.
 - A critical range has its own target, even if that's longer than `--target`. With no target,
   `--allowed-over` does nothing.
 - The counts of targets met and missed have commas, as the report's other counts do.

@@ -1,7 +1,7 @@
 // The proofs of rules 7 and 13 in NOTES.md, which say when a range can't have met its target. Only
 // its test runs it.
 import ./simulation { Scenario, Simulation }
-import ./targets { Findings, Verdict, verdict_on }
+import ./targets { Findings, Verdict, can_be_missed, verdict_on }
 
 // `micros_over` and `was_confirmed` are found without the watch that the verdict and the findings
 // come from.
@@ -14,8 +14,14 @@ pub fn audit(scenario: Scenario, plant: Int, range: Int, end: Moment) -> Audit {
   claim result.findings.time_over.micros() == result.micros_over
   claim if result.verdict == :met { result.micros_over <= scenario.allowed_over.micros() }
 
-  // Neither a range that the mirror knows nothing of, nor a bad clock, earns a pass.
-  claim if result.verdict == :met { result.was_confirmed }
+  // A range that was never confirmed earns no pass, with any target that the command accepts.
+  claim if result.verdict == :met
+      and (scenario.critical.get((plant, range)) else scenario.target) is some(time)
+      and can_be_missed(time, scenario.allowed_over, end - Moment.epoch()) {
+    result.was_confirmed
+  }
+
+  // Nor does a clock that's over the limit.
   claim if result.verdict == :met {
     (scenario.clocks_ahead.get(plant) else 0s) <= scenario.clock_limit
   }

@@ -10,7 +10,7 @@ import ./report { Report }
 import ./restores { Restore }
 import ./schedule { Schedule, Share, leaves_room_for_changes }
 import ./simulation { PlantCount, Scenario, SlotRate, Victim }
-import ./targets { Target }
+import ./targets { Target, can_be_missed }
 import ./workload { EditRate, RecordBytes, Workload }
 
 type RunLength = Duration where it > 0s, "has to be more than 0s"
@@ -83,7 +83,10 @@ data Options {
     critical.all(((_, _, time)) => time < duration),
     "--critical has a TIME that isn't shorter than --duration",
     by_plant_and_range(critical, range_keys).size == critical.size,
-    "--critical is given twice for one range"
+    "--critical is given twice for one range",
+    (target is none or target is some(common) and can_be_missed(common, allowed_over, duration))
+      and critical.all(((_, _, time)) => can_be_missed(time, allowed_over, duration)),
+    "--allowed-over plus each target has to be shorter than --duration"
 
 Options is cli.Cli {
   sweep_share as "--sweep-share PERCENT"

@@ -5,6 +5,12 @@
 
 pub type Target = Duration where it > 0s, "a target has to be more than 0s"
 
+// Judging begins at the target. If the rest of the run is all allowed to be over, even a range
+// that's never confirmed would pass.
+pub fn can_be_missed(target: Target, allowed_over: Duration, duration: Duration) -> Bool {
+  duration - target > allowed_over
+}
+
 // An unbroken stretch of being over the target.
 pub data Spell { start: Moment, end: Moment }
 
