@@ -925,3 +925,13 @@ test "where nothing arrives, a run is refused or misses all its targets, whateve
     }
   })
 }
+
+// This only reads the options, so that it can ask about runs that would take too long.
+fn is_accepted(arguments: Str) -> Bool {
+  _ = scenario_for(arguments) catch _ { return false }
+  true
+}
+
+test "runs that can't finish aren't accepted" {
+  expect not is_accepted(each("--ranges 1 --range-keys 4294967296", "--edits 1e300 --duration 1s"))
+}
