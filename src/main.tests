@@ -935,3 +935,22 @@ fn is_accepted(arguments: Str) -> Bool {
 test "runs that can't finish aren't accepted" {
   expect not is_accepted(each("--ranges 1 --range-keys 4294967296", "--edits 1e300 --duration 1s"))
 }
+
+type Nudge = Int where -1 <= it <= 1
+
+test "a run is accepted just if it has at most 100,000,000 keys, however they're split up" (
+  plants: PlantCount,
+  size: KeyCount,
+  any_size: KeyCount,
+  nudge: Nudge,
+) {
+  other_size = each(any_size, max(100_000_000 / (plants * size) + nudge, 1))
+  (ranges, range_keys) = each((size, other_size), (other_size, size))
+  expect is_accepted("--plants {plants} --ranges {ranges} --range-keys {range_keys}")
+    == (i128(plants) * ranges * range_keys <= 100_000_000)
+}
+
+test "a rate of edits is accepted just if it's from 0 to 1,000,000" (any_rate: F64, nudge: Nudge) {
+  rate = each(any_rate, 1_000_000.0 + F64(nudge) / 1000.0)
+  expect is_accepted("--edits {rate}") == (0.0 <= rate <= 1_000_000.0)
+}
