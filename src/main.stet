@@ -5,7 +5,7 @@ import ./clocks { ClockLimit }
 import ./encoder { Depth, GroupSize, Interleaving }
 import ./link { BurstLength, Conditions, Percent, Span, can_lose }
 import ./outages { Outage, RandomOutages }
-import ./records { KeyCount, Layout, key_space }
+import ./records { Layout }
 import ./report { Report }
 import ./restores { Restore }
 import ./schedule { Schedule, Share, leaves_room_for_changes }
@@ -13,6 +13,9 @@ import ./simulation { PlantCount, Scenario, SlotRate, Victim }
 import ./targets { Target, can_be_missed }
 import ./workload { EditRate, RecordBytes, Workload }
 
+const max_keys = 100_000_000  // In all the plants together.
+
+type Count = Int where it >= 1
 type RunLength = Duration where it > 0s, "has to be more than 0s"
 
 // A clock would stand still at the last Moment.
@@ -20,7 +23,7 @@ fn fits_on_a_clock(time: Duration) -> Bool { Moment.checked_from_micros(time.mic
 
 fn by_plant_and_range(
   critical: [(PlantCount, Int, Target)],
-  range_keys: KeyCount,
+  range_keys: Count,
 ) -> Map<(Int, Int), Target> {
   Map.of(critical, ((plant, key, target)) => ((plant - 1, key / range_keys), target))
 }
@@ -31,10 +34,10 @@ data Options {
   duration: RunLength = 10m,  // how much time to simulate
   seed: Int = 1,  // the same seed and options give the same run
   plants: PlantCount = 3,  // how many plants there are
-  ranges: KeyCount = 6,  // key ranges at each plant
-  range_keys: KeyCount = 500,  // keys in each range
+  ranges: Count = 6,  // key ranges at each plant
+  range_keys: Count = 500,  // keys in each range; at most 100,000,000 over all plants and ranges
   record_bytes: RecordBytes = 120,  // the size of the largest record
-  edits: EditRate = 10.0,  // edits a second at each plant
+  edits: EditRate = 10.0,  // edits a second at each plant, up to 1,000,000
   edits_end: Span?,  // stop editing at this time
   rate: SlotRate = 20,  // packets a second on each link
   sweep_share: Share = 25,  // the share of each link that's reserved for sweeps
@@ -61,7 +64,8 @@ data Options {
   critical_first: Bool,
   allowed_over: Span = 0s,  // how long each range may be over its target in all
 }
-  where ranges <= key_space / range_keys, "--ranges times --range-keys is more than 2^32",
+  where ranges <= max_keys / plants / range_keys,
+    "--plants times --ranges times --range-keys is more than 100,000,000",
     leaves_room_for_changes(sweep_share, parity_group),
     "--sweep-share and parity leave no room for changes: lower it, or raise --parity-group",
     loss < 100.0, "--loss has to be under 100: to lose everything, use --cut",

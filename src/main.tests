@@ -1,5 +1,6 @@
 // These tests run the real main on a simulated machine.
 import server/scenarios { CommandResult, run_command }
+import ./records { KeyCount }
 
 fn with_tool(scene: fn()) { scenarios.run(main, autostart: false, scene) }
 
@@ -118,6 +119,7 @@ test "a plant that never runs has sent nothing, and nothing is known of it" with
   })
 }
 
+const too_many_keys = "--plants times --ranges times --range-keys is more than 100,000,000"
 const not_a_time = "has to be a length of time, such as 250ms, 30s or 1h30m"
 
 fn expect_refusal(arguments: Str, message: Str) {
@@ -131,10 +133,7 @@ test "options that can't work are refused" with scenarios {
     expect_refusal("--duration 0s", "--duration: has to be more than 0s")
     expect_refusal("--cut 4 1s 1s", "--cut or --restart names a plant above --plants")
     expect_refusal("--restart 4 1s 1s", "--cut or --restart names a plant above --plants")
-    expect_refusal(
-      "--ranges 65537 --range-keys 65536",
-      "--ranges times --range-keys is more than 2^32",
-    )
+    expect_refusal("--ranges 65537 --range-keys 65536", too_many_keys)
     expect_refusal("--loss 100", "--loss has to be under 100: to lose everything, use --cut")
     expect_refusal(
       "--loss 81",
@@ -934,6 +933,21 @@ fn is_accepted(arguments: Str) -> Bool {
 
 test "runs that can't finish aren't accepted" {
   expect not is_accepted(each("--ranges 1 --range-keys 4294967296", "--edits 1e300 --duration 1s"))
+}
+
+test "a run that's too large is refused by the option's name, and --help gives the limits"
+    with scenarios {
+  with_tool(() => {
+    expect_refusal("--plants 2 --ranges 1000 --range-keys 50001", too_many_keys)
+    expect_refusal("--ranges {Int.max_value()} --range-keys {Int.max_value()}", too_many_keys)
+    expect_refusal(
+      "--plants 1 --edits 1000001 --duration 1s",
+      "--edits: can't be more than 1,000,000",
+    )
+    help = report_of("--help")
+    expect help.contains("keys in each range; at most 100,000,000 over all plants and ranges")
+    expect help.contains("edits a second at each plant, up to 1,000,000")
+  })
 }
 
 type Nudge = Int where -1 <= it <= 1

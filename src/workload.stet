@@ -6,7 +6,9 @@ import ./records { Layout, Value, max_value_bytes }
 // One edit in five is a deletion, so about four keys in five have a record at any time.
 const deletion_chance = 0.2
 
-pub type EditRate = F64 where it >= 0.0 and it.is_finite(), "has to be 0 or more"
+pub type EditRate = F64
+  where it >= 0.0, "has to be 0 or more", it <= 1_000_000.0, "can't be more than 1,000,000"
+
 pub type RecordBytes = Int where 1 <= it <= max_value_bytes
 
 pub data Workload {

@@ -108,6 +108,16 @@ grep -qF ' 0 changes waiting' out || fail "the overtaken changes weren't all sen
   --damage 0 --uptime 0s --cut 1 10s 12800ms --duration 15m > out
 grep -qF ' 256 lost, 0 damaged, 256 recovered' out || fail "a burst of the depth wasn't repaired"
 
-code=0
-"$PROGRAM" --sweep-share 0 > out 2>&1 || code=$?
-[ "$code" -eq 2 ] || fail "expected exit code 2 for a bad option, but got $code"
+# The most edits that are allowed.
+"$PROGRAM" --plants 1 --edits 1000000 --edits-end 1s --loss 0 --damage 0 --uptime 0s \
+  --duration 1m > out
+grep -qF ' 1,000,000 edits' out || fail "expected a million edits"
+expect_caught_up 6
+
+# Runs that can't work, or can't finish, are refused at once.
+for options in '--sweep-share 0' '--ranges 1 --range-keys 4294967296' '--edits 1e300 --duration 1s'
+do
+  code=0
+  timeout 10 "$PROGRAM" $options > out 2>&1 || code=$?
+  [ "$code" -eq 2 ] || fail "expected exit code 2 for $options, but got $code"
+done
