@@ -7,15 +7,11 @@ earlier release then shows as unknown, or grows old, so the plants and the offic
 upgraded together. Taking them would allow the office to go first, but crossed cables could spoil
 the mirror until the last plant was upgraded.
 
-**May a critical change take a slot that's reserved for sweeps?** The ticket for `--critical-first`
-lets only parity go ahead of a critical change. But then heavy editing of a critical range would
-take the sweeps' share, against SPEC.md and rule 3, and could shut out every sweep, against rule 8.
-The ticket doesn't name those rules, so we kept them: a reserved slot still carries a sweep page,
-and the change goes in the first slot that's neither reserved nor needed for parity. At the default
-share, reserved slots are never next to each other, so that's one slot later unless parity is due.
-To let it go sooner, the owner would have to say how far the sweeps may fall behind their share.
-
 The owner has decided these:
+- **A critical change never takes or borrows a slot that's reserved for sweeps.** It goes in the
+  first slot that's neither reserved nor needed for parity.
+- **Ordinary changes get no share of their own.** With `--critical-first`, they have only the room
+  that critical ones leave.
 - **The mirror judges each page's date alone,** when it arrives or is recovered. A sweep's pages all
   have one date, so if the sweep takes longer to send than the clock is over the limit, its last
   page still confirms the range. The report warns of the earlier ones, and all of that plant's
