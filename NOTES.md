@@ -25,8 +25,9 @@ The owner has decided these:
 
 ## Rules that must always hold
 They hold across restores too. A restore counts as an edit of every record, made when the plant goes
-down for it, so the restored records are newer than all that the plant sent before. That takes a
-clock that has moved on since each earlier restore. If it hasn't, README.md says what happens.
+down for it, so the restored records are newer than all that the plant sent before. Rules 1, 4, 5
+and 6 need its clock to have moved on since each earlier restore. README.md says what happens if it
+hasn't, and how to recover.
 1. The mirror infers a deletion only from a complete sweep that's newer than its copy of the record.
 2. A recovered packet matches the original byte for byte.
 3. Heavy editing never takes away the share of the link reserved for sweeps.
@@ -117,9 +118,9 @@ clock that has moved on since each earlier restore. If it hasn't, README.md says
   as neither an edit nor a restart.
 - A `--clock-ahead` that would take a clock past its last date, about 18,000 years on, is refused.
 - A link begins outside a burst, so a run that's short beside `--burst` loses less than `--loss`.
-- In the report, "lost" includes packets sent into a cut or while the office was down. With
-  `--jitter`, "recovered" includes packets that parity rebuilt before they arrived. Ages are rounded
-  up, and are sampled at 40 even steps through the run.
+- In the report, "lost" includes packets that are sent into a cut or arrive while the office is
+  down. With `--jitter`, "recovered" includes packets that parity rebuilt before they arrived. Ages
+  are rounded up, and are sampled at 40 even steps through the run.
 - "Pages not trusted" counts a page each time that it arrives or is recovered too early, whether or
   not it would have confirmed its range. The count goes on through the office's restarts and lost
   disks.

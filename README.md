@@ -33,6 +33,10 @@ million keys. Each restart of a plant makes a whole sweep afresh, which takes ab
 second for a range of a million keys. A backup is held until its last restore, and takes about
 130 MB for a million keys.
 
+It refuses more than 100,000,000 keys in all (`--plants` × `--ranges` × `--range-keys`), and
+`--edits` above 1,000,000. **Memory can still run out** within those limits: at the rate above, the
+most keys take about 40 GB. Nor is there a limit on how long a run takes.
+
 ## How it works
 Each slot on a plant's link carries one packet (src/plant.stet):
 1. A **sweep** page, if the slot is one of those reserved by `--sweep-share`. A sweep lists all of a
@@ -46,12 +50,17 @@ Each slot on a plant's link carries one packet (src/plant.stet):
 The mirror takes whatever is newer than its own copy (src/replica.stet). Once it has every page of a
 sweep, it deletes the older records that weren't listed, and the range is fresh as of that sweep.
 
+Each plant is told its own number, and puts it in every frame. The mirror ignores a frame that
+doesn't name the plant whose link it came on, as when cables are crossed. That includes every frame
+from a release whose plants had no numbers.
+
 ## Freshness targets
 The bars are only 40 samples, so they can miss a cut. A target is judged at every moment.
 - `--target TIME` is the oldest that every range should get. It changes no packet.
 - `--critical PLANT KEY TIME` makes the range that holds KEY critical, with TIME as its own target.
   It can be repeated, and needs no `--target`.
 - `--allowed-over TIME` is how long each range may be over its target in all, and is 0s by default.
+  Each target plus that time has to be shorter than `--duration`, or the range couldn't miss it.
 
 A plant's ranges that have a target get a second table, and the report ends with a count:
 
@@ -68,8 +77,8 @@ A plant's ranges that have a target get a second table, and the report ends with
 
 The mirror begins empty, so a range is judged from the time that equals its target. It's over while
 its age, with the clock limit, is above the target or unknown, and a spell is an unbroken stretch of
-that. Times are shown rounded up, but verdicts go by the exact ones. If any of a plant's pages
-weren't trusted, all its verdicts are `bad clock`, which counts as missed.
+that. Times are shown rounded up, but verdicts go by the exact ones. If a plant's clock is more than
+`--clock-limit` ahead, all its verdicts are `bad clock`, which counts as missed.
 
 ## Critical ranges, and what they cost the others
 A plant sweeps all of its critical ranges in key order, then one other range, and repeats, with the
@@ -127,8 +136,22 @@ packet. All that's from a later era is newer, so the mirror follows with nothing
 It keeps its records and freshness until newer ones arrive. Old values come back page by page, and a
 complete sweep deletes the records that were made since the backup.
 
-The plant has to be told that it was restored, and its clock has to have moved on since any earlier
-restore. Otherwise the mirror can ignore its edits, and still report it as fresh.
+Once the mirror has taken a range's change or page from one era, trusted or not, no page from an
+earlier era renews that range's freshness, even after the office restarts. That goes for a page
+that's merely late, too.
+
+The plant has to be told that it was restored, and no two restores may be at the same microsecond on
+its clock. Otherwise the mirror can ignore its edits, and still report it as fresh.
+
+**Putting a clock back between two restores can freeze the mirror.** Say that a plant is restored
+with its clock an hour ahead, and again a minute later with the clock put right. The office can't
+know which came last, and takes the second era as the earlier. So in each range that it heard of in
+between, it can ignore the plant's edits, and that range stays "unknown", or grows old. Waiting
+doesn't mend that, and nor does restarting either end. To recover, do one of these:
+- Wait until the plant's clock is past the time that it showed at the first restore, and then
+  restore the plant again. Use a backup that's made just before, so that no edit is lost.
+- Once no packet from the wrong era is still on its way, start the office with an empty disk. Every
+  plant's ranges are then unknown until they've been swept again.
 
 ## Clocks that are ahead
 `--clock-ahead PLANT TIME` sets one plant's clock ahead for the whole run. The office knows only
@@ -142,8 +165,11 @@ freshness. The report counts those above the plant's table:
 
 **A delay can hide a clock that's over the limit.** If a page is delayed by at least as much as the
 clock is over, it's trusted, and its range looks fresher than it is by up to that excess. The delay
-may be on the link, in waiting for parity, or behind the earlier pages of a long sweep. So a report
-with no warning doesn't show that the clocks are within the limit, and nor does a verdict of `met`.
+may be on the link, in waiting for parity, or behind the earlier pages of a long sweep. A real
+office couldn't tell, but the simulation knows. So if no page of such a plant was untrusted, the
+report has this line in the same place, with or without targets:
+
+      clock too far ahead: the office didn't notice
 
 ## Catching up
 After the last edit or restore, the mirror catches up when one round of sweeps gets through. Rule 6
@@ -167,7 +193,7 @@ at most 720 pages, and those times are 159 and 41 seconds.
 
 ## What's proved
 These hold for a plant and the mirror, through any edits, restarts, restores, losses, repeats and
-delays (src/end_to_end.stet, src/catch_up.stet and src/plant.stet).
+delays (src/end_to_end.stet, src/catch_up.stet, src/plant.stet and src/mirror.stet).
 - **Deletions.** A sweep removes a record only when all of its pages have arrived, and it's newer
   than the mirror's copy. A page is ignored unless it's of an agreed range, and lists no key outside
   that range.
@@ -175,6 +201,11 @@ delays (src/end_to_end.stet, src/catch_up.stet and src/plant.stet).
   did hold it. It never goes back to an earlier version unless the office loses its disk. A restore
   counts as an edit of every record, so no late packet undoes it. One plant's packets never affect
   another's records.
+- **Crossed cables.** Every frame names the plant that sent it, and on any other plant's link it
+  changes nothing in the mirror. That the simulation gives each plant its own number is only tested.
+- **Earlier eras.** Once a range has had a change or a page from one era, no page from an earlier
+  one renews it, unless the office loses its disk. This holds whatever the plant's clock does. That
+  the two ways to recover work is only tested.
 - **Freshness.** If the plant's clock is within the limit, a range has every edit and restore that's
   older than the age that the mirror gives it. A date that's more than the limit after its page's
   arrival never makes a range fresh. That the age is no older than it need be is only tested.
@@ -208,11 +239,15 @@ delays (src/end_to_end.stet, src/catch_up.stet and src/plant.stet).
 This holds for any simulated run (src/audit.stet):
 - **Targets.** Once judging has begun, a range's time over counts exactly the microseconds in which
   its age is above its target, or unknown. It's never `met` if that's more than allowed. The worst
-  age, the longest spell and the count of untrusted pages that makes a `bad clock` are only tested.
+  age and the longest spell are only tested.
+- **No false passes.** A range is never `met` if its plant's clock is over the limit. If its target
+  plus the time allowed over is shorter than the run, it's only `met` if it was confirmed at some
+  time. That the command refuses other targets, and the report's clock warnings, are only tested.
 
 The proofs stop at these points:
-- A packet is taken to arrive either as it was sent, or with a checksum that fails.
-- Both ends are taken to have the same ranges, and a plant's clock never to go back.
+- A packet is taken to arrive either as it was sent, on any link, or with a checksum that fails.
+- Both ends are taken to have the same ranges, and no two plants the same number.
+- Except in "Earlier eras", a plant's clock is taken never to go back.
 - A plant's disk is taken to go back only in a restore that it's told of, and no two of its restores
   to be at the same microsecond.
 - They cover calls that return, so they don't rule out a panic or running out of memory.
@@ -236,5 +271,5 @@ The proofs stop at these points:
 - What `--target` adds to a run's time was measured by hand. With 1,000 ranges it's 2 to 17%, and
   most in the shortest runs.
 
-NOTES.md has an open question about critical changes and the sweeps' share, the questions that the
-owner decided, and what we decided where the spec is silent. REVIEWS.md has examples of the gaps.
+NOTES.md has an open question about frames from earlier releases, the questions that the owner
+decided, and what we decided where the spec is silent. REVIEWS.md has examples of the gaps.

@@ -1,4 +1,6 @@
 # Reviews
+Each review describes the program as it was then. Since these, the first review's gap 1 and the
+second's gaps 1 to 3 have been dealt with, and the owner has decided the first's gaps 2 and 3.
 
 ## 2027-01-07, after `--critical-first`
 **No bug was found.**
