@@ -216,7 +216,7 @@ pub fn Replica.confirm_freshness(edit self, era: Era, page: SweepPage) {
   claim @fresh_as_of == old @fresh_as_of
     or (@fresh_as_of == page.taken_at and if old @fresh_as_of is some(had) { had < page.taken_at })
 
-  // A range never looks fresher for a page whose plant's edits it would ignore as of an older era.
+  // A page never renews a range in which its plant's edits of some key would be ignored as too old.
   claim @fresh_as_of == old @fresh_as_of or every key: RecordKey { @stamp_of(key).era <= era }
 
   // A page from an earlier era renews nothing. Any other does, if the mirror has its revision in

@@ -8,6 +8,9 @@ pub type Target = Duration where it > 0s, "a target has to be more than 0s"
 // Judging begins at the target. If the rest of the run is all allowed to be over, even a range
 // that's never confirmed would pass.
 pub fn can_be_missed(target: Target, allowed_over: Duration, duration: Duration) -> Bool {
+  require duration >= 0s
+  claim result == (target.micros() + allowed_over.micros() < duration.micros())
+
   duration - target > allowed_over
 }
 
