@@ -52,7 +52,8 @@ sweep, it deletes the older records that weren't listed, and the range is fresh 
 
 Each plant is told its own number, and puts it in every frame. The mirror ignores a frame that
 doesn't name the plant whose link it came on, as when cables are crossed. That includes every frame
-from a release whose plants had no numbers.
+from a release whose plants had no numbers, so the plants and the office have to be upgraded
+together.
 
 ## Freshness targets
 The bars are only 40 samples, so they can miss a cut. A target is judged at every moment.
@@ -271,5 +272,5 @@ The proofs stop at these points:
 - What `--target` adds to a run's time was measured by hand. With 1,000 ranges it's 2 to 17%, and
   most in the shortest runs.
 
-NOTES.md has an open question about frames from earlier releases, the questions that the owner
-decided, and what we decided where the spec is silent. REVIEWS.md has examples of the gaps.
+NOTES.md has the rules that must always hold, and the smaller ones that this page leaves out.
+REVIEWS.md has examples of the gaps.

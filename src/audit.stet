@@ -1,5 +1,5 @@
-// The proofs of rules 7 and 13 in NOTES.md, which say when a range can't have met its target. Only
-// its test runs it.
+// The proof of rule 7 in NOTES.md, which says when a range can't have met its target. Only its test
+// runs it.
 import ./simulation { Scenario, Simulation }
 import ./targets { Findings, Verdict, can_be_missed, verdict_on }
 

@@ -120,7 +120,7 @@ pub fn mirror_after(
   mirror
 }
 
-// Rule 11. Whatever a plant has ever sent is a stray on any other's link, and `Mirror.receive` is
+// Rule 10. Whatever a plant has ever sent is a stray on any other's link, and `Mirror.receive` is
 // proved to ignore those.
 pub proof fn frames_are_strays_on_other_links(log: Logbook, link: Int) {
   require link != log.plant.number

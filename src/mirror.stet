@@ -57,7 +57,7 @@ pub fn Mirror.restart(edit self) {
 pub fn Mirror.receive(edit self, plant: Int, frame: Frame, now: Moment) -> Receipt {
   require 0 <= plant < @feeds.size
 
-  // Rule 11: a frame from another plant changes nothing.
+  // Rule 10: a frame from another plant changes nothing.
   claim result.is_stray == wire.is_stray(frame, plant)
   claim if result.is_stray {
     identical(self, old self) and result == Receipt { is_stray: true }
@@ -124,7 +124,7 @@ pub fn Mirror.receive(edit self, plant: Int, frame: Frame, now: Moment) -> Recei
     == Int(not result.is_stray and @is_untrusted(frame, now))
       + Int(result.recovered is some(recovered) and @is_untrusted(recovered, now))
 
-  // Rule 12: a range is only renewed from the latest era that it has had a change or a page from.
+  // Rule 11: a range is only renewed from the latest era that it has had a change or a page from.
   claim every range, had in (old @feeds)[plant].replicas {
     @feeds[plant].replicas[range].fresh_as_of == had.fresh_as_of
       or any heard in result.frames_heard(frame) {

@@ -186,7 +186,7 @@ pub fn Plant.send(edit self, now: Moment) -> Sent {
     identical(@sweep, old @sweep) and @disk.next_turn == old @disk.next_turn
   }
 
-  // Rule 10: a change only stops waiting when it's sent. Only a reserved slot or parity holds up
+  // Rule 9: a change only stops waiting when it's sent. Only a reserved slot or parity holds up
   // the first in line.
   claim if wire.open(result.frame)?.body is some(:message(_, :changes(changes))) {
     @took_changes(old self, changes)
