@@ -12,12 +12,34 @@ fn report_of(arguments: Str, exit_code: Int = 0) -> Text {
   outcome.stdout
 }
 
+// Checks a whole report, which is its body, the legend and any count of targets. `oldest` is the
+// age that the legend gives to the tallest bar.
+fn expect_report(
+  arguments: Str,
+  body: Str,
+  oldest: Str?,
+  targets: Str? = none,
+  exit_code: Int = 0,
+) {
+  scale = if oldest is some(age) { "█ is up to {age} old, and " } else { "" }
+  last_lines = if targets is some(count) { "\nTargets: {count}\n" } else { "" }
+  expected = """
+    {body}
+
+    The mirror knows that it has every edit made before "fresh as of". Only the simulation
+    knows how many records differ from the plant's.
+    In the ages, {scale}· means no complete sweep yet.
+    {last_lines}
+    """
+  with_tool(() => { expect report_of(arguments, exit_code) == expected })
+}
+
 test "the whole report, for an idle plant that loses one packet" with scenarios {
   // It sweeps its one record each second. The sweep at 4s is cut, and parity brings it back at 9s,
   // too late to matter. So the age reaches 2s at those two slots, and 1s at the others.
   arguments = "--plants 1 --ranges 1 --range-keys 1 --edits 0 --rate 1 --parity-depth 1 --loss 0"
     + " --damage 0 --uptime 0s --cut 1 4s 1s --duration 10s"
-  expected = """
+  body = """
     After 10.0s, with 0 restarts at the office
 
     Plant 1: 0 edits, 0 restarts, 0 changes waiting
@@ -25,13 +47,8 @@ test "the whole report, for an idle plant that loses one packet" with scenarios 
       1 lost, 0 damaged, 1 recovered, 0 deletions inferred
       keys  records  differ  fresh as of  age over the run
       0-0         1       0     2.0s ago  ▁▂▃▄▁▂▃▄▁▂▃▄▁▂▃▄▅▆▇█▁▂▃▄▁▂▃▄▁▂▃▄▁▂▃▄▅▆▇█
-
-    The mirror knows that it has every edit made before "fresh as of". Only the simulation
-    knows how many records differ from the plant's.
-    In the ages, █ is up to 2.0s old, and · means no complete sweep yet.
-
     """
-  with_tool(() => { expect report_of(arguments) == expected })
+  expect_report(arguments, body, oldest: "2.0s")
 }
 
 test "each kind of outage reaches the node that it names" with scenarios {
@@ -150,7 +167,8 @@ const idle_pair = "--plants 2 --ranges 2 --range-keys 20 --record-bytes 1 --edit
   + " --loss 0 --damage 0 --duration 20s"
 
 test "a clock that's ahead by the limit is trusted, and every age allows for it" with scenarios {
-  expected = """
+  arguments = "{idle_pair} --clock-ahead 1 2s --clock-limit 2s"
+  body = """
     After 20.0s, with 0 restarts at the office
 
     Plant 1: 0 edits, 0 restarts, 0 changes waiting
@@ -166,19 +184,13 @@ test "a clock that's ahead by the limit is trusted, and every age allows for it"
       keys   records  differ  fresh as of  age over the run
       0-19        15       0     2.1s ago  ▇▇▇▇▇▇█▇▇▇▇▇▇█▇▇▇▇▇▇▇█▇▇▇▇▇▇▇▇▇▇▇▇▇█▇▇▇▇
       20-39       18       0     2.1s ago  ▇▇▇▇▇▇▇▇▇▇▇▇▇█▇▇▇▇▇▇█▇▇▇▇▇▇▇█▇▇▇▇▇▇█▇▇▇▇
-
-    The mirror knows that it has every edit made before "fresh as of". Only the simulation
-    knows how many records differ from the plant's.
-    In the ages, █ is up to 2.4s old, and · means no complete sweep yet.
-
     """
-  with_tool(() => {
-    expect report_of("{idle_pair} --clock-ahead 1 2s --clock-limit 2s") == expected
-  })
+  expect_report(arguments, body, oldest: "2.4s")
 }
 
 test "a clock that's further ahead gives records, a warning and no freshness" with scenarios {
-  expected = """
+  arguments = "{idle_pair} --clock-ahead 1 2001ms --clock-limit 2s"
+  body = """
     After 20.0s, with 0 restarts at the office
 
     Plant 1: 0 edits, 0 restarts, 0 changes waiting
@@ -195,15 +207,8 @@ test "a clock that's further ahead gives records, a warning and no freshness" wi
       keys   records  differ  fresh as of  age over the run
       0-19        15       0     2.1s ago  ▇▇▇▇▇▇█▇▇▇▇▇▇█▇▇▇▇▇▇▇█▇▇▇▇▇▇▇▇▇▇▇▇▇█▇▇▇▇
       20-39       18       0     2.1s ago  ▇▇▇▇▇▇▇▇▇▇▇▇▇█▇▇▇▇▇▇█▇▇▇▇▇▇▇█▇▇▇▇▇▇█▇▇▇▇
-
-    The mirror knows that it has every edit made before "fresh as of". Only the simulation
-    knows how many records differ from the plant's.
-    In the ages, █ is up to 2.4s old, and · means no complete sweep yet.
-
     """
-  with_tool(() => {
-    expect report_of("{idle_pair} --clock-ahead 1 2001ms --clock-limit 2s") == expected
-  })
+  expect_report(arguments, body, oldest: "2.4s")
 }
 
 test "clocks that can't work are refused" with scenarios {
@@ -227,7 +232,7 @@ const perfect_range = "--plants 1 --ranges 1 --uptime 0s --loss 0 --damage 0"
 test "the mirror follows a restored plant" with scenarios {
   arguments =
     "{perfect_range} --range-keys 100 --duration 40s --edits-end 15s --restore 1 20s 5s 0s"
-  expected = """
+  body = """
     After 40.0s, with 0 restarts at the office
 
     Plant 1: 150 edits, 0 restarts, 1 restore, 0 changes waiting
@@ -235,20 +240,15 @@ test "the mirror follows a restored plant" with scenarios {
       0 lost, 0 damaged, 0 recovered, 13 deletions inferred
       keys  records  differ  fresh as of  age over the run
       0-99       78       0     0.4s ago  ▂▂▂▃▂▃▃▃▃▃▃▃▂▂▂▁▁▂▁▁▂▄▅▇█▁▁▁▂▁▁▁▁▁▁▂▁▁▁▁
-
-    The mirror knows that it has every edit made before "fresh as of". Only the simulation
-    knows how many records differ from the plant's.
-    In the ages, █ is up to 5.1s old, and · means no complete sweep yet.
-
     """
-  with_tool(() => { expect report_of(arguments) == expected })
+  expect_report(arguments, body, oldest: "5.1s")
 }
 
 test "part of a sweep from after a restore deletes nothing, and confirms nothing" with scenarios {
   arguments =
     "{perfect_range} --range-keys 100 --duration 40s --edits-end 15s --restore 1 20s 5s 0s"
       + " --cut 1 25.2s 1m"
-  expected = """
+  body = """
     After 40.0s, with 0 restarts at the office
 
     Plant 1: 150 edits, 0 restarts, 1 restore, 0 changes waiting
@@ -256,19 +256,14 @@ test "part of a sweep from after a restore deletes nothing, and confirms nothing
       296 lost, 0 damaged, 0 recovered, 0 deletions inferred
       keys  records  differ  fresh as of  age over the run
       0-99       87      31    20.1s ago  ▁▁▁▁▁▁▁▁▁▁▁▁▁▁▁▁▁▁▁▁▁▁▂▂▃▃▃▄▄▅▅▅▆▆▇▇▇███
-
-    The mirror knows that it has every edit made before "fresh as of". Only the simulation
-    knows how many records differ from the plant's.
-    In the ages, █ is up to 20.1s old, and · means no complete sweep yet.
-
     """
-  with_tool(() => { expect report_of(arguments) == expected })
+  expect_report(arguments, body, oldest: "20.1s")
 }
 
 test "the mirror follows a second restore of the same backup" with scenarios {
   arguments = "{perfect_range} --range-keys 100 --duration 1m --edits-end 45s --restore 1 20s 2s 5s"
     + " --restore 1 40s 2s 5s"
-  expected = """
+  body = """
     After 1m00s, with 0 restarts at the office
 
     Plant 1: 410 edits, 0 restarts, 2 restores, 0 changes waiting
@@ -276,20 +271,15 @@ test "the mirror follows a second restore of the same backup" with scenarios {
       0 lost, 0 damaged, 0 recovered, 22 deletions inferred
       keys  records  differ  fresh as of  age over the run
       0-99       78       0     0.4s ago  ▄▃▄▃▃▄▃▄▃▃▄▃▂▅█▃▄▃▄▃▄▃▄▃▄▃▄█▄▃▁▁▂▁▁▁▁▁▁▁
-
-    The mirror knows that it has every edit made before "fresh as of". Only the simulation
-    knows how many records differ from the plant's.
-    In the ages, █ is up to 3.9s old, and · means no complete sweep yet.
-
     """
-  with_tool(() => { expect report_of(arguments) == expected })
+  expect_report(arguments, body, oldest: "3.9s")
 }
 
 test "parity repairs after a restore as it does after a restart" with scenarios {
   arguments = "{perfect_range} --range-keys 20 --record-bytes 1 --edits 0 --duration 40s"
     + " --restart 1 5s 1s --restart 1 10s 1s --cut 1 11s 500ms"
     + " --restore 1 20s 1s 0s --cut 1 21s 400ms"
-  expected = """
+  body = """
     After 40.0s, with 0 restarts at the office
 
     Plant 1: 0 edits, 2 restarts, 1 restore, 0 changes waiting
@@ -297,13 +287,8 @@ test "parity repairs after a restore as it does after a restart" with scenarios 
       18 lost, 0 damaged, 14 recovered, 0 deletions inferred
       keys  records  differ  fresh as of  age over the run
       0-19       17       0     0.1s ago  ▁▁▁▁▁█▁▁▁▁█▁▁▁▁▁▁▂▁▁█▁▁▁▁▁▁▂▁▁▁▁▁▁▁▁▁▁▂▁
-
-    The mirror knows that it has every edit made before "fresh as of". Only the simulation
-    knows how many records differ from the plant's.
-    In the ages, █ is up to 1.1s old, and · means no complete sweep yet.
-
     """
-  with_tool(() => { expect report_of(arguments) == expected })
+  expect_report(arguments, body, oldest: "1.1s")
 }
 
 test "only a plant that was restored shows a count of restores" with scenarios {
@@ -333,7 +318,7 @@ const slow_sweeps =
 test "a target catches the cuts that fall between samples" with scenarios {
   arguments = "{slow_sweeps} --plants 1 --ranges 2 --duration 20m --cut 1 305s 18s"
     + " --cut 1 664s 24s --target 15s"
-  expected = """
+  body = """
     After 20m00s, with 0 restarts at the office
 
     Plant 1: 0 edits, 0 restarts, 0 changes waiting
@@ -345,21 +330,14 @@ test "a target catches the cuts that fall between samples" with scenarios {
       keys  target  worst age  time over      longest spell  verdict
       0-4    15.0s      26.0s      16.0s  11.0s from 11m17s  missed
       5-9    15.0s      26.0s      16.0s  11.0s from 11m18s  missed
-
-    The mirror knows that it has every edit made before "fresh as of". Only the simulation
-    knows how many records differ from the plant's.
-    In the ages, █ is up to 8.0s old, and · means no complete sweep yet.
-
-    Targets: 0 met, 2 missed
-
     """
-  with_tool(() => { expect report_of(arguments, exit_code: 3) == expected })
+  expect_report(arguments, body, oldest: "8.0s", targets: "0 met, 2 missed", exit_code: 3)
 }
 
 test "exactly the target is met, and the clock limit counts toward it" with scenarios {
   arguments = "{slow_sweeps} --plants 2 --ranges 2 --duration 40s --clock-ahead 1 2s"
     + " --clock-limit 2s --target 2s"
-  expected = """
+  body = """
     After 40.0s, with 0 restarts at the office
 
     Plant 1: 0 edits, 0 restarts, 0 changes waiting
@@ -381,21 +359,14 @@ test "exactly the target is met, and the clock limit counts toward it" with scen
       keys  target  worst age  time over    longest spell  verdict
       0-4     2.0s       4.0s      38.0s  38.0s from 2.0s  missed
       5-9     2.0s       4.0s      38.0s  38.0s from 2.0s  missed
-
-    The mirror knows that it has every edit made before "fresh as of". Only the simulation
-    knows how many records differ from the plant's.
-    In the ages, █ is up to 4.0s old, and · means no complete sweep yet.
-
-    Targets: 2 met, 2 missed
-
     """
-  with_tool(() => { expect report_of(arguments, exit_code: 3) == expected })
+  expect_report(arguments, body, oldest: "4.0s", targets: "2 met, 2 missed", exit_code: 3)
 }
 
 test "an unknown age is over, and a range may be over for exactly the time allowed" with scenarios {
   arguments = "{slow_sweeps} --plants 1 --ranges 3 --duration 60s --wipe-office 20s 4s"
     + " --target 5s --allowed-over 5s"
-  expected = """
+  body = """
     After 1m00s, with 0 restarts and 1 lost disk at the office
 
     Plant 1: 0 edits, 0 restarts, 0 changes waiting
@@ -409,22 +380,15 @@ test "an unknown age is over, and a range may be over for exactly the time allow
       0-4      5.0s    unknown       4.0s  4.0s from 20.0s  met
       5-9      5.0s    unknown       5.0s  5.0s from 20.0s  met
       10-14    5.0s    unknown       6.0s  6.0s from 20.0s  missed
-
-    The mirror knows that it has every edit made before "fresh as of". Only the simulation
-    knows how many records differ from the plant's.
-    In the ages, █ is up to 3.0s old, and · means no complete sweep yet.
-
-    Targets: 2 met, 1 missed
-
     """
-  with_tool(() => { expect report_of(arguments, exit_code: 3) == expected })
+  expect_report(arguments, body, oldest: "3.0s", targets: "2 met, 1 missed", exit_code: 3)
 }
 
 test "a plant with untrusted pages misses all of its targets, however fresh it looks"
     with scenarios {
   arguments = "--plants 2 --ranges 2 --uptime 0s --loss 0 --damage 0 --duration 2m"
     + " --clock-ahead 2 2s --target 1m"
-  expected = """
+  body = """
     After 2m00s, with 0 restarts at the office
 
     Plant 1: 1,199 edits, 0 restarts, 0 changes waiting
@@ -447,15 +411,8 @@ test "a plant with untrusted pages misses all of its targets, however fresh it l
       keys     target  worst age  time over  longest spell  verdict
       0-499     1m00s      12.2s       0.0s           none  bad clock
       500-999   1m00s      12.3s       0.0s           none  bad clock
-
-    The mirror knows that it has every edit made before "fresh as of". Only the simulation
-    knows how many records differ from the plant's.
-    In the ages, █ is up to 13.5s old, and · means no complete sweep yet.
-
-    Targets: 2 met, 2 missed
-
     """
-  with_tool(() => { expect report_of(arguments, exit_code: 3) == expected })
+  expect_report(arguments, body, oldest: "13.5s", targets: "2 met, 2 missed", exit_code: 3)
 }
 
 test "a verdict goes by exact times, though the report rounds them up" with scenarios {
@@ -486,7 +443,7 @@ test "targets that can't work are refused" with scenarios {
 test "critical ranges keep their order through a restart and a restore" with scenarios {
   arguments = "{slow_sweeps} --plants 2 --ranges 5 --duration 60s --critical 1 17 4s"
     + " --critical 1 5 3s --restart 1 20s 2s --restore 1 41s 0s 4s"
-  expected = """
+  body = """
     After 1m00s, with 0 restarts at the office
 
     Plant 1: 0 edits, 1 restart, 1 restore, 0 changes waiting
@@ -511,22 +468,15 @@ test "critical ranges keep their order through a restart and a restore" with sce
       10-14        4       0     3.0s ago  ·▁▂▄▁▂▃▄▂▃▄▁▂▄▁▂▃▄▂▃▄▁▂▄▁▂▃▄▂▃▄▁▂▄▁▂▃▄▂▃
       15-19        4       0     2.0s ago  ··▂▃▄▁▂▄▁▂▃▄▂▃▄▁▂▄▁▂▃▄▂▃▄▁▂▄▁▂▃▄▂▃▄▁▂▄▁▂
       20-24        5       0     1.0s ago  ··▁▂▃▄▂▃▄▁▂▄▁▂▃▄▂▃▄▁▂▄▁▂▃▄▂▃▄▁▂▄▁▂▃▄▂▃▄▁
-
-    The mirror knows that it has every edit made before "fresh as of". Only the simulation
-    knows how many records differ from the plant's.
-    In the ages, █ is up to 10.0s old, and · means no complete sweep yet.
-
-    Targets: 0 met, 2 missed
-
     """
-  with_tool(() => { expect report_of(arguments, exit_code: 3) == expected })
+  expect_report(arguments, body, oldest: "10.0s", targets: "0 met, 2 missed", exit_code: 3)
 }
 
 test "on a busy link, a critical range meets a shorter target than the others could"
     with scenarios {
   arguments = "--plants 1 --uptime 0s --damage 0 --edits 200 --duration 20m --target 6m"
     + " --critical 1 1234 1m30s --allowed-over 20s"
-  expected = """
+  body = """
     After 20m00s, with 0 restarts at the office
 
     Plant 1: 239,990 edits, 0 restarts, 605 changes waiting
@@ -546,15 +496,8 @@ test "on a busy link, a critical range meets a shorter target than the others co
       1500-1999   6m00s      3m00s       0.0s           none  met
       2000-2499   6m00s      4m26s       0.0s           none  met
       2500-2999   6m00s      3m00s       0.0s           none  met
-
-    The mirror knows that it has every edit made before "fresh as of". Only the simulation
-    knows how many records differ from the plant's.
-    In the ages, █ is up to 4m17s old, and · means no complete sweep yet.
-
-    Targets: 6 met, 0 missed
-
     """
-  with_tool(() => { expect report_of(arguments) == expected })
+  expect_report(arguments, body, oldest: "4m17s", targets: "6 met, 0 missed")
 }
 
 test "if every range is critical, the run is the same as with --target" with scenarios {
@@ -587,7 +530,7 @@ const perfect_link = "--uptime 0s --loss 0 --damage 0"
 test "critical changes go first, and the sweeps keep their share" with scenarios {
   arguments = "--plants 1 {perfect_link} --ranges 3 --range-keys 30 --record-bytes 500 --edits 70"
     + " --sweep-share 10 --duration 4s --critical 1 60 3s --critical-first --seed 2341"
-  expected = """
+  body = """
     After 4.0s, with 0 restarts at the office
 
     Plant 1: 276 edits, 0 restarts, 27 changes waiting
@@ -599,22 +542,15 @@ test "critical changes go first, and the sweeps keep their share" with scenarios
       60-89       23       0     4.0s ago  ···································█████
       keys   target  worst age  time over   longest spell  verdict
       60-89    3.0s    unknown       1.0s  1.0s from 3.0s  missed
-
-    The mirror knows that it has every edit made before "fresh as of". Only the simulation
-    knows how many records differ from the plant's.
-    In the ages, █ is up to 4.0s old, and · means no complete sweep yet.
-
-    Targets: 0 met, 1 missed
-
     """
-  with_tool(() => { expect report_of(arguments, exit_code: 3) == expected })
+  expect_report(arguments, body, oldest: "4.0s", targets: "0 met, 1 missed", exit_code: 3)
 }
 
 test "parity that's due goes before critical changes" with scenarios {
   arguments = "--plants 1 {perfect_link} --ranges 3 --range-keys 40 --edits 400 --sweep-share 1"
     + " --parity-group 4 --parity-depth 2 --duration 4s --critical 1 80 3s --critical-first"
     + " --seed 1"
-  expected = """
+  body = """
     After 4.0s, with 0 restarts at the office
 
     Plant 1: 1,580 edits, 0 restarts, 63 changes waiting
@@ -626,15 +562,8 @@ test "parity that's due goes before critical changes" with scenarios {
       80-119       25       7      unknown  ········································
       keys    target  worst age  time over   longest spell  verdict
       80-119    3.0s    unknown       1.0s  1.0s from 3.0s  missed
-
-    The mirror knows that it has every edit made before "fresh as of". Only the simulation
-    knows how many records differ from the plant's.
-    In the ages, · means no complete sweep yet.
-
-    Targets: 0 met, 1 missed
-
     """
-  with_tool(() => { expect report_of(arguments, exit_code: 3) == expected })
+  expect_report(arguments, body, oldest: none, targets: "0 met, 1 missed", exit_code: 3)
 }
 
 test "changes to two critical ranges go oldest first, and can leave no room for the others"
@@ -642,7 +571,7 @@ test "changes to two critical ranges go oldest first, and can leave no room for 
   arguments = "--plants 1 {perfect_link} --ranges 3 --range-keys 20 --record-bytes 700 --edits 100"
     + " --sweep-share 1 --duration 3s --critical 1 20 2s --critical 1 0 2s --critical-first"
     + " --seed 1"
-  expected = """
+  body = """
     After 3.0s, with 0 restarts at the office
 
     Plant 1: 295 edits, 0 restarts, 33 changes waiting
@@ -655,21 +584,14 @@ test "changes to two critical ranges go oldest first, and can leave no room for 
       keys   target  worst age  time over   longest spell  verdict
       0-19     2.0s    unknown       1.0s  1.0s from 2.0s  missed
       20-39    2.0s    unknown       1.0s  1.0s from 2.0s  missed
-
-    The mirror knows that it has every edit made before "fresh as of". Only the simulation
-    knows how many records differ from the plant's.
-    In the ages, · means no complete sweep yet.
-
-    Targets: 0 met, 2 missed
-
     """
-  with_tool(() => { expect report_of(arguments, exit_code: 3) == expected })
+  expect_report(arguments, body, oldest: none, targets: "0 met, 2 missed", exit_code: 3)
 }
 
 test "--critical-first changes nothing at a plant that has no critical range" with scenarios {
   arguments = "--plants 2 {perfect_link} --ranges 2 --range-keys 30 --record-bytes 500 --edits 80"
     + " --sweep-share 1 --duration 3s --critical 1 30 2s --critical-first --seed 1"
-  expected = """
+  body = """
     After 3.0s, with 0 restarts at the office
 
     Plant 1: 236 edits, 0 restarts, 15 changes waiting
@@ -687,22 +609,15 @@ test "--critical-first changes nothing at a plant that has no critical range" wi
       keys   records  differ  fresh as of  age over the run
       0-29        22       9      unknown  ········································
       30-59       18       8      unknown  ········································
-
-    The mirror knows that it has every edit made before "fresh as of". Only the simulation
-    knows how many records differ from the plant's.
-    In the ages, · means no complete sweep yet.
-
-    Targets: 0 met, 1 missed
-
     """
-  with_tool(() => { expect report_of(arguments, exit_code: 3) == expected })
+  expect_report(arguments, body, oldest: none, targets: "0 met, 1 missed", exit_code: 3)
 }
 
 test "critical changes still go first after a restart and a restore" with scenarios {
   arguments = "--plants 1 {perfect_link} --ranges 2 --range-keys 30 --record-bytes 500 --edits 80"
     + " --sweep-share 1 --duration 8s --critical 1 30 5s --restart 1 2s 1s --restore 1 4s 1s 1s"
     + " --critical-first --seed 4"
-  expected = """
+  body = """
     After 8.0s, with 0 restarts at the office
 
     Plant 1: 476 edits, 1 restart, 1 restore, 12 changes waiting
@@ -713,21 +628,14 @@ test "critical changes still go first after a restart and a restore" with scenar
       30-59       26       6      unknown  ········································
       keys   target  worst age  time over   longest spell  verdict
       30-59    5.0s    unknown       3.0s  3.0s from 5.0s  missed
-
-    The mirror knows that it has every edit made before "fresh as of". Only the simulation
-    knows how many records differ from the plant's.
-    In the ages, · means no complete sweep yet.
-
-    Targets: 0 met, 1 missed
-
     """
-  with_tool(() => { expect report_of(arguments, exit_code: 3) == expected })
+  expect_report(arguments, body, oldest: none, targets: "0 met, 1 missed", exit_code: 3)
 }
 
 test "the changes that were overtaken are all sent once the editing stops" with scenarios {
   arguments = "--plants 1 {perfect_link} --ranges 2 --range-keys 30 --record-bytes 500 --edits 80"
     + " --edits-end 2s --sweep-share 1 --duration 20s --critical 1 30 10s --critical-first --seed 1"
-  expected = """
+  body = """
     After 20.0s, with 0 restarts at the office
 
     Plant 1: 160 edits, 0 restarts, 0 changes waiting
@@ -738,21 +646,14 @@ test "the changes that were overtaken are all sent once the editing stops" with 
       30-59       24       0     0.1s ago  ·····▆▇█▂▁▂▁▂▃▁▂▁▂▁▂▁▂▃▁▂▁▂▁▂▃▁▂▁▂▁▂▃▁▂▁
       keys   target  worst age  time over  longest spell  verdict
       30-59   10.0s       1.5s       0.0s           none  met
-
-    The mirror knows that it has every edit made before "fresh as of". Only the simulation
-    knows how many records differ from the plant's.
-    In the ages, █ is up to 4.0s old, and · means no complete sweep yet.
-
-    Targets: 1 met, 0 missed
-
     """
-  with_tool(() => { expect report_of(arguments) == expected })
+  expect_report(arguments, body, oldest: "4.0s", targets: "1 met, 0 missed")
 }
 
 test "--critical-first needs no critical range" with scenarios {
   arguments = "--plants 1 --ranges 3 --range-keys 200 {perfect_link} --edits 300 --duration 1m"
     + " --critical-first"
-  expected = """
+  body = """
     After 1m00s, with 0 restarts at the office
 
     Plant 1: 17,985 edits, 0 restarts, 212 changes waiting
@@ -762,13 +663,8 @@ test "--critical-first needs no critical range" with scenarios {
       0-199        157      97     8.8s ago  ··▃▄▅▆▇█▃▃▄▅▆▇█▃▃▄▅▆▇█▃▄▅▅▆▇█▃▄▅▆▆▇█▃▄▅▆
       200-399      159      67     5.2s ago  ····▃▄▅▆▇▇█▃▄▅▆▇██▃▄▅▆▇█▃▃▄▅▆▇█▃▄▄▅▆▇█▃▄
       400-599      166      41    12.4s ago  ······▃▄▅▅▆▇█▃▄▅▅▆▇█▃▄▅▆▆▇█▃▄▅▆▇██▃▄▅▆▇█
-
-    The mirror knows that it has every edit made before "fresh as of". Only the simulation
-    knows how many records differ from the plant's.
-    In the ages, █ is up to 13.6s old, and · means no complete sweep yet.
-
     """
-  with_tool(() => { expect report_of(arguments) == expected })
+  expect_report(arguments, body, oldest: "13.6s")
 }
 
 test "--help describes --critical-first, which takes no value" with scenarios {
@@ -783,7 +679,7 @@ test "--help describes --critical-first, which takes no value" with scenarios {
 
 test "a bad clock that a delay hides doesn't turn a miss into a pass" with scenarios {
   arguments = "{perfect_range} --rate 1 --range-keys 5 --jitter 10ms --target 4s --clock-ahead 1 1s"
-  expected = """
+  body = """
     After 10m00s, with 0 restarts at the office
 
     Plant 1: 5,990 edits, 0 restarts, 0 changes waiting
@@ -794,22 +690,15 @@ test "a bad clock that a delay hides doesn't turn a miss into a pass" with scena
       0-4         5       5     3.0s ago  ▄▂█▆▄▂█▆▄▂█▆▄▂█▆▄▂█▆▄▂█▆▄▂█▆▄▂█▆▄▂█▆▄▂█▆
       keys  target  worst age  time over  longest spell  verdict
       0-4     4.0s       4.0s       0.0s           none  bad clock
-
-    The mirror knows that it has every edit made before "fresh as of". Only the simulation
-    knows how many records differ from the plant's.
-    In the ages, █ is up to 4.0s old, and · means no complete sweep yet.
-
-    Targets: 0 met, 1 missed
-
     """
-  with_tool(() => { expect report_of(arguments, exit_code: 3) == expected })
+  expect_report(arguments, body, oldest: "4.0s", targets: "0 met, 1 missed", exit_code: 3)
 }
 
 test "a clock may be ahead by exactly the limit, and no more, though the office can't tell"
     with scenarios {
   arguments = "{slow_sweeps} --plants 2 --ranges 2 --duration 40s --jitter 300ms --target 10s"
     + " --clock-ahead 1 2s --clock-ahead 2 2001ms --clock-limit 2s"
-  expected = """
+  body = """
     After 40.0s, with 0 restarts at the office
 
     Plant 1: 0 edits, 0 restarts, 0 changes waiting
@@ -832,20 +721,13 @@ test "a clock may be ahead by exactly the limit, and no more, though the office 
       keys  target  worst age  time over  longest spell  verdict
       0-4    10.0s       3.0s       0.0s           none  bad clock
       5-9    10.0s       3.0s       0.0s           none  bad clock
-
-    The mirror knows that it has every edit made before "fresh as of". Only the simulation
-    knows how many records differ from the plant's.
-    In the ages, █ is up to 3.0s old, and · means no complete sweep yet.
-
-    Targets: 2 met, 2 missed
-
     """
-  with_tool(() => { expect report_of(arguments, exit_code: 3) == expected })
+  expect_report(arguments, body, oldest: "3.0s", targets: "2 met, 2 missed", exit_code: 3)
 }
 
 test "a bad clock that the office didn't notice is reported with no target too" with scenarios {
   arguments = "{slow_sweeps} --plants 1 --ranges 1 --duration 20s --jitter 300ms --clock-ahead 1 1s"
-  expected = """
+  body = """
     After 20.0s, with 0 restarts at the office
 
     Plant 1: 0 edits, 0 restarts, 0 changes waiting
@@ -854,13 +736,8 @@ test "a bad clock that the office didn't notice is reported with no target too" 
       clock too far ahead: the office didn't notice
       keys  records  differ  fresh as of  age over the run
       0-4         4       0     1.0s ago  ··▄█▄█▄█▄█▄█▄█▄█▄█▄█▄█▄█▄█▄█▄█▄█▄█▄█▄█▄█
-
-    The mirror knows that it has every edit made before "fresh as of". Only the simulation
-    knows how many records differ from the plant's.
-    In the ages, █ is up to 1.0s old, and · means no complete sweep yet.
-
     """
-  with_tool(() => { expect report_of(arguments) == expected })
+  expect_report(arguments, body, oldest: "1.0s")
 }
 
 const cannot_miss = "--allowed-over plus each target has to be shorter than --duration"
@@ -876,7 +753,7 @@ test "a target that a range could meet with no record at all is refused" with sc
 test "with a little less time allowed, that range misses its target" with scenarios {
   arguments = "{slow_sweeps} --plants 1 --ranges 1 --duration 60s --cut 1 0s 60s --target 30s"
     + " --allowed-over 29999ms"
-  expected = """
+  body = """
     After 1m00s, with 0 restarts at the office
 
     Plant 1: 0 edits, 0 restarts, 0 changes waiting
@@ -886,15 +763,8 @@ test "with a little less time allowed, that range misses its target" with scenar
       0-4         0       4      unknown  ········································
       keys  target  worst age  time over     longest spell  verdict
       0-4    30.0s    unknown      30.0s  30.0s from 30.0s  missed
-
-    The mirror knows that it has every edit made before "fresh as of". Only the simulation
-    knows how many records differ from the plant's.
-    In the ages, · means no complete sweep yet.
-
-    Targets: 0 met, 1 missed
-
     """
-  with_tool(() => { expect report_of(arguments, exit_code: 3) == expected })
+  expect_report(arguments, body, oldest: none, targets: "0 met, 1 missed", exit_code: 3)
 }
 
 type Seconds = Int where 1 <= it <= 6
