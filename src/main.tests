@@ -2,9 +2,13 @@
 import server/scenarios { CommandResult, run_command }
 import ./records { KeyCount }
 
-fn with_tool(scene: fn()) { scenarios.run(main, autostart: false, scene) }
+// Tests put these together, and no two of them set the same option.
+const calm = "--uptime 0s --loss 0 --damage 0"  // Nothing goes wrong at random.
+const idle = "--edits 0 --record-bytes 1"  // The records are tiny, and never change.
+const slow = "--range-keys 5 --rate 1"  // Each range is one page, and each slot takes a second.
+const small = "--plants 2 --ranges 2 --range-keys 20 --duration 20s"
 
-const small = "--plants 2 --ranges 2 --range-keys 20 --duration 20s --uptime 0s"
+fn with_tool(scene: fn()) { scenarios.run(main, autostart: false, scene) }
 
 fn report_of(arguments: Str, exit_code: Int = 0) -> Text {
   outcome = run_command(arguments)
@@ -54,7 +58,7 @@ test "the whole report, for an idle plant that loses one packet" with scenarios 
 test "each kind of outage reaches the node that it names" with scenarios {
   with_tool(() => {
     outages = "--restart 2 5s 10s --cut 1 0s 20s --restart-office 1s 0s --wipe-office 2s 0s"
-    lines = report_of("{small} {outages}").lines().map(line => Text(line))
+    lines = report_of("{small} --uptime 0s {outages}").lines().map(line => Text(line))
     expect lines[0] == "After 20.0s, with 1 restart and 1 lost disk at the office"
     expect lines[2].starts_with("Plant 1: 199 edits, 0 restarts")
     expect lines[4] == "  400 lost, 0 damaged, 0 recovered, 0 deletions inferred"
@@ -115,17 +119,17 @@ test "every option reaches the scenario" {
 test "jitter delays packets" with scenarios {
   with_tool(() => {
     // With delays of up to a year, nothing arrives in 20 seconds, and nothing is lost either.
-    perfect = "{small} --loss 0 --damage 0"
-    expect report_of(perfect).count("s ago") == 4
-    delayed = report_of("{perfect} --jitter 8760h")
+    expect report_of("{calm} {small}").count("s ago") == 4
+    delayed = report_of("{calm} {small} --jitter 8760h")
     expect delayed.count("unknown") == 4 and delayed.count("  0 lost") == 2
   })
 }
 
 test "a seed repeats its run" with scenarios {
+  arguments = "{small} --uptime 0s"
   with_tool(() => {
-    expect report_of("{small} --seed 7") == report_of("{small} --seed 7")
-    expect report_of("{small} --seed 7") != report_of("{small} --seed 8")
+    expect report_of("{arguments} --seed 7") == report_of("{arguments} --seed 7")
+    expect report_of("{arguments} --seed 7") != report_of("{arguments} --seed 8")
   })
 }
 
@@ -163,11 +167,8 @@ test "options that can't work are refused" with scenarios {
   })
 }
 
-const idle_pair = "--plants 2 --ranges 2 --range-keys 20 --record-bytes 1 --edits 0 --uptime 0s"
-  + " --loss 0 --damage 0 --duration 20s"
-
 test "a clock that's ahead by the limit is trusted, and every age allows for it" with scenarios {
-  arguments = "{idle_pair} --clock-ahead 1 2s --clock-limit 2s"
+  arguments = "{calm} {idle} {small} --clock-ahead 1 2s --clock-limit 2s"
   body = """
     After 20.0s, with 0 restarts at the office
 
@@ -189,7 +190,7 @@ test "a clock that's ahead by the limit is trusted, and every age allows for it"
 }
 
 test "a clock that's further ahead gives records, a warning and no freshness" with scenarios {
-  arguments = "{idle_pair} --clock-ahead 1 2001ms --clock-limit 2s"
+  arguments = "{calm} {idle} {small} --clock-ahead 1 2001ms --clock-limit 2s"
   body = """
     After 20.0s, with 0 restarts at the office
 
@@ -227,11 +228,9 @@ test "clocks that can't work are refused" with scenarios {
   })
 }
 
-const perfect_range = "--plants 1 --ranges 1 --uptime 0s --loss 0 --damage 0"
-
 test "the mirror follows a restored plant" with scenarios {
-  arguments =
-    "{perfect_range} --range-keys 100 --duration 40s --edits-end 15s --restore 1 20s 5s 0s"
+  arguments = "{calm} --plants 1 --ranges 1 --range-keys 100 --duration 40s --edits-end 15s"
+    + " --restore 1 20s 5s 0s"
   body = """
     After 40.0s, with 0 restarts at the office
 
@@ -245,9 +244,8 @@ test "the mirror follows a restored plant" with scenarios {
 }
 
 test "part of a sweep from after a restore deletes nothing, and confirms nothing" with scenarios {
-  arguments =
-    "{perfect_range} --range-keys 100 --duration 40s --edits-end 15s --restore 1 20s 5s 0s"
-      + " --cut 1 25.2s 1m"
+  arguments = "{calm} --plants 1 --ranges 1 --range-keys 100 --duration 40s --edits-end 15s"
+    + " --restore 1 20s 5s 0s --cut 1 25.2s 1m"
   body = """
     After 40.0s, with 0 restarts at the office
 
@@ -261,8 +259,8 @@ test "part of a sweep from after a restore deletes nothing, and confirms nothing
 }
 
 test "the mirror follows a second restore of the same backup" with scenarios {
-  arguments = "{perfect_range} --range-keys 100 --duration 1m --edits-end 45s --restore 1 20s 2s 5s"
-    + " --restore 1 40s 2s 5s"
+  arguments = "{calm} --plants 1 --ranges 1 --range-keys 100 --duration 1m --edits-end 45s"
+    + " --restore 1 20s 2s 5s --restore 1 40s 2s 5s"
   body = """
     After 1m00s, with 0 restarts at the office
 
@@ -276,9 +274,8 @@ test "the mirror follows a second restore of the same backup" with scenarios {
 }
 
 test "parity repairs after a restore as it does after a restart" with scenarios {
-  arguments = "{perfect_range} --range-keys 20 --record-bytes 1 --edits 0 --duration 40s"
-    + " --restart 1 5s 1s --restart 1 10s 1s --cut 1 11s 500ms"
-    + " --restore 1 20s 1s 0s --cut 1 21s 400ms"
+  arguments = "{calm} {idle} --plants 1 --ranges 1 --range-keys 20 --duration 40s --restart 1 5s 1s"
+    + " --restart 1 10s 1s --cut 1 11s 500ms --restore 1 20s 1s 0s --cut 1 21s 400ms"
   body = """
     After 40.0s, with 0 restarts at the office
 
@@ -293,7 +290,7 @@ test "parity repairs after a restore as it does after a restart" with scenarios 
 
 test "only a plant that was restored shows a count of restores" with scenarios {
   with_tool(() => {
-    lines = report_of("{small} --edits 0 --restore 2 5s 1s 5s --restore 1 1m 0s 0s")
+    lines = report_of("{small} --uptime 0s --edits 0 --restore 2 5s 1s 5s --restore 1 1m 0s 0s")
       .lines()
       .map(line => Text(line))
     expect lines[2] == "Plant 1: 0 edits, 0 restarts, 0 changes waiting"
@@ -311,12 +308,8 @@ test "restores that can't work are refused" with scenarios {
   })
 }
 
-// Each range is one page, and each slot takes a second.
-const slow_sweeps =
-  "--range-keys 5 --record-bytes 1 --edits 0 --uptime 0s --loss 0 --damage 0 --rate 1"
-
 test "a target catches the cuts that fall between samples" with scenarios {
-  arguments = "{slow_sweeps} --plants 1 --ranges 2 --duration 20m --cut 1 305s 18s"
+  arguments = "{calm} {idle} {slow} --plants 1 --ranges 2 --duration 20m --cut 1 305s 18s"
     + " --cut 1 664s 24s --target 15s"
   body = """
     After 20m00s, with 0 restarts at the office
@@ -335,7 +328,7 @@ test "a target catches the cuts that fall between samples" with scenarios {
 }
 
 test "exactly the target is met, and the clock limit counts toward it" with scenarios {
-  arguments = "{slow_sweeps} --plants 2 --ranges 2 --duration 40s --clock-ahead 1 2s"
+  arguments = "{calm} {idle} {slow} --plants 2 --ranges 2 --duration 40s --clock-ahead 1 2s"
     + " --clock-limit 2s --target 2s"
   body = """
     After 40.0s, with 0 restarts at the office
@@ -364,7 +357,7 @@ test "exactly the target is met, and the clock limit counts toward it" with scen
 }
 
 test "an unknown age is over, and a range may be over for exactly the time allowed" with scenarios {
-  arguments = "{slow_sweeps} --plants 1 --ranges 3 --duration 60s --wipe-office 20s 4s"
+  arguments = "{calm} {idle} {slow} --plants 1 --ranges 3 --duration 60s --wipe-office 20s 4s"
     + " --target 5s --allowed-over 5s"
   body = """
     After 1m00s, with 0 restarts and 1 lost disk at the office
@@ -417,7 +410,7 @@ test "a plant with untrusted pages misses all of its targets, however fresh it l
 
 test "a verdict goes by exact times, though the report rounds them up" with scenarios {
   // Each of the five slots leaves the range a microsecond over, before the next renews it.
-  arguments = "{slow_sweeps} --plants 1 --ranges 1 --duration 5s --target 999999us"
+  arguments = "{calm} {idle} {slow} --plants 1 --ranges 1 --duration 5s --target 999999us"
   row = "  0-4     1.0s       1.0s       0.1s  0.1s from 1.0s"
   with_tool(() => {
     expect report_of("{arguments} --allowed-over 5us").contains("{row}  met\n")
@@ -426,8 +419,9 @@ test "a verdict goes by exact times, though the report rounds them up" with scen
 }
 
 test "with no target, the time allowed over changes nothing" with scenarios {
+  arguments = "{small} --uptime 0s"
   with_tool(() => {
-    expect report_of("{small} --allowed-over 5s") == report_of(small)
+    expect report_of("{arguments} --allowed-over 5s") == report_of(arguments)
   })
 }
 
@@ -441,7 +435,7 @@ test "targets that can't work are refused" with scenarios {
 }
 
 test "critical ranges keep their order through a restart and a restore" with scenarios {
-  arguments = "{slow_sweeps} --plants 2 --ranges 5 --duration 60s --critical 1 17 4s"
+  arguments = "{calm} {idle} {slow} --plants 2 --ranges 5 --duration 60s --critical 1 17 4s"
     + " --critical 1 5 3s --restart 1 20s 2s --restore 1 41s 0s 4s"
   body = """
     After 1m00s, with 0 restarts at the office
@@ -503,8 +497,9 @@ test "on a busy link, a critical range meets a shorter target than the others co
 test "if every range is critical, the run is the same as with --target" with scenarios {
   // The two plants' ranges have the same keys, and aren't the same ranges.
   critical = "--critical 2 39 9s --critical 1 0 9s --critical 2 19 9s --critical 1 20 9s"
+  arguments = "{small} --uptime 0s"
   with_tool(() => {
-    expect report_of("{small} {critical} --target 1ms") == report_of("{small} --target 9s")
+    expect report_of("{arguments} {critical} --target 1ms") == report_of("{arguments} --target 9s")
   })
 }
 
@@ -525,10 +520,8 @@ test "critical ranges that can't work are refused" with scenarios {
   })
 }
 
-const perfect_link = "--uptime 0s --loss 0 --damage 0"
-
 test "critical changes go first, and the sweeps keep their share" with scenarios {
-  arguments = "--plants 1 {perfect_link} --ranges 3 --range-keys 30 --record-bytes 500 --edits 70"
+  arguments = "{calm} --plants 1 --ranges 3 --range-keys 30 --record-bytes 500 --edits 70"
     + " --sweep-share 10 --duration 4s --critical 1 60 3s --critical-first --seed 2341"
   body = """
     After 4.0s, with 0 restarts at the office
@@ -547,7 +540,7 @@ test "critical changes go first, and the sweeps keep their share" with scenarios
 }
 
 test "parity that's due goes before critical changes" with scenarios {
-  arguments = "--plants 1 {perfect_link} --ranges 3 --range-keys 40 --edits 400 --sweep-share 1"
+  arguments = "{calm} --plants 1 --ranges 3 --range-keys 40 --edits 400 --sweep-share 1"
     + " --parity-group 4 --parity-depth 2 --duration 4s --critical 1 80 3s --critical-first"
     + " --seed 1"
   body = """
@@ -568,7 +561,7 @@ test "parity that's due goes before critical changes" with scenarios {
 
 test "changes to two critical ranges go oldest first, and can leave no room for the others"
     with scenarios {
-  arguments = "--plants 1 {perfect_link} --ranges 3 --range-keys 20 --record-bytes 700 --edits 100"
+  arguments = "{calm} --plants 1 --ranges 3 --range-keys 20 --record-bytes 700 --edits 100"
     + " --sweep-share 1 --duration 3s --critical 1 20 2s --critical 1 0 2s --critical-first"
     + " --seed 1"
   body = """
@@ -589,7 +582,7 @@ test "changes to two critical ranges go oldest first, and can leave no room for 
 }
 
 test "--critical-first changes nothing at a plant that has no critical range" with scenarios {
-  arguments = "--plants 2 {perfect_link} --ranges 2 --range-keys 30 --record-bytes 500 --edits 80"
+  arguments = "{calm} --plants 2 --ranges 2 --range-keys 30 --record-bytes 500 --edits 80"
     + " --sweep-share 1 --duration 3s --critical 1 30 2s --critical-first --seed 1"
   body = """
     After 3.0s, with 0 restarts at the office
@@ -614,7 +607,7 @@ test "--critical-first changes nothing at a plant that has no critical range" wi
 }
 
 test "critical changes still go first after a restart and a restore" with scenarios {
-  arguments = "--plants 1 {perfect_link} --ranges 2 --range-keys 30 --record-bytes 500 --edits 80"
+  arguments = "{calm} --plants 1 --ranges 2 --range-keys 30 --record-bytes 500 --edits 80"
     + " --sweep-share 1 --duration 8s --critical 1 30 5s --restart 1 2s 1s --restore 1 4s 1s 1s"
     + " --critical-first --seed 4"
   body = """
@@ -633,7 +626,7 @@ test "critical changes still go first after a restart and a restore" with scenar
 }
 
 test "the changes that were overtaken are all sent once the editing stops" with scenarios {
-  arguments = "--plants 1 {perfect_link} --ranges 2 --range-keys 30 --record-bytes 500 --edits 80"
+  arguments = "{calm} --plants 1 --ranges 2 --range-keys 30 --record-bytes 500 --edits 80"
     + " --edits-end 2s --sweep-share 1 --duration 20s --critical 1 30 10s --critical-first --seed 1"
   body = """
     After 20.0s, with 0 restarts at the office
@@ -651,8 +644,8 @@ test "the changes that were overtaken are all sent once the editing stops" with 
 }
 
 test "--critical-first needs no critical range" with scenarios {
-  arguments = "--plants 1 --ranges 3 --range-keys 200 {perfect_link} --edits 300 --duration 1m"
-    + " --critical-first"
+  arguments =
+    "{calm} --plants 1 --ranges 3 --range-keys 200 --edits 300 --duration 1m --critical-first"
   body = """
     After 1m00s, with 0 restarts at the office
 
@@ -678,7 +671,7 @@ test "--help describes --critical-first, which takes no value" with scenarios {
 }
 
 test "a bad clock that a delay hides doesn't turn a miss into a pass" with scenarios {
-  arguments = "{perfect_range} --rate 1 --range-keys 5 --jitter 10ms --target 4s --clock-ahead 1 1s"
+  arguments = "{calm} {slow} --plants 1 --ranges 1 --jitter 10ms --target 4s --clock-ahead 1 1s"
   body = """
     After 10m00s, with 0 restarts at the office
 
@@ -696,8 +689,8 @@ test "a bad clock that a delay hides doesn't turn a miss into a pass" with scena
 
 test "a clock may be ahead by exactly the limit, and no more, though the office can't tell"
     with scenarios {
-  arguments = "{slow_sweeps} --plants 2 --ranges 2 --duration 40s --jitter 300ms --target 10s"
-    + " --clock-ahead 1 2s --clock-ahead 2 2001ms --clock-limit 2s"
+  arguments = "{calm} {idle} {slow} --plants 2 --ranges 2 --duration 40s --jitter 300ms"
+    + " --target 10s --clock-ahead 1 2s --clock-ahead 2 2001ms --clock-limit 2s"
   body = """
     After 40.0s, with 0 restarts at the office
 
@@ -726,7 +719,8 @@ test "a clock may be ahead by exactly the limit, and no more, though the office 
 }
 
 test "a bad clock that the office didn't notice is reported with no target too" with scenarios {
-  arguments = "{slow_sweeps} --plants 1 --ranges 1 --duration 20s --jitter 300ms --clock-ahead 1 1s"
+  arguments = "{calm} {idle} {slow} --plants 1 --ranges 1 --duration 20s --jitter 300ms"
+    + " --clock-ahead 1 1s"
   body = """
     After 20.0s, with 0 restarts at the office
 
@@ -751,8 +745,8 @@ test "a target that a range could meet with no record at all is refused" with sc
 }
 
 test "with a little less time allowed, that range misses its target" with scenarios {
-  arguments = "{slow_sweeps} --plants 1 --ranges 1 --duration 60s --cut 1 0s 60s --target 30s"
-    + " --allowed-over 29999ms"
+  arguments = "{calm} {idle} {slow} --plants 1 --ranges 1 --duration 60s --cut 1 0s 60s"
+    + " --target 30s --allowed-over 29999ms"
   body = """
     After 1m00s, with 0 restarts at the office
 
@@ -775,7 +769,7 @@ test "where nothing arrives, a run is refused or misses all its targets, whateve
   critical: [Seconds?; 2],
   allowed_over: Seconds,
 ) with scenarios {
-  var arguments = "{slow_sweeps} --plants 1 --ranges 2 --cut 1 0s 1h --duration {duration}s"
+  var arguments = "{calm} {idle} {slow} --plants 1 --ranges 2 --cut 1 0s 1h --duration {duration}s"
     + " --allowed-over {allowed_over - 1}s"
   if target is some(time) { arguments += " --target {time}s" }
   for range, own in critical {
