@@ -3,14 +3,14 @@ import server/scenarios { CommandResult, run_command }
 import ./records { KeyCount }
 
 // Tests put these together, and no two of them set the same option.
-const calm = "--uptime 0s --loss 0 --damage 0"  // Nothing goes wrong at random.
-const idle = "--edits 0 --record-bytes 1"  // The records are tiny, and never change.
-const slow = "--range-keys 5 --rate 1"  // Each range is one page, and each slot takes a second.
-const small = "--plants 2 --ranges 2 --range-keys 20 --duration 20s"
+pub const calm = "--uptime 0s --loss 0 --damage 0"  // Nothing goes wrong at random.
+pub const idle = "--edits 0 --record-bytes 1"  // The records are tiny, and never change.
+pub const slow = "--range-keys 5 --rate 1"  // Each range is one page, and each slot takes a second.
+pub const small = "--plants 2 --ranges 2 --range-keys 20 --duration 20s"
 
-fn with_tool(scene: fn()) { scenarios.run(main, autostart: false, scene) }
+pub fn with_tool(scene: fn()) { scenarios.run(main, autostart: false, scene) }
 
-fn report_of(arguments: Str, exit_code: Int = 0) -> Text {
+pub fn report_of(arguments: Str, exit_code: Int = 0) -> Text {
   outcome = run_command(arguments)
   expect outcome.exit_code == exit_code and outcome.stderr == ""
   outcome.stdout
@@ -18,7 +18,7 @@ fn report_of(arguments: Str, exit_code: Int = 0) -> Text {
 
 // Checks a whole report, which is its body, the legend and any count of targets. `oldest` is the
 // age that the legend gives to the tallest bar.
-fn expect_report(
+pub fn expect_report(
   arguments: Str,
   body: Str,
   oldest: Str?,
@@ -165,51 +165,6 @@ test "options that can't work are refused" with scenarios {
       "--sweep-share and parity leave no room for changes: lower it, or raise --parity-group",
     )
   })
-}
-
-test "a clock that's ahead by the limit is trusted, and every age allows for it" with scenarios {
-  arguments = "{calm} {idle} {small} --clock-ahead 1 2s --clock-limit 2s"
-  body = """
-    After 20.0s, with 0 restarts at the office
-
-    Plant 1: 0 edits, 0 restarts, 0 changes waiting
-      400 packets sent: 0.0% changes, 10.0% parity, 90.0% sweep
-      0 lost, 0 damaged, 0 recovered, 0 deletions inferred
-      keys   records  differ  fresh as of  age over the run
-      0-19        17       0     0.1s ago  ▁▁▁▁▁▁▁▁▁▁▁▁▁▁▁▁▁▁▁▁▁▁▁▁▁▁▁▁▁▁▁▁▁▁▁▂▁▁▁▁
-      20-39       20       0     0.1s ago  ▁▁▁▁▁▁▁▁▁▁▁▁▁▁▁▁▁▁▁▁▁▁▁▁▁▁▁▁▁▁▁▁▁▁▁▁▁▁▁▁
-
-    Plant 2: 0 edits, 0 restarts, 0 changes waiting
-      400 packets sent: 0.0% changes, 10.0% parity, 90.0% sweep
-      0 lost, 0 damaged, 0 recovered, 0 deletions inferred
-      keys   records  differ  fresh as of  age over the run
-      0-19        15       0     2.1s ago  ▇▇▇▇▇▇█▇▇▇▇▇▇█▇▇▇▇▇▇▇█▇▇▇▇▇▇▇▇▇▇▇▇▇█▇▇▇▇
-      20-39       18       0     2.1s ago  ▇▇▇▇▇▇▇▇▇▇▇▇▇█▇▇▇▇▇▇█▇▇▇▇▇▇▇█▇▇▇▇▇▇█▇▇▇▇
-    """
-  expect_report(arguments, body, oldest: "2.4s")
-}
-
-test "a clock that's further ahead gives records, a warning and no freshness" with scenarios {
-  arguments = "{calm} {idle} {small} --clock-ahead 1 2001ms --clock-limit 2s"
-  body = """
-    After 20.0s, with 0 restarts at the office
-
-    Plant 1: 0 edits, 0 restarts, 0 changes waiting
-      400 packets sent: 0.0% changes, 10.0% parity, 90.0% sweep
-      0 lost, 0 damaged, 0 recovered, 0 deletions inferred
-      clock too far ahead: 360 pages not trusted
-      keys   records  differ  fresh as of  age over the run
-      0-19        17       0      unknown  ········································
-      20-39       20       0      unknown  ········································
-
-    Plant 2: 0 edits, 0 restarts, 0 changes waiting
-      400 packets sent: 0.0% changes, 10.0% parity, 90.0% sweep
-      0 lost, 0 damaged, 0 recovered, 0 deletions inferred
-      keys   records  differ  fresh as of  age over the run
-      0-19        15       0     2.1s ago  ▇▇▇▇▇▇█▇▇▇▇▇▇█▇▇▇▇▇▇▇█▇▇▇▇▇▇▇▇▇▇▇▇▇█▇▇▇▇
-      20-39       18       0     2.1s ago  ▇▇▇▇▇▇▇▇▇▇▇▇▇█▇▇▇▇▇▇█▇▇▇▇▇▇▇█▇▇▇▇▇▇█▇▇▇▇
-    """
-  expect_report(arguments, body, oldest: "2.4s")
 }
 
 test "clocks that can't work are refused" with scenarios {
@@ -375,37 +330,6 @@ test "an unknown age is over, and a range may be over for exactly the time allow
       10-14    5.0s    unknown       6.0s  6.0s from 20.0s  missed
     """
   expect_report(arguments, body, oldest: "3.0s", targets: "2 met, 1 missed", exit_code: 3)
-}
-
-test "a plant with untrusted pages misses all of its targets, however fresh it looks"
-    with scenarios {
-  arguments = "--plants 2 --ranges 2 --uptime 0s --loss 0 --damage 0 --duration 2m"
-    + " --clock-ahead 2 2s --target 1m"
-  body = """
-    After 2m00s, with 0 restarts at the office
-
-    Plant 1: 1,199 edits, 0 restarts, 0 changes waiting
-      2,400 packets sent: 43.1% changes, 11.0% parity, 45.9% sweep
-      0 lost, 0 damaged, 0 recovered, 0 deletions inferred
-      keys     records  differ  fresh as of  age over the run
-      0-499        410       0    11.4s ago  ·▄▆█▄▆█▄▆█▄▆█▄▆█▄▆█▄▆█▄▆█▄▆█▄▆█▄▆▇▄▆▇▄▅▇
-      500-999      402       0     6.8s ago  ··▃▅▇▃▅▇▃▅▇▃▅▇▃▅▇█▅▇█▅▇█▅▇█▅▇█▅▇█▅▆█▅▆█▅
-      keys     target  worst age  time over  longest spell  verdict
-      0-499     1m00s      13.8s       0.0s           none  met
-      500-999   1m00s      13.7s       0.0s           none  met
-
-    Plant 2: 1,199 edits, 0 restarts, 0 changes waiting
-      2,400 packets sent: 43.1% changes, 11.0% parity, 45.9% sweep
-      0 lost, 0 damaged, 0 recovered, 0 deletions inferred
-      clock too far ahead: 479 pages not trusted
-      keys     records  differ  fresh as of  age over the run
-      0-499        410       0     4.7s ago  ·▃▅▆▃▅▆▂▄▆▂▄▆▂▄▆▇▃▅▇▃▅▇▃▅▆▃▅▆▂▄▆█▄▆▇▄▅▇▃
-      500-999      417       0     9.4s ago  ···▄▆▇▄▅▇▃▅▇▃▅▇▃▅▆▃▄▆▂▄▆█▄▆▇▃▅▇▃▅▇▃▅▆▃▄▆
-      keys     target  worst age  time over  longest spell  verdict
-      0-499     1m00s      12.2s       0.0s           none  bad clock
-      500-999   1m00s      12.3s       0.0s           none  bad clock
-    """
-  expect_report(arguments, body, oldest: "13.5s", targets: "2 met, 2 missed", exit_code: 3)
 }
 
 test "a verdict goes by exact times, though the report rounds them up" with scenarios {
@@ -668,70 +592,6 @@ test "--help describes --critical-first, which takes no value" with scenarios {
       == "--critical-first send changes to critical ranges ahead of the others; sweeps keep their share"
     expect run_command("--critical-first 1").exit_code == 2
   })
-}
-
-test "a bad clock that a delay hides doesn't turn a miss into a pass" with scenarios {
-  arguments = "{calm} {slow} --plants 1 --ranges 1 --jitter 10ms --target 4s --clock-ahead 1 1s"
-  body = """
-    After 10m00s, with 0 restarts at the office
-
-    Plant 1: 5,990 edits, 0 restarts, 0 changes waiting
-      600 packets sent: 64.3% changes, 10.7% parity, 25.0% sweep
-      0 lost, 0 damaged, 0 recovered, 108 deletions inferred
-      clock too far ahead: the office didn't notice
-      keys  records  differ  fresh as of  age over the run
-      0-4         5       5     3.0s ago  ▄▂█▆▄▂█▆▄▂█▆▄▂█▆▄▂█▆▄▂█▆▄▂█▆▄▂█▆▄▂█▆▄▂█▆
-      keys  target  worst age  time over  longest spell  verdict
-      0-4     4.0s       4.0s       0.0s           none  bad clock
-    """
-  expect_report(arguments, body, oldest: "4.0s", targets: "0 met, 1 missed", exit_code: 3)
-}
-
-test "a clock may be ahead by exactly the limit, and no more, though the office can't tell"
-    with scenarios {
-  arguments = "{calm} {idle} {slow} --plants 2 --ranges 2 --duration 40s --jitter 300ms"
-    + " --target 10s --clock-ahead 1 2s --clock-ahead 2 2001ms --clock-limit 2s"
-  body = """
-    After 40.0s, with 0 restarts at the office
-
-    Plant 1: 0 edits, 0 restarts, 0 changes waiting
-      40 packets sent: 0.0% changes, 0.0% parity, 100.0% sweep
-      0 lost, 0 damaged, 0 recovered, 0 deletions inferred
-      keys  records  differ  fresh as of  age over the run
-      0-4         4       0     2.0s ago  ·▆█▆█▆█▆█▆█▆█▆█▆█▆█▆█▆█▆█▆█▆█▆█▆█▆█▆█▆█▆
-      5-9         4       0     3.0s ago  ··▆█▆█▆█▆█▆█▆█▆█▆█▆█▆█▆█▆█▆█▆█▆█▆█▆█▆█▆█
-      keys  target  worst age  time over  longest spell  verdict
-      0-4    10.0s       3.0s       0.0s           none  met
-      5-9    10.0s       3.0s       0.0s           none  met
-
-    Plant 2: 0 edits, 0 restarts, 0 changes waiting
-      40 packets sent: 0.0% changes, 0.0% parity, 100.0% sweep
-      0 lost, 0 damaged, 0 recovered, 0 deletions inferred
-      clock too far ahead: the office didn't notice
-      keys  records  differ  fresh as of  age over the run
-      0-4         4       0     2.0s ago  ·▆█▆█▆█▆█▆█▆█▆█▆█▆█▆█▆█▆█▆█▆█▆█▆█▆█▆█▆█▆
-      5-9         3       0     3.0s ago  ··▆█▆█▆█▆█▆█▆█▆█▆█▆█▆█▆█▆█▆█▆█▆█▆█▆█▆█▆█
-      keys  target  worst age  time over  longest spell  verdict
-      0-4    10.0s       3.0s       0.0s           none  bad clock
-      5-9    10.0s       3.0s       0.0s           none  bad clock
-    """
-  expect_report(arguments, body, oldest: "3.0s", targets: "2 met, 2 missed", exit_code: 3)
-}
-
-test "a bad clock that the office didn't notice is reported with no target too" with scenarios {
-  arguments = "{calm} {idle} {slow} --plants 1 --ranges 1 --duration 20s --jitter 300ms"
-    + " --clock-ahead 1 1s"
-  body = """
-    After 20.0s, with 0 restarts at the office
-
-    Plant 1: 0 edits, 0 restarts, 0 changes waiting
-      20 packets sent: 0.0% changes, 0.0% parity, 100.0% sweep
-      0 lost, 0 damaged, 0 recovered, 0 deletions inferred
-      clock too far ahead: the office didn't notice
-      keys  records  differ  fresh as of  age over the run
-      0-4         4       0     1.0s ago  ··▄█▄█▄█▄█▄█▄█▄█▄█▄█▄█▄█▄█▄█▄█▄█▄█▄█▄█▄█
-    """
-  expect_report(arguments, body, oldest: "1.0s")
 }
 
 const cannot_miss = "--allowed-over plus each target has to be shorter than --duration"
