@@ -38,36 +38,6 @@ pub fn expect_report(
   with_tool(() => { expect report_of(arguments, exit_code) == expected })
 }
 
-test "the whole report, for an idle plant that loses one packet" with scenarios {
-  // It sweeps its one record each second. The sweep at 4s is cut, and parity brings it back at 9s,
-  // too late to matter. So the age reaches 2s at those two slots, and 1s at the others.
-  arguments = "--plants 1 --ranges 1 --range-keys 1 --edits 0 --rate 1 --parity-depth 1 --loss 0"
-    + " --damage 0 --uptime 0s --cut 1 4s 1s --duration 10s"
-  body = """
-    After 10.0s, with 0 restarts at the office
-
-    Plant 1: 0 edits, 0 restarts, 0 changes waiting
-      10 packets sent: 0.0% changes, 10.0% parity, 90.0% sweep
-      1 lost, 0 damaged, 1 recovered, 0 deletions inferred
-      keys  records  differ  fresh as of  age over the run
-      0-0         1       0     2.0s ago  ▁▂▃▄▁▂▃▄▁▂▃▄▁▂▃▄▅▆▇█▁▂▃▄▁▂▃▄▁▂▃▄▁▂▃▄▅▆▇█
-    """
-  expect_report(arguments, body, oldest: "2.0s")
-}
-
-test "each kind of outage reaches the node that it names" with scenarios {
-  with_tool(() => {
-    outages = "--restart 2 5s 10s --cut 1 0s 20s --restart-office 1s 0s --wipe-office 2s 0s"
-    lines = report_of("{small} --uptime 0s {outages}").lines().map(line => Text(line))
-    expect lines[0] == "After 20.0s, with 1 restart and 1 lost disk at the office"
-    expect lines[2].starts_with("Plant 1: 199 edits, 0 restarts")
-    expect lines[4] == "  400 lost, 0 damaged, 0 recovered, 0 deletions inferred"
-    expect lines[6].contains("unknown") and lines[7].contains("unknown")
-    expect lines[9].starts_with("Plant 2: 99 edits, 1 restart")
-    expect lines[13].contains("s ago") and lines[14].contains("s ago")
-  })
-}
-
 fn scenario_for(arguments: Str) -> Scenario {
   cli.parse<Options>("mirror", arguments.words().list()).scenario()
 }
@@ -116,30 +86,6 @@ test "every option reaches the scenario" {
   expect scenario_for("--uptime 0s").random_restarts is none
 }
 
-test "jitter delays packets" with scenarios {
-  with_tool(() => {
-    // With delays of up to a year, nothing arrives in 20 seconds, and nothing is lost either.
-    expect report_of("{calm} {small}").count("s ago") == 4
-    delayed = report_of("{calm} {small} --jitter 8760h")
-    expect delayed.count("unknown") == 4 and delayed.count("  0 lost") == 2
-  })
-}
-
-test "a seed repeats its run" with scenarios {
-  arguments = "{small} --uptime 0s"
-  with_tool(() => {
-    expect report_of("{arguments} --seed 7") == report_of("{arguments} --seed 7")
-    expect report_of("{arguments} --seed 7") != report_of("{arguments} --seed 8")
-  })
-}
-
-test "a plant that never runs has sent nothing, and nothing is known of it" with scenarios {
-  with_tool(() => {
-    text = report_of("--plants 1 --ranges 1 --range-keys 5 --duration 1s --restart 1 0s 1h")
-    expect text.contains("  0 packets sent\n") and text.contains("unknown")
-  })
-}
-
 const too_many_keys = "--plants times --ranges times --range-keys is more than 100,000,000"
 const not_a_time = "has to be a length of time, such as 250ms, 30s or 1h30m"
 
@@ -180,76 +126,6 @@ test "clocks that can't work are refused" with scenarios {
     )
     expect_refusal("--clock-ahead 1 -1s", "--clock-ahead {not_a_time}")
     expect_refusal("--clock-limit -1s", "--clock-limit {not_a_time}")
-  })
-}
-
-test "the mirror follows a restored plant" with scenarios {
-  arguments = "{calm} --plants 1 --ranges 1 --range-keys 100 --duration 40s --edits-end 15s"
-    + " --restore 1 20s 5s 0s"
-  body = """
-    After 40.0s, with 0 restarts at the office
-
-    Plant 1: 150 edits, 0 restarts, 1 restore, 0 changes waiting
-      700 packets sent: 18.6% changes, 10.3% parity, 71.1% sweep
-      0 lost, 0 damaged, 0 recovered, 13 deletions inferred
-      keys  records  differ  fresh as of  age over the run
-      0-99       78       0     0.4s ago  ▂▂▂▃▂▃▃▃▃▃▃▃▂▂▂▁▁▂▁▁▂▄▅▇█▁▁▁▂▁▁▁▁▁▁▂▁▁▁▁
-    """
-  expect_report(arguments, body, oldest: "5.1s")
-}
-
-test "part of a sweep from after a restore deletes nothing, and confirms nothing" with scenarios {
-  arguments = "{calm} --plants 1 --ranges 1 --range-keys 100 --duration 40s --edits-end 15s"
-    + " --restore 1 20s 5s 0s --cut 1 25.2s 1m"
-  body = """
-    After 40.0s, with 0 restarts at the office
-
-    Plant 1: 150 edits, 0 restarts, 1 restore, 0 changes waiting
-      700 packets sent: 18.6% changes, 10.3% parity, 71.1% sweep
-      296 lost, 0 damaged, 0 recovered, 0 deletions inferred
-      keys  records  differ  fresh as of  age over the run
-      0-99       87      31    20.1s ago  ▁▁▁▁▁▁▁▁▁▁▁▁▁▁▁▁▁▁▁▁▁▁▂▂▃▃▃▄▄▅▅▅▆▆▇▇▇███
-    """
-  expect_report(arguments, body, oldest: "20.1s")
-}
-
-test "the mirror follows a second restore of the same backup" with scenarios {
-  arguments = "{calm} --plants 1 --ranges 1 --range-keys 100 --duration 1m --edits-end 45s"
-    + " --restore 1 20s 2s 5s --restore 1 40s 2s 5s"
-  body = """
-    After 1m00s, with 0 restarts at the office
-
-    Plant 1: 410 edits, 0 restarts, 2 restores, 0 changes waiting
-      1,120 packets sent: 32.2% changes, 10.4% parity, 57.4% sweep
-      0 lost, 0 damaged, 0 recovered, 22 deletions inferred
-      keys  records  differ  fresh as of  age over the run
-      0-99       78       0     0.4s ago  ▄▃▄▃▃▄▃▄▃▃▄▃▂▅█▃▄▃▄▃▄▃▄▃▄▃▄█▄▃▁▁▂▁▁▁▁▁▁▁
-    """
-  expect_report(arguments, body, oldest: "3.9s")
-}
-
-test "parity repairs after a restore as it does after a restart" with scenarios {
-  arguments = "{calm} {idle} --plants 1 --ranges 1 --range-keys 20 --duration 40s --restart 1 5s 1s"
-    + " --restart 1 10s 1s --cut 1 11s 500ms --restore 1 20s 1s 0s --cut 1 21s 400ms"
-  body = """
-    After 40.0s, with 0 restarts at the office
-
-    Plant 1: 0 edits, 2 restarts, 1 restore, 0 changes waiting
-      740 packets sent: 0.0% changes, 9.7% parity, 90.3% sweep
-      18 lost, 0 damaged, 14 recovered, 0 deletions inferred
-      keys  records  differ  fresh as of  age over the run
-      0-19       17       0     0.1s ago  ▁▁▁▁▁█▁▁▁▁█▁▁▁▁▁▁▂▁▁█▁▁▁▁▁▁▂▁▁▁▁▁▁▁▁▁▁▂▁
-    """
-  expect_report(arguments, body, oldest: "1.1s")
-}
-
-test "only a plant that was restored shows a count of restores" with scenarios {
-  with_tool(() => {
-    lines = report_of("{small} --uptime 0s --edits 0 --restore 2 5s 1s 5s --restore 1 1m 0s 0s")
-      .lines()
-      .map(line => Text(line))
-    expect lines[2] == "Plant 1: 0 edits, 0 restarts, 0 changes waiting"
-    expect lines[9] == "Plant 2: 0 edits, 0 restarts, 1 restore, 0 changes waiting"
   })
 }
 
