@@ -1,4 +1,5 @@
-// These tests run the real main on a simulated machine.
+// The tests of which options the command accepts and refuses, and the helpers that the tests in
+// src/command/ share with them. They run the real main on a simulated machine.
 import server/scenarios { CommandResult, run_command }
 import ./records { KeyCount }
 
@@ -7,6 +8,12 @@ pub const calm = "--uptime 0s --loss 0 --damage 0"  // Nothing goes wrong at ran
 pub const idle = "--edits 0 --record-bytes 1"  // The records are tiny, and never change.
 pub const slow = "--range-keys 5 --rate 1"  // Each range is one page, and each slot takes a second.
 pub const small = "--plants 2 --ranges 2 --range-keys 20 --duration 20s"
+
+const too_many_keys = "--plants times --ranges times --range-keys is more than 100,000,000"
+const not_a_time = "has to be a length of time, such as 250ms, 30s or 1h30m"
+const cannot_miss = "--allowed-over plus each target has to be shorter than --duration"
+
+type Nudge = Int where -1 <= it <= 1
 
 pub fn with_tool(scene: fn()) { scenarios.run(main, autostart: false, scene) }
 
@@ -38,8 +45,19 @@ pub fn expect_report(
   with_tool(() => { expect report_of(arguments, exit_code) == expected })
 }
 
+fn expect_refusal(arguments: Str, message: Str) {
+  expect run_command(arguments)
+    == CommandResult { exit_code: 2, stderr: "mirror: {message} (see --help)\n" }
+}
+
 fn scenario_for(arguments: Str) -> Scenario {
   cli.parse<Options>("mirror", arguments.words().list()).scenario()
+}
+
+// This only reads the options, so that it can ask about runs that would take too long.
+fn is_accepted(arguments: Str) -> Bool {
+  _ = scenario_for(arguments) catch _ { return false }
+  true
 }
 
 test "every option reaches the scenario" {
@@ -86,12 +104,14 @@ test "every option reaches the scenario" {
   expect scenario_for("--uptime 0s").random_restarts is none
 }
 
-const too_many_keys = "--plants times --ranges times --range-keys is more than 100,000,000"
-const not_a_time = "has to be a length of time, such as 250ms, 30s or 1h30m"
-
-fn expect_refusal(arguments: Str, message: Str) {
-  expect run_command(arguments)
-    == CommandResult { exit_code: 2, stderr: "mirror: {message} (see --help)\n" }
+test "--help describes --critical-first, which takes no value" with scenarios {
+  with_tool(() => {
+    help = report_of("--help")
+    line = help.lines().first_where(each => each.contains("--critical-first")) else panic("no line")
+    expect line.words().list().join(" ")
+      == "--critical-first send changes to critical ranges ahead of the others; sweeps keep their share"
+    expect run_command("--critical-first 1").exit_code == 2
+  })
 }
 
 test "options that can't work are refused" with scenarios {
@@ -113,6 +133,52 @@ test "options that can't work are refused" with scenarios {
   })
 }
 
+test "runs that can't finish aren't accepted" {
+  expect not is_accepted(each("--ranges 1 --range-keys 4294967296", "--edits 1e300 --duration 1s"))
+}
+
+test "a run that's too large is refused by the option's name, and --help gives the limits"
+    with scenarios {
+  with_tool(() => {
+    expect_refusal("--plants 2 --ranges 1000 --range-keys 50001", too_many_keys)
+    expect_refusal("--ranges {Int.max_value()} --range-keys {Int.max_value()}", too_many_keys)
+    expect_refusal(
+      "--plants 1 --edits 1000001 --duration 1s",
+      "--edits: can't be more than 1,000,000",
+    )
+    help = report_of("--help")
+    expect help.contains("keys in each range; at most 100,000,000 over all plants and ranges")
+    expect help.contains("edits a second at each plant, up to 1,000,000")
+  })
+}
+
+test "a run is accepted just if it has at most 100,000,000 keys, however they're split up" (
+  plants: PlantCount,
+  size: KeyCount,
+  any_size: KeyCount,
+  nudge: Nudge,
+) {
+  other_size = each(any_size, max(100_000_000 / (plants * size) + nudge, 1))
+  (ranges, range_keys) = each((size, other_size), (other_size, size))
+  expect is_accepted("--plants {plants} --ranges {ranges} --range-keys {range_keys}")
+    == (i128(plants) * ranges * range_keys <= 100_000_000)
+}
+
+test "a rate of edits is accepted just if it's from 0 to 1,000,000" (any_rate: F64, nudge: Nudge) {
+  rate = each(any_rate, 1_000_000.0 + F64(nudge) / 1000.0)
+  expect is_accepted("--edits {rate}") == (0.0 <= rate <= 1_000_000.0)
+}
+
+test "restores that can't work are refused" with scenarios {
+  with_tool(() => {
+    expect_refusal("--restore 4 1s 1s 1s", "--restore names a plant above --plants")
+    expect_refusal("--restore 1 20s 5s 21s", "--restore has a BACKUP after its START")
+    for times in ["-1s 1s 0s", "1s -1s 0s", "1s 1s -1s"] {
+      expect_refusal("--restore 1 {times}", "--restore {not_a_time}")
+    }
+  })
+}
+
 test "clocks that can't work are refused" with scenarios {
   with_tool(() => {
     expect_refusal("--clock-ahead 4 1s", "--clock-ahead names a plant above --plants")
@@ -126,16 +192,6 @@ test "clocks that can't work are refused" with scenarios {
     )
     expect_refusal("--clock-ahead 1 -1s", "--clock-ahead {not_a_time}")
     expect_refusal("--clock-limit -1s", "--clock-limit {not_a_time}")
-  })
-}
-
-test "restores that can't work are refused" with scenarios {
-  with_tool(() => {
-    expect_refusal("--restore 4 1s 1s 1s", "--restore names a plant above --plants")
-    expect_refusal("--restore 1 20s 5s 21s", "--restore has a BACKUP after its START")
-    for times in ["-1s 1s 0s", "1s -1s 0s", "1s 1s -1s"] {
-      expect_refusal("--restore 1 {times}", "--restore {not_a_time}")
-    }
   })
 }
 
@@ -165,66 +221,10 @@ test "critical ranges that can't work are refused" with scenarios {
   })
 }
 
-test "--help describes --critical-first, which takes no value" with scenarios {
-  with_tool(() => {
-    help = report_of("--help")
-    line = help.lines().first_where(each => each.contains("--critical-first")) else panic("no line")
-    expect line.words().list().join(" ")
-      == "--critical-first send changes to critical ranges ahead of the others; sweeps keep their share"
-    expect run_command("--critical-first 1").exit_code == 2
-  })
-}
-
-const cannot_miss = "--allowed-over plus each target has to be shorter than --duration"
-
 test "a target that a range could meet with no record at all is refused" with scenarios {
   with_tool(() => {
     all_lost = "--plants 1 --uptime 0s --ranges 1 --cut 1 0s 10m"
     expect_refusal("{all_lost} --target 5m --allowed-over 5m", cannot_miss)
     expect_refusal("--duration 1m --target 10s --critical 2 0 40s --allowed-over 20s", cannot_miss)
   })
-}
-
-// This only reads the options, so that it can ask about runs that would take too long.
-fn is_accepted(arguments: Str) -> Bool {
-  _ = scenario_for(arguments) catch _ { return false }
-  true
-}
-
-test "runs that can't finish aren't accepted" {
-  expect not is_accepted(each("--ranges 1 --range-keys 4294967296", "--edits 1e300 --duration 1s"))
-}
-
-test "a run that's too large is refused by the option's name, and --help gives the limits"
-    with scenarios {
-  with_tool(() => {
-    expect_refusal("--plants 2 --ranges 1000 --range-keys 50001", too_many_keys)
-    expect_refusal("--ranges {Int.max_value()} --range-keys {Int.max_value()}", too_many_keys)
-    expect_refusal(
-      "--plants 1 --edits 1000001 --duration 1s",
-      "--edits: can't be more than 1,000,000",
-    )
-    help = report_of("--help")
-    expect help.contains("keys in each range; at most 100,000,000 over all plants and ranges")
-    expect help.contains("edits a second at each plant, up to 1,000,000")
-  })
-}
-
-type Nudge = Int where -1 <= it <= 1
-
-test "a run is accepted just if it has at most 100,000,000 keys, however they're split up" (
-  plants: PlantCount,
-  size: KeyCount,
-  any_size: KeyCount,
-  nudge: Nudge,
-) {
-  other_size = each(any_size, max(100_000_000 / (plants * size) + nudge, 1))
-  (ranges, range_keys) = each((size, other_size), (other_size, size))
-  expect is_accepted("--plants {plants} --ranges {ranges} --range-keys {range_keys}")
-    == (i128(plants) * ranges * range_keys <= 100_000_000)
-}
-
-test "a rate of edits is accepted just if it's from 0 to 1,000,000" (any_rate: F64, nudge: Nudge) {
-  rate = each(any_rate, 1_000_000.0 + F64(nudge) / 1000.0)
-  expect is_accepted("--edits {rate}") == (0.0 <= rate <= 1_000_000.0)
 }
