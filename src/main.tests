@@ -126,10 +126,12 @@ test "options that can't work are refused" with scenarios {
       "--loss 81",
       "--loss is too high for bursts that short: lower it, or raise --burst",
     )
-    expect_refusal(
-      "--sweep-share 89",
-      "--sweep-share and parity leave no room for changes: lower it, or raise --parity-group",
-    )
+    for share in ["--sweep-share 89", "--sweep-share 80 --parity-group 4"] {
+      expect_refusal(
+        share,
+        "--sweep-share and parity leave no room for changes: lower it, or raise --parity-group",
+      )
+    }
   })
 }
 
@@ -172,6 +174,10 @@ test "a rate of edits is accepted just if it's from 0 to 1,000,000" (any_rate: F
 test "restores that can't work are refused" with scenarios {
   with_tool(() => {
     expect_refusal("--restore 4 1s 1s 1s", "--restore names a plant above --plants")
+    expect_refusal(
+      "--plants 2 --restore 3 1s 1s 0s --critical 3 0 1s",
+      "--restore names a plant above --plants",
+    )
     expect_refusal("--restore 1 20s 5s 21s", "--restore has a BACKUP after its START")
     for times in ["-1s 1s 0s", "1s -1s 0s", "1s 1s -1s"] {
       expect_refusal("--restore 1 {times}", "--restore {not_a_time}")
@@ -226,5 +232,37 @@ test "a target that a range could meet with no record at all is refused" with sc
     all_lost = "--plants 1 --uptime 0s --ranges 1 --cut 1 0s 10m"
     expect_refusal("{all_lost} --target 5m --allowed-over 5m", cannot_miss)
     expect_refusal("--duration 1m --target 10s --critical 2 0 40s --allowed-over 20s", cannot_miss)
+  })
+}
+
+// Each has the start of its message. They're in the order that the command looks for them.
+const mistakes: List<(Text, Text)> = [
+  ("--ranges 100000", "--plants times --ranges"),
+  ("--sweep-share 89", "--sweep-share and parity"),
+  ("--loss 100", "--loss has to be under 100"),
+  ("--loss 81", "--loss is too high"),
+  ("--restart 4 1s 1s", "--cut or --restart names a plant"),
+  ("--restore 4 1s 1s 0s", "--restore names a plant"),
+  ("--restore 1 1s 1s 2s", "--restore has a BACKUP"),
+  ("--clock-ahead 4 1s", "--clock-ahead names a plant"),
+  ("--clock-ahead 2 1s --clock-ahead 2 1s", "--clock-ahead is given twice"),
+  ("--clock-ahead 1 200000000h", "--clock-ahead would take"),
+  ("--target 10m", "--target has to be shorter"),
+  ("--critical 4 0 1s", "--critical names a plant"),
+  ("--critical 3 -1 1s", "--critical has a KEY"),
+  ("--critical 2 0 10m", "--critical has a TIME"),
+  ("--critical 1 0 1s --critical 1 1 1s", "--critical is given twice"),
+  ("--target 5m --allowed-over 5m", "--allowed-over plus each target"),
+]
+
+test "of several mistakes, the first in that order is reported, even if it's typed last"
+    with scenarios {
+  with_tool(() => {
+    var arguments = "--seed 1"
+    for (mistake, message) in mistakes.reversed() {
+      arguments += " {mistake}"
+      outcome = run_command(arguments)
+      expect outcome.exit_code == 2 and outcome.stderr.starts_with("mirror: {message}")
+    }
   })
 }

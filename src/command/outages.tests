@@ -1,6 +1,24 @@
 // What the report says of cuts, restarts and restores.
 import server/scenarios
-import ../main { calm, expect_report, idle, report_of, small, with_tool }
+import ../main { calm, expect_report, idle, report_of, slow, small, with_tool }
+
+test "README.md's run, with a cut, a restart and a lost disk" with scenarios {
+  arguments = "--plants 1 --ranges 4 --range-keys 200 --duration 5m --uptime 0s --cut 1 1m 1m"
+    + " --restart 1 3m 20s --wipe-office 4m 10s"
+  body = """
+    After 5m00s, with 0 restarts and 1 lost disk at the office
+
+    Plant 1: 2,799 edits, 1 restart, 0 changes waiting
+      5,600 packets sent: 43.1% changes, 11.0% parity, 45.9% sweep
+      1,503 lost, 4 damaged, 58 recovered, 68 deletions inferred
+      keys     records  differ  fresh as of  age over the run
+      0-199        160       0     5.4s ago  ▁▂▁▁▁▁▁▁▂▃▄▅▆▇██▁▂▂▁▁▁▁▂▂▃▄▁▁▁▁▁··▁▁▁▁▁▁
+      200-399      158       0     3.7s ago  ▁▂▁▁▁▁▁▁▂▃▄▅▆▇▇█▁▁▁▁▁▁▁▁▂▃▁▁▁▁▁▁·▁▁▁▁▁▂▁
+      400-599      162       0     9.2s ago  ▁▁▁▁▁▁▁▁▂▃▄▅▅▆▇█▁▁▁▁▂▁▁▁▂▃▄▁▁▁▂▂··▂▁▂▁▂▂
+      600-799      158       0     7.4s ago  ▁▁▁▁▁▁▁▁▂▃▃▄▅▆▇█▁▁▁▁▂▁▁▁▂▃▄▁▁▁▁▁··▁▁▁▁▁▁
+    """
+  expect_report(arguments, body, oldest: "1m09s")
+}
 
 test "each kind of outage reaches the node that it names" with scenarios {
   with_tool(() => {
@@ -20,6 +38,36 @@ test "a plant that never runs has sent nothing, and nothing is known of it" with
     text = report_of("--plants 1 --ranges 1 --range-keys 5 --duration 1s --restart 1 0s 1h")
     expect text.contains("  0 packets sent\n") and text.contains("unknown")
   })
+}
+
+test "every record of a plant that never runs counts as differing" with scenarios {
+  arguments = "{calm} {idle} {slow} --plants 1 --ranges 1 --duration 10s --restart 1 0s 3600s"
+  body = """
+    After 10.0s, with 0 restarts at the office
+
+    Plant 1: 0 edits, 1 restart, 0 changes waiting
+      0 packets sent
+      0 lost, 0 damaged, 0 recovered, 0 deletions inferred
+      keys  records  differ  fresh as of  age over the run
+      0-4         0       4      unknown  ········································
+    """
+  expect_report(arguments, body, oldest: none)
+}
+
+test "the packets that arrive while the office is down are lost" with scenarios {
+  arguments = "{calm} {idle} {slow} --plants 1 --ranges 2 --duration 40s --parity-group 2"
+    + " --parity-depth 2 --restart-office 15s 4s"
+  body = """
+    After 40.0s, with 1 restart at the office
+
+    Plant 1: 0 edits, 0 restarts, 0 changes waiting
+      40 packets sent: 0.0% changes, 30.0% parity, 70.0% sweep
+      4 lost, 0 damaged, 1 recovered, 0 deletions inferred
+      keys  records  differ  fresh as of  age over the run
+      0-4         4       0     2.0s ago  ▂▃▂▃▂▃▄▆▂▃▄▆▂▃▂▃▄▆▇█▂▃▄▆▂▃▂▃▂▃▄▆▂▃▄▆▂▃▂▃
+      5-9         4       0     1.0s ago  ·▂▃▂▃▄▆▂▃▂▃▄▆▂▃▄▆▇█▂▃▂▃▄▆▂▃▂▃▄▆▂▃▂▃▄▆▂▃▂
+    """
+  expect_report(arguments, body, oldest: "6.0s")
 }
 
 test "only a plant that was restored shows a count of restores" with scenarios {

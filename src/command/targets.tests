@@ -71,6 +71,35 @@ test "an unknown age is over, and a range may be over for exactly the time allow
   expect_report(arguments, body, oldest: "3.0s", targets: "2 met, 1 missed", exit_code: 3)
 }
 
+test "a range keeps its age through a restore, and can still meet its target" with scenarios {
+  arguments = "{calm} {idle} {slow} --plants 2 --ranges 2 --duration 40s --restore 2 10s 3s 5s"
+    + " --target 6s"
+  body = """
+    After 40.0s, with 0 restarts at the office
+
+    Plant 1: 0 edits, 0 restarts, 0 changes waiting
+      40 packets sent: 0.0% changes, 0.0% parity, 100.0% sweep
+      0 lost, 0 damaged, 0 recovered, 0 deletions inferred
+      keys  records  differ  fresh as of  age over the run
+      0-4         4       0     2.0s ago  ▂▃▂▃▂▃▂▃▂▃▂▃▂▃▂▃▂▃▂▃▂▃▂▃▂▃▂▃▂▃▂▃▂▃▂▃▂▃▂▃
+      5-9         4       0     1.0s ago  ·▂▃▂▃▂▃▂▃▂▃▂▃▂▃▂▃▂▃▂▃▂▃▂▃▂▃▂▃▂▃▂▃▂▃▂▃▂▃▂
+      keys  target  worst age  time over  longest spell  verdict
+      0-4     6.0s       2.0s       0.0s           none  met
+      5-9     6.0s       2.0s       0.0s           none  met
+
+    Plant 2: 0 edits, 0 restarts, 1 restore, 0 changes waiting
+      37 packets sent: 0.0% changes, 0.0% parity, 100.0% sweep
+      0 lost, 0 damaged, 0 recovered, 0 deletions inferred
+      keys  records  differ  fresh as of  age over the run
+      0-4         4       0     2.0s ago  ▂▃▂▃▂▃▂▃▂▃▄▆▇█▂▃▂▃▂▃▂▃▂▃▂▃▂▃▂▃▂▃▂▃▂▃▂▃▂▃
+      5-9         3       0     1.0s ago  ·▂▃▂▃▂▃▂▃▂▃▄▆▂▃▂▃▂▃▂▃▂▃▂▃▂▃▂▃▂▃▂▃▂▃▂▃▂▃▂
+      keys  target  worst age  time over  longest spell  verdict
+      0-4     6.0s       6.0s       0.0s           none  met
+      5-9     6.0s       4.0s       0.0s           none  met
+    """
+  expect_report(arguments, body, oldest: "6.0s", targets: "4 met, 0 missed")
+}
+
 test "a verdict goes by exact times, though the report rounds them up" with scenarios {
   // Each of the five slots leaves the range a microsecond over, before the next renews it.
   arguments = "{calm} {idle} {slow} --plants 1 --ranges 1 --duration 5s --target 999999us"
