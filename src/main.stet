@@ -18,15 +18,9 @@ const max_keys = 100_000_000  // In all the plants together.
 type Count = Int where it >= 1
 type RunLength = Duration where it > 0s, "has to be more than 0s"
 
-// A clock would stand still at the last Moment.
-fn fits_on_a_clock(time: Duration) -> Bool { Moment.checked_from_micros(time.micros()) is not none }
-
-fn by_plant_and_range(
-  critical: [(PlantCount, Int, Target)],
-  range_keys: Count,
-) -> Map<(Int, Int), Target> {
-  Map.of(critical, ((plant, key, target)) => ((plant - 1, key / range_keys), target))
-}
+// One use of --restore or of --critical, of which only the plant has been checked so far.
+data RestoreRequest { plant_number: Int, outage: Outage, backup: Span }
+data CriticalRequest { plant_number: Int, key: Int, target: Target }
 
 // Simulates plants that keep an office mirror current over one-way links, and reports how fresh
 // each range of keys is known to be.
@@ -64,33 +58,6 @@ data Options {
   critical_first: Bool,
   allowed_over: Span = 0s,  // how long each range may be over its target in all
 }
-  where ranges <= max_keys / plants / range_keys,
-    "--plants times --ranges times --range-keys is more than 100,000,000",
-    leaves_room_for_changes(sweep_share, parity_group),
-    "--sweep-share and parity leave no room for changes: lower it, or raise --parity-group",
-    loss < 100.0, "--loss has to be under 100: to lose everything, use --cut",
-    can_lose(loss, burst), "--loss is too high for bursts that short: lower it, or raise --burst",
-    (cut + restart).all(((plant, _, _)) => plant <= plants),
-    "--cut or --restart names a plant above --plants",
-    restore.all(((plant, _, _, _)) => plant <= plants), "--restore names a plant above --plants",
-    restore.all(((_, start, _, backup)) => backup <= start),
-    "--restore has a BACKUP after its START",
-    clock_ahead.all(((plant, _)) => plant <= plants), "--clock-ahead names a plant above --plants",
-    Map.of_pairs(clock_ahead).size == clock_ahead.size,
-    "--clock-ahead is given twice for one plant",
-    clock_ahead.all(((_, ahead)) => fits_on_a_clock(ahead + duration)),
-    "--clock-ahead would take a clock past its last date, about 18,000 years on",
-    (target else 0s) < duration, "--target has to be shorter than --duration",
-    critical.all(((plant, _, _)) => plant <= plants), "--critical names a plant above --plants",
-    critical.all(((_, key, _)) => key >= 0 and key / range_keys < ranges),
-    "--critical has a KEY that's in no range",
-    critical.all(((_, _, time)) => time < duration),
-    "--critical has a TIME that isn't shorter than --duration",
-    by_plant_and_range(critical, range_keys).size == critical.size,
-    "--critical is given twice for one range",
-    (target is none or target is some(common) and can_be_missed(common, allowed_over, duration))
-      and critical.all(((_, _, time)) => can_be_missed(time, allowed_over, duration)),
-    "--allowed-over plus each target has to be shorter than --duration"
 
 Options is cli.Cli {
   sweep_share as "--sweep-share PERCENT"
@@ -108,12 +75,89 @@ Options is cli.Cli {
   allowed_over as "--allowed-over TIME"
 }
 
-// The command line counts plants from 1.
+// Fails with a `cli.Error` if the options can't work together.
+//
+// Only the first mistake that's found is reported. So the order of these lines, and of the checks
+// in each, decides which message a user gets.
+fn Options.scenario(self) -> Scenario {
+  layout = @layout()
+  schedule = @schedule()
+  conditions = @conditions()
+  planned_outages = @planned_outages()
+  planned_restores = @planned_restores()
+  clocks_ahead = @clocks_ahead()
+  (target, critical) = @targets()
+  Scenario {
+    plant_count: @plants,
+    layout,
+    schedule,
+    slots_per_second: @rate,
+    conditions,
+    workload: Workload { edits_per_second: @edits, record_bytes: @record_bytes },
+    edits_end: @edits_end,
+    planned_outages,
+    planned_restores,
+    random_restarts: if @uptime > 0s {
+      RandomOutages { mean_uptime: @uptime, length: @downtime }
+    } else {
+      none
+    },
+    clocks_ahead,
+    clock_limit: @clock_limit,
+    target,
+    critical,
+    allowed_over: @allowed_over,
+    seed: @seed,
+  }
+}
+
+fn refusal(message: LogLine) -> cli.Error { cli.invalid("mirror", message) }
+
+// The command line counts plants from 1, and their numbers start at 0.
+fn Options.plant_number(self, plant: PlantCount, option: Literal) -> Int {
+  if plant > @plants { fail refusal("{option} names a plant above --plants") }
+  plant - 1
+}
+
+fn Options.layout(self) -> Layout {
+  if @ranges > max_keys / @plants / @range_keys {
+    fail refusal("--plants times --ranges times --range-keys is more than 100,000,000")
+  }
+
+  Layout { range_count: @ranges, keys_per_range: @range_keys }
+}
+
+fn Options.schedule(self) -> Schedule {
+  if not leaves_room_for_changes(@sweep_share, @parity_group) {
+    fail refusal(
+      "--sweep-share and parity leave no room for changes: lower it, or raise --parity-group"
+    )
+  }
+
+  interleaving = Interleaving { group_size: @parity_group, depth: @parity_depth }
+  Schedule { sweep_share: @sweep_share, interleaving, critical_first: @critical_first }
+}
+
+fn Options.conditions(self) -> Conditions {
+  if @loss >= 100.0 {
+    fail refusal("--loss has to be under 100: to lose everything, use --cut")
+  }
+
+  if not can_lose(@loss, @burst) {
+    fail refusal("--loss is too high for bursts that short: lower it, or raise --burst")
+  }
+
+  Conditions { loss: @loss, burst: @burst, damage: @damage, jitter: @jitter }
+}
+
 fn Options.planned_outages(self) -> List<(Victim, Outage)> {
   var planned = List<(Victim, Outage)>()
-  for (plant, start, length) in @cut { planned.push((:link(plant - 1), Outage { start, length })) }
+  for (plant, start, length) in @cut {
+    planned.push((:link(@plant_number(plant, "--cut or --restart")), Outage { start, length }))
+  }
+
   for (plant, start, length) in @restart {
-    planned.push((:plant(plant - 1), Outage { start, length }))
+    planned.push((:plant(@plant_number(plant, "--cut or --restart")), Outage { start, length }))
   }
 
   for (start, length) in @restart_office { planned.push((:office, Outage { start, length })) }
@@ -121,37 +165,74 @@ fn Options.planned_outages(self) -> List<(Victim, Outage)> {
   planned
 }
 
-fn Options.scenario(self) -> Scenario {
-  interleaving = Interleaving { group_size: @parity_group, depth: @parity_depth }
-  Scenario {
-    plant_count: @plants,
-    layout: Layout { range_count: @ranges, keys_per_range: @range_keys },
-    schedule: Schedule { sweep_share: @sweep_share, interleaving, critical_first: @critical_first },
-    slots_per_second: @rate,
-    conditions: Conditions { loss: @loss, burst: @burst, damage: @damage, jitter: @jitter },
-    workload: Workload { edits_per_second: @edits, record_bytes: @record_bytes },
-    edits_end: @edits_end,
-    planned_outages: @planned_outages(),
-    planned_restores: @restore.map(((plant, start, length, backup)) => {
-      (plant - 1, Restore { outage: Outage { start, length }, backup })
-    }),
-    random_restarts: if @uptime > 0s {
-      RandomOutages { mean_uptime: @uptime, length: @downtime }
-    } else {
-      none
-    },
-    clocks_ahead: Map.of(@clock_ahead, ((plant, ahead)) => (plant - 1, ahead)),
-    clock_limit: @clock_limit,
-    target: @target,
-    critical: by_plant_and_range(@critical, @range_keys),
-    allowed_over: @allowed_over,
-    seed: @seed,
+fn Options.planned_restores(self) -> List<(Int, Restore)> {
+  requests = @restore.map(((plant, start, length, backup)) => RestoreRequest {
+    plant_number: @plant_number(plant, "--restore"),
+    outage: Outage { start, length },
+    backup,
+  })
+
+  if requests.any(each => each.backup > each.outage.start) {
+    fail refusal("--restore has a BACKUP after its START")
   }
+
+  requests.map(each => (each.plant_number, Restore { outage: each.outage, backup: each.backup }))
+}
+
+fn Options.clocks_ahead(self) -> Map<Int, Span> {
+  by_plant =
+    Map.of(@clock_ahead, ((plant, ahead)) => (@plant_number(plant, "--clock-ahead"), ahead))
+  if by_plant.size < @clock_ahead.size {
+    fail refusal("--clock-ahead is given twice for one plant")
+  }
+
+  // A clock would stand still at the last Moment.
+  if by_plant.any((_, ahead) => Moment.checked_from_micros((ahead + @duration).micros()) is none) {
+    fail refusal("--clock-ahead would take a clock past its last date, about 18,000 years on")
+  }
+
+  by_plant
+}
+
+// Returns the common target, and the critical ranges' own. A range has to be able to miss each.
+fn Options.targets(self) -> (Target?, Map<(Int, Int), Target>) {
+  if @target is some(common) and common >= @duration {
+    fail refusal("--target has to be shorter than --duration")
+  }
+
+  critical = @critical_targets()
+  var times = critical.values()
+  if @target is some(common) { times.push(common) }
+  if not times.all(time => can_be_missed(time, @allowed_over, @duration)) {
+    fail refusal("--allowed-over plus each target has to be shorter than --duration")
+  }
+
+  (@target, critical)
+}
+
+// They're by plant and range.
+fn Options.critical_targets(self) -> Map<(Int, Int), Target> {
+  requests = @critical.map(((plant, key, target)) => {
+    CriticalRequest { plant_number: @plant_number(plant, "--critical"), key, target }
+  })
+
+  if requests.any(each => each.key < 0 or each.key / @range_keys >= @ranges) {
+    fail refusal("--critical has a KEY that's in no range")
+  }
+
+  if requests.any(each => each.target >= @duration) {
+    fail refusal("--critical has a TIME that isn't shorter than --duration")
+  }
+
+  by_range = Map.of(requests, each => ((each.plant_number, each.key / @range_keys), each.target))
+  if by_range.size < requests.size { fail refusal("--critical is given twice for one range") }
+  by_range
 }
 
 fn main() -> u8 {
   options = cli.read<Options>("mirror") catch e { return cli.report(e) }
-  Report { text, missed_targets } = report.run(options.scenario(), options.duration)
+  scenario = options.scenario() catch e { return cli.report(e) }
+  Report { text, missed_targets } = report.run(scenario, options.duration)
   io.with_stdout(add => add(text)) catch e { return io.report(1, "mirror: output was lost: {e}") }
   if missed_targets > 0 { 3 } else { 0 }
 }
