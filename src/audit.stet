@@ -50,12 +50,7 @@ pub fn audit(scenario: Scenario, plant: Int, range: Int, end: Moment) -> Audit {
 
   site = simulation.sites[plant]
   findings = site.watches[range].findings_at(end)
-  verdict = verdict_on(
-    findings,
-    scenario.allowed_over,
-    site.tally.untrusted_pages,
-    scenario.is_clock_over_limit(plant),
-  )
+  verdict = verdict_on(findings, scenario.allowed_over, scenario.bad_clock(plant, site.tally))
   Audit { micros_over, was_confirmed, findings, verdict }
 }
 

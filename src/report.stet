@@ -3,7 +3,7 @@ import unicode
 import ./plant { Traffic }
 import ./records { KeyRange, Layout }
 import ./simulation { Scenario, Simulation, Site }
-import ./targets { Findings, Spell, Target, Verdict, verdict_on }
+import ./targets { BadClock, Findings, Spell, Target, Verdict, verdict_on }
 
 const sample_count = 40
 const bars: List<Text> = ["▁", "▂", "▃", "▄", "▅", "▆", "▇", "█"]
@@ -32,11 +32,11 @@ pub fn run(scenario: Scenario, duration: Duration) -> Report {
   oldest = oldest_of(ages)
   var text = heading(simulation, duration), verdicts = List<Verdict>()
   for plant, site in simulation.sites {
-    is_clock_over_limit = scenario.is_clock_over_limit(plant)
+    bad_clock = scenario.bad_clock(plant, site.tally)
     text.add("\n{site_summary(plant, site)}")
-    text.add(clock_warning(site.tally.untrusted_pages, is_clock_over_limit))
+    text.add(clock_warning(bad_clock))
     text.add(range_table(simulation, plant, ages[plant], oldest))
-    judgments = judge(site, scenario.allowed_over, is_clock_over_limit, Moment.epoch() + duration)
+    judgments = judge(site, scenario.allowed_over, bad_clock, Moment.epoch() + duration)
     if not judgments.is_empty() { text.add(target_table(scenario.layout, judgments)) }
     verdicts += judgments.map(judgment => judgment.verdict)
   }
@@ -51,15 +51,10 @@ pub fn run(scenario: Scenario, duration: Duration) -> Report {
   Report { text, missed_targets: missed }
 }
 
-fn judge(
-  site: Site,
-  allowed_over: Duration,
-  is_clock_over_limit: Bool,
-  end: Moment,
-) -> List<Judgment> {
+fn judge(site: Site, allowed_over: Duration, bad_clock: BadClock?, end: Moment) -> List<Judgment> {
   site.watches.map((range, watch) => {
     findings = watch.findings_at(end)
-    verdict = verdict_on(findings, allowed_over, site.tally.untrusted_pages, is_clock_over_limit)
+    verdict = verdict_on(findings, allowed_over, bad_clock)
     Judgment { range, target: watch.target, findings, verdict }
   })
 }
@@ -100,12 +95,14 @@ fn site_summary(plant: Int, site: Site) -> Text {
   ].join("\n")
 }
 
-fn clock_warning(untrusted_pages: Int, is_clock_over_limit: Bool) -> Text {
-  if untrusted_pages > 0 {
-    return "  clock too far ahead: {untrusted_pages.with_noun("page", "pages")} not trusted\n"
+fn clock_warning(bad_clock: BadClock?) -> Text {
+  evidence = match bad_clock {
+    none => return ""
+    :noticed(untrusted_pages) => "{untrusted_pages.with_noun("page", "pages")} not trusted"
+    :unnoticed => "the office didn't notice"
   }
 
-  if is_clock_over_limit { "  clock too far ahead: the office didn't notice\n" } else { "" }
+  "  clock too far ahead: {evidence}\n"
 }
 
 fn range_table(simulation: Simulation, plant: Int, ages: [Ages], oldest: Duration) -> Text {
@@ -203,8 +200,8 @@ test bar {
 test "a huge clock limit doesn't flatten the bars" { expect bar(300_000_000h, 300_000_000h) == "█" }
 
 test clock_warning {
-  0, false   => ""
-  0, true    => "  clock too far ahead: the office didn't notice\n"
-  1, true    => "  clock too far ahead: 1 page not trusted\n"
-  1200, true => "  clock too far ahead: 1,200 pages not trusted\n"
+  none           => ""
+  :unnoticed     => "  clock too far ahead: the office didn't notice\n"
+  :noticed(1)    => "  clock too far ahead: 1 page not trusted\n"
+  :noticed(1200) => "  clock too far ahead: 1,200 pages not trusted\n"
 }

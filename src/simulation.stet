@@ -8,7 +8,7 @@ import ./plant { Plant, Traffic }
 import ./records { Layout }
 import ./restores { Restore, Restores }
 import ./schedule { Schedule }
-import ./targets { Target, Watch }
+import ./targets { BadClock, Target, Watch }
 import ./workload { Editor, Workload }
 
 pub type PlantCount = Int where 1 <= it <= 65_535, "has to be from 1 to 65535"
@@ -42,11 +42,6 @@ pub data Scenario {
   seed: Int,
 }
 
-// The office can't always tell, since a delay can hide it.
-pub fn Scenario.is_clock_over_limit(self, plant: Int) -> Bool {
-  (@clocks_ahead.get(plant) else 0s) > @clock_limit
-}
-
 // What happened on one link. The simulation sees both ends, which no real node could.
 pub data Tally {
   sent: [Int; 3] = [0; 3],  // By Traffic.
@@ -58,6 +53,15 @@ pub data Tally {
 }
 
 pub fn Tally.sent_as(self, traffic: Traffic) -> Int { @sent[Int(traffic)] }
+
+// The tally has what the office noticed, but only the scenario says how the clock was really set.
+pub fn Scenario.bad_clock(self, plant: Int, tally: Tally) -> BadClock? {
+  claim (result is not none)
+    == (tally.untrusted_pages > 0 or (@clocks_ahead.get(plant) else 0s) > @clock_limit)
+
+  if tally.untrusted_pages > 0 { return :noticed(tally.untrusted_pages) }
+  if (@clocks_ahead.get(plant) else 0s) > @clock_limit { :unnoticed } else { none }
+}
 
 pub type Site {
   pub readonly plant: Plant,

@@ -99,17 +99,14 @@ pub table Verdict | words: Str {
   bad_clock       | "bad clock"
 }
 
-// None of a plant's ages can be trusted if its clock is over the limit, whether or not a page from
-// too far ahead showed that.
-pub fn verdict_on(
-  findings: Findings,
-  allowed_over: Duration,
-  untrusted_pages: Int,
-  is_clock_over_limit: Bool,
-) -> Verdict {
-  claim (result == :bad_clock) == (untrusted_pages > 0 or is_clock_over_limit)
+// A plant's clock that's over the limit. A delay can hide it from the office.
+pub type BadClock = noticed(untrusted_pages: Int) | unnoticed
+
+// None of a plant's ages can be trusted if its clock is bad, whether or not the office noticed.
+pub fn verdict_on(findings: Findings, allowed_over: Duration, bad_clock: BadClock?) -> Verdict {
+  claim (result == :bad_clock) == (bad_clock is not none)
   claim (result == :met) == (findings.time_over <= allowed_over and result != :bad_clock)
 
-  if untrusted_pages > 0 or is_clock_over_limit { return :bad_clock }
+  if bad_clock is not none { return :bad_clock }
   if findings.time_over <= allowed_over { :met } else { :missed }
 }

@@ -94,8 +94,8 @@ test "the findings are those of looking at every microsecond" (
 
 test "a verdict compares exact times, and an untrusted page or a bad clock overrides it" {
   findings = Findings { worst_age: none, time_over: 5s }
-  expect verdict_on(findings, 5s, 0, false) == :met
-  expect verdict_on(findings, 5s - 1us, 0, false) == :missed
-  expect verdict_on(findings, each(0s, 5s), 1, false) == :bad_clock
-  expect verdict_on(findings, each(0s, 5s), 0, true) == :bad_clock
+  expect verdict_on(findings, 5s, none) == :met
+  expect verdict_on(findings, 5s - 1us, none) == :missed
+  expect verdict_on(findings, each(0s, 5s), :noticed(1)) == :bad_clock
+  expect verdict_on(findings, each(0s, 5s), :unnoticed) == :bad_clock
 }
