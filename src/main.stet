@@ -5,8 +5,9 @@ import ./clocks { ClockLimit }
 import ./encoder { Depth, GroupSize, Interleaving }
 import ./link { BurstLength, Conditions, Percent, Span, can_lose }
 import ./outages { Outage, RandomOutages }
+import ./outcome
 import ./records { Layout }
-import ./report { Report }
+import ./report
 import ./restores { Restore }
 import ./schedule { Schedule, Share, leaves_room_for_changes }
 import ./simulation { PlantCount, Scenario, SlotRate, Victim }
@@ -232,7 +233,8 @@ fn Options.critical_targets(self) -> Map<(Int, Int), Target> {
 fn main() -> u8 {
   options = cli.read<Options>("mirror") catch e { return cli.report(e) }
   scenario = options.scenario() catch e { return cli.report(e) }
-  Report { text, missed_targets } = report.run(scenario, options.duration)
+  finished = outcome.run(scenario, options.duration)
+  text = report.text_of(finished)
   io.with_stdout(add => add(text)) catch e { return io.report(1, "mirror: output was lost: {e}") }
-  if missed_targets > 0 { 3 } else { 0 }
+  if finished.missed_targets() > 0 { 3 } else { 0 }
 }

@@ -1,73 +1,30 @@
-// Runs a scenario, and says how fresh each range is known to be, and whether it met its target.
+// The text of the report: how fresh each range is known to be, and whether it met its target.
 import unicode
+import ./outcome { Ages, Judgment, Outcome }
 import ./plant { Traffic }
 import ./records { KeyRange, Layout }
-import ./simulation { Scenario, Simulation, Site }
-import ./targets { BadClock, Findings, Spell, Target, Verdict, verdict_on }
+import ./simulation { Simulation, Site }
+import ./targets { BadClock, Spell }
 
-const sample_count = 40
 const bars: List<Text> = ["▁", "▂", "▃", "▄", "▅", "▆", "▇", "█"]
 const unknown_mark = "·"
 
-// A range's age at even steps through the run. It's none until a sweep has been completed.
-type Ages = List<Duration?>
-
-pub data Report { text: Text, missed_targets: Int }
-
-data Judgment { range: Int, target: Target, findings: Findings, verdict: Verdict }
-
-pub fn run(scenario: Scenario, duration: Duration) -> Report {
-  var simulation = Simulation.new(scenario)
-  var ages = List.filled(scenario.plant_count, List.filled(scenario.layout.range_count, Ages()))
-  for sample in 1..=sample_count {
-    time = duration * sample / sample_count
-    simulation.run_until(time)
-    for plant in 0..scenario.plant_count {
-      for range in 0..scenario.layout.range_count {
-        ages[plant][range].push(simulation.mirror.age_of(plant, range, Moment.epoch() + time))
-      }
+pub fn text_of(outcome: Outcome) -> Text {
+  simulation = outcome.simulation
+  oldest = outcome.oldest_age()
+  var text = heading(simulation, outcome.duration)
+  for plant_number, plant in outcome.plants {
+    text.add("\n{site_summary(plant_number, simulation.sites[plant_number])}")
+    text.add(clock_warning(plant.bad_clock))
+    text.add(range_table(simulation, plant_number, plant.ages, oldest))
+    if not plant.judgments.is_empty() {
+      text.add(target_table(simulation.scenario.layout, plant.judgments))
     }
-  }
-
-  oldest = oldest_of(ages)
-  var text = heading(simulation, duration), verdicts = List<Verdict>()
-  for plant, site in simulation.sites {
-    bad_clock = scenario.bad_clock(plant, site.tally)
-    text.add("\n{site_summary(plant, site)}")
-    text.add(clock_warning(bad_clock))
-    text.add(range_table(simulation, plant, ages[plant], oldest))
-    judgments = judge(site, scenario.allowed_over, bad_clock, Moment.epoch() + duration)
-    if not judgments.is_empty() { text.add(target_table(scenario.layout, judgments)) }
-    verdicts += judgments.map(judgment => judgment.verdict)
   }
 
   text.add("\n{legend(oldest)}")
-  met = verdicts.count(verdict => verdict == :met)
-  missed = verdicts.size - met
-  if not verdicts.is_empty() {
-    text.add("\nTargets: {met.with_commas()} met, {missed.with_commas()} missed\n")
-  }
-
-  Report { text, missed_targets: missed }
-}
-
-fn judge(site: Site, allowed_over: Duration, bad_clock: BadClock?, end: Moment) -> List<Judgment> {
-  site.watches.map((range, watch) => {
-    findings = watch.findings_at(end)
-    verdict = verdict_on(findings, allowed_over, bad_clock)
-    Judgment { range, target: watch.target, findings, verdict }
-  })
-}
-
-fn oldest_of(ages: [List<Ages>]) -> Duration {
-  var oldest = 0s
-  for of_plant in ages {
-    for of_range in of_plant {
-      for age in of_range { oldest = max(oldest, age else 0s) }
-    }
-  }
-
-  oldest
+  if outcome.target_count() > 0 { text.add("\n{target_summary(outcome)}") }
+  text
 }
 
 fn heading(simulation: Simulation, duration: Duration) -> Text {
@@ -77,14 +34,14 @@ fn heading(simulation: Simulation, duration: Duration) -> Text {
   "After {duration_text(duration)}, with {restarts}{lost_disks} at the office\n"
 }
 
-fn site_summary(plant: Int, site: Site) -> Text {
+fn site_summary(plant_number: Int, site: Site) -> Text {
   tally = site.tally
   total = tally.sent.sum()
   shares = Traffic.all.map(traffic => "{percent(tally.sent_as(traffic), total)} {traffic.name}")
   sent = "{total.with_noun("packet", "packets")} sent"
   restores = site.restores.count
   [
-    "Plant {plant + 1}: {site.editor.edits.with_noun("edit", "edits")}, "
+    "Plant {plant_number + 1}: {site.editor.edits.with_noun("edit", "edits")}, "
       + "{site.restart_count().with_noun("restart", "restarts")}, "
       + (if restores > 0 { "{restores.with_noun("restore", "restores")}, " } else { "" })
       + "{site.plant.unsent_count().with_noun("change", "changes")} waiting",
@@ -105,19 +62,17 @@ fn clock_warning(bad_clock: BadClock?) -> Text {
   "  clock too far ahead: {evidence}\n"
 }
 
-fn range_table(simulation: Simulation, plant: Int, ages: [Ages], oldest: Duration) -> Text {
+fn range_table(simulation: Simulation, plant_number: Int, ages: [Ages], oldest: Duration) -> Text {
   var rows: List<List<Text>> = [["  keys", "records", "differ", "fresh as of", "age over the run"]]
-  for index, replica in simulation.mirror.feeds[plant].replicas {
+  for range, replica in simulation.mirror.feeds[plant_number].replicas {
+    samples = ages[range]
+    last_age = samples[samples.size - 1]
     rows.push([
-      keys_text(simulation.scenario.layout.range(index)),
+      keys_text(simulation.scenario.layout.range(range)),
       replica.entries.count((_, entry) => entry.value is not none).with_commas(),
-      simulation.differences(plant, index).with_commas(),
-      if ages[index][sample_count - 1] is some(age) {
-        "{duration_text(age)} ago"
-      } else {
-        "unknown"
-      },
-      ages[index].map(age => bar(age, oldest)).join(""),
+      simulation.differences(plant_number, range).with_commas(),
+      if last_age is some(age) { "{duration_text(age)} ago" } else { "unknown" },
+      samples.map(age => bar(age, oldest)).join(""),
     ])
   }
 
@@ -141,6 +96,12 @@ fn target_table(layout: Layout, judgments: [Judgment]) -> Text {
   }
 
   unicode.format_table(rows, [:left, :right, :right, :right, :right, :left])
+}
+
+fn target_summary(outcome: Outcome) -> Text {
+  missed = outcome.missed_targets()
+  met = outcome.target_count() - missed
+  "Targets: {met.with_commas()} met, {missed.with_commas()} missed\n"
 }
 
 fn keys_text(range: KeyRange) -> Text { "  {range.first}-{range.last}" }

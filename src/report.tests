@@ -2,6 +2,7 @@ import ./encoder { Interleaving }
 import ./link { Conditions }
 import ./records { Layout, Value }
 import ./schedule { Schedule }
+import ./simulation { Scenario }
 import ./workload { Workload }
 
 // The links are bad and the plants are busy, so the ranges differ from each other in every column.
@@ -20,7 +21,7 @@ fn words_of(line: Str) -> List<Text> { line.words().map(word => Text(word)) }
 test "each row counts the records that the mirror shows, and those that differ from the plant's" {
   var simulation = Simulation.new(busy), marks = 0
   simulation.run_until(30s)
-  text = run(busy, 30s).text
+  text = text_of(outcome.run(busy, 30s))
   rows = text.lines().filter(line => line.contains("▁")).map(line => words_of(line))
   expect rows.size == 6
 
@@ -51,7 +52,7 @@ test "each plant's summary has its own counts" {
   // leave.
   var simulation = Simulation.new(busy)
   simulation.run_until(30s)
-  text = run(busy, 30s).text
+  text = text_of(outcome.run(busy, 30s))
   for plant, site in simulation.sites {
     tally = site.tally
     expect text.contains(
@@ -81,13 +82,13 @@ test "a plant has a warning and bad verdicts just if its clock is over the limit
     target: 9s,
   }
 
-  found = run(scenario, 10s)
-  sections = found.text.split_text("\nPlant ").list()[1..].map(section => Text(section))
+  found = outcome.run(scenario, 10s)
+  sections = text_of(found).split_text("\nPlant ").list()[1..].map(section => Text(section))
   for plant, section in sections {
     is_over = ahead[plant] > limit
     expect section.count("  clock too far ahead: ") == Int(is_over)
     expect section.count(if is_over { "  bad clock\n" } else { "  met\n" }) == 2
   }
 
-  expect sections.size == 2 and found.missed_targets == 2 * ahead.count(tenths => tenths > limit)
+  expect sections.size == 2 and found.missed_targets() == 2 * ahead.count(tenths => tenths > limit)
 }
