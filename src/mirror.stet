@@ -2,7 +2,7 @@
 import ./clocks { ClockLimit, is_too_far_ahead }
 import ./decoder { Decoder }
 import ./labels { Transcript }
-import ./messages { Message, SweepPage }
+import ./messages { Change, Message, SweepPage }
 import ./parity { Frame }
 import ./records { Era, Layout }
 import ./replica { Replica }
@@ -151,6 +151,7 @@ pub fn Mirror.receive(edit self, plant: Int, frame: Frame, now: Moment) -> Recei
   receipt
 }
 
+// Takes the packet's message, if it has one, and adds what came of it to the receipt.
 fn Feed.apply(
   edit self,
   packet: Packet,
@@ -160,18 +161,36 @@ fn Feed.apply(
   edit receipt: Receipt,
 ) {
   proved require @replicas.size == layout.range_count
+
+  // Recovering frames is left to the caller.
   claim identical(@decoder, old @decoder) and receipt.recovered == (old receipt).recovered
+
+  // The message is taken, as far as it fits the agreed layout.
+  claim if packet.body is :message(_, message) { @has_message(packet.group.era, message, layout) }
+
+  // Parity, or a page that doesn't fit, changes no replica.
+  claim if is_ignorable(packet, layout) { identical(@replicas, old @replicas) }
+
+  // No record or era goes back, and no date that's more than the limit ahead confirms a range.
   claim @is_ahead_of(old self) and @trusts_no_later_than(old self, now, clock_limit)
+
+  // A page with such a date is counted, and nothing else is.
   claim receipt.untrusted_pages
     == (old receipt).untrusted_pages + Int(is_untrusted(packet, layout, clock_limit, now))
-  claim @is_renewed_only_in(receipt.renewed, old self)
+
+  // Rule 11: nothing from an earlier era renews a range.
   claim every range, had in old @replicas {
     @replicas[range].fresh_as_of == had.fresh_as_of or packet.group.era >= had.latest_era
   }
 
+  // The receipt names every range whose freshness changes.
+  claim @is_renewed_only_in(receipt.renewed, old self)
+
+  // It keeps those that it had, since a frame shares its receipt with any that it recovers.
   claim every range in (old receipt).renewed { receipt.renewed.has(range) }
-  claim if packet.body is :message(_, message) { @has_message(packet.group.era, message, layout) }
-  claim if is_ignorable(packet, layout) { identical(@replicas, old @replicas) }
+
+  // A true message keeps each replica in agreement with the plant. For rule 6, a page of a range's
+  // last revision is kept, and none is forgotten.
   claim every past: Past {
     if past.layout == layout
         and past.is_sound()
@@ -198,25 +217,46 @@ fn Feed.apply(
   match packet.body {
     :parity(_) => {}
     :message(_, :changes(changes)) => for change in changes {
-      match layout.range_of(change.key) {
-        some(index) => @replicas[index].apply_change(era, change)
-        none => receipt.misfits += 1
-      }
+      @apply_change(era, change, layout, edit receipt)
     }
-    :message(_, :sweep(page)) => match range_swept_by(page, layout) {
-      some(index) => {
-        receipt.inferred_deletions += @replicas[index].apply_page(era, page)
-        if is_too_far_ahead(page.taken_at, now, clock_limit) {
-          receipt.untrusted_pages += 1
-        } else {
-          had = @replicas[index].fresh_as_of
-          @replicas[index].confirm_freshness(era, page)
-          if @replicas[index].fresh_as_of != had { receipt.renewed.push(index) }
-        }
-      }
-      none => receipt.misfits += 1
-    }
+    :message(_, :sweep(page)) => @apply_page(era, page, layout, clock_limit, now, edit receipt)
   }
+}
+
+fn Feed.apply_change(edit self, era: Era, change: Change, layout: Layout, edit receipt: Receipt) {
+  match layout.range_of(change.key) {
+    some(range) => @replicas[range].apply_change(era, change)
+    none => receipt.misfits += 1
+  }
+}
+
+// A page gives its records and deletions whatever its date, but freshness only if that's trusted.
+fn Feed.apply_page(
+  edit self,
+  era: Era,
+  page: SweepPage,
+  layout: Layout,
+  clock_limit: ClockLimit,
+  now: Moment,
+  edit receipt: Receipt,
+) {
+  range = range_swept_by(page, layout) else {
+    receipt.misfits += 1
+    return
+  }
+
+  receipt.inferred_deletions += @replicas[range].apply_page(era, page)
+  if is_too_far_ahead(page.taken_at, now, clock_limit) {
+    receipt.untrusted_pages += 1
+  } else {
+    @renew(range, era, page, edit receipt)
+  }
+}
+
+fn Feed.renew(edit self, range: Int, era: Era, page: SweepPage, edit receipt: Receipt) {
+  had = @replicas[range].fresh_as_of
+  @replicas[range].confirm_freshness(era, page)
+  if @replicas[range].fresh_as_of != had { receipt.renewed.push(range) }
 }
 
 // A plant with another layout would list only part of a range, and the rest would look deleted.
