@@ -64,7 +64,7 @@ pub fn receive_all(
       heard.has(earlier.0) or wire.is_stray(earlier.0, plant)
     }
 
-    invariant every frame in heard { mirror.feeds[plant].has_page_in(frame, log.past) }
+    invariant every frame in heard { mirror.feeds[plant].holds_frame_if_latest(frame, log.past) }
 
     (frame, now) = arrival
     receipt = mirror.receive(plant, frame, now)

@@ -101,7 +101,9 @@ pub fn Mirror.receive(edit self, plant: Int, frame: Frame, now: Moment) -> Recei
         and every heard in result.frames_heard(frame) { past.is_true_frame(heard) } {
       @feeds[plant].agrees_with(past)
         and @feeds[plant].keeps_pages_of((old @feeds)[plant], past)
-        and every heard in result.frames_heard(frame) { @feeds[plant].has_page_in(heard, past) }
+        and every heard in result.frames_heard(frame) {
+          @feeds[plant].holds_frame_if_latest(heard, past)
+        }
     }
   }
 
@@ -199,7 +201,9 @@ fn Feed.apply(
           or packet.body is :message(_, message) and past.is_true(packet.group.era, message)) {
       @agrees_with(past)
         and @keeps_pages_of(old self, past)
-        and if packet.body is :message(_, :sweep(page)) { @has_page(packet.group.era, page, past) }
+        and if packet.body is :message(_, :sweep(page)) {
+          @holds_page_if_latest(packet.group.era, page, past)
+        }
     }
   }
 
@@ -332,7 +336,7 @@ pub spec fn Feed.keeps_pages_of(self, before: Feed, past: Past) -> Bool {
 }
 
 // If the page is of its range's last revision, then that range's replica has it.
-spec fn Feed.has_page(self, era: Era, page: SweepPage, past: Past) -> Bool {
+spec fn Feed.holds_page_if_latest(self, era: Era, page: SweepPage, past: Past) -> Bool {
   every range, replica in @replicas {
     if past.is_latest_page(era, page, range, page.index) {
       has_latest_page(replica, past.histories[range], page.index)
@@ -340,9 +344,9 @@ spec fn Feed.has_page(self, era: Era, page: SweepPage, past: Past) -> Bool {
   }
 }
 
-pub spec fn Feed.has_page_in(self, frame: Frame, past: Past) -> Bool {
+pub spec fn Feed.holds_frame_if_latest(self, frame: Frame, past: Past) -> Bool {
   if wire.open(frame) is some(packet) and packet.body is :message(_, :sweep(page)) {
-    @has_page(packet.group.era, page, past)
+    @holds_page_if_latest(packet.group.era, page, past)
   }
 }
 

@@ -289,7 +289,7 @@ pub spec fn Plant.is_at(self, past: Past) -> Bool {
     and (every index, source in @disk.sources {
       is_current(source, @disk.era, past.histories[index], past.now)
     })
-    and every page in @sweep { past.has_page(@disk.era, page) }
+    and every page in @sweep { past.is_true_page(@disk.era, page) }
 }
 
 // The page was the next of the sweep that was being sent, or else the first of the next turn's.

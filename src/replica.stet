@@ -49,7 +49,7 @@ pub fn Replica.get(self, key: RecordKey) -> Value? { (try @entries.get(key)).val
 // complete sweep.
 pub fn Replica.stamp_of(self, key: RecordKey) -> Stamp { @entries.get(key)?.stamp else @swept }
 
-pub spec fn Replica.has_page(self, sweep: SweepId, index: Int) -> Bool {
+pub spec fn Replica.has_heard_page(self, sweep: SweepId, index: Int) -> Bool {
   @open_sweeps.get(sweep) is some(open) and open.arrived.has(index)
 }
 
@@ -91,7 +91,7 @@ spec fn is_from_page(replica: Replica, era: Era, page: SweepPage, key: RecordKey
 
 spec fn completes(replica: Replica, era: Era, page: SweepPage) -> Bool {
   page.stamp(era) > replica.swept and every index in 0..page.page_count {
-    index == page.index or replica.has_page(sweep_of(era, page), index)
+    index == page.index or replica.has_heard_page(sweep_of(era, page), index)
   }
 }
 
@@ -101,23 +101,25 @@ pub fn Replica.apply_page(edit self, era: Era, page: SweepPage) -> Int {
   claim every key: RecordKey {
     if (old self).get(key) is not none and @get(key) is none {
       page.stamp(era) > (old self).stamp_of(key) and every index in 0..page.page_count {
-        index == page.index or (old self).has_page(sweep_of(era, page), index)
+        index == page.index or (old self).has_heard_page(sweep_of(era, page), index)
       }
     }
   }
 
   // A page only counts as having arrived if it did.
   claim every sweep: SweepId, index: Int {
-    if @has_page(sweep, index) {
-      (old self).has_page(sweep, index) or (sweep == sweep_of(era, page) and index == page.index)
+    if @has_heard_page(sweep, index) {
+      (old self).has_heard_page(sweep, index)
+        or (sweep == sweep_of(era, page) and index == page.index)
     }
   }
 
   // One that did is remembered until its sweep or a newer one is complete, or until its sweep has
   // waited for longer than NOTES.md promises.
   claim every sweep: SweepId, index: Int {
-    if (old self).has_page(sweep, index) or (sweep == sweep_of(era, page) and index == page.index) {
-      @has_page(sweep, index)
+    if (old self).has_heard_page(sweep, index)
+        or (sweep == sweep_of(era, page) and index == page.index) {
+      @has_heard_page(sweep, index)
         or sweep.stamp <= @swept
         or (sweep != sweep_of(era, page) and (old self).wait_of(sweep) >= 16_384)
     }

@@ -157,16 +157,16 @@ pub spec fn Past.is_sound(self) -> Bool {
 // A message is true of the range that its keys are in.
 pub spec fn Past.is_true(self, era: Era, message: Message) -> Bool {
   match message {
-    :changes(changes) => every change in changes { @has_change(era, change) }
-    :sweep(page) => @has_page(era, page)
+    :changes(changes) => every change in changes { @is_true_change(era, change) }
+    :sweep(page) => @is_true_page(era, page)
   }
 }
 
-pub spec fn Past.has_change(self, era: Era, change: Change) -> Bool {
+pub spec fn Past.is_true_change(self, era: Era, change: Change) -> Bool {
   @layout.range_of(change.key) is some(index) and is_true_change(@histories[index], era, change)
 }
 
-pub spec fn Past.has_page(self, era: Era, page: SweepPage) -> Bool {
+pub spec fn Past.is_true_page(self, era: Era, page: SweepPage) -> Bool {
   @layout.range_of(page.range.first) is some(index)
     and page.range == @layout.range(index)
     and (every record in page.records { page.range.has(record.key) })
