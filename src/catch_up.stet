@@ -19,9 +19,10 @@ spec fn covers(frames: [Frame], past: Past, range: Int) -> Bool {
   }
 }
 
-spec fn has_caught_up(mirror: Mirror, plant: Int, log: Logbook, range: Int) -> Bool {
+spec fn has_caught_up(mirror: Mirror, plant_number: Int, log: Logbook, range: Int) -> Bool {
   every key: RecordKey {
-    mirror.feeds[plant].replicas[range].get(key) == log.plant.disk.sources[range].records.get(key)
+    mirror.feeds[plant_number].replicas[range].get(key)
+      == log.plant.disk.sources[range].records.get(key)
   }
 }
 
@@ -41,41 +42,48 @@ proof fn every_page_finishes_a_sweep(replica: Replica, history: History) {
 // meanwhile, but it may start from any state that `mirror_after` can leave it in.
 pub fn receive_all(
   edit mirror: Mirror,
-  plant: Int,
+  plant_number: Int,
   arrivals: [(Frame, Moment)],
   log: Logbook,
 ) -> List<Frame> {
-  proved require 0 <= plant < mirror.feeds.size and mirror.layout == log.past.layout
-  proved require log.is_mirrored_by(mirror.feeds[plant])
-  proved require every arrival in arrivals { log.sent.can_deliver(arrival.0, plant) }
+  proved require 0 <= plant_number < mirror.feeds.size and mirror.layout == log.past.layout
+  proved require log.is_mirrored_by(mirror.feeds[plant_number])
+  proved require every arrival in arrivals { log.sent.can_deliver(arrival.0, plant_number) }
   claim mirror.feeds.size == (old mirror).feeds.size and mirror.layout == log.past.layout
-  claim every arrival in arrivals { result.has(arrival.0) or wire.is_stray(arrival.0, plant) }
+  claim every arrival in arrivals {
+    result.has(arrival.0) or wire.is_stray(arrival.0, plant_number)
+  }
 
   // A range has caught up once all of its pages are in, in any order, and whatever else arrives.
   claim every range in 0..mirror.layout.range_count {
-    if covers(result, log.past, range) { has_caught_up(mirror, plant, log, range) }
+    if covers(result, log.past, range) { has_caught_up(mirror, plant_number, log, range) }
   }
 
   var heard = List<Frame>()
   for at, arrival in arrivals {
     invariant mirror.feeds.size == (old mirror).feeds.size and mirror.layout == log.past.layout
-    invariant log.is_mirrored_by(mirror.feeds[plant])
+    invariant log.is_mirrored_by(mirror.feeds[plant_number])
     invariant every earlier in arrivals[..at] {
-      heard.has(earlier.0) or wire.is_stray(earlier.0, plant)
+      heard.has(earlier.0) or wire.is_stray(earlier.0, plant_number)
     }
 
-    invariant every frame in heard { mirror.feeds[plant].holds_frame_if_latest(frame, log.past) }
+    invariant every frame in heard {
+      mirror.feeds[plant_number].holds_frame_if_latest(frame, log.past)
+    }
 
     (frame, now) = arrival
-    receipt = mirror.receive(plant, frame, now)
+    receipt = mirror.receive(plant_number, frame, now)
     if not receipt.is_stray { heard.push(frame) }
     if receipt.recovered is some(recovered) { heard.push(recovered) }
   }
 
   prove every range in 0..mirror.layout.range_count {
-    if covers(heard, log.past, range) { has_caught_up(mirror, plant, log, range) }
+    if covers(heard, log.past, range) { has_caught_up(mirror, plant_number, log, range) }
   } by {
-    every_page_finishes_a_sweep(mirror.feeds[plant].replicas[range], log.past.histories[range])
+    every_page_finishes_a_sweep(
+      mirror.feeds[plant_number].replicas[range],
+      log.past.histories[range],
+    )
   }
 
   heard
@@ -232,20 +240,22 @@ pub fn catches_up(
   earlier: [OfficeEvent],
   plant_count: Size,
   clock_limit: ClockLimit,
-  plant: Int,
+  plant_number: Int,
   times: [Moment],
 ) -> Mirror {
-  proved require plant == log.plant.number and plant < plant_count and log.explains(earlier, plant)
+  proved require plant_number == log.plant.number
+    and plant_number < plant_count
+    and log.explains(earlier, plant_number)
   claim if is_long_enough(old log, times.size) {
     every range in 0..(old log).past.layout.range_count {
-      has_caught_up(result, plant, old log, range)
+      has_caught_up(result, plant_number, old log, range)
     }
   }
 
   frames = send_all(edit log, times)
-  var mirror = mirror_after(earlier, plant_count, clock_limit, plant, log)
+  var mirror = mirror_after(earlier, plant_count, clock_limit, plant_number, log)
   arrivals = frames.map(frame => (frame, log.past.now))
-  heard = receive_all(edit mirror, plant, arrivals, log)
+  heard = receive_all(edit mirror, plant_number, arrivals, log)
   prove every at, frame in frames { arrivals[at].0 == frame and heard.has(frame) }
   mirror
 }

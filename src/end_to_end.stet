@@ -40,11 +40,16 @@ fn first_history(source: Source, era: Era, now: Moment) -> History {
 }
 
 // The disk may already have records on it.
-pub fn Logbook.new(number: PlantNumber, disk: Disk, schedule: Schedule, now: Moment) -> Logbook {
+pub fn Logbook.new(
+  plant_number: PlantNumber,
+  disk: Disk,
+  schedule: Schedule,
+  now: Moment,
+) -> Logbook {
   var histories = List<History>()
   for source in disk.sources { histories.push(first_history(source, disk.era, now)) }
   Logbook {
-    plant: Plant.boot(number, disk, schedule),
+    plant: Plant.boot(plant_number, disk, schedule),
     past: Past { layout: disk.layout, histories, now },
     sent: proof_only(Transcript { frames: [] }),
   }
@@ -77,12 +82,15 @@ pub fn Logbook.restore(edit self, backup: Disk) {
 // The plant's clock never goes back.
 pub fn Logbook.wait_until(edit self, time: Moment) { @past.now = max(@past.now, time) }
 
-pub type OfficeEvent = arrival(plant: Int, frame: Frame, now: Moment) | restart | lost_disk
+// A link has its own plant's number, but a frame on it may name another as its sender.
+pub type OfficeEvent = arrival(link: Int, frame: Frame, now: Moment) | restart | lost_disk
 
 // All that arrived on this plant's link was sent by it, fails its checksum, or is a stray.
-pub spec fn Logbook.explains(self, events: [OfficeEvent], plant: Int) -> Bool {
+pub spec fn Logbook.explains(self, events: [OfficeEvent], plant_number: Int) -> Bool {
   every event in events {
-    if event is :arrival(sender, frame, _) and sender == plant { @sent.can_deliver(frame, plant) }
+    if event is :arrival(link, frame, _) and link == plant_number {
+      @sent.can_deliver(frame, plant_number)
+    }
   }
 }
 
@@ -96,22 +104,22 @@ pub fn mirror_after(
   events: [OfficeEvent],
   plant_count: Size,
   clock_limit: ClockLimit,
-  plant: Int,
+  plant_number: Int,
   log: Logbook,
 ) -> Mirror {
-  proved require 0 <= plant < plant_count and log.explains(events, plant)
+  proved require 0 <= plant_number < plant_count and log.explains(events, plant_number)
   claim result.layout == log.past.layout and result.feeds.size == plant_count
   claim result.clock_limit == clock_limit
-  claim log.is_mirrored_by(result.feeds[plant])
+  claim log.is_mirrored_by(result.feeds[plant_number])
 
   var mirror = Mirror.new(log.past.layout, plant_count, clock_limit)
   for event in events {
     invariant mirror.layout == log.past.layout and mirror.feeds.size == plant_count
     invariant mirror.clock_limit == clock_limit
-    invariant log.is_mirrored_by(mirror.feeds[plant])
+    invariant log.is_mirrored_by(mirror.feeds[plant_number])
 
     match event {
-      :arrival(sender, frame, now) => _ = mirror.receive(sender, frame, now)
+      :arrival(link, frame, now) => _ = mirror.receive(link, frame, now)
       :restart => mirror.restart()
       :lost_disk => mirror = Mirror.new(log.past.layout, plant_count, clock_limit)
     }
@@ -131,18 +139,20 @@ pub proof fn frames_are_strays_on_other_links(log: Logbook, link: Int) {
 // was no more than the limit ahead. If it's older than the age that's reported, every key has it.
 pub proof fn no_range_looks_fresher_than_it_is(
   mirror: Mirror,
-  plant: Int,
+  plant_number: Int,
   log: Logbook,
   range: Int,
   stamp: Stamp,
   true_time: Moment,
   now: Moment,
 ) {
-  require 0 <= plant < mirror.feeds.size and log.is_mirrored_by(mirror.feeds[plant])
+  require 0 <= plant_number < mirror.feeds.size and log.is_mirrored_by(mirror.feeds[plant_number])
   require 0 <= range < log.past.histories.size
   require log.past.histories[range].versions.get(stamp) is some(version)
     and version.made_at - true_time <= mirror.clock_limit
-  claim if mirror.age_of(plant, range, now) is some(age) and now - true_time > age {
-    every key: RecordKey { mirror.feeds[plant].replicas[range].stamp_of(key) >= stamp }
+  claim if mirror.age_of(plant_number, range, now) is some(age) and now - true_time > age {
+    every key: RecordKey {
+      mirror.feeds[plant_number].replicas[range].stamp_of(key) >= stamp
+    }
   }
 }

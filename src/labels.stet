@@ -12,8 +12,8 @@ pub spec fn Transcript.plus(self, frame: Frame) -> Transcript {
 }
 
 // A plant's link can deliver any frame that it sent, one that fails its checksum, or a stray.
-pub spec fn Transcript.can_deliver(self, frame: Frame, plant: Int) -> Bool {
-  @frames.has(frame) or wire.open(frame) is none or wire.is_stray(frame, plant)
+pub spec fn Transcript.can_deliver(self, frame: Frame, link: Int) -> Bool {
+  @frames.has(frame) or wire.open(frame) is none or wire.is_stray(frame, link)
 }
 
 // The messages that were sent in this group.

@@ -39,14 +39,14 @@ pub fn Mirror.new(layout: Layout, plant_count: Size, clock_limit: ClockLimit = 0
 }
 
 // The range has every edit that's older than this. It's none until a sweep has confirmed the range.
-pub fn Mirror.age_of(self, plant: Int, range: Int, now: Moment) -> Duration? {
-  clocks.age_of(try @feeds[plant].replicas[range].fresh_as_of, now, @clock_limit)
+pub fn Mirror.age_of(self, plant_number: Int, range: Int, now: Moment) -> Duration? {
+  clocks.age_of(try @feeds[plant_number].replicas[range].fresh_as_of, now, @clock_limit)
 }
 
 // Loses the unfinished parity groups and sweeps.
 pub fn Mirror.restart(edit self) {
   claim identical(self, Mirror { ..old self, feeds: @feeds }) and @feeds.size == (old @feeds).size
-  claim every plant, feed in @feeds { feed.is_restart_of((old @feeds)[plant]) }
+  claim every plant_number, feed in @feeds { feed.is_restart_of((old @feeds)[plant_number]) }
 
   for edit feed in @feeds {
     feed.decoder = Decoder.new()
@@ -54,11 +54,12 @@ pub fn Mirror.restart(edit self) {
   }
 }
 
-pub fn Mirror.receive(edit self, plant: Int, frame: Frame, now: Moment) -> Receipt {
-  require 0 <= plant < @feeds.size
+// `link` is the one that the frame came on. Each link has its own plant's number.
+pub fn Mirror.receive(edit self, link: Int, frame: Frame, now: Moment) -> Receipt {
+  require 0 <= link < @feeds.size
 
-  // Rule 10: a frame from another plant changes nothing.
-  claim result.is_stray == wire.is_stray(frame, plant)
+  // Rule 10: a frame that doesn't name the link's plant changes nothing.
+  claim result.is_stray == wire.is_stray(frame, link)
   claim if result.is_stray {
     identical(self, old self) and result == Receipt { is_stray: true }
   }
@@ -66,27 +67,27 @@ pub fn Mirror.receive(edit self, plant: Int, frame: Frame, now: Moment) -> Recei
   // What one plant sends never affects another's records.
   claim @feeds.size == (old @feeds).size
   claim every other in 0..@feeds.size {
-    other == plant or identical(@feeds[other], (old @feeds)[other])
+    other == link or identical(@feeds[other], (old @feeds)[other])
   }
 
   // A recovered frame is one that the plant sent, byte for byte.
   claim every sent: Transcript {
     if sent.has_true_labels()
-        and sent.can_deliver(frame, plant)
-        and (old @feeds)[plant].decoder.holds_only(sent) {
-      @feeds[plant].decoder.holds_only(sent)
+        and sent.can_deliver(frame, link)
+        and (old @feeds)[link].decoder.holds_only(sent) {
+      @feeds[link].decoder.holds_only(sent)
         and if result.recovered is some(recovered) { sent.frames.has(recovered) }
     }
   }
 
   // A group with its parity and one gap is always rebuilt.
   claim every sent: Transcript, gap: Size {
-    decoder = (old @feeds)[plant].decoder
+    decoder = (old @feeds)[link].decoder
     if sent.has_true_labels()
         and sent.frames.has(frame)
         and decoder.holds_only(sent)
         and wire.open(frame) is some(packet)
-        and packet.sender == plant
+        and packet.sender == link
         and decoder.is_left_one_gap(packet, sent, gap) {
       result.recovered == sent.frames_in(packet.group)[gap]
     }
@@ -97,50 +98,50 @@ pub fn Mirror.receive(edit self, plant: Int, frame: Frame, now: Moment) -> Recei
   claim every past: Past {
     if past.layout == @layout
         and past.is_sound()
-        and (old @feeds)[plant].agrees_with(past)
+        and (old @feeds)[link].agrees_with(past)
         and every heard in result.frames_heard(frame) { past.is_true_frame(heard) } {
-      @feeds[plant].agrees_with(past)
-        and @feeds[plant].keeps_pages_of((old @feeds)[plant], past)
+      @feeds[link].agrees_with(past)
+        and @feeds[link].keeps_pages_of((old @feeds)[link], past)
         and every heard in result.frames_heard(frame) {
-          @feeds[plant].holds_frame_if_latest(heard, past)
+          @feeds[link].holds_frame_if_latest(heard, past)
         }
     }
   }
 
   // Whatever the frame holds, no record goes back to an older stamp, and no range forgets an era.
-  claim @layout == old @layout and @feeds[plant].is_ahead_of((old @feeds)[plant])
+  claim @layout == old @layout and @feeds[link].is_ahead_of((old @feeds)[link])
 
   // The frame's message is taken, and so is a recovered one.
-  claim every heard in result.frames_heard(frame) { @feeds[plant].has_taken(heard, @layout) }
+  claim every heard in result.frames_heard(frame) { @feeds[link].has_taken(heard, @layout) }
 
   // Damage, parity and pages that don't fit the agreed layout change no replica.
   claim if every heard in result.frames_heard(frame) { is_ignorable_frame(heard, @layout) } {
-    identical(@feeds[plant].replicas, (old @feeds)[plant].replicas)
+    identical(@feeds[link].replicas, (old @feeds)[link].replicas)
   }
 
   // No range is confirmed by a date that's more than the limit ahead, and each such page is
   // counted.
   claim @clock_limit == old @clock_limit
-  claim @feeds[plant].trusts_no_later_than((old @feeds)[plant], now, @clock_limit)
+  claim @feeds[link].trusts_no_later_than((old @feeds)[link], now, @clock_limit)
   claim result.untrusted_pages
     == Int(not result.is_stray and @is_untrusted(frame, now))
       + Int(result.recovered is some(recovered) and @is_untrusted(recovered, now))
 
   // Rule 11: a range is only renewed from the latest era that it has had a change or a page from.
-  claim every range, had in (old @feeds)[plant].replicas {
-    @feeds[plant].replicas[range].fresh_as_of == had.fresh_as_of
+  claim every range, had in (old @feeds)[link].replicas {
+    @feeds[link].replicas[range].fresh_as_of == had.fresh_as_of
       or any heard in result.frames_heard(frame) {
         wire.open(heard) is some(packet) and packet.group.era >= had.latest_era
       }
   }
 
   // Every range whose freshness changes is named.
-  claim @feeds[plant].is_renewed_only_in(result.renewed, (old @feeds)[plant])
+  claim @feeds[link].is_renewed_only_in(result.renewed, (old @feeds)[link])
 
   packet = wire.open(frame) else return Receipt { is_damaged: true }
-  if packet.sender != plant { return Receipt { is_stray: true } }
+  if packet.sender != link { return Receipt { is_stray: true } }
 
-  edit feed = @feeds[plant]
+  edit feed = @feeds[link]
   var receipt = Receipt {}
   feed.apply(packet, @layout, @clock_limit, now, edit receipt)
 

@@ -15,8 +15,8 @@ const test_schedule = Schedule {
 
 const start = Moment.epoch()
 
-fn new_plant(layout: Layout = small_layout, number: Size = 0) -> Plant {
-  Plant.boot(number, Disk.new(layout), test_schedule)
+fn new_plant(layout: Layout = small_layout, plant_number: Size = 0) -> Plant {
+  Plant.boot(plant_number, Disk.new(layout), test_schedule)
 }
 
 // Two of these fill a page, so a full range takes two.
@@ -220,7 +220,7 @@ fn Mirror.listen(edit self, edit plant: Plant, edit now: Moment, seconds: Int) {
 }
 
 test "one page from another plant, over crossed cables, doesn't keep out this plant's edits" {
-  var plant = new_plant(), other = new_plant(number: 1)
+  var plant = new_plant(), other = new_plant(plant_number: 1)
   var mirror = Mirror.new(small_layout, 2), now = start
   mirror.listen(edit plant, edit now, 10)
   for _ in 0..each(1, 1000) { other.write(1, value(2)) }
@@ -237,7 +237,7 @@ test "one page from another plant, over crossed cables, doesn't keep out this pl
 }
 
 test "another plant's frame or parity, with the same group number, doesn't spoil a repair" {
-  var plant = new_plant(), other = new_plant(number: 1), mirror = Mirror.new(small_layout, 2)
+  var plant = new_plant(), other = new_plant(plant_number: 1), mirror = Mirror.new(small_layout, 2)
   other.write(1, value(2))
 
   // The first group is frames 0 and 2, and its parity is frame 5.

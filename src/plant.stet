@@ -68,25 +68,25 @@ pub type Plant {
   claim every key in @unsent.urgent { @goes_first(key) }
   claim every key in @unsent.others { not @goes_first(key) }
 
-pub fn Plant.boot(number: PlantNumber, take disk: Disk, schedule: Schedule) -> Plant {
-  claim result.number == number
+pub fn Plant.boot(plant_number: PlantNumber, take disk: Disk, schedule: Schedule) -> Plant {
+  claim result.number == plant_number
   claim result.has_just_started() and result.has_sent(Transcript { frames: [] })
 
   disk.boots += 1
-  encoder = Encoder.new(number, schedule.interleaving, disk.era, disk.boots)
-  Plant { number, disk, schedule, encoder }
+  encoder = Encoder.new(plant_number, schedule.interleaving, disk.era, disk.boots)
+  Plant { number: plant_number, disk, schedule, encoder }
 }
 
 // Boots from a backup. The clock has to have moved on since the plant was last restored.
 pub fn Plant.restore(
-  number: PlantNumber,
+  plant_number: PlantNumber,
   take backup: Disk,
   schedule: Schedule,
   now: Moment,
 ) -> Plant {
   claim identical(result.disk.sources, old backup.sources) and result.disk.era == now
   claim result.disk.layout == old backup.layout and result.slot == 0 and result.has_just_started()
-  claim result.number == number and result.schedule == schedule
+  claim result.number == plant_number and result.schedule == schedule
   claim identical(result.disk.critical_ranges, old backup.critical_ranges)
 
   // Its parity groups are new, whatever was sent in earlier eras.
@@ -95,7 +95,7 @@ pub fn Plant.restore(
   }
 
   backup.era = now
-  Plant.boot(number, backup, schedule)
+  Plant.boot(plant_number, backup, schedule)
 }
 
 // Loses all that isn't on the disk. The changes that weren't sent are left for the sweeps.

@@ -25,8 +25,8 @@ type Step =
   | back_up
   | restore(backups_ago: u8)
 
-fn new_plant(number: Size) -> Plant {
-  Plant.boot(number, Disk.new(layout), Schedule { sweep_share: 30, interleaving })
+fn new_plant(plant_number: Size) -> Plant {
+  Plant.boot(plant_number, Disk.new(layout), Schedule { sweep_share: 30, interleaving })
 }
 
 // Step n happens at second n. `held[n]` is what the plant held after it.

@@ -25,11 +25,12 @@ test "each row counts the records that the mirror shows, and those that differ f
   rows = text.lines().filter(line => line.contains("▁")).map(line => words_of(line))
   expect rows.size == 6
 
-  for plant in 0..2 {
-    for range, replica in simulation.mirror.feeds[plant].replicas {
+  for plant_number in 0..2 {
+    for range, replica in simulation.mirror.feeds[plant_number].replicas {
       var records = 0, differences = 0
       for key in 20 * range..20 * range + 20 {
-        held: Value? = simulation.sites[plant].plant.disk.sources[range].records.get(u32(key))
+        held: Value? =
+          simulation.sites[plant_number].plant.disk.sources[range].records.get(u32(key))
         shown = replica.get(u32(key))
         records += Int(shown is not none)
         differences += Int(shown != held)
@@ -38,7 +39,7 @@ test "each row counts the records that the mirror shows, and those that differ f
 
       age = Moment.epoch() + 30s - (replica.fresh_as_of else panic("every range was swept"))
       keys = "{20 * range}-{20 * range + 19}"
-      expect rows[3 * plant + range][..4].join(" ")
+      expect rows[3 * plant_number + range][..4].join(" ")
         == "{keys} {records} {differences} {duration_text(age)}"
     }
   }
@@ -53,10 +54,10 @@ test "each plant's summary has its own counts" {
   var simulation = Simulation.new(busy)
   simulation.run_until(30s)
   text = text_of(outcome.run(busy, 30s))
-  for plant, site in simulation.sites {
+  for plant_number, site in simulation.sites {
     tally = site.tally
     expect text.contains(
-      "Plant {plant + 1}: 598 edits, 0 restarts, {site.plant.unsent_count()} changes waiting\n"
+      "Plant {plant_number + 1}: 598 edits, 0 restarts, {site.plant.unsent_count()} changes waiting\n"
         + "  300 packets sent: 55.0% changes, 20.0% parity, 25.0% sweep\n"
         + "  {tally.lost} lost, {tally.damaged} damaged, {tally.recovered} recovered, "
         + "{tally.inferred_deletions.with_noun("deletion", "deletions")} inferred\n"
@@ -77,15 +78,15 @@ test "a plant has a warning and bad verdicts just if its clock is over the limit
     slots_per_second: 1,
     conditions: Conditions { jitter: 100ms * jitter },
     workload: Workload { edits_per_second: 0.0, record_bytes: 1 },
-    clocks_ahead: Map.of([0, 1], plant => (plant, 100ms * ahead[plant])),
+    clocks_ahead: Map.of([0, 1], plant_number => (plant_number, 100ms * ahead[plant_number])),
     clock_limit: 100ms * limit,
     target: 9s,
   }
 
   found = outcome.run(scenario, 10s)
   sections = text_of(found).split_text("\nPlant ").list()[1..].map(section => Text(section))
-  for plant, section in sections {
-    is_over = ahead[plant] > limit
+  for plant_number, section in sections {
+    is_over = ahead[plant_number] > limit
     expect section.count("  clock too far ahead: ") == Int(is_over)
     expect section.count(if is_over { "  bad clock\n" } else { "  met\n" }) == 2
   }

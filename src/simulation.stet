@@ -18,8 +18,8 @@ pub type SlotRate = Int where 1 <= it <= 1_000_000
 
 // What an outage takes down. Plants are counted from 0.
 pub type Victim =
-  | plant(Int)
-  | link(Int)
+  | plant(plant_number: Int)
+  | link(plant_number: Int)
   | office
   | office_disk  // The office comes back with no records.
 
@@ -55,12 +55,12 @@ pub data Tally {
 pub fn Tally.sent_as(self, traffic: Traffic) -> Int { @sent[Int(traffic)] }
 
 // The tally has what the office noticed, but only the scenario says how the clock was really set.
-pub fn Scenario.bad_clock(self, plant: Int, tally: Tally) -> BadClock? {
+pub fn Scenario.bad_clock(self, plant_number: Int, tally: Tally) -> BadClock? {
   claim (result is not none)
-    == (tally.untrusted_pages > 0 or (@clocks_ahead.get(plant) else 0s) > @clock_limit)
+    == (tally.untrusted_pages > 0 or (@clocks_ahead.get(plant_number) else 0s) > @clock_limit)
 
   if tally.untrusted_pages > 0 { return :noticed(tally.untrusted_pages) }
-  if (@clocks_ahead.get(plant) else 0s) > @clock_limit { :unnoticed } else { none }
+  if (@clocks_ahead.get(plant_number) else 0s) > @clock_limit { :unnoticed } else { none }
 }
 
 pub type Site {
@@ -87,11 +87,12 @@ pub type Simulation {
   // No watch has missed a change to its range's freshness.
   claim @sites.size == @mirror.feeds.size == @scenario.plant_count
   claim @mirror.layout == @scenario.layout
-  claim every index, site in @sites { follow(site.watches, @mirror, index) }
+  claim every plant_number, site in @sites { follow(site.watches, @mirror, plant_number) }
 
-spec fn follow(watches: Map<Int, Watch>, mirror: Mirror, plant: Int) -> Bool {
+spec fn follow(watches: Map<Int, Watch>, mirror: Mirror, plant_number: Int) -> Bool {
   every range, watch in watches {
-    0 <= range < mirror.layout.range_count and watch.age == mirror.age_of(plant, range, watch.since)
+    0 <= range < mirror.layout.range_count
+      and watch.age == mirror.age_of(plant_number, range, watch.since)
   }
 }
 
@@ -108,19 +109,21 @@ fn dice_for(scenario: Scenario, node: Int, dice: Dice) -> random.Rng {
   random.stream(scenario.seed, node * Dice.all.size + Int(dice))
 }
 
-fn restores_of(scenario: Scenario, plant: Int) -> List<Restore> {
-  scenario.planned_restores.filter(((each, _)) => each == plant).map(((_, restore)) => restore)
+fn restores_of(scenario: Scenario, plant_number: Int) -> List<Restore> {
+  scenario.planned_restores
+    .filter(((each, _)) => each == plant_number)
+    .map(((_, restore)) => restore)
 }
 
 fn outages_of(scenario: Scenario, victim: Victim) -> Outages {
   var planned =
     scenario.planned_outages.filter(((each, _)) => each == victim).map(((_, outage)) => outage)
-  if victim is :plant(index) {
-    planned += restores_of(scenario, index).map(restore => restore.outage)
+  if victim is :plant(plant_number) {
+    planned += restores_of(scenario, plant_number).map(restore => restore.outage)
   }
 
   (random_outages, node) = match victim {
-    :plant(index) => (scenario.random_restarts, index)
+    :plant(plant_number) => (scenario.random_restarts, plant_number)
     :office => (scenario.random_restarts, -1)
     :link(_) | :office_disk => (none, 0)
   }
@@ -128,51 +131,56 @@ fn outages_of(scenario: Scenario, victim: Victim) -> Outages {
   Outages.new(planned, random_outages, dice_for(scenario, node, :outages))
 }
 
-fn critical_ranges_of(scenario: Scenario, plant: Int) -> Set<Int> {
+fn critical_ranges_of(scenario: Scenario, plant_number: Int) -> Set<Int> {
   var ranges = Set<Int>()
   for range in 0..scenario.layout.range_count {
-    if scenario.critical.has((plant, range)) { ranges.add(range) }
+    if scenario.critical.has((plant_number, range)) { ranges.add(range) }
   }
 
   ranges
 }
 
 // Each range that has a target has a new watch for it.
-pub spec fn are_new_watches(watches: Map<Int, Watch>, scenario: Scenario, plant: Int) -> Bool {
+pub spec fn are_new_watches(
+  watches: Map<Int, Watch>,
+  scenario: Scenario,
+  plant_number: Int,
+) -> Bool {
   (every range, watch in watches {
     0 <= range < scenario.layout.range_count and watch.age is none and watch.since == Moment.epoch()
   })
     and every range in 0..scenario.layout.range_count {
-      watches.get(range)?.target == (scenario.critical.get((plant, range)) else scenario.target)
+      watches.get(range)?.target
+        == (scenario.critical.get((plant_number, range)) else scenario.target)
     }
 }
 
-fn watches_of(scenario: Scenario, plant: Int) -> Map<Int, Watch> {
-  claim are_new_watches(result, scenario, plant)
+fn watches_of(scenario: Scenario, plant_number: Int) -> Map<Int, Watch> {
+  claim are_new_watches(result, scenario, plant_number)
 
   var watches = Map<Int, Watch>()
   for range in 0..scenario.layout.range_count {
-    target = scenario.critical.get((plant, range)) else scenario.target
+    target = scenario.critical.get((plant_number, range)) else scenario.target
     if target is some(time) { watches[range] = Watch.new(time) }
   }
 
   watches
 }
 
-fn Site.new(scenario: Scenario, index: Int) -> Site {
-  claim are_new_watches(result.watches, scenario, index)
+fn Site.new(scenario: Scenario, plant_number: Int) -> Site {
+  claim are_new_watches(result.watches, scenario, plant_number)
 
-  var editor = Editor.new(scenario.workload, dice_for(scenario, index, :edits))
-  disk = editor.fill_disk(scenario.layout, critical_ranges_of(scenario, index))
+  var editor = Editor.new(scenario.workload, dice_for(scenario, plant_number, :edits))
+  disk = editor.fill_disk(scenario.layout, critical_ranges_of(scenario, plant_number))
   Site {
-    plant: Plant.boot(index, disk, scenario.schedule),
+    plant: Plant.boot(plant_number, disk, scenario.schedule),
     editor,
-    restores: Restores.new(restores_of(scenario, index)),
-    watches: watches_of(scenario, index),
-    outages: outages_of(scenario, :plant(index)),
-    link: Link.new(scenario.conditions, dice_for(scenario, index, :link)),
-    cuts: outages_of(scenario, :link(index)),
-    clock_ahead: scenario.clocks_ahead.get(index) else 0s,
+    restores: Restores.new(restores_of(scenario, plant_number)),
+    watches: watches_of(scenario, plant_number),
+    outages: outages_of(scenario, :plant(plant_number)),
+    link: Link.new(scenario.conditions, dice_for(scenario, plant_number, :link)),
+    cuts: outages_of(scenario, :link(plant_number)),
+    clock_ahead: scenario.clocks_ahead.get(plant_number) else 0s,
   }
 }
 
@@ -187,11 +195,13 @@ fn empty_mirror(scenario: Scenario) -> Mirror {
 
 pub fn Simulation.new(scenario: Scenario) -> Simulation {
   claim result.elapsed() == 0s and result.sites.size == scenario.plant_count
-  claim every index, site in result.sites { are_new_watches(site.watches, scenario, index) }
+  claim every plant_number, site in result.sites {
+    are_new_watches(site.watches, scenario, plant_number)
+  }
 
   Simulation {
     scenario,
-    sites: List.filled_by(scenario.plant_count, index => Site.new(scenario, index)),
+    sites: List.filled_by(scenario.plant_count, plant_number => Site.new(scenario, plant_number)),
     mirror: empty_mirror(scenario),
     office_restarts: outages_of(scenario, :office),
     office_wipes: outages_of(scenario, :office_disk),
@@ -208,8 +218,12 @@ pub fn Simulation.run_until(edit self, time: Duration) {
 
 pub fn Simulation.run_slot(edit self) {
   claim @elapsed() >= (old self).elapsed() and @sites.size == (old @sites).size
-  claim every index, site in @sites {
-    go_on_from(site.watches, (old @sites)[index].watches, Moment.epoch() + (old self).elapsed())
+  claim every plant_number, site in @sites {
+    go_on_from(
+      site.watches,
+      (old @sites)[plant_number].watches,
+      Moment.epoch() + (old self).elapsed(),
+    )
   }
 
   elapsed = @elapsed()
@@ -222,7 +236,7 @@ pub fn Simulation.run_slot(edit self) {
   if @office_wipes.advance(elapsed) { @wipe_office(now) }
   is_office_down = @office_restarts.is_down(elapsed) or @office_wipes.is_down(elapsed)
 
-  for index, edit site in @sites {
+  for plant_number, edit site in @sites {
     site.begin_outages(elapsed)
     if not site.outages.is_down(elapsed) {
       if is_editing { site.editor.catch_up(edit site.plant, site.running_time) }
@@ -230,13 +244,19 @@ pub fn Simulation.run_slot(edit self) {
       site.running_time += slot_length
     }
 
-    if is_office_down { site.drop_arrivals(now) } else { site.deliver(edit @mirror, index, now) }
+    if is_office_down {
+      site.drop_arrivals(now)
+    } else {
+      site.deliver(edit @mirror, plant_number, now)
+    }
   }
 }
 
 fn Simulation.wipe_office(edit self, now: Moment) {
   claim identical(self, Simulation { ..old self, mirror: @mirror, sites: @sites })
-  claim every index, site in @sites { go_on_from(site.watches, (old @sites)[index].watches, now) }
+  claim every plant_number, site in @sites {
+    go_on_from(site.watches, (old @sites)[plant_number].watches, now)
+  }
 
   @mirror = empty_mirror(@scenario)
   for edit site in @sites { site.forget_ages(now) }
@@ -272,19 +292,19 @@ fn Site.drop_arrivals(edit self, now: Moment) {
   while @link.next_arrival(now) is not none { @tally.lost += 1 }
 }
 
-fn Site.deliver(edit self, edit mirror: Mirror, index: Int, now: Moment) {
-  proved require 0 <= index < mirror.feeds.size and follow(@watches, mirror, index)
-  claim follow(@watches, mirror, index) and go_on_from(@watches, old @watches, now)
+fn Site.deliver(edit self, edit mirror: Mirror, plant_number: Int, now: Moment) {
+  proved require 0 <= plant_number < mirror.feeds.size and follow(@watches, mirror, plant_number)
+  claim follow(@watches, mirror, plant_number) and go_on_from(@watches, old @watches, now)
   claim mirror.layout == old mirror.layout and mirror.clock_limit == old mirror.clock_limit
   claim mirror.feeds.size == (old mirror).feeds.size
   claim every other in 0..mirror.feeds.size {
-    other == index or identical(mirror.feeds[other], (old mirror).feeds[other])
+    other == plant_number or identical(mirror.feeds[other], (old mirror).feeds[other])
   }
 
   while @link.next_arrival(now) is some(frame) {
-    invariant follow(@watches, mirror, index) and go_on_from(@watches, old @watches, now)
+    invariant follow(@watches, mirror, plant_number) and go_on_from(@watches, old @watches, now)
 
-    receipt = mirror.receive(index, frame, now)
+    receipt = mirror.receive(plant_number, frame, now)
     @tally.damaged += Int(receipt.is_damaged)
     @tally.recovered += Int(receipt.recovered is not none)
     @tally.inferred_deletions += receipt.inferred_deletions
@@ -296,20 +316,20 @@ fn Site.deliver(edit self, edit mirror: Mirror, index: Int, now: Moment) {
       invariant every watched, watch in @watches {
         0 <= watched < mirror.layout.range_count
           and (receipt.renewed[at..].has(watched)
-            or watch.age == mirror.age_of(index, watched, watch.since))
+            or watch.age == mirror.age_of(plant_number, watched, watch.since))
       }
 
       if edit @watches.get(range) is some(watch) {
-        watch.set_age(mirror.age_of(index, range, now), now)
+        watch.set_age(mirror.age_of(plant_number, range, now), now)
       }
     }
   }
 }
 
 // How many of a range's records are missing from the mirror, outdated there, or not yet deleted.
-pub fn Simulation.differences(self, plant: Int, range: Int) -> Int {
-  held = @sites[plant].plant.disk.sources[range].records
-  replica = @mirror.feeds[plant].replicas[range]
+pub fn Simulation.differences(self, plant_number: Int, range: Int) -> Int {
+  held = @sites[plant_number].plant.disk.sources[range].records
+  replica = @mirror.feeds[plant_number].replicas[range]
   held.count((key, value) => replica.get(key) != value)
     + replica.entries.count((key, entry) => entry.value is not none and not held.has(key))
 }

@@ -16,22 +16,22 @@ const plain = Scenario {
 const stormy = Conditions { loss: 25.0, burst: 3.0, damage: 3.0, jitter: 700ms }
 
 // What the plant holds and what the mirror shows, for each key in a range.
-fn Simulation.both_ends(self, plant: Int, range: Int) -> List<(Value?, Value?)> {
+fn Simulation.both_ends(self, plant_number: Int, range: Int) -> List<(Value?, Value?)> {
   size = @scenario.layout.keys_per_range
   List.filled_by(size, offset => {
     key = u32(range * size + offset)
-    held: Value? = @sites[plant].plant.disk.sources[range].records.get(key)
-    (held, @mirror.feeds[plant].replicas[range].get(key))
+    held: Value? = @sites[plant_number].plant.disk.sources[range].records.get(key)
+    (held, @mirror.feeds[plant_number].replicas[range].get(key))
   })
 }
 
 // This compares the keys one by one, so that a slip in `differences` can't hide a failure.
 fn Simulation.total_differences(self) -> Int {
   var total = 0
-  for plant in 0..@sites.size {
+  for plant_number in 0..@sites.size {
     for range in 0..@scenario.layout.range_count {
-      count = @both_ends(plant, range).count(((held, shown)) => held != shown)
-      expect @differences(plant, range) == count
+      count = @both_ends(plant_number, range).count(((held, shown)) => held != shown)
+      expect @differences(plant_number, range) == count
       total += count
     }
   }
@@ -45,7 +45,7 @@ fn after(scenario: Scenario, time: Duration) -> Simulation {
   simulation
 }
 
-// `held[plant][key]` is each value that the key has had, and the time at which it got it.
+// A value that a key has had, and the time at which it got it.
 data Held { since: Moment, value: Value? }
 
 // Runs slot by slot. What the mirror shows always has to be something that the plant held, and that
@@ -56,19 +56,21 @@ fn Simulation.run_audited(edit self, time: Duration) {
   while @elapsed() < time {
     now = Moment.epoch() + @elapsed()
     @run_slot()
-    for plant in 0..@sites.size {
-      for key in 0..layout.key_count() { @audit(plant, u32(key), edit held[plant][key], now) }
+    for plant_number in 0..@sites.size {
+      for key in 0..layout.key_count() {
+        @audit(plant_number, u32(key), edit held[plant_number][key], now)
+      }
     }
   }
 }
 
-fn Simulation.audit(self, plant: Int, key: RecordKey, edit held: List<Held>, now: Moment) {
+fn Simulation.audit(self, plant_number: Int, key: RecordKey, edit held: List<Held>, now: Moment) {
   range = Int(key) / @scenario.layout.keys_per_range
-  value: Value? = @sites[plant].plant.disk.sources[range].records.get(key)
+  value: Value? = @sites[plant_number].plant.disk.sources[range].records.get(key)
   if held.is_empty() or held[held.size - 1].value != value { held.push(Held { since: now, value }) }
 
-  shown = @mirror.feeds[plant].replicas[range].get(key)
-  if @mirror.age_of(plant, range, now) is some(age) {
+  shown = @mirror.feeds[plant_number].replicas[range].get(key)
+  if @mirror.age_of(plant_number, range, now) is some(age) {
     // With a clock limit, the time that's reported can be before the run began.
     current = max(held.partition_point(version => version.since <= now - age) - 1, 0)
     expect held[current..].any(version => version.value == shown)
@@ -111,9 +113,9 @@ test "a busy range is confirmed over a link that loses nothing, but delays by ma
 test "a flood of edits leaves the sweeps their share, and every range fresh" {
   workload = Workload { edits_per_second: 200.0, record_bytes: 600 }
   simulation = after(Scenario { ..plain, workload }, 20s)
-  for index, site in simulation.sites {
+  for plant_number, site in simulation.sites {
     expect site.tally.sent_as(:sweep) == 50 and site.plant.unsent_count() > 0
-    for replica in simulation.mirror.feeds[index].replicas {
+    for replica in simulation.mirror.feeds[plant_number].replicas {
       expect replica.fresh_as_of is some(time) and time >= Moment.epoch() + 14s
     }
   }
@@ -135,8 +137,8 @@ fn with_outage(victim: Victim, start: Duration, length: Duration) -> Scenario {
   Scenario { ..plain, planned_outages: [(victim, Outage { start, length })] }
 }
 
-fn Simulation.is_fresh_since(self, plant: Int, time: Duration) -> Bool {
-  @mirror.feeds[plant].replicas.all(
+fn Simulation.is_fresh_since(self, plant_number: Int, time: Duration) -> Bool {
+  @mirror.feeds[plant_number].replicas.all(
     replica => replica.fresh_as_of is some(as_of) and as_of >= Moment.epoch() + time
   )
 }
@@ -359,19 +361,19 @@ test "whatever happens, the findings are those of asking the mirror for every ag
   end = 40.05s
   for step in 1..=end / 50ms {
     simulation.run_until(50ms * step)
-    for plant in 0..2 {
+    for plant_number in 0..2 {
       for range in 0..3 {
-        age = simulation.mirror.age_of(plant, range, Moment.epoch() + 50ms * step)
-        reached[plant][range].push(age)
+        age = simulation.mirror.age_of(plant_number, range, Moment.epoch() + 50ms * step)
+        reached[plant_number][range].push(age)
       }
     }
   }
 
-  for plant, site in simulation.sites {
+  for plant_number, site in simulation.sites {
     for range in 0..3 {
-      target = if plant == 0 and range == 1 { 2.5s } else { 4.05s }
+      target = if plant_number == 0 and range == 1 { 2.5s } else { 4.05s }
       expect site.watches[range].findings_at(Moment.epoch() + end)
-        == findings_from(reached[plant][range], target)
+        == findings_from(reached[plant_number][range], target)
     }
   }
 
@@ -400,9 +402,9 @@ const critical_first = Scenario {
 test "a flood of critical edits leaves the sweeps their share, and every range fresh" {
   workload = Workload { edits_per_second: 200.0, record_bytes: 600 }
   simulation = after(Scenario { ..critical_first, workload }, 20s)
-  for index, site in simulation.sites {
+  for plant_number, site in simulation.sites {
     expect site.tally.sent_as(:sweep) == 50 and site.plant.unsent_count() > 8
-    expect simulation.is_fresh_since(index, 14s)
+    expect simulation.is_fresh_since(plant_number, 14s)
   }
 }
 

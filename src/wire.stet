@@ -37,7 +37,7 @@ pub fn open(frame: [u8]) -> Packet? {
   bytes.try_decode<Packet>(frame[..end])
 }
 
-// The frame is intact, but doesn't name this plant as its sender.
-pub spec fn is_stray(frame: Frame, plant: Int) -> Bool {
-  open(frame) is some(packet) and packet.sender != plant
+// The frame is intact, but doesn't name the link's plant as its sender.
+pub spec fn is_stray(frame: Frame, link: Int) -> Bool {
+  open(frame) is some(packet) and packet.sender != link
 }
