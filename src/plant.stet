@@ -21,6 +21,8 @@ pub type Disk {
   pub readonly sources: List<Source>,  // One for each range.
   pub readonly era: Era = first_era,
   boots: Size = 0,
+  // `round` is made from these, but keeps only the order of sweeps, in which no range stands out if
+  // all are critical. Each edit has to look up its range at once, so the set is kept too.
   pub readonly critical_ranges: Set<Int>,
   pub readonly round: Round,
   // It's saved, so that restarts can't keep the plant on one part of its round.
@@ -65,8 +67,8 @@ pub type Plant {
 }
   claim @encoder.interleaving == @schedule.interleaving and @encoder.is_dealt_evenly()
   claim @encoder.sender == @number and @encoder.era == @disk.era
-  claim every key in @unsent.urgent { @goes_first(key) }
-  claim every key in @unsent.others { not @goes_first(key) }
+  claim every key in @unsent.critical { @is_critical_by_rule(key) }
+  claim every key in @unsent.ordinary { not @is_critical_by_rule(key) }
 
 pub fn Plant.boot(plant_number: PlantNumber, take disk: Disk, schedule: Schedule) -> Plant {
   claim result.number == plant_number
@@ -126,7 +128,12 @@ pub fn Plant.write(edit self, key: RecordKey, take value: Value?) {
 
   // A key that's waiting keeps its place. Any other goes behind those of its own kind.
   spec waiting = (old @unsent).keys()
-  spec place = if (old self).goes_first(key) { (old @unsent).urgent.size } else { waiting.size }
+  spec place = if (old self).is_critical_by_rule(key) {
+    (old @unsent).critical.size
+  } else {
+    waiting.size
+  }
+
   claim @unsent.keys()
     == if waiting.has(key) { waiting } else { waiting[..place] + [key] + waiting[place..] }
   claim identical(@disk.critical_ranges, old @disk.critical_ranges)
@@ -136,12 +143,12 @@ pub fn Plant.write(edit self, key: RecordKey, take value: Value?) {
   }
 
   @disk.write(key, value)
-  @unsent.add(key, is_urgent: @is_urgent(key))
+  @unsent.add(key, is_critical: @is_critical(key))
 }
 
-// Whether a change to this key goes ahead of the ordinary ones.
-fn Plant.is_urgent(self, key: RecordKey) -> Bool {
-  claim result == @goes_first(key)
+// Whether a change to this key is critical. Without `critical_first`, every change is ordinary.
+fn Plant.is_critical(self, key: RecordKey) -> Bool {
+  claim result == @is_critical_by_rule(key)
 
   @schedule.critical_first
     and @disk.layout.range_of(key) is some(range)
@@ -156,7 +163,7 @@ pub fn Plant.send(edit self, now: Moment) -> Sent {
   claim identical(@disk.sources, old @disk.sources) and @disk.layout == old @disk.layout
   claim @disk.era == old @disk.era and identical(@disk.round, old @disk.round)
 
-  // However many changes are waiting, even urgent ones, a reserved slot carries a sweep.
+  // However many changes are waiting, even critical ones, a reserved slot carries a sweep.
   claim if is_reserved(old @slot, @schedule.sweep_share) {
     result.traffic == :sweep and wire.open(result.frame)?.body is some(:message(_, :sweep(_)))
   }
@@ -305,8 +312,8 @@ spec fn Plant.took_page(self, before: Plant, page: SweepPage, now: Moment) -> Bo
   }
 }
 
-// The option is on, and the key is in a critical range.
-spec fn Plant.goes_first(self, key: RecordKey) -> Bool {
+// A change is critical if the option is on, and its key is in a critical range.
+spec fn Plant.is_critical_by_rule(self, key: RecordKey) -> Bool {
   opaque
 
   @schedule.critical_first and any range in 0..@disk.layout.range_count {
@@ -314,12 +321,13 @@ spec fn Plant.goes_first(self, key: RecordKey) -> Bool {
   }
 }
 
-// No key that goes first is behind one that doesn't.
+// No critical change is behind an ordinary one.
 spec fn Plant.has_critical_first(self, keys: [RecordKey]) -> Bool {
   opaque
 
   every at, key in keys {
-    @goes_first(key) or every later in at..keys.size { not @goes_first(keys[later]) }
+    @is_critical_by_rule(key)
+      or every later in at..keys.size { not @is_critical_by_rule(keys[later]) }
   }
 }
 

@@ -233,8 +233,8 @@ type Step = put(TestKey, size: u8) | delete(TestKey) | send | restart | restore
 // A plant beside a slow model of its changes, which keeps one list and sorts it for each packet.
 type Modeled {
   plant: Plant,
-  goes_first: List<Int>,    // The ranges whose changes do.
-  waiting: List<Int> = [],  // Oldest first.
+  critical_ranges: List<Int>,  // It has none without the option.
+  waiting: List<Int> = [],     // Oldest first.
   held: List<Value?> = List.filled(30, none),
   now: Moment = Moment.epoch(),
 }
@@ -244,7 +244,7 @@ fn Modeled.new(critical: [Int], critical_first: Bool) -> Modeled {
   schedule = Schedule { sweep_share: 20, interleaving, critical_first }
   Modeled {
     plant: Plant.boot(0, Disk.new(layout, Set.of(critical)), schedule),
-    goes_first: critical.filter(_ => critical_first),
+    critical_ranges: critical.filter(_ => critical_first),
   }
 }
 
@@ -255,7 +255,7 @@ fn Modeled.write(edit self, key: Int, value: Value?) {
 }
 
 fn Modeled.next_keys(self) -> List<Int> {
-  var keys = @waiting.sorted_by(key => not @goes_first.has(key / 10))
+  var keys = @waiting.sorted_by(key => not @critical_ranges.has(key / 10))
   while keys.sum(key => 20 + (@held[key]?.size else 0)) > 1100 { keys.pop() }
   keys
 }
