@@ -239,7 +239,10 @@ pub fn Simulation.run_slot(edit self) {
   for plant_number, edit site in @sites {
     site.begin_outages(elapsed)
     if not site.outages.is_down(elapsed) {
-      if is_editing { site.editor.catch_up(edit site.plant, site.running_time) }
+      if is_editing {
+        site.editor.make_due_edits(edit site.plant, site.running_time)
+      }
+
       site.send(elapsed)
       site.running_time += slot_length
     }

@@ -50,7 +50,7 @@ data Held { since: Moment, value: Value? }
 
 // Runs slot by slot. What the mirror shows always has to be something that the plant held, and that
 // it hadn't replaced by the time that the mirror reports. There's at most one edit in a slot.
-fn Simulation.run_audited(edit self, time: Duration) {
+fn Simulation.expect_honest_until(edit self, time: Duration) {
   layout = @scenario.layout
   var held = List.filled(@sites.size, List.filled(layout.key_count(), List<Held>()))
   while @elapsed() < time {
@@ -58,13 +58,19 @@ fn Simulation.run_audited(edit self, time: Duration) {
     @run_slot()
     for plant_number in 0..@sites.size {
       for key in 0..layout.key_count() {
-        @audit(plant_number, u32(key), edit held[plant_number][key], now)
+        @expect_honest_about(plant_number, u32(key), edit held[plant_number][key], now)
       }
     }
   }
 }
 
-fn Simulation.audit(self, plant_number: Int, key: RecordKey, edit held: List<Held>, now: Moment) {
+fn Simulation.expect_honest_about(
+  self,
+  plant_number: Int,
+  key: RecordKey,
+  edit held: List<Held>,
+  now: Moment,
+) {
   range = Int(key) / @scenario.layout.keys_per_range
   value: Value? = @sites[plant_number].plant.disk.sources[range].records.get(key)
   if held.is_empty() or held[held.size - 1].value != value { held.push(Held { since: now, value }) }
@@ -99,7 +105,7 @@ test "before anything arrives, every record is a difference" {
 test "over a bad link, the mirror is never fresher than it is, and it catches up" {
   var simulation =
     Simulation.new(Scenario { ..plain, conditions: stormy, edits_end: 60s, seed: each(1..=5) })
-  simulation.run_audited(90s)
+  simulation.expect_honest_until(90s)
   expect simulation.total_differences() == 0
   expect simulation.sites.all(site => site.tally.recovered > 0 and site.tally.damaged > 0)
 }
@@ -229,7 +235,7 @@ test "with every node restarting at random on bad links, the mirror is honest an
     seed: each(1..=4),
   })
 
-  simulation.run_audited(100s)
+  simulation.expect_honest_until(100s)
   expect simulation.total_differences() == 0 and simulation.office_restarts.count > 0
   expect simulation.sites.all(site => site.restart_count() > 0)
 }
@@ -241,7 +247,7 @@ fn with_clocks(scenario: Scenario, ahead: Duration, limit: Duration) -> Scenario
 test "with clocks within the limit, the mirror is honest, and keeps the limit if it loses its disk" {
   scenario = Scenario { ..with_outage(:office_disk, 20s, 0s), conditions: stormy, edits_end: 40s }
   var simulation = Simulation.new(with_clocks(scenario, each(1ms, 3s, 5s), 5s))
-  simulation.run_audited(70s)
+  simulation.expect_honest_until(70s)
   expect simulation.total_differences() == 0 and simulation.is_fresh_since(0, 45s)
   expect simulation.sites.all(site => site.tally.untrusted_pages == 0)
 }
@@ -300,7 +306,7 @@ test "through restores, restarts and bad links, the mirror is honest and catches
   }
 
   var simulation = Simulation.new(with_clocks(scenario, each(0s, 2s), 2s))
-  simulation.run_audited(80s)
+  simulation.expect_honest_until(80s)
   expect simulation.total_differences() == 0 and simulation.is_fresh_since(0, 50s)
 }
 
@@ -419,6 +425,6 @@ test "with critical changes first, the mirror is honest through any trouble, and
     seed: each(1..=3),
   })
 
-  simulation.run_audited(90s)
+  simulation.expect_honest_until(90s)
   expect simulation.total_differences() == 0 and simulation.sites[1].tally.recovered > 0
 }

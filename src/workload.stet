@@ -28,7 +28,7 @@ pub fn Editor.fill_disk(edit self, layout: Layout, critical_ranges: Set<Int> = S
 }
 
 // Makes the edits that fall due while the plant has been running for this long.
-pub fn Editor.catch_up(edit self, edit plant: Plant, running_time: Duration) {
+pub fn Editor.make_due_edits(edit self, edit plant: Plant, running_time: Duration) {
   while F64(@edits + 1) <= @workload.edits_per_second * running_time.float_seconds() {
     // Low keys are edited more often, so a plant has both busy and quiet ranges.
     key_count = plant.disk.layout.key_count()

@@ -16,7 +16,7 @@ test "the lower half of the keys gets three edits in four" {
   schedule = Schedule { sweep_share: 25, interleaving: Interleaving { group_size: 8, depth: 8 } }
   var plant = Plant.boot(0, Disk.new(Layout { range_count: 2, keys_per_range: 50 }), schedule)
   var editor = new_editor()
-  editor.catch_up(edit plant, 10s)
+  editor.make_due_edits(edit plant, 10s)
   edits = plant.disk.sources.map(source => source.revision - 1)
   expect edits.sum() == 1000 and 700 < edits[0] < 800
 }
