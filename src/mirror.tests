@@ -22,8 +22,17 @@ fn new_plant(layout: Layout = small_layout, plant_number: Size = 0) -> Plant {
 // Two of these fill a page, so a full range takes two.
 fn value(mark: Int) -> Value { List.filled(500, u8(mark)) }
 
-fn frames_from(edit plant: Plant, count: Size) -> List<Frame> {
-  List.filled_by(count, _ => plant.send(start).frame)
+fn frames_from(edit plant: Plant, count: Size, clock: Moment = start) -> List<Frame> {
+  List.filled_by(count, _ => plant.send(clock).frame)
+}
+
+// A parity group's two frames and its parity. `between` is sent between the two, in another group.
+data SentGroup { first: Frame, between: Frame, second: Frame, parity: Frame }
+
+// After a plant starts, its first group is frames 0 and 2, and that group's parity is frame 5.
+fn first_group(edit plant: Plant, clock: Moment = start) -> SentGroup {
+  frames = frames_from(edit plant, 6, clock)
+  SentGroup { first: frames[0], between: frames[1], second: frames[2], parity: frames[5] }
 }
 
 // A frame that no plant made.
@@ -35,6 +44,20 @@ fn Mirror.get(self, key: RecordKey) -> Value? { @feeds[0].replicas[Int(key) / 3]
 
 fn Mirror.receive_all(edit self, frames: [Frame]) -> List<Receipt> {
   frames.map(frame => @receive(0, frame, start))
+}
+
+// The plant fills a slot each second, and every frame arrives on the first link.
+fn Mirror.listen(
+  edit self,
+  edit plant: Plant,
+  edit now: Moment,
+  seconds: Int,
+  clock_ahead: Duration = 0s,
+) {
+  for _ in 0..seconds {
+    now += 1s
+    _ = @receive(0, plant.send(now + clock_ahead).frame, now)
+  }
 }
 
 test "a damaged change is recovered from parity, before any sweep lists it" {
@@ -59,9 +82,8 @@ test "a frame from before a plant's restart, arriving late, doesn't stop a repai
   late = plant.send(start).frame
   plant.restart()
 
-  // The first group is frames 0 and 2, and its parity is frame 5.
-  frames = frames_from(edit plant, 6)
-  expect mirror.receive_all([frames[0], late, frames[5]])[2].recovered == frames[2]
+  group = first_group(edit plant)
+  expect mirror.receive_all([group.first, late, group.parity])[2].recovered == group.second
 }
 
 test "a page that's recovered from parity completes its sweep" {
@@ -78,12 +100,12 @@ test "a page that's recovered from parity completes its sweep" {
 
   // The first range's two pages are in different groups. The first page is lost, and the only other
   // frames to arrive are the rest of its group, which are the second range's page and the parity.
-  frames = frames_from(edit plant, 6)
-  _ = mirror.receive_all([frames[1], frames[2]])
+  group = first_group(edit plant)
+  _ = mirror.receive_all([group.between, group.second])
   expect mirror.get(0) is none and mirror.get(1) == value(1)
 
-  expect mirror.receive(0, frames[5], start)
-    == Receipt { recovered: frames[0], inferred_deletions: 1, renewed: [0] }
+  expect mirror.receive(0, group.parity, start)
+    == Receipt { recovered: group.first, inferred_deletions: 1, renewed: [0] }
   expect mirror.get(0)?.size == 1000 and mirror.get(1) is none
   expect mirror.feeds[0].replicas[0].fresh_as_of == start
 }
@@ -189,11 +211,11 @@ test "a recovered page is judged by when it's recovered" {
   (recovered_at, is_trusted) = each((start + 999ms, false), (start + 1s, true))
   var plant = new_plant(), mirror = Mirror.new(small_layout, 1, 2s)
 
-  // The first group is frames 0 and 2, which both sweep the first range. Its parity is frame 5.
-  frames = List.filled_by(6, _ => plant.send(start + 3s).frame)
-  expect mirror.receive(0, frames[2], start) == Receipt { untrusted_pages: 1 }
-  expect mirror.receive(0, frames[5], recovered_at) == Receipt {
-    recovered: frames[0],
+  // Both of the group's frames sweep the first range.
+  group = first_group(edit plant, start + 3s)
+  expect mirror.receive(0, group.second, start) == Receipt { untrusted_pages: 1 }
+  expect mirror.receive(0, group.parity, recovered_at) == Receipt {
+    recovered: group.first,
     untrusted_pages: Int(not is_trusted),
     renewed: if is_trusted { [0] } else { [] },
   }
@@ -205,18 +227,10 @@ test "a receipt names the ranges that its frame and a recovered one renewed, and
   var plant = new_plant(Layout { range_count: 3, keys_per_range: 3 })
   var mirror = Mirror.new(plant.disk.layout, 1)
 
-  // The first group sweeps the first and third ranges. Its parity is frame 5.
-  frames = frames_from(edit plant, 6)
-  receipts = mirror.receive_all([frames[5], frames[2], frames[2]])
+  // The group sweeps the first and third ranges.
+  group = first_group(edit plant)
+  receipts = mirror.receive_all([group.parity, group.second, group.second])
   expect receipts.map(receipt => receipt.renewed) == [[], [2, 0], []]
-}
-
-// The plant fills a slot each second, and every frame arrives on the first link.
-fn Mirror.listen(edit self, edit plant: Plant, edit now: Moment, seconds: Int) {
-  for _ in 0..seconds {
-    now += 1s
-    _ = @receive(0, plant.send(now).frame, now)
-  }
 }
 
 test "one page from another plant, over crossed cables, doesn't keep out this plant's edits" {
@@ -240,11 +254,11 @@ test "another plant's frame or parity, with the same group number, doesn't spoil
   var plant = new_plant(), other = new_plant(plant_number: 1), mirror = Mirror.new(small_layout, 2)
   other.write(1, value(2))
 
-  // The first group is frames 0 and 2, and its parity is frame 5.
-  frames = frames_from(edit plant, 6)
-  stray = frames_from(edit other, 6)[each(0, 2, 5)]
-  receipts = mirror.receive_all([frames[0], stray, frames[5]])
-  expect receipts[1] == Receipt { is_stray: true } and receipts[2].recovered == frames[2]
+  group = first_group(edit plant)
+  strays = first_group(edit other)
+  stray = each(strays.first, strays.second, strays.parity)
+  receipts = mirror.receive_all([group.first, stray, group.parity])
+  expect receipts[1] == Receipt { is_stray: true } and receipts[2].recovered == group.second
 }
 
 test "a frame that names no plant could be anyone's, so it's ignored on every link" {
@@ -260,11 +274,7 @@ test "a frame that names no plant could be anyone's, so it's ignored on every li
 // Then it edits a key.
 fn Mirror.put_a_clock_right(edit self, edit plant: Plant, edit now: Moment) {
   plant = Plant.restore(plant.number, plant.disk, test_schedule, now + 1h)
-  for _ in 0..60 {
-    now += 1s
-    _ = @receive(0, plant.send(now + 1h).frame, now)
-  }
-
+  @listen(edit plant, edit now, 60, clock_ahead: 1h)
   plant = Plant.restore(plant.number, plant.disk, test_schedule, now)
   plant.write(1, value(1))
 }
