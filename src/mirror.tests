@@ -1,7 +1,7 @@
 import ./encoder { Interleaving }
 import ./messages { Change, Message }
 import ./parity { parity_of }
-import ./plant { Disk, Plant }
+import ./plant { Disk, Plant, restore_plant }
 import ./records { KeyRange, Record, RecordKey, Value }
 import ./schedule { Schedule }
 import ./wire { GroupId }
@@ -238,10 +238,7 @@ test "one page from another plant, over crossed cables, doesn't keep out this pl
   var mirror = Mirror.new(small_layout, 2), now = start
   mirror.listen(edit plant, edit now, 10)
   for _ in 0..each(1, 1000) { other.write(1, value(2)) }
-  if each(false, true) {
-    other = Plant.restore(other.number, other.disk, test_schedule, now)
-  }
-
+  if each(false, true) { restore_plant(edit other, now) }
   mirror.listen(edit other, edit now, 1)
 
   plant.write(1, value(1))
@@ -273,9 +270,9 @@ test "a frame that names no plant could be anyone's, so it's ignored on every li
 // The plant is restored with its clock an hour ahead, and a minute later with the clock put right.
 // Then it edits a key.
 fn Mirror.put_a_clock_right(edit self, edit plant: Plant, edit now: Moment) {
-  plant = Plant.restore(plant.number, plant.disk, test_schedule, now + 1h)
+  restore_plant(edit plant, now + 1h)
   @listen(edit plant, edit now, 60, clock_ahead: 1h)
-  plant = Plant.restore(plant.number, plant.disk, test_schedule, now)
+  restore_plant(edit plant, now)
   plant.write(1, value(1))
 }
 
@@ -298,7 +295,7 @@ test "it recovers if the office loses its disk, or by a restore once the wrong d
     mirror = Mirror.new(small_layout, 1)
   } else {
     now = start + 1h + 1us
-    plant = Plant.restore(plant.number, plant.disk, test_schedule, now)
+    restore_plant(edit plant, now)
   }
 
   mirror.listen(edit plant, edit now, 10)

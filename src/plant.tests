@@ -20,6 +20,11 @@ fn plant_with_share(
   })
 }
 
+// With no backup given, it's one that was made just before, so the records stay as they are.
+pub fn restore_plant(edit plant: Plant, clock: Moment, backup: Disk? = none) {
+  plant = Plant.restore(plant.number, backup else plant.disk, plant.schedule, clock)
+}
+
 fn filler(size: Size) -> Value { List.filled(size, u8(1)) }
 
 fn Plant.next_message(edit self) -> Message {
@@ -108,7 +113,7 @@ test "a restored plant goes on from its backup, in a new era that outlasts a res
   backup = copy plant.disk
   plant.write(22, filler(5))
 
-  plant = Plant.restore(plant.number, backup, plant.schedule, Moment.from_seconds(9))
+  restore_plant(edit plant, Moment.from_seconds(9), backup)
   expect plant.summarize(2) == ["sweep from 10 []", "sweep from 20 [21]"]
   plant.restart()
   expect wire.open(plant.send(Moment.epoch()).frame)?.group.era == Moment.from_seconds(9)
@@ -126,7 +131,7 @@ test "a critical range has every other sweep, and a restart or a restore keeps t
   plant.restart()
   expect plant.summarize(5) == (order + order + order)[done..][..5]
 
-  plant = Plant.restore(plant.number, backup, plant.schedule, Moment.from_seconds(9))
+  restore_plant(edit plant, Moment.from_seconds(9), backup)
   expect plant.summarize(5) == (order + order + order)[done..][..5]
 }
 
@@ -190,7 +195,7 @@ test "a restart or a restore loses both kinds of change, and critical ones still
   if each(false, true) {
     plant.restart()
   } else {
-    plant = Plant.restore(plant.number, backup, plant.schedule, Moment.from_seconds(9))
+    restore_plant(edit plant, Moment.from_seconds(9), backup)
   }
 
   expect plant.unsent_count() == 0 and plant.next_message() is :sweep(_)
@@ -283,7 +288,7 @@ fn Modeled.take_step(edit self, step: Step) {
     :delete(key) => @write(key, none)
     :send => @send()
     :restart => @plant.restart()
-    :restore => @plant = Plant.restore(@plant.number, @plant.disk, @plant.schedule, @now)
+    :restore => restore_plant(edit @plant, @now)
   }
 
   if step is :restart | :restore { @waiting.clear() }
@@ -327,7 +332,7 @@ test "every kind of frame names its plant, after a restart or a restore of anoth
   schedule = Schedule { sweep_share: 25, interleaving: Interleaving { group_size: 2, depth: 1 } }
   var plant = Plant.boot(7, Disk.new(layout), schedule)
   if each(false, true) {
-    plant = Plant.restore(7, plant_with_share(10).disk, schedule, Moment.epoch())
+    restore_plant(edit plant, Moment.epoch(), plant_with_share(10).disk)
   }
 
   if each(false, true) { plant.restart() }

@@ -4,7 +4,7 @@ import random
 import ./encoder { Interleaving }
 import ./mirror { Mirror }
 import ./parity { Frame }
-import ./plant { Disk, Plant }
+import ./plant { Disk, Plant, restore_plant }
 import ./records { Layout, Value }
 import ./schedule { Schedule }
 
@@ -52,7 +52,7 @@ fn Trial.write(edit self, key: Int, value: Value?) {
 
 fn Trial.restore(edit self, backups_ago: Int) {
   (disk, step) = @backups[@backups.size - 1 - backups_ago % @backups.size]
-  @plant = Plant.restore(@plant.number, disk, @plant.schedule, @now())
+  restore_plant(edit @plant, @now(), disk)
   @held[@held.size - 1] = @held[step]
 }
 
