@@ -1,19 +1,14 @@
-import ./encoder { Interleaving }
 import ./link { Conditions }
 import ./records { Layout, Value }
-import ./schedule { Schedule }
-import ./simulation { Scenario }
+import ./simulation { Scenario, no_edits, plain }
 import ./workload { Workload }
 
 // The links are bad and the plants are busy, so the ranges differ from each other in every column.
 const busy = Scenario {
-  plant_count: 2,
+  ..plain,
   layout: Layout { range_count: 3, keys_per_range: 20 },
-  schedule: Schedule { sweep_share: 25, interleaving: Interleaving { group_size: 4, depth: 3 } },
-  slots_per_second: 10,
   conditions: Conditions { loss: 20.0, burst: 3.0, damage: 5.0 },
   workload: Workload { edits_per_second: 20.0, record_bytes: 200 },
-  seed: 1,
 }
 
 fn words_of(line: Str) -> List<Text> { line.words().map(word => Text(word)) }
@@ -57,7 +52,8 @@ test "each plant's summary has its own counts" {
   for plant_number, site in simulation.sites {
     tally = site.tally
     expect text.contains(
-      "Plant {plant_number + 1}: 598 edits, 0 restarts, {site.plant.unsent_count()} changes waiting\n"
+      "Plant {plant_number + 1}: 598 edits, 0 restarts, "
+        + "{site.plant.unsent_count()} changes waiting\n"
         + "  300 packets sent: 55.0% changes, 20.0% parity, 25.0% sweep\n"
         + "  {tally.lost} lost, {tally.damaged} damaged, {tally.recovered} recovered, "
         + "{tally.inferred_deletions.with_noun("deletion", "deletions")} inferred\n"
@@ -73,11 +69,11 @@ test "a plant has a warning and bad verdicts just if its clock is over the limit
   jitter: Tenths,
 ) {
   scenario = Scenario {
-    ..busy,
+    ..plain,
     layout: Layout { range_count: 2, keys_per_range: 2 },
     slots_per_second: 1,
     conditions: Conditions { jitter: 100ms * jitter },
-    workload: Workload { edits_per_second: 0.0, record_bytes: 1 },
+    workload: no_edits,
     clocks_ahead: Map.of([0, 1], plant_number => (plant_number, 100ms * ahead[plant_number])),
     clock_limit: 100ms * limit,
     target: 9s,

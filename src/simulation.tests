@@ -3,7 +3,8 @@ import ./encoder { Interleaving }
 import ./records { RecordKey, Value }
 import ./targets { Findings, Spell }
 
-const plain = Scenario {
+// The tests of the report and the audit start from this too.
+pub const plain = Scenario {
   plant_count: 2,
   layout: Layout { range_count: 2, keys_per_range: 8 },
   schedule: Schedule { sweep_share: 25, interleaving: Interleaving { group_size: 4, depth: 3 } },
@@ -13,6 +14,7 @@ const plain = Scenario {
   seed: 1,
 }
 
+pub const no_edits = Workload { edits_per_second: 0.0, record_bytes: 1 }
 const stormy = Conditions { loss: 25.0, burst: 3.0, damage: 3.0, jitter: 700ms }
 
 // What the plant holds and what the mirror shows, for each key in a range.
@@ -390,7 +392,7 @@ test "a range that's lost and confirmed again in one slot is never unknown" {
   scenario = Scenario {
     ..with_outage(:office_disk, 2s, 0s),
     layout: Layout { range_count: 1, keys_per_range: 1 },
-    workload: Workload { edits_per_second: 0.0, record_bytes: 1 },
+    workload: no_edits,
     target: 1s,
   }
 
