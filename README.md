@@ -1,9 +1,40 @@
 # Mirror behind a one-way link
 
-Plants keep an office's copy of their equipment records current, over links that allow no replies.
-This has the rules that the plants and the office follow, and a command that runs them over a
-simulated network with loss bursts, restarts, restores and clocks that are ahead. It reports how
-fresh each range of keys is known to be, and whether that met a target.
+An energy company's plants send their equipment records to an office, over links that carry data in
+only one direction. The office's copy is called the *mirror*. A plant can never learn what was lost,
+so besides its fresh changes, it keeps sending packets that repair losses, and lists of all that it
+holds.
+
+This program has the rules that the plants and the office follow, and a command that runs them over
+a simulated network. It can lose packets in bursts, restart either end, restore a plant from a
+backup and set a clock ahead. Use it to see how fresh the mirror would be known to be over such a
+link, and whether that meets a target.
+
+## How it works
+A record has a numbered key. A plant's keys are cut into **ranges** of equal size, which both ends
+agree on in advance, and the mirror keeps track of how fresh each range is.
+
+A **sweep** lists every record that a range held at one moment. It's sent as one or more **pages**,
+which each fit in a packet. The ranges take turns to be swept, and a **round** is over when all have
+had a turn.
+
+Time on a link is cut into **slots**, of which there are `--rate` in a second. Each slot carries one
+packet, and the plant chooses it in this order (src/plant.stet):
+1. If the slot is one of those that `--sweep-share` reserves, it carries a page.
+2. Otherwise it carries **parity**, if any is due. That's the XOR of a group of `--parity-group`
+   packets, from which the mirror can rebuild any one of them. A group's packets are spaced apart,
+   so parity repairs a lone burst of up to `--parity-depth` losses, unless either end restarts.
+3. Otherwise it carries **changes**, if any are waiting, with the oldest first. A change gives an
+   edited key's latest value, or says that it was deleted.
+4. Otherwise it carries another page.
+
+The mirror takes whatever is newer than its own copy (src/replica.stet). Once it has every page of a
+sweep, it deletes the older records that weren't listed. The range is then **confirmed**, or fresh
+as of that sweep, and its **age** is the time since the sweep was made.
+
+A packet crosses the link as a **frame**, which has a checksum and the number of the plant that sent
+it. The mirror ignores a frame that doesn't name the plant whose link it came on, as when cables are
+crossed.
 
 ## Running it
 Build it with `stet build`. With no options, `tmp/main` simulates three plants for ten minutes, and
@@ -27,33 +58,22 @@ restarts, and then the office loses its disk:
     knows how many records differ from the plant's.
     In the ages, █ is up to 1m09s old, and · means no complete sweep yet.
 
-It exits with 2 for options that can't work, and with 3 if a range missed its target. It simulates
-about 400,000 packets a second, and holds every record in memory, which comes to about 400 MB for a
-million keys. Each restart of a plant makes a whole sweep afresh, which takes about a third of a
-second for a range of a million keys. A backup is held until its last restore, and takes about
-130 MB for a million keys.
+Each plant's first two lines count what it did, the changes that it had yet to send at the end, and
+what its slots carried. The third says what came of its packets.
+- A packet is **lost** if a burst takes it, if it's sent into a cut, or if it arrives while the
+  office is down. It's **damaged** if its checksum fails.
+- It's **recovered** if parity rebuilt it. With `--jitter`, that can happen before it arrives. After
+  the office restarts, the count can also include packets that had arrived.
+- A deletion is **inferred** if the mirror learned of it from a complete sweep.
 
-It refuses more than 100,000,000 keys in all (`--plants` × `--ranges` × `--range-keys`), and
-`--edits` above 1,000,000. **Memory can still run out** within those limits: at the rate above, the
-most keys take about 40 GB. Nor is there a limit on how long a run takes.
+The table has a row for each range, as it was at the end of the run.
+- **keys** gives the range's first and last key.
+- **records** counts the records that the mirror has in it.
+- **differ** counts those that are missing from the mirror, out of date there, or not yet deleted.
+- **fresh as of** gives the range's age, rounded up. It's "unknown" until the range is confirmed.
+- **age over the run** shows the age at 40 even steps through the run. A taller bar is older.
 
-## How it works
-Each slot on a plant's link carries one packet (src/plant.stet):
-1. A **sweep** page, if the slot is one of those reserved by `--sweep-share`. A sweep lists all of a
-   range at one revision, and the ranges take turns, with more for critical ones.
-2. Otherwise **parity**, if any is due. It's the XOR of `--parity-group` packets that are spaced
-   apart, so it repairs a lone burst of up to `--parity-depth` losses, unless a node restarts first.
-3. Otherwise fresh **changes**, if any are waiting. They go oldest first, or critical ones first with
-   `--critical-first`.
-4. Otherwise another sweep page.
-
-The mirror takes whatever is newer than its own copy (src/replica.stet). Once it has every page of a
-sweep, it deletes the older records that weren't listed, and the range is fresh as of that sweep.
-
-Each plant is told its own number, and puts it in every frame. The mirror ignores a frame that
-doesn't name the plant whose link it came on, as when cables are crossed. That includes every frame
-from a release whose plants had no numbers, so the plants and the office have to be upgraded
-together.
+The command exits with 2 for options that can't work, and with 3 if a range missed its target.
 
 ## Freshness targets
 The bars are only 40 samples, so they can miss a cut. A target is judged at every moment.
@@ -76,10 +96,15 @@ A plant's ranges that have a target get a second table, and the report ends with
     ...
     Targets: 3 met, 1 missed
 
-The mirror begins empty, so a range is judged from the time that equals its target. It's over while
-its age, with the clock limit, is above the target or unknown, and a spell is an unbroken stretch of
-that. Times are shown rounded up, but verdicts go by the exact ones. If a plant's clock is more than
-`--clock-limit` ahead, all its verdicts are `bad clock`, which counts as missed.
+The mirror begins empty, so a range is judged from the time that equals its **target**. It's over
+while its age is above the target, or unknown.
+- **worst age** is the greatest age that it reached, or "unknown" if it was ever unknown.
+- **time over** is how long it was over in all.
+- **longest spell** gives the length and the start of its longest unbroken stretch of being over.
+- **verdict** is `met` if the time over is at most `--allowed-over`, and otherwise `missed`. If the
+  plant's clock is more than `--clock-limit` ahead, it's `bad clock`, which counts as missed.
+
+Times are shown rounded up, but verdicts go by the exact ones.
 
 ## Critical ranges, and what they cost the others
 A plant sweeps all of its critical ranges in key order, then one other range, and repeats, with the
@@ -104,10 +129,10 @@ small, and use `--target` to see what becomes of the rest.
 
 ## Letting critical changes go first
 A critical range's changes wait their turn, unless you add `--critical-first`, which applies to
-every plant. Then the changes to a plant's critical ranges stand first, oldest first, and the others
-behind them. A packet takes changes from the front, and stops at the first that doesn't fit. A key
-that's edited again keeps its place. A restart or a restore still loses the changes that were
-waiting, and the option goes on working afterward.
+every plant. Then the changes to a plant's critical ranges stand first, oldest first, and the
+ordinary ones behind them. With or without the option, a packet takes changes from the front, and
+stops at the first that doesn't fit, and a key that's edited again keeps its place. A restart or a
+restore loses the changes that were waiting, and the option goes on working afterward.
 
 **A critical change still waits for a slot that's reserved for sweeps,** and for parity that's due.
 Otherwise heavy editing of a critical range could stop the sweeps, and no range would be known to be
@@ -116,7 +141,11 @@ fresh. It goes in the next slot that's free of both, if the older critical chang
 **The other ranges' changes wait longer, with no limit.** Changes get no more of the link, so the
 others have only the room that critical ones leave. If those fill it, no other change is sent until
 they let up, and the other ranges get their edits only from sweeps. No change is dropped for that.
-Here's the end of a run with `--plants 1 --uptime 0s --edits 200`, without the option and with it:
+
+The first row below shows the end of this run, without `--critical-first` and then with it. The
+other rows make other ranges critical.
+
+    $ tmp/main --plants 1 --uptime 0s --edits 200 --critical 1 1000 9m
 
 | Critical keys | Changes waiting | Critical records that differ | Other records that differ |
 |-|-:|-:|-:|
@@ -137,7 +166,7 @@ packet. All that's from a later era is newer, so the mirror follows with nothing
 It keeps its records and freshness until newer ones arrive. Old values come back page by page, and a
 complete sweep deletes the records that were made since the backup.
 
-Once the mirror has taken a range's change or page from one era, trusted or not, no page from an
+Once the mirror has taken a range's change or page from one era, whatever its date, no page from an
 earlier era renews that range's freshness, even after the office restarts. That goes for a page
 that's merely late, too.
 
@@ -191,10 +220,31 @@ at most 720 pages, and those times are 159 and 41 seconds.
   good, the record stays until a complete sweep removes it.
 - **Only the plant may be able to write to its link.** Frames aren't signed, so one forged frame
   could fix a false record in the mirror for good.
+- **The plants and the office have to be upgraded together.** Frames from releases whose plants had
+  no numbers name no plant, so the mirror ignores them. Such a plant's ranges stay "unknown", or
+  grow old.
+- **Long delays defeat parity.** Jitter that spans far more than 1,024 parity groups all but stops
+  repair, even of a burst within `--parity-depth`.
+
+The simulation has limits of its own.
+- **A short run can flatter a link.** A link begins outside a burst, so a run that's short beside
+  `--burst` loses less than `--loss`, and can meet targets that a longer one misses.
+  `--loss 3 --burst 6000 --uptime 0s --target 2m` meets all 18, and misses all 18 with
+  `--duration 24h`.
+- **Editing stops at a slot.** `--edits-end` drops the edits since the slot before it.
+- **The largest runs are refused.** A run can't have more than 100,000,000 keys in all (`--plants` ×
+  `--ranges` × `--range-keys`), or `--edits` above 1,000,000.
+- **Memory can still run out.** Every record is held in memory, which comes to about 400 MB for a
+  million keys, and so about 40 GB for the most keys. A backup is held until its last restore, and
+  takes about 130 MB for a million keys. A million ranges of one key, with a target, took 1.7 GB.
+  Parity groups that can't be repaired took about 15 MB a plant with `--parity-group 32 --loss 10`.
+- **Nothing limits how long a run takes.** It simulates about 400,000 packets a second. Each restart
+  of a plant makes a whole sweep afresh, which takes about a third of a second for a range of a
+  million keys. With 1,000 ranges, `--target` adds 2 to 17%, and most in the shortest runs.
 
 ## What's proved
-These hold for a plant and the mirror, through any edits, restarts, restores, losses, repeats and
-delays (src/end_to_end.stet, src/catch_up.stet, src/plant.stet and src/mirror.stet).
+The compiler proves these for a plant and the mirror, through any edits, restarts, restores, losses,
+repeats and delays (src/end_to_end.stet, src/catch_up.stet, src/plant.stet and src/mirror.stet).
 - **Deletions.** A sweep removes a record only when all of its pages have arrived, and it's newer
   than the mirror's copy. A page is ignored unless it's of an agreed range, and lists no key outside
   that range.
@@ -203,74 +253,81 @@ delays (src/end_to_end.stet, src/catch_up.stet, src/plant.stet and src/mirror.st
   counts as an edit of every record, so no late packet undoes it. One plant's packets never affect
   another's records.
 - **Crossed cables.** Every frame names the plant that sent it, and on any other plant's link it
-  changes nothing in the mirror. That the simulation gives each plant its own number is only tested.
+  changes nothing in the mirror.
 - **Earlier eras.** Once a range has had a change or a page from one era, no page from an earlier
-  one renews it, unless the office loses its disk. This holds whatever the plant's clock does. That
-  the two ways to recover work is only tested.
+  one renews it, unless the office loses its disk. This holds whatever the plant's clock does.
 - **Freshness.** If the plant's clock is within the limit, a range has every edit and restore that's
   older than the age that the mirror gives it. A date that's more than the limit after its page's
-  arrival never makes a range fresh. That the age is no older than it need be is only tested.
+  arrival never makes a range fresh.
 - **Recovery.** A recovered packet is one that the plant sent, byte for byte, and it's used like any
   other. If the mirror holds a group's parity and all but one of its packets, it rebuilds that one.
-  A late packet never makes it drop a later group. That it stores each packet that arrives, and that
-  parity is sent in time, is only tested.
+  A late packet never makes it drop a later group.
 - **Slow sweeps.** Unless it restarts, the mirror waits for the rest of a sweep while up to 16,384
-  other pages of that range arrive in a row. That parity brings a page back within that time is only
-  tested.
+  other pages of that range arrive in a row.
 - **The sweeps' share.** A reserved slot always carries a sweep page, and editing doesn't move those
   slots or disturb a sweep, even with `--critical-first`. While a plant is running, any run of slots
   has its share of reserved ones, to within one slot.
 - **Catching up.** Once editing stops, a plant that stays up sends every page of every range by the
-  deadlines in rule 6 of NOTES.md. A range equals the plant's once all of those pages of it are in,
-  with no restart of the mirror in between. The deadlines go by the number of pages. How many
-  records a page holds is only tested, and so the times in seconds above aren't proved. That the
-  range is also reported as fresh by then is only tested.
-- **Critical ranges shut out no others.** Every range is swept in every round, and the deadlines
-  hold for the longer round. That critical ranges are swept more often, in the order above and after
-  a restart or a restore too, is only tested.
+  deadlines in rule 6 of NOTES.md, which go by the number of pages. A range equals the plant's once
+  all of those pages of it are in, with no restart of the mirror in between.
+- **Critical ranges.** Whichever are critical, every range is swept in every round, and the
+  deadlines hold for the longer round.
 - **Critical changes first.** With `--critical-first`, a plant never sends an ordinary change ahead
   of a critical one that's waiting. Each kind goes oldest first, and a key that's edited again keeps
-  its place. That the plant is given the option and its critical ranges, at the start and at a
-  restore, is only tested.
-- **A plant that stays up drops no change.** An edited key waits until a packet carries its latest
+  its place.
+- **Waiting changes.** While a plant stays up, an edited key waits until a packet carries its latest
   value, though the link may lose that packet. Each slot that isn't reserved for a sweep or used for
-  parity takes waiting changes from the front, up to one that doesn't fit. That parity goes first
-  when it's due, and that all changes are sent once editing stops, is only tested.
+  parity takes waiting changes from the front, up to one that doesn't fit.
+- **Sizes.** The records or changes in a packet come to at most 1,100 bytes, counting 20 extra for
+  each.
 
-This holds for any simulated run (src/audit.stet):
+It proves these for any simulated run (src/audit.stet).
 - **Targets.** Once judging has begun, a range's time over counts exactly the microseconds in which
-  its age is above its target, or unknown. It's never `met` if that's more than allowed. The worst
-  age and the longest spell are only tested.
+  its age is above its target, or unknown. It's never `met` if that's more than allowed.
 - **No false passes.** A range is never `met` if its plant's clock is over the limit. If its target
   plus the time allowed over is shorter than the run, it's only `met` if it was confirmed at some
-  time. That the command refuses other targets, and the report's clock warnings, are only tested.
+  time.
 
-The proofs stop at these points:
-- A packet is taken to arrive either as it was sent, on any link, or with a checksum that fails.
-- Both ends are taken to have the same ranges, and no two plants the same number.
-- Except in "Earlier eras", a plant's clock is taken never to go back.
-- A plant's disk is taken to go back only in a restore that it's told of, and no two of its restores
-  to be at the same microsecond.
-- They cover calls that return, so they don't rule out a panic or running out of memory.
-- They don't cover the rest of the simulation, the command line, the report or the exit code. So
-  it's only tested that the ages and verdicts that you see are the proved ones.
+### What the proofs assume
+- A packet arrives either as it was sent, on any link, or with a checksum that fails. Every frame's
+  CRC-32C is checked, including a recovered one's. Random damage gets past that about once in 4
+  billion frames, and it's no defense against forgery.
+- Both ends have the same ranges, and no two plants have the same number.
+- Except in "Earlier eras", a plant's clock never goes back.
+- A plant's disk goes back only in a restore that it's told of, and no two of its restores are at
+  the same microsecond.
+- Each call returns. So the proofs don't rule out a panic, or running out of memory.
 
-## What's only tested, or checked as it runs
-- Every frame's CRC-32C is checked, including a recovered one's. Random damage gets past that about
-  once in 4 billion frames, and it's no defense against forgery.
-- Repairing a burst is tested from a real plant to the mirror, with sweep pages between the parity
-  packets: at every position for depths of 1, 2 and 5, and at a few for depths up to 256
-  (src/repair.tests and test/run.sh).
-- That a frame is at most 1,400 bytes is tested. It's proved only that the records or changes in one
-  come to at most 1,100, counting 20 extra for each.
-- A plant's packets of changes are compared with a slow model's (src/plant.tests).
-- The simulation, its backups, the report's counts and the options are tested. Those tests compare
-  the mirror with a plain history of the plant, key by key (src/protocol.tests and
-  src/simulation.tests).
-- Worst ages and spells are compared with a slow judge that looks at every moment (src/targets.tests
-  and src/simulation.tests).
-- What `--target` adds to a run's time was measured by hand. With 1,000 ranges it's 2 to 17%, and
-  most in the shortest runs.
+## What's only tested
+Nothing in this section is proved. Where a heading is also above, this is what that proof leaves to
+the tests.
+- **The command.** The options, the report and the exit code are tested (src/main.tests and
+  src/command/). That includes whether the ages and verdicts that you see are the proved ones.
+- **The rest of the simulation.** Its links, outages and backups are tested. The mirror is compared
+  with a plain history of the plant, key by key (src/protocol.tests and src/simulation.tests).
+- **Crossed cables.** The simulation gives each plant its own number.
+- **Earlier eras.** Both ways to recover from a clock that was put back do work.
+- **Freshness.** An age is no older than it need be.
+- **Recovery.** The mirror stores each packet that arrives, and parity is sent in time. A burst is
+  repaired from a real plant to the mirror, with pages between the parity packets. That's tried at
+  every position for depths of 1, 2 and 5, and at a few for depths up to 256 (src/repair.tests and
+  test/run.sh).
+- **Slow sweeps.** Parity brings a page back while the mirror is still waiting for it.
+- **Catching up.** A page holds as many records as is said above, which the times in seconds depend
+  on. A range that has caught up is also reported as fresh by the deadline.
+- **Critical ranges.** They're swept more often, in the order above, and after a restart or a
+  restore too.
+- **Critical changes first.** A plant is given the option and its critical ranges, at the start and
+  at a restore.
+- **Waiting changes.** Parity goes first when it's due, and all changes are sent once editing stops.
+  A plant's packets of changes are compared with a slow model's (src/plant.tests).
+- **Sizes.** A whole frame is at most 1,400 bytes.
+- **Targets.** The worst age and the longest spell are compared with those of a slow judge that
+  looks at every moment (src/targets.tests and src/simulation.tests).
+- **No false passes.** The command refuses a target that couldn't be missed, and the report warns of
+  a clock that's over the limit.
+
+The figures for speed and memory were measured by hand. To run the proofs and the tests, use
+`stet prove --thorough` and `stet test --thorough --scripts`.
 
 NOTES.md has the rules that must always hold, and the smaller ones that this page leaves out.
-REVIEWS.md has examples of the gaps.
